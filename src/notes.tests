@@ -1,0 +1,42 @@
+const sample = """
+  Size: 85 x 55 mm
+  paper: Cotton  300
+  inks: Warm Red, black
+  quantity: 1,500
+  due: 2027-03-19
+  """
+
+test "a note gives its five fields, in one spelling" {
+  expect parse(sample) == Note {
+    size: Dimensions { width: 85_000, height: 55_000 },
+    paper: "cotton 300",
+    inks: ["black", "warm red"],
+    quantity: 1_500,
+    due: time.Date.of(2027, 3, 19) else panic("that's a date"),
+  }
+}
+
+test "the order of inks, repeats of one, and a Windows editor make no difference" {
+  expect parse(sample.replace("inks: Warm Red, black", "Ink: BLACK,warm red, black"))
+    == parse(sample)
+  expect parse("\u{feff}" + sample.replace("\n", "\r\n")) == parse(sample)
+}
+
+test "other lines are kept as remarks" {
+  note = parse("For Ann\n\n{sample}\nphone: 555 0100 \n")
+  expect note.remarks == ["For Ann", "phone: 555 0100"]
+}
+
+test "a missing or repeated field is named" {
+  expect parse("") fails NoteError.missing(:size)
+  expect parse(sample.replace("quantity", "quantiy")) fails NoteError.missing(:quantity)
+  expect parse("{sample}\ndue: 2027-03-12") fails NoteError.repeated(:due)
+}
+
+test "a value that can't be read is refused" {
+  quantity = each("0", "-5", "2,5", "1.500", "many", "1000000001", "99999999999999999999")
+  expect parse(sample.replace("1,500", quantity)) fails NoteError.unreadable(:quantity, _)
+  expect parse(sample.replace("03-19", "02-30")) fails NoteError.unreadable(:due, _)
+  expect parse(sample.replace("Warm Red", "")) fails NoteError.unreadable(:inks, _)
+  expect parse(sample.replace("Cotton  300", " ")) fails NoteError.unreadable(:paper, _)
+}
