@@ -4,6 +4,8 @@ import ./layouts { Sheet }
 import ./lengths
 import ./notes
 import ./orders { FileDigest, Order }
+import ./presses { Press }
+import ./runs { Run }
 
 pub fn sra3() -> Sheet {
   size = lengths.parse_dimensions("450 x 320 mm") else panic("that's a size")
@@ -28,4 +30,12 @@ pub fn order(name: Str, note: Str = note_text()) -> Order {
     note: notes.parse(note) catch e { panic("{e.describe()}") },
     artwork: [FileDigest { name: "art.pdf", sha256: "the digest of {name}" }],
   }
+}
+
+pub fn press() -> Press {
+  Press { sheet: sra3(), sheets_per_day: 2_000, finishing_days: 1 }
+}
+
+pub fn run_of(note: Str) -> Run {
+  runs.alone(sra3(), order("job", note)) else panic("the piece fits")
 }

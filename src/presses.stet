@@ -1,0 +1,26 @@
+// What the studio's press can do, and so how long a run takes.
+import json { Json }
+import ./layouts { Sheet }
+import ./notes { Quantity }
+import ./runs { Run }
+import ./workdays
+
+pub type Days = Int where 0 <= it <= 365
+
+pub data Press { sheet: Sheet, sheets_per_day: Quantity, finishing_days: Days }
+
+pub Press is Json
+
+pub fn Press.days_per_ink(self, run: Run) -> Int { run.sheets.ceil_div(@sheets_per_day) }
+
+// Each ink starts on a new day, since the one before it has to dry.
+pub fn Press.days_for(self, run: Run) -> Int {
+  claim result
+    == run.jobs[0].note.inks.size * run.sheets.ceil_div(@sheets_per_day) + @finishing_days
+
+  run.inks().size * @days_per_ink(run) + @finishing_days
+}
+
+pub fn Press.last_day_to_start(self, run: Run) -> Int {
+  workdays.last_start(run.first_due().day_number(), @days_for(run))
+}

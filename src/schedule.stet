@@ -1,0 +1,52 @@
+// Decides whether a run is proposed now, or waits for more jobs to share it.
+import time
+import ./notes { Inks }
+import ./presses { Press }
+import ./runs { Run }
+import ./workdays { workdays_before }
+
+pub table Decision | is_proposed: Bool | reason: Str {
+  late             | true              | "its last day to start has passed"
+  last_day         | true              | "today is its last day to start"
+  full             | true              | "its sheet is full"
+  shares_inks      | true              | "its inks will be on the press anyway"
+  wait             | false             | "there is room and time for more jobs"
+}
+
+// Says that each of the run's jobs would be done before it's due, if the run started tomorrow.
+pub spec fn can_wait(press: Press, run: Run, today: time.Date) -> Bool {
+  days_per_ink = run.sheets.ceil_div(press.sheets_per_day)
+  every job in run.jobs {
+    workdays_before(job.note.due.day_number()) - workdays_before(today.day_number() + 1)
+      >= job.note.inks.size * days_per_ink + press.finishing_days
+  }
+}
+
+fn decide_alone(press: Press, run: Run, today: time.Date) -> Decision {
+  claim (result is :late | :last_day) == not can_wait(press, run, today)
+
+  last_day = press.last_day_to_start(run)
+  if last_day < today.day_number() { return :late }
+  if last_day == today.day_number() { return :last_day }
+  if run.is_full() { :full } else { :wait }
+}
+
+// Returns a decision for each run. `printing` has the inks of each run that the printer has taken.
+// A run stops waiting if another needs all of its inks, since printing them together saves a wash.
+pub fn decide(press: Press, runs: [Run], printing: [Inks], today: time.Date) -> List<Decision> {
+  claim result.size == runs.size
+
+  // No job is held beyond its last day to start.
+  claim every at, run in runs { result[at].is_proposed or can_wait(press, run, today) }
+
+  alone = runs.map(run => decide_alone(press, run, today))
+  var wanted = Set.of(printing)
+  for at, run in runs {
+    if alone[at].is_proposed { wanted.add(run.inks()) }
+  }
+
+  List.filled_by(runs.size, at => {
+    is_inked = wanted.any(inks => runs[at].inks().all(ink => inks.has(ink)))
+    if alone[at] is :wait and is_inked { :shares_inks } else { alone[at] }
+  })
+}
