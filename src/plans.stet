@@ -1,0 +1,77 @@
+// Gathers jobs into runs. The plan depends only on the press and the orders, so it's made afresh
+// whenever they change.
+import ./notes { Quantity }
+import ./orders { Order }
+import ./presses { Press }
+import ./runs { Run }
+
+// Setting up one more layout is taken to cost as much as printing this many sheets.
+const setup_sheets = 100
+
+pub data Plan { runs: List<Run> = [], too_large: List<Order> = [] }
+
+pub spec fn times_in_runs(planned: [Run], order: Order) -> Int {
+  planned.sum(run => run.jobs.count(job => job == order))
+}
+
+// Returns one run for the jobs of both, if that's cheaper than two and delays neither.
+fn share(press: Press, a: Run, b: Run) -> Run? {
+  claim if result is some(run) { is_permutation(run.jobs, a.jobs + b.jobs) }
+  claim if result is some(run) { run.layout.sheet == press.sheet }
+
+  // Sharing never makes a job take more days, so it can't make one late.
+  claim if result is some(run) {
+    press.days_per_ink(run) <= min(press.days_per_ink(a), press.days_per_ink(b))
+  }
+
+  if a.paper() != b.paper() or a.inks() != b.inks() { return none }
+  in_time = min(press.days_per_ink(a), press.days_per_ink(b)) * press.sheets_per_day
+  worth_it = a.sheets + b.sheets + setup_sheets
+  max_sheets = try Quantity.of(min(in_time, worth_it))
+  runs.fit(press.sheet, a.jobs + b.jobs, max_sheets)
+}
+
+// Adds a job's own run to the first run that it can share, or else to the end.
+fn add(press: Press, edit planned: List<Run>, take single: Run) {
+  claim every order: Order {
+    times_in_runs(planned, order)
+      == times_in_runs(old planned, order) + (old single).jobs.count(job => job == order)
+  }
+
+  for at in 0..planned.size {
+    if share(press, planned[at], single) is some(run) {
+      planned[at] = run
+      return
+    }
+  }
+
+  planned.push(single)
+}
+
+// The jobs that are due first are placed first, so that they share with each other.
+pub fn plan(press: Press, open: [Order]) -> Plan {
+  // No order is lost, and none is in two runs.
+  claim every order: Order {
+    times_in_runs(result.runs, order) + result.too_large.count(other => other == order)
+      == open.count(other => other == order)
+  }
+
+  claim every order in result.too_large { runs.alone(press.sheet, order) is none }
+
+  var made = Plan {}
+  by_due = open.sorted_by(order => (order.note.due, order.name[..]))
+  for at, next in by_due {
+    invariant every order: Order {
+      times_in_runs(made.runs, order) + made.too_large.count(other => other == order)
+        == by_due[..at].count(other => other == order)
+    }
+
+    if runs.alone(press.sheet, next) is some(single) {
+      add(press, edit made.runs, single)
+    } else {
+      made.too_large.push(next)
+    }
+  }
+
+  made
+}

@@ -1,0 +1,70 @@
+import ./samples { note_text, order, press }
+
+// Plans jobs that are named a, b, c and so on, and returns the names in each run.
+fn grouping(notes: [Text]) -> Text {
+  open = List.filled_by(notes.size, at => order("abcdefgh"[at..at + 1], notes[at]))
+  plan(press(), open).runs.map(run => run.jobs.map(job => job.name).sorted().join("")).join(" ")
+}
+
+test "jobs share a run only if they have the same paper and inks" {
+  expect grouping([]) == ""
+  expect grouping([
+    note_text(),
+    note_text(paper: "kraft"),
+    note_text(inks: "red, black"),
+    note_text(size: "148 x 105 mm", paper: "Cotton", quantity: 100),
+    note_text(inks: "Black, Red"),
+  ]) == "ad b ce"
+}
+
+test "when a sheet overflows, the job that's due last starts another" {
+  notes = ["19", "12", "15"].map(day => note_text(size: "210 x 297 mm", due: "2027-03-{day}"))
+  expect grouping(notes) == "bc a"
+}
+
+test "jobs don't share if it would waste more paper than a second setup" {
+  // Beside the poster there's room for only a few cards.
+  poster = note_text(size: "360 x 300 mm", quantity: 20)
+  expect grouping([poster, note_text(quantity: 300)]) == "ab"
+  expect grouping([poster, note_text(quantity: 3_000)]) == "a b"
+}
+
+test "a short job doesn't share with one that takes more days" {
+  expect grouping([note_text(), note_text(quantity: 40_000)]) == "ab"
+  expect grouping([note_text(), note_text(quantity: 50_000)]) == "a b"
+}
+
+test "a piece that's too large is set aside" {
+  poster = order("poster", note_text(size: "500 x 700 mm"))
+  made = plan(press(), [poster, order("cards")])
+  expect made.too_large == [poster] and made.runs.size == 1
+}
+
+type Millimeters = Int where 30 <= it <= 330
+type Copies = Int where 1 <= it <= 20_000
+type Day = Int where 10 <= it <= 12
+data Wish { width: Millimeters, height: Millimeters, is_red: Bool, copies: Copies, day: Day }
+type Wishes = List<Wish> where it.size <= 12
+
+test "each job is planned once, starts no later than it has to, and order doesn't matter" (
+  wishes: Wishes,
+) {
+  open = List.filled_by(wishes.size, at => {
+    Wish { width, height, is_red, copies, day } = wishes[at]
+    inks = if is_red { "red" } else { "black" }
+    note = note_text("{width} x {height} mm", inks: inks, quantity: copies, due: "2027-03-{day}")
+    order("job {at}", note)
+  })
+
+  made = plan(press(), open)
+  expect made.runs == plan(press(), open.reversed()).runs
+  for job in open {
+    with_job = made.runs.filter(run => run.jobs.has(job))
+    single = runs.alone(press().sheet, job)
+    expect with_job.size == if single is none { 0 } else { 1 }
+    if single is some(own) {
+      expect press().last_day_to_start(with_job[0]) <= press().last_day_to_start(own)
+      expect press().days_for(with_job[0]) <= press().days_for(own)
+    }
+  }
+}
