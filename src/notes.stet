@@ -27,6 +27,16 @@ pub table Field | example: Str {
   due           | "2027-03-19"
 }
 
+pub fn Note.describe(self, field: Field) -> Text {
+  match field {
+    :size => @size.describe()
+    :paper => @paper
+    :inks => @inks.join(", ")
+    :quantity => @quantity.with_commas()
+    :due => "{@due}"
+  }
+}
+
 pub type NoteError = missing(Field) | repeated(Field) | unreadable(Field, Text)
 
 pub fn NoteError.describe(self) -> Text {

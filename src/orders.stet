@@ -1,6 +1,6 @@
 // An order, as it stood when its folder was read. Two orders are equal only if nothing was edited.
 import json { Json }
-import ./notes { Note }
+import ./notes { Field, Note }
 
 // `name` is the file's path below its order's or its run's folder.
 pub data FileDigest { name: Text, sha256: Text }
@@ -11,3 +11,37 @@ pub FileDigest is Json
 pub data Order { name: Text, note: Note, artwork: List<FileDigest> }
 
 pub Order is Json
+
+// What was found in an order's folder. `unusable` has the folder's name and what's wrong with it.
+pub type Reading = complete(Order) | unusable(name: Text, reason: Text)
+
+pub fn Reading.name(self) -> Str {
+  match self {
+    :complete(order) => order.name
+    :unusable(name, _) => name
+  }
+}
+
+// Says how `now` differs from `was`, for the printer.
+pub fn changes(was: Order, now: Order) -> List<Text> {
+  var found = List<Text>()
+  for field in Field.all {
+    (before, after) = (was.note.describe(field), now.note.describe(field))
+    if before != after { found.push("{field.name} was {before} and is now {after}") }
+  }
+
+  if was.note.remarks != now.note.remarks { found.push("the note's other lines changed") }
+  for file in now.artwork {
+    if was.artwork.has(file) { continue }
+    is_new = not was.artwork.any(earlier => earlier.name == file.name)
+    found.push(if is_new { "{file.name} was added" } else { "{file.name} changed" })
+  }
+
+  for file in was.artwork {
+    if not now.artwork.any(later => later.name == file.name) {
+      found.push("{file.name} was removed")
+    }
+  }
+
+  found
+}

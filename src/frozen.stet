@@ -1,0 +1,80 @@
+// The record of every job that the printer has taken. It outlives a run's folder, so that clearing
+// out printing/ doesn't put a printed job back in the plan.
+import json { Json }
+import ./orders { Order, Reading }
+
+// `order` is what the run has, which may no longer be what the order's folder has.
+pub data FrozenJob { run: Text, order: Order }
+
+// The key is the job's name, so a job has only one run.
+pub type Record { pub readonly jobs: Map<Text, FrozenJob> = Map() }
+  // Once a job is frozen, its run and its order never change.
+  claim every method {
+    every name, job in old @jobs { @jobs.get(name) == job }
+  }
+
+pub Record is Json { is_saved = true }
+
+pub fn Record.new() -> Record { Record {} }
+
+// Returns true if any of the jobs wasn't frozen yet. One that was stays with its first run.
+pub fn Record.freeze(edit self, run: Str, jobs: [Order]) -> Bool {
+  claim every job in jobs { @jobs.has(job.name) }
+  claim if not result { @jobs == old @jobs }
+
+  var is_changed = false
+  for order in jobs {
+    if @jobs.has(order.name) { continue }
+    @jobs[order.name] = FrozenJob { run, order }
+    is_changed = true
+  }
+
+  is_changed
+}
+
+pub fn Record.run_of(self, job: Str) -> Str? { @jobs.get(job)?.run }
+
+// What to do about an order: plan it, leave it since it's frozen as it stands, or warn.
+pub type Verdict = open | settled | warn(Text)
+
+pub fn Record.judge(self, reading: Reading) -> Verdict {
+  // A frozen job is never planned again.
+  claim if result is :open { reading is :complete(order) and not @jobs.has(order.name) }
+
+  // An order that isn't planned gets a warning, unless it's exactly what was frozen.
+  claim (result is :settled)
+    == (reading is :complete(order) and @jobs.get(order.name) is some(job) and job.order == order)
+
+  if @jobs.get(reading.name()) is some(job) { return judge_frozen(job, reading) }
+  match reading {
+    :unusable(name, reason) => :warn("Order \"{name}\" can't be planned: {reason}.")
+    :complete(order) => @judge_new(order)
+  }
+}
+
+fn judge_frozen(job: FrozenJob, reading: Reading) -> Verdict {
+  what = match reading {
+    :complete(order) if order == job.order => return :settled
+    :complete(order) => orders.changes(job.order, order).join("; ")
+    :unusable(_, reason) => reason
+  }
+
+  :warn(
+    "Order \"{reading.name()}\" was edited after run \"{job.run}\" was frozen: {what}. "
+      + "The run hasn't changed. To print the new version as well, rename the order's folder."
+  )
+}
+
+// Renaming or copying the folder of a frozen job mustn't get it printed again by accident.
+fn Record.judge_new(self, order: Order) -> Verdict {
+  for name, job in @jobs {
+    if job.order.note == order.note and job.order.artwork == order.artwork {
+      return :warn(
+        "Order \"{order.name}\" isn't planned: it's the same as \"{name}\", which is frozen in run "
+          + "\"{job.run}\". To print it again, add a line such as \"reprint\" to its note."
+      )
+    }
+  }
+
+  :open
+}
