@@ -1,0 +1,72 @@
+// Reads the folders in orders/. Clients fill them, so no link is followed, and whatever is wrong
+// with one order is reported for that order alone.
+import io
+import ./digests { Digests }
+import ./notes
+import ./orders { FileDigest, Order, Reading }
+
+const note_name = "note.txt"
+
+data Unusable { reason: Text }
+
+// Editors and file managers leave these beside people's files.
+pub fn is_clutter(path: Str) -> Bool {
+  path.split('/').any(name => {
+    name.starts_with(".") or name.ends_with("~") or name is "Thumbs.db" | "desktop.ini"
+  })
+}
+
+pub fn read_all(inbox: io.Folder, edit known: Digests) -> List<Reading> {
+  var readings = List<Reading>()
+  for name in inbox.list_names() {
+    if is_clutter(name) { continue }
+    reading = Reading.complete(read_order(inbox, name, edit known)) catch e {
+      Reading.unusable(name, match e {
+        Unusable(unusable) => unusable.reason
+        notes.NoteError(error) => error.describe()
+        io.Error(error) => error.unquoted()
+      })
+    }
+
+    readings.push(reading)
+  }
+
+  readings
+}
+
+fn read_order(inbox: io.Folder, name: Str, edit known: Digests) -> Order {
+  if inbox.stat(name)?.kind != :folder { fail Unusable { reason: "it isn't a folder" } }
+  folder = inbox.subfolder(name)
+  files = finished_files(folder)
+  if not files.has(note_name) { fail Unusable { reason: "it has no {note_name}" } }
+  note = notes.parse(folder.read_text(note_name))
+
+  var artwork = List<FileDigest>()
+  for file in files {
+    if file != note_name {
+      artwork.push(FileDigest { name: file, sha256: known.of_file(folder, file) })
+    }
+  }
+
+  if artwork.is_empty() { fail Unusable { reason: "it has no artwork" } }
+  Order { name, note, artwork }
+}
+
+// Fails if a file is open for writing, so that half of an upload never gets into a run.
+fn finished_files(folder: io.Folder) -> List<Text> {
+  var files = List<Text>()
+  for entry in folder.walk(enter: below => not is_clutter(below)) {
+    if is_clutter(entry.name) or entry.stat.kind is :folder { continue }
+    if entry.stat.kind is not :file {
+      fail Unusable { reason: "{entry.name} isn't an ordinary file" }
+    }
+
+    if folder.is_open_for_writing(entry.name) == true {
+      fail Unusable { reason: "{entry.name} is still being written" }
+    }
+
+    files.push(entry.name)
+  }
+
+  files
+}

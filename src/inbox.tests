@@ -1,0 +1,84 @@
+import file_details
+import system { FakeDisk, FileTime }
+import tasks
+import ./samples { note_text }
+
+fn disk_with_order() -> FakeDisk {
+  var disk = FakeDisk.new()
+  disk.files["orders/ann/note.txt"] = note_text().bytes
+  disk.files["orders/ann/art.pdf"] = "first".bytes
+  disk
+}
+
+with Fs, Disk, FileInfo, FileControl = disk_with_order()
+
+fn read_with(edit known: Digests) -> List<Reading> {
+  read_all(io.Folder.open_to_read("orders"), edit known)
+}
+
+fn read_afresh() -> List<Reading> {
+  var known = Digests.new()
+  read_with(edit known)
+}
+
+fn artwork(name: Str, contents: Str) -> FileDigest {
+  FileDigest { name, sha256: digests.of_bytes(contents) }
+}
+
+test "an order is its note and its other files, apart from clutter" {
+  Fs.files["orders/ann/plates/black.pdf"] = "second".bytes
+  for name in [".DS_Store", "ann/note.txt~", "ann/.git/HEAD", "ann/plates/Thumbs.db"] {
+    Fs.files["orders/{name}"] = []
+  }
+
+  files = [artwork("art.pdf", "first"), artwork("plates/black.pdf", "second")]
+  expect read_afresh() == [:complete(Order { ..samples.order("ann"), artwork: files })]
+}
+
+test "each order that can't be used says why, and the others are still read" {
+  Fs.files["orders/b.zip"] = []
+  Fs.files["orders/c/art.pdf"] = []
+  Fs.files["orders/d/note.txt"] = note_text().bytes
+  Fs.files["orders/e/note.txt"] = "hello".bytes
+  Fs.files["orders/f/note.txt"] = [0xff]
+
+  readings = read_afresh()
+  expect readings[0] is :complete(_)
+  expect readings[1..5] == [
+    :unusable("b.zip", "it isn't a folder"),
+    :unusable("c", "it has no note.txt"),
+    :unusable("d", "it has no artwork"),
+    :unusable("e", "its note has no \"size:\" line"),
+  ]
+  expect readings[5] is :unusable("f", reason) and reason.contains("UTF-8")
+}
+
+test "a link isn't followed" {
+  Fs.files["secret"] = []
+  file_details.make_symlink("../../secret", "orders/ann/logo.pdf")
+  expect read_afresh() == [:unusable("ann", "logo.pdf isn't an ordinary file")]
+}
+
+test "an order isn't used while one of its files is being written" {
+  upload = io.open_to_write("orders/ann/art.pdf")
+  expect read_afresh() == [:unusable("ann", "art.pdf is still being written")]
+  upload.close()
+  expect read_afresh()[0] is :complete(_)
+}
+
+test "an edit is noticed even if it keeps the file's size and modification time" {
+  var known = Digests.new()
+  long_ago = FileTime.from_seconds(1_000)
+  file_details.set_times("orders/ann/art.pdf", long_ago, long_ago)
+  _ = tasks.sleep(each(0s, 1m))
+  before = read_with(edit known)
+  known.forget_unused()
+  expect read_with(edit known) == before
+
+  file = io.open_to_write("orders/ann/art.pdf")
+  file.write_at(0, "FIRST")
+  file.close()
+  file_details.set_times("orders/ann/art.pdf", long_ago, long_ago)
+  expect read_with(edit known)[0] is :complete(order)
+    and order.artwork == [artwork("art.pdf", "FIRST")]
+}
