@@ -1,0 +1,60 @@
+// What one pass has to tell the studio, and the two files that say it.
+import io
+import time
+import ./paperwork
+import ./schedule { Decision }
+import ./workdays
+
+pub data Entry { run: Text, jobs: List<Text>, sheets: Int, last_day: Int, decision: Decision }
+
+pub data Report { today: time.Date, entries: List<Entry> = [], warnings: List<Text> = [] }
+
+fn Entry.lines(self) -> List<Text> {
+  [
+    "  {@run}",
+    "    {@sheets.with_noun("sheet", "sheets")} of {@jobs.join(", ")}",
+    "    start by {workdays.describe(@last_day)}: {@decision.reason}",
+  ]
+}
+
+fn section(title: Str, lines: [Text]) -> List<Text> {
+  var all: List<Text> = ["", title]
+  if lines.is_empty() { all.push("  nothing") } else { all.extend(lines) }
+  all
+}
+
+fn Report.status(self) -> Text {
+  (proposed, waiting) = (
+    @entries.filter(entry => entry.decision.is_proposed),
+    @entries.filter(entry => not entry.decision.is_proposed),
+  )
+
+  var lines: List<Text> = ["The plan on {@today}"]
+  if not @warnings.is_empty() {
+    lines.push("See WARNINGS.txt for {@warnings.size.with_noun("warning", "warnings")}.")
+  }
+
+  lines.append(section("Proposed", proposed.flat_map(entry => entry.lines())))
+  lines.append(section("Waiting", waiting.flat_map(entry => entry.lines())))
+  paperwork.safe_lines(lines)
+}
+
+pub fn Report.save(self, studio: Path) {
+  save_warnings(studio, @warnings)
+  save_if_changed("{studio}/STATUS.txt", @status())
+}
+
+// The file is only there while there's something to warn of, so that it stands out.
+pub fn save_warnings(studio: Path, warnings: [Text]) {
+  path: Path = "{studio}/WARNINGS.txt"
+  if not warnings.is_empty() {
+    save_if_changed(path, paperwork.safe_lines(warnings))
+  } else if io.exists(path) {
+    io.remove(path)
+  }
+}
+
+fn save_if_changed(path: Path, text: Str) {
+  before = io.read(path) catch io.Error { reason: :missing, .. } { [] }
+  if before != text.bytes { io.save(path, text) }
+}
