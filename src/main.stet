@@ -56,9 +56,16 @@ fn serve(studio: Path, press: Press, local: zone.Zone) -> u8 {
     }
   }
 
+  // The system releases the lock however this process ends, so it's never left stale.
+  _lock = io.Folder.open_or_create("{studio}/.pressruns")
+      .lock(0s) catch io.Error { reason: :busy, .. } {
+    return io.report(1, "pressruns: another copy is watching {studio.display()}")
+  }
+
   var known = Digests.new()
-  passes.replan(studio, press, local.to_local(Clock.now()).date, edit known).save(studio)
-  0
+  report = passes.replan(studio, press, local.to_local(Clock.now()).date, edit known)
+  report.save(studio)
+  if report.has_failure { 1 } else { 0 }
 }
 
 fn main() -> u8 {

@@ -1,4 +1,5 @@
 // These tests run the real main on a simulated machine, where it's Monday 2027-03-01.
+import io
 import server/scenarios {
   CommandResult, main_host, read_file, remove_file, run_command, write_file,
 }
@@ -80,5 +81,69 @@ test "a wrong option or folder is refused" {
     result = run_command("studio {wrong}")
     expect result.exit_code == 2 and result.stderr.contains(wrong.cut(' ').0)
     expect run_command("studio/orders").stderr.contains("needs the folders orders and printing")
+  })
+}
+
+// Does something in the studio's folder, as a person would.
+fn by_hand<R: Owned>(act: fn(io.Folder) -> R fails io.Error) -> R {
+  main_host().run_function(() => act(io.Folder.open_to_edit("studio")) catch e { panic("{e}") })
+}
+
+// The paths of the runs in a folder.
+fn runs_in(folder: Str) -> List<Text> {
+  names = by_hand(top => if top.exists(folder) { top.list_names(folder) } else { [] })
+  names.filter(name => not name.starts_with(".")).map(name => "{folder}/{name}")
+}
+
+// The jobs whose artwork is in each run in a folder, as in "ann+bo cy".
+fn jobs_in(folder: Str) -> Text {
+  runs_in(folder).map(run => by_hand(top => top.list_names("{run}/artwork")).join("+")).join(" ")
+}
+
+test "a run's folder has its ticket, its drawing and a copy of its artwork" {
+  with_studio(() => {
+    drop_order("ann")
+    write_file("studio/orders/ann/plates/black.pdf", "a plate")
+    replan()
+    [run] = runs_in("waiting") else panic("there's one run")
+    expect by_hand(top => top.list_names(run)) == ["artwork", "run.json", "sheet.svg", "ticket.txt"]
+    expect read_file("studio/{run}/artwork/ann/plates/black.pdf") == "a plate"
+    expect run_command("studio") == CommandResult {}
+  })
+}
+
+test "a run is replanned as orders come, change and go" {
+  with_studio(() => {
+    drop_order("ann")
+    replan()
+    drop_order("bo")
+    replan()
+    expect jobs_in("waiting") == "ann+bo"
+
+    drop_order("bo", note_text(inks: "red", due: "2027-03-02"))
+    write_file("studio/orders/ann/art.pdf", "revised")
+    replan()
+    expect jobs_in("waiting") == "ann" and jobs_in("proposed") == "bo"
+    expect read_file("studio/{runs_in("waiting")[0]}/artwork/ann/art.pdf") == "revised"
+
+    by_hand(top => top.remove_tree("orders/bo"))
+    remove_file("studio/orders/ann/note.txt")
+    replan()
+    expect jobs_in("waiting") == "" and jobs_in("proposed") == ""
+    expect runs_in(".pressruns/scratch") == []
+  })
+}
+
+test "a damaged run is made again, and other people's files are left alone" {
+  with_studio(() => {
+    drop_order("ann")
+    replan()
+    path = "studio/{runs_in("waiting")[0]}/{each("run.json", "sheet.svg", "artwork/ann/art.pdf")}"
+    whole = read_file(path)
+    if each(true, false) { remove_file(path) } else { write_file(path, "scribble") }
+    write_file("studio/proposed/lunch/menu.txt", "soup")
+    replan()
+    expect read_file(path) == whole and read_file("studio/proposed/lunch/menu.txt") == "soup"
+    expect warnings() == "\"proposed/lunch\" isn't a run, and has been left alone.\n"
   })
 }

@@ -1,9 +1,11 @@
 // One pass over the studio's folder: look at everything, plan, and make the folder match the plan.
 import io
+import printf
 import time
 import ./digests { Digests }
 import ./frozen { Record }
 import ./inbox
+import ./manifests { Found, RunMoved }
 import ./orders { Order, Reading }
 import ./paperwork
 import ./plans
@@ -11,16 +13,104 @@ import ./presses { Press }
 import ./reports { Entry, Report }
 import ./runs { Run }
 import ./schedule { Decision }
+import ./shelves { Shelf, Shelves }
+
+// How often a pass starts again because a run has moved, before it gives up.
+const max_attempts = 5
+
+type Pass { top: io.Folder, shelves: Shelves, press: Press, report: Report }
 
 pub fn replan(studio: Path, press: Press, today: time.Date, edit known: Digests) -> Report {
-  var report = Report { today }
   known.forget_unused()
-  top = io.Folder.open_to_read(studio)
-  readings = inbox.read_all(top.subfolder("orders"), edit known)
-  planned = plan_open_orders(press, Record.new(), readings, edit report.warnings)
-  decisions = schedule.decide(press, planned, [], today)
-  for at, run in planned { report.entries.push(entry_for(press, run, decisions[at])) }
-  report
+  for _ in 0..max_attempts {
+    var pass = Pass {
+      top: io.Folder.open_to_read(studio),
+      shelves: Shelves.open(studio),
+      press,
+      report: Report { today },
+    }
+
+    pass.run(edit known) catch RunMoved(_) { continue }
+    return take pass.report
+  }
+
+  fail io.error(studio, :changed)
+}
+
+fn Pass.run(edit self, edit known: Digests) {
+  offered = manifests.survey(@top, "waiting") + manifests.survey(@top, "proposed")
+  readings = inbox.read_all(@top.subfolder("orders"), edit known)
+  planned = plan_open_orders(@press, Record.new(), readings, edit @report.warnings)
+  decisions = schedule.decide(@press, planned, [], @report.today)
+  for at, run in planned { @report.entries.push(entry_for(@press, run, decisions[at])) }
+
+  // Old runs go before new ones come, so that a job is never on the shelves twice.
+  remaining = @withdraw_outdated(offered, edit known)
+  for at, run in planned {
+    @shelve(run, if decisions[at].is_proposed { :proposed } else { :waiting }, remaining)
+  }
+
+  @shelves.clear_scratch() catch e { @report.add_failure("Old runs can't be deleted: {e}.") }
+}
+
+// Withdraws each run that isn't a whole copy of a planned one, and returns the runs that are left.
+fn Pass.withdraw_outdated(edit self, offered: [Found], edit known: Digests) -> List<Found> {
+  planned = Set.of(@report.entries.map(entry => entry.run))
+  var remaining = List<Found>()
+  for found in offered {
+    if found.manifest is none and not planned.has(found.name) {
+      @report.warnings.push("\"{found.path()}\" isn't a run, and has been left alone.")
+      continue
+    }
+
+    is_current = planned.has(found.name)
+      and found.manifest?.name == found.name
+      and not remaining.any(other => other.name == found.name)
+      and found.damaged_file(@top, edit known) is none
+    if is_current or not @withdraw(found) { remaining.push(found) }
+  }
+
+  remaining
+}
+
+fn Pass.withdraw(edit self, found: Found) -> Bool {
+  @shelves.withdraw(found) catch io.Error(e) {
+    @report.add_failure(
+      "Don't print \"{found.path()}\". It's out of date, but can't be removed: {e}."
+    )
+    return false
+  }
+
+  announce("withdrawn", found.name)
+  true
+}
+
+// One run's failure, as when its artwork fills the disk, doesn't hold up the others.
+fn Pass.shelve(edit self, run: Run, shelf: Shelf, remaining: [Found]) {
+  name = paperwork.name(@press, run)
+  {
+    if remaining.first_where(found => found.name == name) is some(found) {
+      if found.folder == shelf.name { return }
+      @shelves.move(found, shelf)
+    } else if remaining.first_where(found => shares_a_job(found, run)) is some(found) {
+      return @report.add_failure("Run \"{name}\" is held up until \"{found.path()}\" is removed.")
+    } else {
+      @shelves.publish(@top, @press, run, shelf)
+    }
+  } catch io.Error(e) {
+    return @report.add_failure("Run \"{name}\" can't be put in {shelf.name}/: {e}.")
+  }
+
+  announce(shelf.name, name)
+}
+
+fn shares_a_job(found: Found, run: Run) -> Bool {
+  manifest = found.manifest else return false
+  manifest.jobs.any(old_job => run.jobs.any(job => job.name == old_job.name))
+}
+
+fn announce(event: Str, run: Str) {
+  Console.print("{event}: {printf.replace_control_chars(run)}")
 }
 
 // Returns the runs for the orders that aren't frozen, with the most urgent first.

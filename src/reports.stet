@@ -7,7 +7,17 @@ import ./workdays
 
 pub data Entry { run: Text, jobs: List<Text>, sheets: Int, last_day: Int, decision: Decision }
 
-pub data Report { today: time.Date, entries: List<Entry> = [], warnings: List<Text> = [] }
+pub data Report {
+  today: time.Date,
+  entries: List<Entry> = [],
+  warnings: List<Text> = [],
+  has_failure: Bool = false,  // the folders don't match the plan, and a warning says where
+}
+
+pub fn Report.add_failure(edit self, warning: Str) {
+  @warnings.push(warning)
+  @has_failure = true
+}
 
 fn Entry.lines(self) -> List<Text> {
   [
