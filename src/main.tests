@@ -38,6 +38,9 @@ test "the status says which runs are proposed and which wait, and why" {
     expect without_digests(status()) == """
       The plan on 2027-03-01
 
+      Printing
+        nothing
+
       Proposed
         2027-03-01 red on cotton
           22 sheets of cy
@@ -145,5 +148,133 @@ test "a damaged run is made again, and other people's files are left alone" {
     replan()
     expect read_file(path) == whole and read_file("studio/proposed/lunch/menu.txt") == "soup"
     expect warnings() == "\"proposed/lunch\" isn't a run, and has been left alone.\n"
+  })
+}
+
+// Drags a run into a folder, and returns its new path.
+fn drag(run: Str, folder: Str) -> Text {
+  target = "{folder}/{run.cut_last('/').1 else run}"
+  by_hand(top => {
+    top.make_folders(folder)
+    top.rename_new(run, target)
+  })
+
+  target
+}
+
+// Each file below a folder, with its contents.
+fn contents(folder: Str) -> List<(Text, Text)> {
+  by_hand(top => {
+    files = top.walk(folder, _ => true).filter(entry => entry.stat.kind is :file)
+    files.map(entry => (entry.name, top.read_text("{folder}/{entry.name}")))
+  })
+}
+
+// Returns the path of a run of ann's and bo's jobs, which the watcher has yet to see in printing/.
+fn take_a_run() -> Text {
+  drop_order("ann")
+  drop_order("bo")
+  replan()
+  drag(runs_in("waiting")[0], "printing")
+}
+
+test "a frozen run stays as it is, and later edits get warnings" {
+  with_studio(() => {
+    run = take_a_run()
+    before = contents("printing")
+    if each(true, false) { replan() }
+    expect warnings() == ""
+
+    drop_order("ann", note_text(quantity: 900))
+    by_hand(top => top.remove_tree("orders/bo"))
+    drop_order("cy")
+    replan("--sheet 18x12in")
+    expect contents("printing") == before
+    expect jobs_in("proposed") == "cy" and jobs_in("waiting") == ""
+    expect status().contains("Printing\n  2027-03-17 black on cotton")
+    [gone, edited] = warnings().lines() else panic("there are two warnings")
+    expect gone == "Order \"bo\" is gone from orders/, but is still in \"{run}\"."
+    expect edited.contains("\"ann\" was edited") and edited.contains("was 500 and is now 900")
+
+    drop_order("ann")
+    drop_order("bo")
+    replan()
+    expect warnings() == ""
+  })
+}
+
+test "a job stays printed when its run is renamed, filed or deleted" {
+  with_studio(() => {
+    run = take_a_run()
+    match each(0..3) {
+      0 => by_hand(top => top.rename(run, "printing/Monday"))
+      1 => _ = drag(run, "done")
+      else => {
+        replan()
+        by_hand(top => top.remove_tree(run))
+      }
+    }
+
+    replan()
+    expect jobs_in("proposed") == "" and jobs_in("waiting") == "" and warnings() == ""
+  })
+}
+
+test "a frozen run that's dragged back is neither changed nor replanned" {
+  with_studio(() => {
+    run = take_a_run()
+    replan()
+    back = drag(run, "proposed")
+    before = contents("proposed")
+    drop_order("ann", note_text(quantity: 900))
+    replan()
+    expect contents("proposed") == before and jobs_in("waiting") == ""
+    expect warnings().contains("\"{back}\" is frozen, and stays so.")
+  })
+}
+
+test "a run that's copied into printing/ is withdrawn once the copy is whole" {
+  with_studio(() => {
+    drop_order("ann")
+    replan()
+    files = contents("waiting")
+    for (name, text) in files.reversed() {
+      expect jobs_in("waiting") == "ann"
+      write_file("studio/printing/{name}", text)
+      replan()
+    }
+
+    expect jobs_in("waiting") == "" and jobs_in("proposed") == "" and warnings() == ""
+
+    for (name, text) in files { write_file("studio/printing/copy of {name}", text) }
+    replan()
+    expect warnings().contains("are the same run. Print only one.")
+  })
+}
+
+test "an old run that turns up in printing/ doesn't take a job from a frozen one" {
+  with_studio(() => {
+    stray = drag(take_a_run(), "desk")
+    drop_order("bo", note_text(inks: "red"))
+    replan()
+    _ = drag(runs_in("waiting")[0], "printing")
+    replan()
+    run = drag(stray, "printing")
+    replan()
+    expect warnings().contains("\"{run}\" would print \"ann\" twice")
+    expect warnings().contains("inks was black and is now red")
+    expect jobs_in("waiting") == "" and jobs_in("proposed") == ""
+  })
+}
+
+test "a damaged record stops the planning, and is kept" {
+  with_studio(() => {
+    run = take_a_run()
+    replan()
+    by_hand(top => top.remove_tree(run))
+    write_file("studio/.pressruns/frozen.json", "\{\"jobs\":")
+    result = run_command("studio")
+    expect result.exit_code == 1 and result.stderr.contains("frozen.json is damaged")
+    expect jobs_in("waiting") == "" and read_file("studio/.pressruns/frozen.json") == "\{\"jobs\":"
   })
 }

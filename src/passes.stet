@@ -10,6 +10,7 @@ import ./orders { Order, Reading }
 import ./paperwork
 import ./plans
 import ./presses { Press }
+import ./printing { Taken }
 import ./reports { Entry, Report }
 import ./runs { Run }
 import ./schedule { Decision }
@@ -30,22 +31,28 @@ pub fn replan(studio: Path, press: Press, today: time.Date, edit known: Digests)
       report: Report { today },
     }
 
-    pass.run(edit known) catch RunMoved(_) { continue }
+    pass.run(studio, edit known) catch RunMoved(_) { continue }
     return take pass.report
   }
 
   fail io.error(studio, :changed)
 }
 
-fn Pass.run(edit self, edit known: Digests) {
+fn Pass.run(edit self, studio: Path, edit known: Digests) {
+  // The folders are read in the order that runs move through them, so a moving run isn't missed.
   offered = manifests.survey(@top, "waiting") + manifests.survey(@top, "proposed")
+  taken = printing.freeze(studio, @top)
+  for name in taken.newly_frozen { announce("frozen", name) }
+  @report.printing = taken.names_in_printing()
+
   readings = inbox.read_all(@top.subfolder("orders"), edit known)
-  planned = plan_open_orders(@press, Record.new(), readings, edit @report.warnings)
-  decisions = schedule.decide(@press, planned, [], @report.today)
+  @report.warnings.append(taken.warnings(readings, @top, edit known))
+  planned = plan_open_orders(@press, taken.record, readings, edit @report.warnings)
+  decisions = schedule.decide(@press, planned, taken.inks_on_press(), @report.today)
   for at, run in planned { @report.entries.push(entry_for(@press, run, decisions[at])) }
 
   // Old runs go before new ones come, so that a job is never on the shelves twice.
-  remaining = @withdraw_outdated(offered, edit known)
+  remaining = @withdraw_outdated(offered, taken, edit known)
   for at, run in planned {
     @shelve(run, if decisions[at].is_proposed { :proposed } else { :waiting }, remaining)
   }
@@ -54,12 +61,24 @@ fn Pass.run(edit self, edit known: Digests) {
 }
 
 // Withdraws each run that isn't a whole copy of a planned one, and returns the runs that are left.
-fn Pass.withdraw_outdated(edit self, offered: [Found], edit known: Digests) -> List<Found> {
+fn Pass.withdraw_outdated(
+  edit self,
+  offered: [Found],
+  taken: Taken,
+  edit known: Digests,
+) -> List<Found> {
   planned = Set.of(@report.entries.map(entry => entry.run))
   var remaining = List<Found>()
   for found in offered {
     if found.manifest is none and not planned.has(found.name) {
       @report.warnings.push("\"{found.path()}\" isn't a run, and has been left alone.")
+      continue
+    }
+
+    if taken.is_frozen(found) and not taken.has_whole_copy(found, @top, edit known) {
+      @report.warnings.push(
+        "\"{found.path()}\" is frozen, and stays so. Move it to printing/ or done/."
+      )
       continue
     }
 

@@ -9,6 +9,7 @@ pub data Entry { run: Text, jobs: List<Text>, sheets: Int, last_day: Int, decisi
 
 pub data Report {
   today: time.Date,
+  printing: List<Text> = [],
   entries: List<Entry> = [],
   warnings: List<Text> = [],
   has_failure: Bool = false,  // the folders don't match the plan, and a warning says where
@@ -44,6 +45,7 @@ fn Report.status(self) -> Text {
     lines.push("See WARNINGS.txt for {@warnings.size.with_noun("warning", "warnings")}.")
   }
 
+  lines.append(section("Printing", @printing.map(name => "  {name}")))
   lines.append(section("Proposed", proposed.flat_map(entry => entry.lines())))
   lines.append(section("Waiting", waiting.flat_map(entry => entry.lines())))
   paperwork.safe_lines(lines)

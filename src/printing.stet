@@ -1,0 +1,106 @@
+// The runs that the printer has taken, in printing/ and done/. Those folders are only ever read.
+import io
+import json
+import ./digests { Digests }
+import ./frozen { Record }
+import ./manifests { Found }
+import ./notes { Inks }
+import ./orders { Reading }
+
+pub type Taken {
+  printing: List<Found>,
+  done: List<Found>,
+  pub readonly record: Record,
+  pub readonly newly_frozen: List<Text>,
+}
+
+// Looks at what the printer has, and saves any new run's jobs in the record.
+pub fn freeze(studio: Path, top: io.Folder) -> Taken {
+  printing = manifests.survey(top, "printing")
+  done = manifests.survey(top, "done")
+  path: Path = "{studio}/.pressruns/frozen.json"
+  var record = load_record(path), newly_frozen = List<Text>()
+  for found in done + printing {
+    manifest = found.manifest else continue
+    if record.freeze(manifest.name, manifest.jobs) { newly_frozen.push(manifest.name) }
+  }
+
+  if not newly_frozen.is_empty() { io.save(path, json.encode(record)) }
+  Taken { printing, done, record, newly_frozen }
+}
+
+// A damaged record stops the planning, since without it printed jobs would be proposed again.
+fn load_record(path: Path) -> Record {
+  saved = io.read(path) catch io.Error { reason: :missing, .. } { return Record.new() }
+  json.decode_saved<Record>(saved) catch e { fail DamagedRecord { reason: "{e}" } }
+}
+
+pub data DamagedRecord { reason: Text }
+
+pub DamagedRecord is Shown {
+  fn text(self) -> LogLine { ".pressruns/frozen.json is damaged: {@reason}" }
+}
+
+pub fn Taken.inks_on_press(self) -> List<Inks> {
+  @printing.filter_map(found => found.manifest?.jobs.first()?.note.inks)
+}
+
+pub fn Taken.names_in_printing(self) -> List<Text> {
+  @printing.filter(found => found.manifest is not none).map(found => found.name)
+}
+
+pub fn Taken.is_frozen(self, found: Found) -> Bool {
+  manifest = found.manifest else return false
+  manifest.jobs.any(job => @record.run_of(job.name) == manifest.name)
+}
+
+// A drag between two disks, or with Ctrl held, copies a run. Its original is needed until then.
+pub fn Taken.has_whole_copy(self, original: Found, top: io.Folder, edit known: Digests) -> Bool {
+  for found in @printing + @done {
+    if found.manifest == original.manifest and found.damaged_file(top, edit known) is none {
+      return true
+    }
+  }
+
+  false
+}
+
+// What the printer should know of the runs in printing/, apart from edits to their orders.
+pub fn Taken.warnings(
+  self,
+  readings: [Reading],
+  top: io.Folder,
+  edit known: Digests,
+) -> List<Text> {
+  order_names = Set.of(readings.map(reading => reading.name()))
+  var warnings = List<Text>(), first_paths = Map<Text, Text>()
+  for found in @printing {
+    path = found.path()
+    manifest = found.manifest else {
+      warnings.push("\"{path}\" has no readable {manifests.file_name}, so it freezes nothing.")
+      continue
+    }
+
+    if first_paths.get(manifest.name) is some(first) {
+      warnings.push("\"{path}\" and \"{first}\" are the same run. Print only one.")
+      continue
+    }
+
+    first_paths[manifest.name] = path
+    if found.damaged_file(top, edit known) is some(file) {
+      warnings.push("\"{path}\" isn't as it was proposed: {file} is missing or has changed.")
+    }
+
+    for job in manifest.jobs {
+      if @record.run_of(job.name) is some(run) and run != manifest.name {
+        warnings.push(
+          "\"{path}\" would print \"{job.name}\" twice: that job belongs to run \"{run}\"."
+        )
+      } else if not order_names.has(job.name) {
+        warnings.push("Order \"{job.name}\" is gone from orders/, but is still in \"{path}\".")
+      }
+    }
+  }
+
+  warnings
+}
