@@ -1,20 +1,21 @@
 // pressruns STUDIO [OPTIONS]
 //
-// Gathers the orders in STUDIO/orders into press runs.
+// Watches STUDIO/orders, and gathers the orders into press runs until the printer drags a run into
+// STUDIO/printing.
 import cli
 import io
 import system
 import zone
-import ./digests { Digests }
 import ./layouts { Sheet }
 import ./lengths
 import ./notes { Quantity }
-import ./passes
 import ./presses { Days, Press }
+import ./watcher { Watcher }
 
 // Gathers print jobs that share paper and ink onto common sheets.
 data Options {
   studio: cli.File,                  // the folder that has orders/ and printing/ in it
+  once: Bool,                        // plan once and exit, without watching
   sheet: Text = "450x320mm",         // the size of a press sheet
   margin: Text = "10mm",             // the blank edge on each side of a sheet
   gap: Text = "6mm",                 // the space between two pieces
@@ -49,7 +50,7 @@ fn Options.press(self) -> Press {
   }
 }
 
-fn serve(studio: Path, press: Press, local: zone.Zone) -> u8 {
+fn serve(studio: Path, press: Press, local: zone.Zone, is_once: Bool) -> u8 {
   for name in ["orders", "printing"] {
     if io.stat("{studio}/{name}")?.kind != :folder {
       return io.report(2, "pressruns: {studio.display()} needs the folders orders and printing")
@@ -62,15 +63,20 @@ fn serve(studio: Path, press: Press, local: zone.Zone) -> u8 {
     return io.report(1, "pressruns: another copy is watching {studio.display()}")
   }
 
-  var known = Digests.new()
-  report = passes.replan(studio, press, local.to_local(Clock.now()).date, edit known)
-  report.save(studio)
-  if report.has_failure { 1 } else { 0 }
+  var planner = Watcher.new(studio, press, local)
+  if is_once {
+    return if planner.replan() { 0 } else { 1 }
+  }
+
+  planner.watch()
+  0
 }
 
 fn main() -> u8 {
   options = cli.read<Options>(program) catch e { return cli.report(e) }
   press = options.press() catch e { return cli.report(e) }
   local = zone.local(system.time_zone()) catch e { return io.report(2, "pressruns: {e}") }
-  serve(options.studio.path(), press, local) catch e { io.report(1, "pressruns: {e}") }
+  serve(options.studio.path(), press, local, options.once) catch e {
+    io.report(1, "pressruns: {e}")
+  }
 }

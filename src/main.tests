@@ -1,7 +1,8 @@
 // These tests run the real main on a simulated machine, where it's Monday 2027-03-01.
 import io
 import server/scenarios {
-  CommandResult, main_host, read_file, remove_file, run_command, write_file,
+  CommandResult, main_host, move_clock, read_file, remove_file, run_command, start_command, wait,
+  write_file,
 }
 import ./samples { note_text }
 
@@ -17,7 +18,7 @@ fn drop_order(name: Str, note: Str = note_text()) {
   write_file("studio/orders/{name}/note.txt", note)
 }
 
-fn replan(options: Str = "") { expect run_command("studio {options}").exit_code == 0 }
+fn replan(options: Str = "") { expect run_command("studio --once {options}").exit_code == 0 }
 
 fn status() -> Text { read_file("studio/STATUS.txt") else "" }
 fn warnings() -> Text { read_file("studio/WARNINGS.txt") else "" }
@@ -81,7 +82,7 @@ test "today is the studio's own day" {
 test "a wrong option or folder is refused" {
   with_studio(() => {
     wrong = each("--sheet big", "--margin 10", "--margin 16cm", "--gap x", "--sheets-per-day 0")
-    result = run_command("studio {wrong}")
+    result = run_command("studio --once {wrong}")
     expect result.exit_code == 2 and result.stderr.contains(wrong.cut(' ').0)
     expect run_command("studio/orders").stderr.contains("needs the folders orders and printing")
   })
@@ -111,7 +112,7 @@ test "a run's folder has its ticket, its drawing and a copy of its artwork" {
     [run] = runs_in("waiting") else panic("there's one run")
     expect by_hand(top => top.list_names(run)) == ["artwork", "run.json", "sheet.svg", "ticket.txt"]
     expect read_file("studio/{run}/artwork/ann/plates/black.pdf") == "a plate"
-    expect run_command("studio") == CommandResult {}
+    expect run_command("studio --once") == CommandResult {}
   })
 }
 
@@ -273,8 +274,81 @@ test "a damaged record stops the planning, and is kept" {
     replan()
     by_hand(top => top.remove_tree(run))
     write_file("studio/.pressruns/frozen.json", "\{\"jobs\":")
-    result = run_command("studio")
+    result = run_command("studio --once")
     expect result.exit_code == 1 and result.stderr.contains("frozen.json is damaged")
     expect jobs_in("waiting") == "" and read_file("studio/.pressruns/frozen.json") == "\{\"jobs\":"
+  })
+}
+
+test "the watcher replans and freezes as the folder changes, and logs each warning once" {
+  with_studio(() => {
+    process = start_command("studio")
+    wait(10s)
+    drop_order("ann", note_text(due: "2027-03-03"))
+    wait(2s)
+    expect jobs_in("proposed") == "ann"
+    drop_order("bo")
+    wait(2s)
+    expect jobs_in("proposed") == "ann+bo"
+
+    name = drag(runs_in("proposed")[0], "printing").trim_prefix("printing/")
+    wait(2s)
+    expect process.stdout().ends_with("proposed: {name}\nfrozen: {name}\n")
+    write_file("studio/orders/bo/art.pdf", "revised")
+    wait(2s)
+    expect warnings().contains("art.pdf changed")
+    wait(3m)
+    expect process.stderr() == "warning: {warnings()}"
+  })
+}
+
+test "a waiting run is proposed on its last day, though nothing in the folder changes" {
+  with_studio(() => {
+    drop_order("ann")
+    _ = start_command("studio")
+    wait(10s)
+    move_clock(24h * 15 + 14h + 50m)  // It's 23:50 on the day before.
+    wait(8m)
+    expect jobs_in("waiting") == "ann"
+    wait(4m)
+    expect jobs_in("waiting") == "" and jobs_in("proposed") == "ann"
+  })
+}
+
+test "an upload that never pauses doesn't hold up other orders" {
+  with_studio(() => {
+    _ = start_command("studio")
+    wait(10s)
+    drop_order("ann")
+    for part in 0..30 {
+      write_file("studio/orders/bo/art.pdf", "part {part}")
+      wait(200ms)
+    }
+
+    expect jobs_in("waiting") == "ann"
+  })
+}
+
+test "the watcher outlasts a full disk" {
+  with_studio(() => {
+    drop_order("ann")
+    main_host().edit_disk(disk => disk.free_bytes = 0)
+    process = start_command("studio")
+    wait(10s)
+    expect jobs_in("waiting") == "" and process.stderr().contains("planning failed")
+    main_host().edit_disk(disk => disk.free_bytes = 1_000_000)
+    wait(1m)
+    expect jobs_in("waiting") == "ann" and warnings() == ""
+  })
+}
+
+test "a second copy refuses to start, and the first stops if its folder is moved" {
+  with_studio(() => {
+    first = start_command("studio")
+    wait(1s)
+    second = run_command("studio --once")
+    expect second.exit_code == 1 and second.stderr.contains("another copy is watching")
+    main_host().run_function(() => io.rename("studio", "elsewhere") catch e { panic("{e}") })
+    expect first.wait_for_exit(10s) == 1
   })
 }

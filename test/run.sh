@@ -14,6 +14,6 @@ mkdir -p studio/orders studio/printing
 order ann black 500 "$(date +%F)"
 order bo black 250 2999-01-01
 order cy black many 2999-01-01
-"$PROGRAM" studio
+"$PROGRAM" studio --once
 grep -q '34 sheets of ann, bo' studio/STATUS.txt
 grep -q '"cy" can.t be planned' studio/WARNINGS.txt
