@@ -1,8 +1,10 @@
 // These tests run the real main on a simulated machine, where it's Monday 2027-03-01.
+import file_details
 import io
+import sim
 import server/scenarios {
-  CommandResult, main_host, move_clock, read_file, remove_file, run_command, start_command, wait,
-  write_file,
+  CommandResult, main_host, move_clock, power_loss, read_file, remove_file, run_command,
+  start_command, wait, write_file,
 }
 import ./samples { note_text }
 
@@ -350,5 +352,112 @@ test "a second copy refuses to start, and the first stops if its folder is moved
     expect second.exit_code == 1 and second.stderr.contains("another copy is watching")
     main_host().run_function(() => io.rename("studio", "elsewhere") catch e { panic("{e}") })
     expect first.wait_for_exit(10s) == 1
+  })
+}
+
+// Leaves a proposed run of ann's job that the next pass has to replace, and returns its path.
+fn outdated_proposal() -> Text {
+  drop_order("ann", note_text(due: "2027-03-03"))
+  replan()
+  drop_order("bo")
+  runs_in("proposed")[0]
+}
+
+// The jobs that the printer could print or has taken, with a job named once for each of its runs.
+fn all_jobs() -> List<Text> {
+  everywhere = ["waiting", "proposed", "printing"].map(folder => jobs_in(folder)).join(" ")
+  everywhere.replace("+", " ").words().map(name => Text(name)).sorted()
+}
+
+const max_operations = 400
+
+test "whenever the printer drags a run during a pass, it's whole, and no job is in two runs" {
+  set_time_limit(120s)
+  with_studio(() => {
+    run = outdated_proposal()
+    before = contents(run)
+    operation = each(1..=max_operations)
+    (result, dragged) = sim.pause_at_file_operation(
+      operation,
+      1m,
+      () => run_command("studio --once"),
+      _ => if runs_in("proposed").has(run) { some(drag(run, "printing")) } else { none },
+    )
+
+    if operation == max_operations { expect dragged is none }  // So no operation was left out.
+    expect result.exit_code == 0 and all_jobs() == ["ann", "bo"]
+    if dragged is some(some(path)) {
+      expect contents(path) == before and jobs_in("proposed") == "bo"
+    } else {
+      expect jobs_in("proposed") == "ann+bo"
+    }
+  })
+}
+
+test "whenever a client revises artwork during a pass, a run has what its manifest says" {
+  set_time_limit(120s)
+  with_studio(() => {
+    _ = outdated_proposal()
+    operation = each(1..=max_operations)
+    (_, revised) = sim.pause_at_file_operation(
+      operation,
+      1m,
+      () => run_command("studio --once"),
+      _ => write_file("studio/orders/bo/art.pdf", "revised"),
+    )
+
+    if operation == max_operations { expect revised is none }
+    taken = runs_in("proposed").map(run => drag(run, "printing"))
+    replan()
+    expect all_jobs() == ["ann", "bo"] and not warnings().contains("isn't as it was proposed")
+    is_stale = revised is not none
+      and taken.any(run => read_file("studio/{run}/artwork/bo/art.pdf") == "artwork for bo")
+    expect warnings().contains("art.pdf changed") == is_stale
+  })
+}
+
+test "whatever fails, no job is in two runs, every run is whole, and the next pass finishes" {
+  set_time_limit(120s)
+  with_studio(() => {
+    drop_order("cy", note_text(inks: "red"))
+    _ = outdated_proposal()
+    taken = drag(runs_in("waiting")[0], "printing")
+    frozen = contents("printing")
+
+    exit_code = simulate(() => run_command("studio --once").exit_code)
+
+    expect contents("printing") == frozen
+    expect jobs_in("proposed") is "" | "ann" | "ann+bo"
+
+    // Bo's job only waits if ann's, which hurries it, couldn't be read.
+    expect jobs_in("waiting") == "" or (jobs_in("waiting") == "bo" and jobs_in("proposed") == "")
+    if exit_code == 0 {
+      for job in ["ann", "bo"] {
+        expect all_jobs().has(job) != warnings().contains("Order \"{job}\" can't be planned")
+      }
+    }
+
+    for run in runs_in("proposed") {
+      expect read_file("studio/{run}/artwork/ann/art.pdf") == "artwork for ann"
+      expect read_file("studio/{run}/run.json")?.ends_with("}") == true
+    }
+
+    replan()
+    expect jobs_in("proposed") == "ann+bo" and warnings() == ""
+    by_hand(top => top.remove_tree(taken))
+    power_loss()
+    replan()
+    expect all_jobs() == ["ann", "bo"]
+  })
+}
+
+test "a run that can't be withdrawn holds up only the runs that share its jobs" {
+  with_studio(() => {
+    run = outdated_proposal()
+    drop_order("cy", note_text(inks: "red"))
+    by_hand(top => file_details.set_metadata(top, "proposed", mode: 0o555))
+    expect run_command("studio --once").exit_code == 1
+    expect all_jobs() == ["ann", "cy"]
+    expect warnings().contains("Don't print \"{run}\"")
   })
 }

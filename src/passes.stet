@@ -52,6 +52,7 @@ fn Pass.run(edit self, studio: Path, edit known: Digests) {
   for at, run in planned { @report.entries.push(entry_for(@press, run, decisions[at])) }
 
   // Old runs go before new ones come, so that a job is never on the shelves twice.
+  @shelves.sync()
   remaining = @withdraw_outdated(offered, taken, edit known)
   for at, run in planned {
     @shelve(run, if decisions[at].is_proposed { :proposed } else { :waiting }, remaining)

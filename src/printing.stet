@@ -25,7 +25,8 @@ pub fn freeze(studio: Path, top: io.Folder) -> Taken {
     if record.freeze(manifest.name, manifest.jobs) { newly_frozen.push(manifest.name) }
   }
 
-  if not newly_frozen.is_empty() { io.save(path, json.encode(record)) }
+  // The last pass may have been cut short before its save was durable.
+  if newly_frozen.is_empty() { io.sync_parent(path) } else { io.save(path, json.encode(record)) }
   Taken { printing, done, record, newly_frozen }
 }
 

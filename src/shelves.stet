@@ -47,6 +47,11 @@ pub fn Shelves.withdraw(self, found: Found) {
   @take_out(found, @scratch)
 }
 
+// A pass that was cut short may have left a rename that a power cut would still undo.
+pub fn Shelves.sync(self) {
+  for shelf in Shelf.all { @folder(shelf).sync() }
+}
+
 pub fn Shelves.clear_scratch(self) {
   for name in @scratch.list_names() { @scratch.remove_tree(name, durable: false) }
 }
