@@ -1,6 +1,16 @@
 #!/bin/sh
-# Tests the built program, $PROGRAM, on a real disk. It runs in an empty folder.
+# Tests the built program, $PROGRAM, with a real disk, watch and signal. It runs in an empty folder.
 set -eu
+
+# wait_for TEST...: waits up to twenty seconds for the test to pass.
+wait_for() {
+  for _ in $(seq 200); do
+    if "$@"; then return; fi
+    sleep 0.1
+  done
+  echo "still not true: $*"
+  exit 1
+}
 
 # order NAME INKS QUANTITY DUE
 order() {
@@ -10,10 +20,54 @@ order() {
     > "studio/orders/$1/note.txt"
 }
 
+says() { grep -qs -- "$2" "studio/$1"; }
+fingerprint() { find studio/printing -mindepth 1 -printf '%p %i %s %C@\n' | sort; }
+
 mkdir -p studio/orders studio/printing
-order ann black 500 "$(date +%F)"
+"$PROGRAM" studio > log 2>&1 &
+watcher=$!
+trap 'kill $watcher 2> /dev/null || true' EXIT
+wait_for test -e studio/STATUS.txt
+if "$PROGRAM" studio --once; then echo "a second copy started"; exit 1; fi
+
+# A job with time to spare waits, until an urgent one joins it.
 order bo black 250 2999-01-01
-order cy black many 2999-01-01
+wait_for says STATUS.txt 'room and time'
+order ann black 500 "$(date +%F)"
+wait_for says STATUS.txt '34 sheets of ann, bo'
+test -z "$(ls studio/waiting)"
+
+# An upload isn't planned until it's closed, and a named pipe doesn't hang the watcher.
+exec 3> upload.pdf
+order cy red 100 2999-01-01
+mv upload.pdf studio/orders/cy/
+order di red 100 2999-01-01
+mkfifo studio/orders/di/pipe
+wait_for says WARNINGS.txt 'upload.pdf is still being written'
+wait_for says WARNINGS.txt "pipe isn't an ordinary file"
+exec 3>&-
+rm studio/orders/di/pipe
+wait_for says STATUS.txt 'of cy, di'
+
+# The printer takes the run. Then a client overwrites the artwork, keeping its size and its time.
+mv studio/proposed/* studio/printing/
+before=$(fingerprint)
+wait_for grep -q '^frozen: ' log
+echo "ARTWORK FOR ANN" > revised.pdf
+touch -r studio/orders/ann/art.pdf revised.pdf
+cp -p revised.pdf studio/orders/ann/art.pdf
+wait_for says WARNINGS.txt '"ann" was edited.*art.pdf changed'
+test "$(fingerprint)" = "$before"
+grep -q 'artwork for ann' studio/printing/*/artwork/ann/art.pdf
+
+kill -TERM $watcher
+status=0
+wait $watcher || status=$?
+trap - EXIT
+test $status = 143  # This is how the shell reports SIGTERM.
+
+# The jobs stay printed after their run is thrown away.
+rm -r studio/printing/*
 "$PROGRAM" studio --once
-grep -q '34 sheets of ann, bo' studio/STATUS.txt
-grep -q '"cy" can.t be planned' studio/WARNINGS.txt
+test -z "$(ls studio/proposed)"
+test "$(ls studio/waiting/*/artwork | xargs)" = "cy di"
