@@ -18,3 +18,32 @@ SPEC.md is a brief, so these were decided without the owner.
 4. No job is held for a better grouping beyond its last day to start.
 5. No order is overlooked: it's in a run, or a warning says why it isn't.
 6. Every job gets the paper, inks and size that it asked for, and at least its quantity.
+
+## Other rules
+- Each ink takes a working day for every `--sheets-per-day` sheets, or part of that. The work ends
+  on the working day before the due date. "Today" is in the machine's time zone.
+- Jobs share a sheet only if that takes at most 100 sheets more than printing them apart, and they
+  need the same number of days. Those that are due first are placed first.
+- A sheet is full when it couldn't take another piece as small as its smallest, even with just one
+  piece for each job.
+- A ticket's count of sheets has no allowance for spoilage. Bleed has to fit in the gap.
+- Names of papers and inks ignore case and extra spaces. A note that gives a field twice is refused.
+- A piece's sides are at least 10 mm, and a quantity is at most a billion. Names of sizes, such as
+  A7, are refused, since they differ between countries.
+- An order is taken out of its run, with a warning, while its note is wrong, it has no artwork, it
+  has a link or a pipe in it, or one of its files is unreadable or open for writing.
+- Names that start with a dot or end in `~` are ignored, as are Thumbs.db and desktop.ini.
+- An order with the same note and artwork as a frozen job is taken for that job under a new name. It
+  gets a warning and isn't planned. With a new name and any change, it's a new job.
+- Removing a frozen job's order gets a warning only while its run is in printing/.
+- A run may be copied into printing/, or renamed there. A copy's original is withdrawn once the copy
+  is whole. A frozen run that's dragged back to proposed/ or waiting/ is left there, with a warning.
+- If an old run turns up in printing/ with a job that another run has frozen, that job stays with the
+  first run and the printer is warned. The old run's other jobs are frozen with it.
+- A run that's deleted from printing/ before the watcher has seen it there is proposed again.
+- If .pressruns/frozen.json is damaged, planning stops with a warning. If it's missing, it's made
+  again from printing/ and done/.
+- The watcher replans after half a second of quiet, or five seconds of constant change, and once a
+  minute in any case. So a run is proposed within about a minute of the start of its last day.
+- `--once` exits with 1 if the folders couldn't be made to match the plan. A warning about an order
+  doesn't change the exit code. A wrong option or a missing orders/ or printing/ exits with 2.
