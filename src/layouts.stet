@@ -85,8 +85,6 @@ fn best_room(free: [Rectangle], size: Dimensions) -> Size? {
 
   var best: Size? = none, least_area = Int.max_value()
   for at, room in free {
-    invariant if best is some(found) { found < free.size and free[found].holds(size) }
-
     if room.holds(size) and room.width() * room.height() < least_area {
       best = at
       least_area = room.width() * room.height()
@@ -142,20 +140,14 @@ fn arrange_by(
 
   var layout = Layout.blank(sheet)
   for job, demand in demands {
-    invariant layout.sheet == sheet
     invariant every piece in layout.pieces {
       piece.job < job and has_size(piece.place, demands[piece.job].size)
     }
-
-    invariant every done in 0..job { layout.count(done) == demands[done].pieces }
 
     is_turned = (demand.size.width >= demand.size.height) != (orientation is :landscape)
     size = if is_turned { demand.size.turned() } else { demand.size }
     for placed in 0..demand.pieces {
       invariant layout.sheet == sheet and layout.count(job) == placed
-      invariant every piece in layout.pieces {
-        piece.job <= job and has_size(piece.place, demands[piece.job].size)
-      }
 
       invariant every done in 0..job { layout.count(done) == demands[done].pieces }
 

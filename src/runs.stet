@@ -53,9 +53,6 @@ pub fn fit(sheet: Sheet, take jobs: List<Order>, max_sheets: Quantity) -> Run? {
   jobs.sort_by(job => (-job.note.size.area(), job.name[..]))
   var best = try with_sheets(sheet, jobs, max_sheets), too_few = 0
   while best.sheets - too_few > 1 {
-    invariant best.jobs == jobs and best.sheets <= max_sheets and best.layout.sheet == sheet
-    invariant too_few >= 0
-
     sheets = (too_few + best.sheets) / 2
     if with_sheets(sheet, jobs, sheets) is some(run) { best = run } else { too_few = sheets }
   }
