@@ -32,7 +32,10 @@ SPEC.md is a brief, so these were decided without the owner.
   A7, are refused, since they differ between countries.
 - An order is taken out of its run, with a warning, while its note is wrong, it has no artwork, it
   has a link or a pipe in it, or one of its files is unreadable or open for writing.
-- Names that start with a dot or end in `~` are ignored, as are Thumbs.db and desktop.ini.
+- Names that start with a dot or end in `~` are ignored, as are Thumbs.db and desktop.ini. But a run
+  in printing/ or done/ counts under any name.
+- A run is frozen at any depth in printing/ or done/, as in done/january/. One that's inside another
+  run in printing/ gets a warning too. A subfolder's artwork/ isn't searched, since clients fill it.
 - An order with the same note and artwork as a frozen job is taken for that job under a new name. It
   gets a warning and isn't planned. With a new name and any change, it's a new job.
 - Removing a frozen job's order gets a warning only while its run is in printing/.

@@ -223,6 +223,70 @@ test "a job stays printed when its run is renamed, filed or deleted" {
   })
 }
 
+// Moves a run to any path, as `mv` does.
+fn move(run: Str, target: Str) {
+  by_hand(top => {
+    top.make_folders(target.cut_last('/').0)
+    top.rename_new(run, target)
+  })
+}
+
+test "a run is frozen at any depth in printing/ or done/, and under any name" {
+  with_studio(() => {
+    folder = each("printing", "done")
+    name = each("january/cards", "2027/week 9/cards", "job~", ".job", "old~/cards", "artwork")
+    move(take_a_run(), "{folder}/{name}")
+    replan()
+    expect jobs_in("proposed") == "" and jobs_in("waiting") == "" and warnings() == ""
+    expect status().contains("Printing\n  {if folder == "done" { "nothing" } else { name }}\n")
+
+    by_hand(top => top.remove_tree("{folder}/{name}"))
+    drop_order("ann", note_text(quantity: 900))
+    replan()
+    expect jobs_in("waiting") == "" and warnings().contains("\"ann\" was edited")
+  })
+}
+
+test "a run that's dropped into another in printing/ is frozen, with a warning" {
+  with_studio(() => {
+    outer = take_a_run()
+    drop_order("cy", note_text(inks: "red"))
+    replan()
+    inner = drag(runs_in("waiting")[0], outer)
+    replan()
+    expect jobs_in("waiting") == ""
+    expect warnings() == "\"{inner}\" is inside another run, where it may be overlooked.\n"
+  })
+}
+
+test "a manifest in a client's artwork freezes nothing, even in half a run" {
+  with_studio(() => {
+    drop_order("ann")
+    replan()
+    manifest = read_file("studio/{runs_in("waiting")[0]}/run.json") else panic("a run has one")
+    drop_order("cy", note_text(inks: "red", due: "2027-03-03"))
+    write_file("studio/orders/cy/run.json", manifest)
+    replan()
+    run = drag(runs_in("proposed")[0], "printing")
+    if each(true, false) { remove_file("studio/{run}/run.json") }
+    replan()
+    expect jobs_in("waiting") == "ann"
+  })
+}
+
+test "beside the runs in a folder of printing/, what isn't a run gets a warning" {
+  with_studio(() => {
+    run = drag(take_a_run(), "printing/monday")
+    for path in ["{run}/proof.jpg", "printing/monday/.DS_Store", "printing/monday/lunch/menu.txt"] {
+      write_file("studio/{path}", "")
+    }
+
+    replan()
+    expect warnings()
+      == "\"printing/monday/lunch\" has no readable run.json, so it freezes nothing.\n"
+  })
+}
+
 test "a frozen run that's dragged back is neither changed nor replanned" {
   with_studio(() => {
     run = take_a_run()

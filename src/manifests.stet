@@ -13,7 +13,13 @@ pub data Manifest { name: Text, jobs: List<Order>, files: List<FileDigest> }
 
 pub Manifest is Json { is_saved = true }
 
-// Something in one of the folders that hold runs. It has no manifest if it isn't a run.
+// The rest of a run's folder.
+pub const ticket_name = "ticket.txt"
+pub const drawing_name = "sheet.svg"
+pub const artwork_name = "artwork"
+
+// Something in one of the folders that hold runs. `name` is its path below that folder. It has no
+// manifest if it isn't a run.
 pub data Found { folder: Text, name: Text, manifest: Manifest? }
 
 // Someone moved a run while the pass was working from where it had been.
@@ -30,6 +36,44 @@ pub fn survey(top: io.Folder, folder: Str) -> List<Found> {
   }
 
   all
+}
+
+pub fn Found.is_run(self) -> Bool { @manifest is not none }
+
+pub fn Found.holds(self, inner: Found) -> Bool {
+  @folder == inner.folder and inner.name.strip_prefix(@name)?.starts_with("/") == true
+}
+
+// Returns every run below a folder, whatever its depth or its name, since people sort runs into
+// folders of their own. What neither is a run nor holds one is returned too, unless it's clutter
+// or is inside a run.
+pub fn search(top: io.Folder, folder: Str) -> List<Found> {
+  names = top.list_names(folder) catch io.Error { reason: :missing, .. } { [] }
+  var all = List<Found>()
+  for name in names { all.append(search_entry(top, folder, name)) }
+  all
+}
+
+fn search_entry(top: io.Folder, folder: Str, name: Str) -> List<Found> {
+  path = "{folder}/{name}"
+  names = top.list_names(path) catch e {
+    if e.reason is :missing { fail RunMoved {} }
+    if e.reason is not :not_folder | :link | :denied { fail e }
+    []
+  }
+
+  var below = List<Found>()
+  for child in names {
+    // Clients fill the artwork, so a manifest in there mustn't be believed.
+    if [file_name, ticket_name, drawing_name, artwork_name].has(child) { continue }
+    below.append(search_entry(top, folder, "{name}/{child}"))
+  }
+
+  manifest = if names.has(file_name) { read_manifest(top, path) } else { none }
+  found = Found { folder, name, manifest }
+  if found.is_run() { return [found] + below.filter(inner => inner.is_run()) }
+  if below.any(inner => inner.is_run()) { return below }
+  if inbox.is_clutter(name) { [] } else { [found] }
 }
 
 // Other failures, such as the disk's, end the pass, since they may be hiding a frozen run.

@@ -16,8 +16,8 @@ pub type Taken {
 
 // Looks at what the printer has, and saves any new run's jobs in the record.
 pub fn freeze(studio: Path, top: io.Folder) -> Taken {
-  printing = manifests.survey(top, "printing")
-  done = manifests.survey(top, "done")
+  printing = manifests.search(top, "printing")
+  done = manifests.search(top, "done")
   path: Path = "{studio}/.pressruns/frozen.json"
   var record = load_record(path), newly_frozen = List<Text>()
   for found in done + printing {
@@ -47,7 +47,7 @@ pub fn Taken.inks_on_press(self) -> List<Inks> {
 }
 
 pub fn Taken.names_in_printing(self) -> List<Text> {
-  @printing.filter(found => found.manifest is not none).map(found => found.name)
+  @printing.filter(found => found.is_run()).map(found => found.name)
 }
 
 pub fn Taken.is_frozen(self, found: Found) -> Bool {
@@ -80,6 +80,10 @@ pub fn Taken.warnings(
     manifest = found.manifest else {
       warnings.push("\"{path}\" has no readable {manifests.file_name}, so it freezes nothing.")
       continue
+    }
+
+    if @printing.any(outer => outer.holds(found)) {
+      warnings.push("\"{path}\" is inside another run, where it may be overlooked.")
     }
 
     if first_paths.get(manifest.name) is some(first) {

@@ -65,12 +65,12 @@ pub fn Shelves.publish(self, top: io.Folder, press: Press, run: Run, shelf: Shel
   draft = @scratch.subfolder(name)
 
   var files: List<FileDigest> = [
-    write(draft, "ticket.txt", paperwork.ticket(press, run)),
-    write(draft, "sheet.svg", paperwork.drawing(run)),
+    write(draft, manifests.ticket_name, paperwork.ticket(press, run)),
+    write(draft, manifests.drawing_name, paperwork.drawing(run)),
   ]
   for job in run.jobs {
     for file in job.artwork {
-      copied = FileDigest { ..file, name: "artwork/{job.name}/{file.name}" }
+      copied = FileDigest { ..file, name: "{manifests.artwork_name}/{job.name}/{file.name}" }
       copy_artwork(top, "orders/{job.name}/{file.name}", draft, copied)
       files.push(copied)
     }
