@@ -43,6 +43,9 @@ SPEC.md is a brief, so these were decided without the owner.
   is whole. A frozen run that's dragged back to proposed/ or waiting/ is left there, with a warning.
 - If an old run turns up in printing/ with a job that another run has frozen, that job stays with the
   first run and the printer is warned. The old run's other jobs are frozen with it.
+- A run in printing/ gets a warning if a run in done/ has any of its jobs. Two runs in done/ don't.
+- Anything in printing/ that holds no run gets a warning. In done/, only a link, a folder that can't
+  be listed or a damaged run.json does. None of them freezes anything.
 - A run that's deleted from printing/ before the watcher has seen it there is proposed again.
 - If .pressruns/frozen.json is damaged, planning stops with a warning. If it's missing, it's made
   again from printing/ and done/.

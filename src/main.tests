@@ -287,6 +287,37 @@ test "beside the runs in a folder of printing/, what isn't a run gets a warning"
   })
 }
 
+test "in done/, only what may be hiding a run gets a warning" {
+  with_studio(() => {
+    write_file("studio/done/invoices/january.pdf", "")
+    replan()
+    expect warnings() == ""
+
+    run = drag(take_a_run(), "done/january")
+    path = match each(0..3) {
+      0 => {
+        write_file("studio/{run}/run.json", "scribble")
+        run
+      }
+      1 => {
+        by_hand(top => file_details.set_metadata(top, "done/january", mode: 0o000))
+        "done/january"
+      }
+      else => {
+        by_hand(top => top.rename("done/january", "archive"))
+        main_host().run_function(() => {
+          file_details.make_symlink("../archive", "studio/done/january") catch e { panic("{e}") }
+        })
+
+        "done/january"
+      }
+    }
+
+    replan()
+    expect warnings() == "\"{path}\" has no readable run.json, so it freezes nothing.\n"
+  })
+}
+
 test "a frozen run that's dragged back is neither changed nor replanned" {
   with_studio(() => {
     run = take_a_run()
@@ -331,6 +362,25 @@ test "an old run that turns up in printing/ doesn't take a job from a frozen one
     expect warnings().contains("\"{run}\" would print \"ann\" twice")
     expect warnings().contains("inks was black and is now red")
     expect jobs_in("waiting") == "" and jobs_in("proposed") == ""
+  })
+}
+
+test "a run in printing/ gets a warning if done/ has any of its jobs" {
+  with_studio(() => {
+    stray = drag(take_a_run(), "desk")
+    is_revised = each(false, true)
+    if is_revised { by_hand(top => top.remove_tree("orders/bo")) }
+    replan()
+    run = drag(runs_in("waiting")[0], "printing")
+    replan()
+    filed = drag(stray, "done/january")
+    replan()
+    expect warnings()
+      == if is_revised {
+        "\"{run}\" would print \"ann\" twice: that job is also in \"{filed}\".\n"
+      } else {
+        "\"{run}\" and \"{filed}\" are the same run. Print only one.\n"
+      }
   })
 }
 

@@ -19,8 +19,13 @@ pub const drawing_name = "sheet.svg"
 pub const artwork_name = "artwork"
 
 // Something in one of the folders that hold runs. `name` is its path below that folder. It has no
-// manifest if it isn't a run.
-pub data Found { folder: Text, name: Text, manifest: Manifest? }
+// manifest if it isn't a run, or can't be read.
+pub data Found {
+  folder: Text,
+  name: Text,
+  manifest: Manifest?,
+  may_hide_run: Bool = false,  // it's a link, it can't be listed, or its manifest can't be read
+}
 
 // Someone moved a run while the pass was working from where it had been.
 pub data RunMoved {}
@@ -40,6 +45,8 @@ pub fn survey(top: io.Folder, folder: Str) -> List<Found> {
 
 pub fn Found.is_run(self) -> Bool { @manifest is not none }
 
+fn Found.may_be_run(self) -> Bool { @is_run() or @may_hide_run }
+
 pub fn Found.holds(self, inner: Found) -> Bool {
   @folder == inner.folder and inner.name.strip_prefix(@name)?.starts_with("/") == true
 }
@@ -56,9 +63,11 @@ pub fn search(top: io.Folder, folder: Str) -> List<Found> {
 
 fn search_entry(top: io.Folder, folder: Str, name: Str) -> List<Found> {
   path = "{folder}/{name}"
+  var is_closed = false
   names = top.list_names(path) catch e {
     if e.reason is :missing { fail RunMoved {} }
     if e.reason is not :not_folder | :link | :denied { fail e }
+    is_closed = e.reason is not :not_folder
     []
   }
 
@@ -70,10 +79,12 @@ fn search_entry(top: io.Folder, folder: Str, name: Str) -> List<Found> {
   }
 
   manifest = if names.has(file_name) { read_manifest(top, path) } else { none }
-  found = Found { folder, name, manifest }
+  may_hide_run = is_closed or (names.has(file_name) and manifest is none)
+  found = Found { folder, name, manifest, may_hide_run }
   if found.is_run() { return [found] + below.filter(inner => inner.is_run()) }
-  if below.any(inner => inner.is_run()) { return below }
-  if inbox.is_clutter(name) { [] } else { [found] }
+  if inbox.is_clutter(name) { return below }
+  if may_hide_run { return [found] + below.filter(inner => inner.is_run()) }
+  if below.any(inner => inner.may_be_run()) { below } else { [found] }
 }
 
 // Other failures, such as the disk's, end the pass, since they may be hiding a frozen run.

@@ -66,7 +66,11 @@ pub fn Taken.has_whole_copy(self, original: Found, top: io.Folder, edit known: D
   false
 }
 
-// What the printer should know of the runs in printing/, apart from edits to their orders.
+fn freezes_nothing(found: Found) -> Text {
+  "\"{found.path()}\" has no readable {manifests.file_name}, so it freezes nothing."
+}
+
+// What the printer should know of printing/ and done/, apart from edits to their orders.
 pub fn Taken.warnings(
   self,
   readings: [Reading],
@@ -74,11 +78,18 @@ pub fn Taken.warnings(
   edit known: Digests,
 ) -> List<Text> {
   order_names = Set.of(readings.map(reading => reading.name()))
-  var warnings = List<Text>(), first_paths = Map<Text, Text>()
+  var warnings = List<Text>(), first_paths = Map<Text, Text>(), done_paths = Map<Text, Text>()
+  for found in @done {
+    if found.may_hide_run { warnings.push(freezes_nothing(found)) }
+    manifest = found.manifest else continue
+    first_paths[manifest.name] = found.path()
+    for job in manifest.jobs { done_paths[job.name] = found.path() }
+  }
+
   for found in @printing {
     path = found.path()
     manifest = found.manifest else {
-      warnings.push("\"{path}\" has no readable {manifests.file_name}, so it freezes nothing.")
+      warnings.push(freezes_nothing(found))
       continue
     }
 
@@ -100,6 +111,10 @@ pub fn Taken.warnings(
       if @record.run_of(job.name) is some(run) and run != manifest.name {
         warnings.push(
           "\"{path}\" would print \"{job.name}\" twice: that job belongs to run \"{run}\"."
+        )
+      } else if done_paths.get(job.name) is some(other) {
+        warnings.push(
+          "\"{path}\" would print \"{job.name}\" twice: that job is also in \"{other}\"."
         )
       } else if not order_names.has(job.name) {
         warnings.push("Order \"{job.name}\" is gone from orders/, but is still in \"{path}\".")
