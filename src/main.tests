@@ -484,6 +484,7 @@ fn all_jobs() -> List<Text> {
 }
 
 const max_operations = 400
+const max_idle_operations = 200  // in a pass that has no run to make
 
 test "whenever the printer drags a run during a pass, it's whole, and no job is in two runs" {
   set_time_limit(120s)
@@ -505,6 +506,25 @@ test "whenever the printer drags a run during a pass, it's whole, and no job is 
     } else {
       expect jobs_in("proposed") == "ann+bo"
     }
+  })
+}
+
+test "whenever the printer moves a taken run during a pass, it's frozen" {
+  set_time_limit(120s)
+  with_studio(() => {
+    (from, to) = each(("printing/tuesday", "printing/monday"), ("done", "printing"))
+    run = drag(take_a_run(), from)
+    by_hand(top => top.make_folders(to))
+    operation = each(1..=max_idle_operations)
+    (result, moved) = sim.pause_at_file_operation(
+      operation,
+      1m,
+      () => run_command("studio --once"),
+      _ => drag(run, to),
+    )
+
+    if operation == max_idle_operations { expect moved is none }
+    expect result.exit_code == 0 and jobs_in("waiting") == "" and jobs_in("proposed") == ""
   })
 }
 

@@ -51,39 +51,70 @@ pub fn Found.holds(self, inner: Found) -> Bool {
   @folder == inner.folder and inner.name.strip_prefix(@name)?.starts_with("/") == true
 }
 
-// Returns every run below a folder, whatever its depth or its name, since people sort runs into
+// The names that a folder had when it was searched. `prefix` is "" or ends with a slash.
+data Listing { folder: Text, prefix: Text, names: List<Text> }
+
+// Returns every run below the folders, whatever its depth or its name, since people sort runs into
 // folders of their own. What neither is a run nor holds one is returned too, unless it's clutter
 // or is inside a run.
-pub fn search(top: io.Folder, folder: Str) -> List<Found> {
-  names = top.list_names(folder) catch io.Error { reason: :missing, .. } { [] }
-  var all = List<Found>()
-  for name in names { all.append(search_entry(top, folder, name)) }
+pub fn search(top: io.Folder, folders: [Str]) -> List<Found> {
+  var all = List<Found>(), listings = List<Listing>()
+  for folder in folders {
+    names = names_in(top, folder)
+    for name in names { all.append(search_entry(top, folder, name, edit listings)) }
+    listings.push(Listing { folder, prefix: "", names })
+  }
+
+  // A run may have moved from where the search had yet to look to where it had already been.
+  if listings.any(listing => has_gained_a_run(top, listing)) { fail RunMoved {} }
   all
 }
 
-fn search_entry(top: io.Folder, folder: Str, name: Str) -> List<Found> {
+fn names_in(top: io.Folder, path: Str) -> List<Text> {
+  top.list_names(path) catch io.Error { reason: :missing, .. } { [] }
+}
+
+fn has_gained_a_run(top: io.Folder, listing: Listing) -> Bool {
+  Listing { folder, prefix, names } = listing
+  now = names_in(top, "{folder}/{prefix}".trim_suffix("/"))
+  if now == names { return false }
+
+  var unused = List<Listing>()
+  Set.of(now).difference(Set.of(names)).any(name => {
+    search_entry(top, folder, "{prefix}{name}", edit unused).any(found => found.is_run())
+  })
+}
+
+fn search_entry(
+  top: io.Folder,
+  folder: Str,
+  name: Str,
+  edit listings: List<Listing>,
+) -> List<Found> {
   path = "{folder}/{name}"
-  var is_closed = false
   names = top.list_names(path) catch e {
     if e.reason is :missing { fail RunMoved {} }
     if e.reason is not :not_folder | :link | :denied { fail e }
-    is_closed = e.reason is not :not_folder
-    []
+    found = Found { folder, name, manifest: none, may_hide_run: e.reason is not :not_folder }
+    return worth_reporting(found, [])
   }
 
   var below = List<Found>()
   for child in names {
     // Clients fill the artwork, so a manifest in there mustn't be believed.
     if [file_name, ticket_name, drawing_name, artwork_name].has(child) { continue }
-    below.append(search_entry(top, folder, "{name}/{child}"))
+    below.append(search_entry(top, folder, "{name}/{child}", edit listings))
   }
 
   manifest = if names.has(file_name) { read_manifest(top, path) } else { none }
-  may_hide_run = is_closed or (names.has(file_name) and manifest is none)
-  found = Found { folder, name, manifest, may_hide_run }
-  if found.is_run() { return [found] + below.filter(inner => inner.is_run()) }
-  if inbox.is_clutter(name) { return below }
-  if may_hide_run { return [found] + below.filter(inner => inner.is_run()) }
+  may_hide_run = names.has(file_name) and manifest is none
+  listings.push(Listing { folder, prefix: "{name}/", names })
+  worth_reporting(Found { folder, name, manifest, may_hide_run }, below)
+}
+
+fn worth_reporting(take found: Found, take below: List<Found>) -> List<Found> {
+  if not found.is_run() and inbox.is_clutter(found.name) { return below }
+  if found.may_be_run() { return [found] + below.filter(inner => inner.is_run()) }
   if below.any(inner => inner.may_be_run()) { below } else { [found] }
 }
 

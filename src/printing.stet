@@ -16,8 +16,9 @@ pub type Taken {
 
 // Looks at what the printer has, and saves any new run's jobs in the record.
 pub fn freeze(studio: Path, top: io.Folder) -> Taken {
-  printing = manifests.search(top, "printing")
-  done = manifests.search(top, "done")
+  all = manifests.search(top, ["printing", "done"])
+  printing = all.filter(found => found.folder == "printing")
+  done = all.filter(found => found.folder == "done")
   path: Path = "{studio}/.pressruns/frozen.json"
   var record = load_record(path), newly_frozen = List<Text>()
   for found in done + printing {
