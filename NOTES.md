@@ -33,7 +33,7 @@ SPEC.md is a brief, so these were decided without the owner.
 - An order is taken out of its run, with a warning, while its note is wrong, it has no artwork, it
   has a link or a pipe in it, or one of its files is unreadable or open for writing.
 - Names that start with a dot or end in `~` are ignored, as are Thumbs.db and desktop.ini. But a run
-  in printing/ or done/ counts under any name.
+  counts under any name, except inside such a folder in waiting/ or proposed/.
 - A run is frozen at any depth in printing/ or done/, as in done/january/. One that's inside another
   run in printing/ gets a warning too. A subfolder's artwork/ isn't searched, since clients fill it.
 - An order with the same note and artwork as a frozen job is taken for that job under a new name. It
@@ -41,6 +41,9 @@ SPEC.md is a brief, so these were decided without the owner.
 - Removing a frozen job's order gets a warning only while its run is in printing/.
 - A run may be copied into printing/, or renamed there. A copy's original is withdrawn once the copy
   is whole. A frozen run that's dragged back to proposed/ or waiting/ is left there, with a warning.
+- A run that's put in a subfolder of waiting/ or proposed/ is left there, with a warning. No other
+  run is made for its jobs until it's moved or deleted, even on their last day, and `--once` exits
+  with 1 if one is held up. An outdated run isn't withdrawn while it has another run in it.
 - If an old run turns up in printing/ with a job that another run has frozen, that job stays with the
   first run and the printer is warned. The old run's other jobs are frozen with it.
 - A run in printing/ gets a warning if a run in done/ has any of its jobs. Two runs in done/ don't.

@@ -331,6 +331,56 @@ test "a frozen run that's dragged back is neither changed nor replanned" {
   })
 }
 
+test "a run that's renamed on its shelf is replaced, whatever its new name" {
+  with_studio(() => {
+    drop_order("ann")
+    replan()
+    before = contents("waiting")
+    move(runs_in("waiting")[0], "waiting/{each("job", "job~", ".job")}")
+    replan()
+    expect contents("waiting") == before and warnings() == ""
+  })
+}
+
+test "a run in a subfolder of a shelf is left alone, and its jobs get no second run" {
+  with_studio(() => {
+    drop_order("ann")
+    replan()
+    run = drag(runs_in("waiting")[0], "{each("waiting", "proposed")}/monday")
+    before = (contents("waiting"), contents("proposed"))
+    if each(true, false) { drop_order("bo") }
+    expect run_command("studio --once").exit_code == 1
+    expect (contents("waiting"), contents("proposed")) == before
+    expect warnings().starts_with("\"{run}\" is out of place.")
+    expect warnings().contains("is held up until \"{run}\" is removed.")
+  })
+}
+
+test "a backup in a hidden folder of a shelf holds nothing up" {
+  with_studio(() => {
+    drop_order("ann")
+    replan()
+    _ = drag(runs_in("waiting")[0], "waiting/.versions")
+    replan()
+    expect jobs_in("waiting") == "ann" and warnings() == ""
+  })
+}
+
+test "a frozen run that's dropped into a waiting one isn't deleted with it" {
+  with_studio(() => {
+    run = take_a_run()
+    drop_order("cy", note_text(inks: "red"))
+    replan()
+    before = contents(run)
+    back = drag(run, runs_in("waiting")[0])
+    drop_order("cy", note_text(inks: "blue"))
+    expect run_command("studio --once").exit_code == 1
+    expect contents(back) == before and jobs_in("waiting") == "cy"
+    expect warnings().contains("can't be removed: it has another run in it.")
+    expect warnings().contains("\"{back}\" is frozen, and stays so.")
+  })
+}
+
 test "a run that's copied into printing/ is withdrawn once the copy is whole" {
   with_studio(() => {
     drop_order("ann")

@@ -32,20 +32,11 @@ pub data RunMoved {}
 
 pub fn Found.path(self) -> Text { "{@folder}/{@name}" }
 
-pub fn survey(top: io.Folder, folder: Str) -> List<Found> {
-  names = top.list_names(folder) catch io.Error { reason: :missing, .. } { [] }
-  var all = List<Found>()
-  for name in names {
-    if inbox.is_clutter(name) { continue }
-    all.push(Found { folder, name, manifest: read_manifest(top, "{folder}/{name}") })
-  }
-
-  all
-}
-
 pub fn Found.is_run(self) -> Bool { @manifest is not none }
 
 fn Found.may_be_run(self) -> Bool { @is_run() or @may_hide_run }
+
+pub fn Found.is_nested(self) -> Bool { @name.has('/') }
 
 pub fn Found.holds(self, inner: Found) -> Bool {
   @folder == inner.folder and inner.name.strip_prefix(@name)?.starts_with("/") == true

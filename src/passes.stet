@@ -40,8 +40,9 @@ pub fn replan(studio: Path, press: Press, today: time.Date, edit known: Digests)
 
 fn Pass.run(edit self, studio: Path, edit known: Digests) {
   // The folders are read in the order that runs move through them, so a moving run isn't missed.
-  offered = manifests.survey(@top, "waiting") + manifests.survey(@top, "proposed")
-  taken = printing.freeze(studio, @top)
+  all = manifests.search(@top, ["waiting", "proposed", "printing", "done"])
+  offered = all.filter(is_on_shelf)
+  taken = printing.freeze(studio, all)
   for name in taken.newly_frozen { announce("frozen", name) }
   @report.printing = taken.names_in_printing()
 
@@ -59,6 +60,12 @@ fn Pass.run(edit self, studio: Path, edit known: Digests) {
   }
 
   @shelves.clear_scratch() catch e { @report.add_failure("Old runs can't be deleted: {e}.") }
+}
+
+// Backup tools keep old runs in hidden folders, where the printer won't take them for current ones.
+fn is_on_shelf(found: Found) -> Bool {
+  is_hidden = found.is_nested() and inbox.is_clutter(found.name.cut_last('/').0)
+  Shelf.from_name(found.folder) is not none and not is_hidden
 }
 
 // Withdraws each run that isn't a whole copy of a planned one, and returns the runs that are left.
@@ -83,21 +90,34 @@ fn Pass.withdraw_outdated(
       continue
     }
 
+    // The printer may be dragging the folder around it, so taking it out could alter a frozen run.
+    if found.is_nested() {
+      @report.warnings.push(
+        "\"{found.path()}\" is out of place. Move it to printing/, or delete it."
+      )
+      remaining.push(found)
+      continue
+    }
+
     is_current = planned.has(found.name)
       and found.manifest?.name == found.name
       and not remaining.any(other => other.name == found.name)
       and found.damaged_file(@top, edit known) is none
-    if is_current or not @withdraw(found) { remaining.push(found) }
+    if is_current or not @withdraw(found, offered) { remaining.push(found) }
   }
 
   remaining
 }
 
-fn Pass.withdraw(edit self, found: Found) -> Bool {
+fn Pass.withdraw(edit self, found: Found, offered: [Found]) -> Bool {
+  refusal = "Don't print \"{found.path()}\". It's out of date, but can't be removed"
+  if offered.any(inner => found.holds(inner)) {
+    @report.add_failure("{refusal}: it has another run in it.")
+    return false
+  }
+
   @shelves.withdraw(found) catch io.Error(e) {
-    @report.add_failure(
-      "Don't print \"{found.path()}\". It's out of date, but can't be removed: {e}."
-    )
+    @report.add_failure("{refusal}: {e}.")
     return false
   }
 

@@ -14,9 +14,8 @@ pub type Taken {
   pub readonly newly_frozen: List<Text>,
 }
 
-// Looks at what the printer has, and saves any new run's jobs in the record.
-pub fn freeze(studio: Path, top: io.Folder) -> Taken {
-  all = manifests.search(top, ["printing", "done"])
+// Picks out what the printer has, and saves any new run's jobs in the record.
+pub fn freeze(studio: Path, all: [Found]) -> Taken {
   printing = all.filter(found => found.folder == "printing")
   done = all.filter(found => found.folder == "done")
   path: Path = "{studio}/.pressruns/frozen.json"
