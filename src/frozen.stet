@@ -21,6 +21,12 @@ pub fn Record.new() -> Record { Record {} }
 pub fn Record.freeze(edit self, run: Str, jobs: [Order]) -> Bool {
   claim every job in jobs { @jobs.has(job.name) }
   claim if not result { @jobs == old @jobs }
+  claim result == any job in jobs { not (old @jobs).has(job.name) }
+
+  // Only the jobs that were given are added, each under its own name, with this run and its order.
+  claim every name, job in @jobs {
+    (old @jobs).has(name) or (job.run == run and job.order.name == name and jobs.has(job.order))
+  }
 
   var is_changed = false
   for order in jobs {
@@ -37,13 +43,25 @@ pub fn Record.run_of(self, job: Str) -> Str? { @jobs.get(job)?.run }
 // What to do about an order: plan it, leave it since it's frozen as it stands, or warn.
 pub type Verdict = open | settled | warn(Text)
 
+// The order's job isn't frozen, under this name or any other.
+pub spec fn is_new(record: Record, order: Order) -> Bool {
+  not record.jobs.has(order.name) and every _, job in record.jobs {
+    job.order.note != order.note or job.order.artwork != order.artwork
+  }
+}
+
+pub spec fn is_frozen_as_it_stands(record: Record, order: Order) -> Bool {
+  record.jobs.get(order.name) is some(job) and job.order == order
+}
+
 pub fn Record.judge(self, reading: Reading) -> Verdict {
-  // A frozen job is never planned again.
-  claim if result is :open { reading is :complete(order) and not @jobs.has(order.name) }
+  // A frozen job is never planned again, and every other order that can be used is.
+  claim (result is :open) == (reading is :complete(order) and is_new(self, order))
 
   // An order that isn't planned gets a warning, unless it's exactly what was frozen.
   claim (result is :settled)
-    == (reading is :complete(order) and @jobs.get(order.name) is some(job) and job.order == order)
+    == (reading is :complete(order) and is_frozen_as_it_stands(self, order))
+  claim if result is :warn(warning) { orders.is_about(warning, reading) }
 
   if @jobs.get(reading.name()) is some(job) { return judge_frozen(job, reading) }
   match reading {

@@ -22,6 +22,16 @@ pub fn Reading.name(self) -> Str {
   }
 }
 
+// A warning about an order starts with its folder's name.
+pub spec fn is_about(warning: Str, reading: Reading) -> Bool {
+  name = match reading {
+    :complete(order) => order.name
+    :unusable(name, _) => name
+  }
+
+  warning.starts_with("Order \"" + name + "\" ")
+}
+
 // Says how `now` differs from `was`, for the printer.
 pub fn changes(was: Order, now: Order) -> List<Text> {
   var found = List<Text>()
