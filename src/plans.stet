@@ -2,7 +2,7 @@
 // whenever they change.
 import ./notes { Quantity }
 import ./orders { Order }
-import ./presses { Press }
+import ./presses { Press, days_needed }
 import ./runs { Run }
 
 // Setting up one more layout is taken to cost as much as printing this many sheets.
@@ -12,6 +12,14 @@ pub data Plan { runs: List<Run> = [], too_large: List<Order> = [] }
 
 pub spec fn times_in_runs(planned: [Run], order: Order) -> Int {
   planned.sum(run => run.jobs.count(job => job == order))
+}
+
+// The run is for the press's sheet, and takes no more days than any of its jobs would alone.
+pub spec fn suits(press: Press, run: Run) -> Bool {
+  opaque
+  run.layout.sheet == press.sheet and every job in run.jobs {
+    runs.alone(press.sheet, job) is some(own) and days_needed(press, run) <= days_needed(press, own)
+  }
 }
 
 // Returns one run for the jobs of both, if that's cheaper than two and delays neither.
@@ -24,6 +32,8 @@ fn share(press: Press, a: Run, b: Run) -> Run? {
     press.days_per_ink(run) <= min(press.days_per_ink(a), press.days_per_ink(b))
   }
 
+  claim if result is some(run) and suits(press, a) and suits(press, b) { suits(press, run) }
+
   if a.paper() != b.paper() or a.inks() != b.inks() { return none }
   in_time = min(press.days_per_ink(a), press.days_per_ink(b)) * press.sheets_per_day
   worth_it = a.sheets + b.sheets + setup_sheets
@@ -33,12 +43,17 @@ fn share(press: Press, a: Run, b: Run) -> Run? {
 
 // Adds a job's own run to the first run that it can share, or else to the end.
 fn add(press: Press, edit planned: List<Run>, take single: Run) {
+  proved require suits(press, single) and every run in planned { suits(press, run) }
   claim every order: Order {
     times_in_runs(planned, order)
       == times_in_runs(old planned, order) + (old single).jobs.count(job => job == order)
   }
 
+  claim every run in planned { suits(press, run) }
+
   for at in 0..planned.size {
+    invariant every run in planned { suits(press, run) }
+
     if share(press, planned[at], single) is some(run) {
       planned[at] = run
       return
@@ -58,6 +73,8 @@ pub fn plan(press: Press, open: [Order]) -> Plan {
 
   claim every order in result.too_large { runs.alone(press.sheet, order) is none }
 
+  claim every run in result.runs { suits(press, run) }
+
   var made = Plan {}
   by_due = open.sorted_by(order => (order.note.due, order.name[..]))
   for at, next in by_due {
@@ -66,7 +83,10 @@ pub fn plan(press: Press, open: [Order]) -> Plan {
         == by_due[..at].count(other => other == order)
     }
 
+    invariant every run in made.runs { suits(press, run) }
+
     if runs.alone(press.sheet, next) is some(single) {
+      prove suits(press, single)
       add(press, edit made.runs, single)
     } else {
       made.too_large.push(next)

@@ -13,10 +13,13 @@ pub Press is Json
 
 pub fn Press.days_per_ink(self, run: Run) -> Int { run.sheets.ceil_div(@sheets_per_day) }
 
+pub spec fn days_needed(press: Press, run: Run) -> Int {
+  run.jobs[0].note.inks.size * run.sheets.ceil_div(press.sheets_per_day) + press.finishing_days
+}
+
 // Each ink starts on a new day, since the one before it has to dry.
 pub fn Press.days_for(self, run: Run) -> Int {
-  claim result
-    == run.jobs[0].note.inks.size * run.sheets.ceil_div(@sheets_per_day) + @finishing_days
+  claim result == days_needed(self, run)
 
   run.inks().size * @days_per_ink(run) + @finishing_days
 }
