@@ -35,6 +35,13 @@ pub spec fn has_size(place: Rectangle, size: Dimensions) -> Bool {
   (width == size.width and height == size.height) or (width == size.height and height == size.width)
 }
 
+// There's room for one piece inside the margins, one way up or the other.
+pub spec fn fits_on(sheet: Sheet, size: Dimensions) -> Bool {
+  width = sheet.size.width - 2 * sheet.margin
+  height = sheet.size.height - 2 * sheet.margin
+  (size.width <= width and size.height <= height) or (size.height <= width and size.width <= height)
+}
+
 pub type Layout {
   pub readonly sheet: Sheet,
   pub readonly pieces: List<Piece>,
@@ -82,6 +89,9 @@ fn Rectangle.holds(self, size: Dimensions) -> Bool {
 // Returns the position of the smallest rectangle that holds the piece without turning it.
 fn best_room(free: [Rectangle], size: Dimensions) -> Size? {
   claim if result is some(at) { at < free.size and free[at].holds(size) }
+  claim if free is [room] and room.holds(size) and room.width() * room.height() < Int.max_value() {
+    result is not none
+  }
 
   var best: Size? = none, least_area = Int.max_value()
   for at, room in free {
@@ -97,7 +107,8 @@ fn best_room(free: [Rectangle], size: Dimensions) -> Size? {
 // Returns false, and changes nothing, if there's no room for the piece this way up.
 fn Layout.add(edit self, job: Size, size: Dimensions, direction: Direction) -> Bool {
   claim @sheet == old @sheet
-  claim if not result { @pieces == old @pieces }
+  claim if not result { @pieces == old @pieces and @free == old @free }
+  claim if (old @free) is [room] and room.holds(size) { result }
   claim if result {
     @pieces.last() is some(piece)
       and @pieces == old @pieces + [piece]
@@ -137,9 +148,14 @@ fn arrange_by(
   orientation: Orientation,
 ) -> Layout? {
   claim if result is some(layout) { layout.sheet == sheet and meets(layout, demands) }
+  claim if demands is [only] and only.pieces == 1 and fits_on(sheet, only.size) {
+    result is not none
+  }
 
   var layout = Layout.blank(sheet)
+  spec whole = layout.free
   for job, demand in demands {
+    invariant if job == 0 { layout.free == whole }
     invariant every piece in layout.pieces {
       piece.job < job and has_size(piece.place, demands[piece.job].size)
     }
@@ -149,6 +165,7 @@ fn arrange_by(
     for placed in 0..demand.pieces {
       invariant layout.sheet == sheet and layout.count(job) == placed
 
+      invariant if job == 0 and placed == 0 { layout.free == whole }
       invariant every done in 0..job { layout.count(done) == demands[done].pieces }
 
       if not layout.add(job, size, direction) and not layout.add(job, size.turned(), direction) {
@@ -164,6 +181,9 @@ fn arrange_by(
 // and may return none for pieces that a cleverer layout would fit.
 pub fn arrange(sheet: Sheet, demands: [Demand]) -> Layout? {
   claim if result is some(layout) { layout.sheet == sheet and meets(layout, demands) }
+  claim if demands is [only] and only.pieces == 1 and fits_on(sheet, only.size) {
+    result is not none
+  }
 
   for direction in Direction.all {
     for orientation in Orientation.all {

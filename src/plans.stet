@@ -1,5 +1,6 @@
 // Gathers jobs into runs. The plan depends only on the press and the orders, so it's made afresh
 // whenever they change.
+import ./layouts { fits_on }
 import ./notes { Quantity }
 import ./orders { Order }
 import ./presses { Press, days_needed }
@@ -71,7 +72,8 @@ pub fn plan(press: Press, open: [Order]) -> Plan {
       == open.count(other => other == order)
   }
 
-  claim every order in result.too_large { runs.alone(press.sheet, order) is none }
+  // An order is only set aside if it can't be printed on this sheet at all.
+  claim every order in result.too_large { not fits_on(press.sheet, order.note.size) }
 
   claim every run in result.runs { suits(press, run) }
 

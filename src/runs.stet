@@ -50,6 +50,10 @@ pub fn fit(sheet: Sheet, take jobs: List<Order>, max_sheets: Quantity) -> Run? {
     is_permutation(run.jobs, old jobs) and run.sheets <= max_sheets and run.layout.sheet == sheet
   }
 
+  claim if (old jobs) is [job] and job.note.quantity <= max_sheets {
+    (result is not none) == layouts.fits_on(sheet, job.note.size)
+  }
+
   jobs.sort_by(job => (-job.note.size.area(), job.name[..]))
   var best = try with_sheets(sheet, jobs, max_sheets), too_few = 0
   while best.sheets - too_few > 1 {
@@ -63,6 +67,7 @@ pub fn fit(sheet: Sheet, take jobs: List<Order>, max_sheets: Quantity) -> Run? {
 // Returns the job's run if it shared with no other, or none if its piece is too large.
 pub fn alone(sheet: Sheet, job: Order) -> Run? {
   claim if result is some(run) { run.jobs == [job] and run.layout.sheet == sheet }
+  claim (result is not none) == layouts.fits_on(sheet, job.note.size)
 
   fit(sheet, [job], job.note.quantity)
 }
