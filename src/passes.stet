@@ -5,6 +5,7 @@ import time
 import ./digests { Digests }
 import ./frozen { Record }
 import ./inbox
+import ./layouts
 import ./manifests { Found, RunMoved }
 import ./orders { Order, Reading }
 import ./paperwork
@@ -160,8 +161,51 @@ fn plan_open_orders(
   readings: [Reading],
   edit warnings: List<Text>,
 ) -> List<Run> {
+  claim every run in result { plans.suits(press, run) }
+
+  // No frozen job is planned again, and each job is just as its order was read.
+  claim every run in result {
+    every job in run.jobs { frozen.is_new(record, job) and readings.has(:complete(job)) }
+  }
+
+  // A new order that fits the sheet is in one run, and any other is in none.
+  claim every order: Order {
+    plans.times_in_runs(result, order)
+      == if frozen.is_new(record, order) and layouts.fits_on(press.sheet, order.note.size) {
+        readings.count(reading => reading == :complete(order))
+      } else {
+        0
+      }
+  }
+
+  // No order is overlooked.
+  claim every reading in readings {
+    (reading is :complete(order)
+        and (plans.times_in_runs(result, order) > 0
+          or frozen.is_frozen_as_it_stands(record, order)))
+      or any warning in warnings { orders.is_about(warning, reading) }
+  }
+
+  claim (old warnings).is_prefix_of(warnings)
+
   var open = List<Order>()
-  for reading in readings {
+  for at, reading in readings {
+    invariant every order: Order {
+      open.count(other => other == order)
+        == if frozen.is_new(record, order) {
+          readings[..at].count(other => other == :complete(order))
+        } else {
+          0
+        }
+    }
+
+    invariant (old warnings).is_prefix_of(warnings)
+    invariant every done in readings[..at] {
+      (done is :complete(order)
+          and (frozen.is_new(record, order) or frozen.is_frozen_as_it_stands(record, order)))
+        or any warning in warnings { orders.is_about(warning, done) }
+    }
+
     match record.judge(reading) {
       :open => if reading is :complete(order) { open.push(order) }
       :settled => {}
@@ -170,7 +214,13 @@ fn plan_open_orders(
   }
 
   plan = plans.plan(press, open)
-  for order in plan.too_large {
+  spec judged = warnings
+  for at, order in plan.too_large {
+    invariant judged.is_prefix_of(warnings)
+    invariant every done in plan.too_large[..at] {
+      any warning in warnings { orders.is_about(warning, :complete(done)) }
+    }
+
     warnings.push(
       "Order \"{order.name}\" can't be planned: {order.note.size.describe()} doesn't fit inside "
         + "the margins of a {press.sheet.size.describe()} sheet."

@@ -75,6 +75,10 @@ pub fn plan(press: Press, open: [Order]) -> Plan {
   // An order is only set aside if it can't be printed on this sheet at all.
   claim every order in result.too_large { not fits_on(press.sheet, order.note.size) }
 
+  claim every run in result.runs {
+    every job in run.jobs { open.has(job) and fits_on(press.sheet, job.note.size) }
+  }
+
   claim every run in result.runs { suits(press, run) }
 
   var made = Plan {}
