@@ -178,6 +178,11 @@ fn plan_open_orders(
       }
   }
 
+  // Nobody's order is printed twice, even in two versions, since orders/ has each name only once.
+  claim every name: Text {
+    plans.times_named(result, name) <= readings.count(reading => reading.name() == name)
+  }
+
   // No order is overlooked.
   claim every reading in readings {
     (reading is :complete(order)
@@ -197,6 +202,10 @@ fn plan_open_orders(
         } else {
           0
         }
+    }
+
+    invariant every name: Text {
+      open.count(order => order.name == name) <= readings[..at].count(done => done.name() == name)
     }
 
     invariant (old warnings).is_prefix_of(warnings)

@@ -15,6 +15,10 @@ pub spec fn times_in_runs(planned: [Run], order: Order) -> Int {
   planned.sum(run => run.jobs.count(job => job == order))
 }
 
+pub spec fn times_named(planned: [Run], name: Str) -> Int {
+  planned.sum(run => run.jobs.count(job => job.name == name))
+}
+
 // The run is for the press's sheet, and takes no more days than any of its jobs would alone.
 pub spec fn suits(press: Press, run: Run) -> Bool {
   opaque
@@ -50,6 +54,11 @@ fn add(press: Press, edit planned: List<Run>, take single: Run) {
       == times_in_runs(old planned, order) + (old single).jobs.count(job => job == order)
   }
 
+  claim every name: Text {
+    times_named(planned, name)
+      == times_named(old planned, name) + (old single).jobs.count(job => job.name == name)
+  }
+
   claim every run in planned { suits(press, run) }
 
   for at in 0..planned.size {
@@ -72,6 +81,10 @@ pub fn plan(press: Press, open: [Order]) -> Plan {
       == open.count(other => other == order)
   }
 
+  claim every name: Text {
+    times_named(result.runs, name) <= open.count(order => order.name == name)
+  }
+
   // An order is only set aside if it can't be printed on this sheet at all.
   claim every order in result.too_large { not fits_on(press.sheet, order.note.size) }
 
@@ -87,6 +100,10 @@ pub fn plan(press: Press, open: [Order]) -> Plan {
     invariant every order: Order {
       times_in_runs(made.runs, order) + made.too_large.count(other => other == order)
         == by_due[..at].count(other => other == order)
+    }
+
+    invariant every name: Text {
+      times_named(made.runs, name) <= by_due[..at].count(order => order.name == name)
     }
 
     invariant every run in made.runs { suits(press, run) }
