@@ -9,6 +9,8 @@ import zone
 import ./layouts { Sheet }
 import ./lengths
 import ./notes { Quantity }
+import ./passes
+import ./shelves
 import ./presses { Days, Press }
 import ./watcher { Watcher }
 
@@ -29,6 +31,9 @@ Options is cli.Cli {
   margin as "--margin LENGTH"
   gap as "--gap LENGTH"
 }
+
+// Runs only reach the shelves under the claims of Pass.run.
+claim never uses shelves.Shelves.publish except [passes.Pass.run]
 
 const program = "pressruns"
 

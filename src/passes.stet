@@ -40,6 +40,29 @@ pub fn replan(studio: Path, press: Press, today: time.Date, edit known: Digests)
 }
 
 fn Pass.run(edit self, studio: Path, edit known: Digests) {
+  // No run is made for a job that the printer has, or that's in the record.
+  claim before Shelves.publish(_, _, _, run, _) {
+    last manifests.search returned seen
+      and last printing.freeze returned held
+      and every job in run.jobs {
+        not printing.is_taken(seen, job.name) and frozen.is_new(held.record, job)
+      }
+  }
+
+  // A run is made for the studio's press, and only goes to waiting/ if its jobs have time.
+  claim before Shelves.publish(_, _, press, run, _) {
+    press == old @press and plans.suits(press, run)
+  }
+
+  claim before Pass.shelve(_, run, shelf, _) {
+    shelf is :proposed or schedule.can_wait(old @press, run, old @report.today)
+  }
+
+  // Each run of the plan gets its turn.
+  claim if succeeds {
+    last plan_open_orders returned plan and every run in plan { Pass.shelve(run: run) called }
+  }
+
   // The folders are read in the order that runs move through them, so a moving run isn't missed.
   all = manifests.search(@top, ["waiting", "proposed", "printing", "done"])
   offered = all.filter(is_on_shelf)
@@ -128,6 +151,9 @@ fn Pass.withdraw(edit self, found: Found, offered: [Found]) -> Bool {
 
 // One run's failure, as when its artwork fills the disk, doesn't hold up the others.
 fn Pass.shelve(edit self, run: Run, shelf: Shelf, remaining: [Found]) {
+  claim before Shelves.publish(_, _, _, made, to) { made == run and to == shelf }
+  claim before Shelves.move(_, _, to) { to == shelf }
+
   name = paperwork.name(@press, run)
   {
     if remaining.first_where(found => found.name == name) is some(found) {

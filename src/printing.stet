@@ -14,15 +14,47 @@ pub type Taken {
   pub readonly newly_frozen: List<Text>,
 }
 
+// One of the runs that were found in printing/ or done/ has a job of this name.
+pub spec fn is_taken(all: [Found], name: Str) -> Bool {
+  any found in all {
+    found.folder is "printing" | "done"
+      and found.manifest is some(manifest)
+      and any job in manifest.jobs { job.name == name }
+  }
+}
+
 // Picks out what the printer has, and saves any new run's jobs in the record.
 pub fn freeze(studio: Path, all: [Found]) -> Taken {
+  claim if succeeds {
+    every name: Text {
+      if is_taken(all, name) { result.record.jobs.has(name) }
+    }
+  }
+
+  // No job that was in the saved record is dropped or changed.
+  claim if succeeds {
+    last load_record returned saved
+      and every name, job in saved.jobs { result.record.jobs.get(name) == job }
+  }
+
   printing = all.filter(found => found.folder == "printing")
   done = all.filter(found => found.folder == "done")
   path: Path = "{studio}/.pressruns/frozen.json"
   var record = load_record(path), newly_frozen = List<Text>()
-  for found in done + printing {
+  taken = done + printing
+  for at, found in taken {
+    invariant every earlier in taken[..at] {
+      if earlier.manifest is some(manifest) {
+        every job in manifest.jobs { record.jobs.has(job.name) }
+      }
+    }
+
     manifest = found.manifest else continue
     if record.freeze(manifest.name, manifest.jobs) { newly_frozen.push(manifest.name) }
+  }
+
+  prove every found in all {
+    if found.folder is "printing" | "done" { taken.has(found) }
   }
 
   // The last pass may have been cut short before its save was durable.
