@@ -15,6 +15,11 @@ pub type Record { pub readonly jobs: Map<Text, FrozenJob> = Map() }
 
 pub Record is Json { is_saved = true }
 
+// A restart finds the record that was saved.
+claim every record: Record {
+  json.decode_saved<Record>(json.encode(record)).jobs == record.jobs
+}
+
 pub fn Record.new() -> Record { Record {} }
 
 // Returns true if any of the jobs wasn't frozen yet. One that was stays with its first run.

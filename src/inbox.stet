@@ -17,8 +17,18 @@ pub fn is_clutter(path: Str) -> Bool {
 }
 
 pub fn read_all(inbox: io.Folder, edit known: Digests) -> List<Reading> {
+  // Each name in the folder gets one reading, whatever is wrong with it, unless it's clutter.
+  claim if succeeds {
+    any io.Folder.list_names(_, _) returned names {
+      result.map(reading => reading.name()) == names.filter(name => not is_clutter(name))
+    }
+  }
+
   var readings = List<Reading>()
-  for name in inbox.list_names() {
+  listed = inbox.list_names()
+  for at, name in listed {
+    invariant readings.map(done => done.name()) == listed[..at].filter(done => not is_clutter(done))
+
     if is_clutter(name) { continue }
     reading = Reading.complete(read_order(inbox, name, edit known)) catch e {
       Reading.unusable(name, match e {
@@ -35,6 +45,8 @@ pub fn read_all(inbox: io.Folder, edit known: Digests) -> List<Reading> {
 }
 
 fn read_order(inbox: io.Folder, name: Str, edit known: Digests) -> Order {
+  claim if succeeds { result.name == name }
+
   if inbox.stat(name)?.kind != :folder { fail Unusable { reason: "it isn't a folder" } }
   folder = inbox.subfolder(name)
   files = finished_files(folder)

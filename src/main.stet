@@ -32,8 +32,9 @@ Options is cli.Cli {
   gap as "--gap LENGTH"
 }
 
-// Runs only reach the shelves under the claims of Pass.run.
+// Runs only reach the shelves, and leave them, under the claims of these functions.
 claim never uses shelves.Shelves.publish except [passes.Pass.run]
+claim never uses shelves.Shelves.withdraw except [passes.Pass.withdraw_outdated]
 
 const program = "pressruns"
 

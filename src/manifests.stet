@@ -13,6 +13,11 @@ pub data Manifest { name: Text, jobs: List<Order>, files: List<FileDigest> }
 
 pub Manifest is Json { is_saved = true }
 
+// So the orders that are frozen are those that the run was made from.
+claim every manifest: Manifest {
+  json.decode_saved<Manifest>(json.encode(manifest)) == manifest
+}
+
 // The rest of a run's folder.
 pub const ticket_name = "ticket.txt"
 pub const drawing_name = "sheet.svg"

@@ -99,6 +99,16 @@ fn Pass.withdraw_outdated(
   taken: Taken,
   edit known: Digests,
 ) -> List<Found> {
+  // A frozen run is only withdrawn if the printer has a whole copy, and never inside another run.
+  claim before Shelves.withdraw(_, found) {
+    not printing.is_frozen_run(taken.record, found)
+      or Taken.has_whole_copy(original: found) returned true
+  }
+
+  claim before Shelves.withdraw(_, found) {
+    not found.is_nested() and every inner in offered { not found.holds(inner) }
+  }
+
   planned = Set.of(@report.entries.map(entry => entry.run))
   var remaining = List<Found>()
   for found in offered {

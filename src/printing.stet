@@ -82,7 +82,16 @@ pub fn Taken.names_in_printing(self) -> List<Text> {
   @printing.filter(found => found.is_run()).map(found => found.name)
 }
 
+// The record says that one of its jobs belongs to this run.
+pub spec fn is_frozen_run(record: Record, found: Found) -> Bool {
+  found.manifest is some(manifest) and any job in manifest.jobs {
+    record.jobs.get(job.name) is some(held) and held.run == manifest.name
+  }
+}
+
 pub fn Taken.is_frozen(self, found: Found) -> Bool {
+  claim result == is_frozen_run(@record, found)
+
   manifest = found.manifest else return false
   manifest.jobs.any(job => @record.run_of(job.name) == manifest.name)
 }
