@@ -645,3 +645,107 @@ test "a run that can't be withdrawn holds up only the runs that share its jobs" 
     expect warnings().contains("Don't print \"{run}\"")
   })
 }
+
+type Client = ann | bo | cy
+
+// `last_day` is the last day to start, counted by hand in days from today, Monday the 1st.
+table Wish | inks: Str    | paper: Str | quantity: Int | due: Str     | last_day: Int {
+  cards    | "black"      | "cotton"   | 500           | "2027-03-19" | 16
+  rush     | "black"      | "cotton"   | 100           | "2027-03-08" | 3
+  tags     | "black"      | "kraft"    | 500           | "2027-03-10" | 7
+  invites  | "black, red" | "cotton"   | 900           | "2027-03-09" | 3
+}
+
+table Place | path: Str {
+  printing  | "printing"
+  monday    | "printing/monday"
+  done      | "done"
+  archive   | "done/2027/march~"
+}
+
+type Step = order(Client, Wish) | cancel(Client) | take_run(Place) | clear_out | next_day | pass
+type Steps = List<Step> where it.size <= 16
+type FirstDay = Int where 0 <= it <= 16
+
+// What the studio's people know, with none of the program's code.
+data Model { orders: Map<Client, Wish>, frozen: Map<Client, Wish> = Map(), day: Int = 0 }
+
+fn drop_wish(client: Client, wish: Wish) {
+  note = note_text(paper: wish.paper, inks: wish.inks, quantity: wish.quantity, due: wish.due)
+  write_file("studio/orders/{client.name}/art.pdf", "{client.name} {wish.name}")
+  write_file("studio/orders/{client.name}/note.txt", note)
+}
+
+fn offered_runs() -> List<Text> { runs_in("proposed") + runs_in("waiting") }
+
+// The version of a client's order that a run has, going by its artwork.
+fn wish_in(run: Str, client: Client) -> Wish? {
+  artwork = try read_file("studio/{run}/artwork/{client.name}/art.pdf")
+  Wish.from_name(artwork.trim_prefix("{client.name} ")) else panic("that's another's artwork")
+}
+
+fn Model.replan_and_check(self) {
+  replan()
+  for client in Client.all {
+    wish = @orders.get(client)
+    with_job = offered_runs().filter(run => wish_in(run, client) is not none)
+    is_edited = wish is not none and @frozen.has(client) and wish != @frozen.get(client)
+    expect warnings().contains("Order \"{client.name}\" was edited") == is_edited
+    if wish is some(wanted) and not @frozen.has(client) {
+      expect with_job.size == 1 and wish_in(with_job[0], client) == wanted
+      expect with_job[0].starts_with("proposed/") or @day < wanted.last_day
+      ticket = read_file("studio/{with_job[0]}/ticket.txt") else ""
+      expect ticket.contains("Paper     {wanted.paper},")
+        and ticket.contains("Inks      {wanted.inks}\n")
+        and ticket.contains("an order of {wanted.quantity}\n   artwork/{client.name}/")
+    } else {
+      expect with_job == []
+    }
+  }
+}
+
+fn Model.take_step(edit self, step: Step) {
+  match step {
+    :order(client, wish) => {
+      drop_wish(client, wish)
+      @orders[client] = wish
+    }
+    :cancel(client) => {
+      by_hand(top => top.remove_tree("orders/{client.name}"))
+      _ = @orders.swap_remove(client)
+    }
+    :take_run(place) => if offered_runs().first() is some(run) {
+      for client in Client.all {
+        if wish_in(run, client) is some(wish) { @frozen[client] = wish }
+      }
+
+      _ = drag(run, place.path)
+    }
+    :clear_out => {
+      @replan_and_check()  // A run that the watcher never saw there would be proposed again.
+      power_loss()
+      for path in runs_in("printing") + runs_in("done") { by_hand(top => top.remove_tree(path)) }
+    }
+    :next_day => {
+      move_clock(24h)
+      @day += 1
+    }
+    :pass => @replan_and_check()
+  }
+}
+
+test "whatever clients and the printer do, each order is in one run in time, or is frozen" (
+  first_wishes: [Wish; 3],
+  first_day: FirstDay,
+  steps: Steps,
+) {
+  set_time_limit(120s)
+  with_studio(() => {
+    var model = Model { orders: Map() }
+    for at, client in Client.all { model.take_step(:order(client, first_wishes[at])) }
+    for _ in 0..first_day { model.take_step(:next_day) }
+    model.replan_and_check()
+    for step in steps { model.take_step(step) }
+    model.replan_and_check()
+  })
+}
