@@ -35,6 +35,12 @@ test "an order is its note and its other files, apart from clutter" {
   expect read_afresh() == [:complete(Order { ..samples.order("ann"), artwork: files })]
 }
 
+test "only the note at the top of an order's folder isn't artwork" {
+  Fs.files["orders/ann/plates/note.txt"] = "second".bytes
+  expect read_afresh() is [:complete(order)]
+    and order.artwork == [artwork("art.pdf", "first"), artwork("plates/note.txt", "second")]
+}
+
 test "each order that can't be used says why, and the others are still read" {
   Fs.files["orders/b.zip"] = []
   Fs.files["orders/c/art.pdf"] = []

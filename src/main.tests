@@ -118,6 +118,39 @@ test "a run's folder has its ticket, its drawing and a copy of its artwork" {
   })
 }
 
+test "each of the press's settings reaches the run" {
+  with_studio(() => {
+    drop_order("ann", note_text(size: "100 x 50 mm"))
+    replan("--sheet 250x90mm --margin 20mm --gap 9mm --sheets-per-day 100 --finishing-days 4")
+    [run] = runs_in("waiting") else panic("there's one run")
+    image = read_file("studio/{run}/sheet.svg") else ""
+    expect image.count("<rect x=") == 2
+    expect image.contains(`<rect x="20" y="20"`) and image.contains(`<rect x="129" y="20"`)
+
+    // 250 sheets take three days, and finishing takes four more.
+    expect status().contains("250 sheets of ann\n    start by 2027-03-10")
+  })
+}
+
+test "a run that's copied to the other shelf, or given another run's name, ends up there once" {
+  with_studio(() => {
+    drop_order("ann")
+    drop_order("cy", note_text(inks: "red"))
+    replan()
+    before = contents("waiting")
+    [black, red] = runs_in("waiting") else panic("there are two runs")
+    if each(true, false) {
+      for (name, text) in before { write_file("studio/proposed/{name}", text) }
+    } else {
+      by_hand(top => top.remove_tree(red))
+      move(black, red)
+    }
+
+    replan()
+    expect contents("waiting") == before and jobs_in("proposed") == ""
+  })
+}
+
 test "a run is replanned as orders come, change and go" {
   with_studio(() => {
     drop_order("ann")
@@ -321,7 +354,16 @@ test "in done/, only what may be hiding a run gets a warning" {
 test "a frozen run that's dragged back is neither changed nor replanned" {
   with_studio(() => {
     run = take_a_run()
+    drop_order("cy", note_text(inks: "red"))
     replan()
+
+    // Another run that the printer has mustn't pass for a copy of this one.
+    if each(false, true) {
+      _ = drag(runs_in("waiting")[0], "printing")
+    } else {
+      by_hand(top => top.remove_tree("orders/cy"))
+    }
+
     back = drag(run, "proposed")
     before = contents("proposed")
     drop_order("ann", note_text(quantity: 900))
@@ -400,6 +442,55 @@ test "a run that's copied into printing/ is withdrawn once the copy is whole" {
   })
 }
 
+test "the watcher soon freezes a run that's copied into printing/, and one in done/ within a minute" {
+  with_studio(() => {
+    drop_order("ann")
+    _ = start_command("studio")
+    wait(10s)
+    (folder, delay) = each(("printing/monday", 2s), ("done", 1m))
+    for (name, text) in contents("waiting") { write_file("studio/{folder}/{name}", text) }
+    wait(delay)
+    expect jobs_in("waiting") == "" and jobs_in("proposed") == "" and warnings() == ""
+  })
+}
+
+test "a run that's damaged in printing/ gets a warning, and stays frozen" {
+  with_studio(() => {
+    run = take_a_run()
+    file = each("ticket.txt", "sheet.svg", "artwork/bo/art.pdf")
+    path = "studio/{run}/{file}"
+    if each(true, false) { remove_file(path) } else { write_file(path, "scribble") }
+    replan()
+    expect warnings() == "\"{run}\" isn't as it was proposed: {file} is missing or has changed.\n"
+    expect jobs_in("waiting") == "" and jobs_in("proposed") == ""
+  })
+}
+
+test "a run in printing/ hurries others with its inks, and one in done/ doesn't" {
+  with_studio(() => {
+    run = take_a_run()
+    drop_order("cy")
+    replan()
+    expect jobs_in("proposed") == "cy"
+    _ = drag(run, "done")
+    replan()
+    expect jobs_in("waiting") == "cy"
+  })
+}
+
+test "of two runs with a job that are first seen together, the one in done/ keeps it" {
+  with_studio(() => {
+    stray = drag(take_a_run(), "desk")
+    by_hand(top => top.remove_tree("orders/bo"))
+    replan()
+    run = drag(runs_in("waiting")[0], "printing")
+    name = drag(stray, "done").trim_prefix("done/")
+    replan()
+    expect warnings()
+      == "\"{run}\" would print \"ann\" twice: that job belongs to run \"{name}\".\n"
+  })
+}
+
 test "an old run that turns up in printing/ doesn't take a job from a frozen one" {
   with_studio(() => {
     stray = drag(take_a_run(), "desk")
@@ -443,6 +534,33 @@ test "a damaged record stops the planning, and is kept" {
     result = run_command("studio --once")
     expect result.exit_code == 1 and result.stderr.contains("frozen.json is damaged")
     expect jobs_in("waiting") == "" and read_file("studio/.pressruns/frozen.json") == "\{\"jobs\":"
+  })
+}
+
+test "planning stops if the record, printing/ or done/ can't be read" {
+  with_studio(() => {
+    run = take_a_run()
+    path = each(".pressruns/frozen.json", "printing", "done")
+    if path == "done" { _ = drag(run, "done") }
+    if path == ".pressruns/frozen.json" {
+      replan()
+      by_hand(top => top.remove_tree(run))
+    }
+
+    by_hand(top => file_details.set_metadata(top, path, mode: 0o000))
+    expect run_command("studio --once").exit_code == 1 and warnings().contains("planning failed")
+    expect jobs_in("waiting") == "" and jobs_in("proposed") == ""
+  })
+}
+
+test "a missing record is made again from printing/ and done/" {
+  with_studio(() => {
+    _ = drag(take_a_run(), each("printing/monday", "done/january"))
+    replan()
+    record = read_file("studio/.pressruns/frozen.json")
+    remove_file("studio/.pressruns/frozen.json")
+    replan()
+    expect read_file("studio/.pressruns/frozen.json") == record and jobs_in("waiting") == ""
   })
 }
 

@@ -16,6 +16,17 @@ test "a note gives its five fields, in one spelling" {
   }
 }
 
+test "any size, quantity and date are read just as they were written" (
+  size: Dimensions,
+  quantity: Quantity,
+  due: time.Date,
+  has_commas: Bool,
+) {
+  count = if has_commas { quantity.with_commas() } else { "{quantity}" }
+  text = "due: {due}\nquantity: {count}\nsize: {size.describe()}\npaper: kraft\nink: red"
+  expect parse(text) == Note { size, paper: "kraft", inks: ["red"], quantity, due }
+}
+
 test "the order of inks, repeats of one, and a Windows editor make no difference" {
   expect parse(sample.replace("inks: Warm Red, black", "Ink: BLACK,warm red, black"))
     == parse(sample)
