@@ -71,3 +71,15 @@ rm -r studio/printing/*
 "$PROGRAM" studio --once
 test -z "$(ls studio/proposed)"
 test "$(ls studio/waiting/*/artwork | xargs)" = "cy di"
+
+# With the watcher stopped, a run is frozen wherever it's filed, whatever bytes are in a job's name.
+warned=$(cat studio/WARNINGS.txt)  # Ann's edit still has its warning.
+for place in done/january/cards printing/job~ printing/monday/cards; do
+  order "$(printf 'caf\351 "%s"' "$(echo $place | tr / -)")" blue 100 "$(date +%F)"
+  "$PROGRAM" studio --once
+  mkdir -p "studio/$(dirname $place)"
+  mv studio/proposed/* studio/$place
+  "$PROGRAM" studio --once
+  test -z "$(ls studio/proposed)"
+  test "$(cat studio/WARNINGS.txt)" = "$warned"
+done
