@@ -731,8 +731,11 @@ test "whatever fails, no job is in two runs, every run is whole, and the next pa
     expect contents("printing") == frozen
     expect jobs_in("proposed") is "" | "ann" | "ann+bo"
 
-    // Bo's job only waits if ann's, which hurries it, couldn't be read.
-    expect jobs_in("waiting") == "" or (jobs_in("waiting") == "bo" and jobs_in("proposed") == "")
+    // Bo's job only waits if ann's, which hurries it, couldn't be read. Her old run is then
+    // withdrawn, or else the pass doesn't succeed.
+    is_withdrawn = jobs_in("proposed") == ""
+    is_stuck = jobs_in("proposed") == "ann" and exit_code != 0
+    expect jobs_in("waiting") == "" or (jobs_in("waiting") == "bo" and (is_withdrawn or is_stuck))
     if exit_code == 0 {
       for job in ["ann", "bo"] {
         expect all_jobs().has(job) != warnings().contains("Order \"{job}\" can't be planned")
@@ -760,6 +763,18 @@ test "a run that can't be withdrawn holds up only the runs that share its jobs" 
     by_hand(top => file_details.set_metadata(top, "proposed", mode: 0o555))
     expect run_command("studio --once").exit_code == 1
     expect all_jobs() == ["ann", "cy"]
+    expect warnings().contains("Don't print \"{run}\"")
+  })
+}
+
+test "an unusable order's run that can't be withdrawn gets a warning, and holds up no other" {
+  with_studio(() => {
+    run = outdated_proposal()
+    remove_file("studio/orders/ann/art.pdf")
+    by_hand(top => file_details.set_metadata(top, "proposed", mode: 0o555))
+    expect run_command("studio --once").exit_code == 1
+    expect jobs_in("proposed") == "ann" and jobs_in("waiting") == "bo"
+    expect warnings().contains("Order \"ann\" can't be planned")
     expect warnings().contains("Don't print \"{run}\"")
   })
 }
