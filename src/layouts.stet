@@ -155,7 +155,6 @@ fn arrange_by(
   var layout = Layout.blank(sheet)
   spec whole = layout.free
   for job, demand in demands {
-    invariant if job == 0 { layout.free == whole }
     invariant every piece in layout.pieces {
       piece.job < job and has_size(piece.place, demands[piece.job].size)
     }

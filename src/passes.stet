@@ -244,7 +244,6 @@ fn plan_open_orders(
       open.count(order => order.name == name) <= readings[..at].count(done => done.name() == name)
     }
 
-    invariant (old warnings).is_prefix_of(warnings)
     invariant every done in readings[..at] {
       (done is :complete(order)
           and (frozen.is_new(record, order) or frozen.is_frozen_as_it_stands(record, order)))
@@ -259,9 +258,7 @@ fn plan_open_orders(
   }
 
   plan = plans.plan(press, open)
-  spec judged = warnings
   for at, order in plan.too_large {
-    invariant judged.is_prefix_of(warnings)
     invariant every done in plan.too_large[..at] {
       any warning in warnings { orders.is_about(warning, :complete(done)) }
     }

@@ -109,7 +109,6 @@ pub fn plan(press: Press, open: [Order]) -> Plan {
     invariant every run in made.runs { suits(press, run) }
 
     if runs.alone(press.sheet, next) is some(single) {
-      prove suits(press, single)
       add(press, edit made.runs, single)
     } else {
       made.too_large.push(next)

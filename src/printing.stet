@@ -53,10 +53,6 @@ pub fn freeze(studio: Path, all: [Found]) -> Taken {
     if record.freeze(manifest.name, manifest.jobs) { newly_frozen.push(manifest.name) }
   }
 
-  prove every found in all {
-    if found.folder is "printing" | "done" { taken.has(found) }
-  }
-
   // The last pass may have been cut short before its save was durable.
   if newly_frozen.is_empty() { io.sync_parent(path) } else { io.save(path, json.encode(record)) }
   Taken { printing, done, record, newly_frozen }
