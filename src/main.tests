@@ -414,12 +414,13 @@ test "a frozen run that's dropped into a waiting one isn't deleted with it" {
     drop_order("cy", note_text(inks: "red"))
     replan()
     before = contents(run)
-    back = drag(run, runs_in("waiting")[0])
+    is_hidden = each(false, true)
+    back = drag(run, runs_in("waiting")[0] + if is_hidden { "/old~" } else { "" })
     drop_order("cy", note_text(inks: "blue"))
     expect run_command("studio --once").exit_code == 1
     expect contents(back) == before and jobs_in("waiting") == "cy"
     expect warnings().contains("can't be removed: it has another run in it.")
-    expect warnings().contains("\"{back}\" is frozen, and stays so.")
+    expect warnings().contains("\"{back}\" is frozen, and stays so.") == not is_hidden
   })
 }
 
@@ -442,7 +443,7 @@ test "a run that's copied into printing/ is withdrawn once the copy is whole" {
   })
 }
 
-test "the watcher soon freezes a run that's copied into printing/, and one in done/ within a minute" {
+test "the watcher sees a copy in printing/ at once, and one in done/ within a minute" {
   with_studio(() => {
     drop_order("ann")
     _ = start_command("studio")

@@ -65,7 +65,7 @@ fn Pass.run(edit self, studio: Path, edit known: Digests) {
 
   // The folders are read in the order that runs move through them, so a moving run isn't missed.
   all = manifests.search(@top, ["waiting", "proposed", "printing", "done"])
-  offered = all.filter(is_on_shelf)
+  offered = all.filter(found => Shelf.from_name(found.folder) is not none)
   taken = printing.freeze(studio, all)
   for name in taken.newly_frozen { announce("frozen", name) }
   @report.printing = taken.names_in_printing()
@@ -87,9 +87,8 @@ fn Pass.run(edit self, studio: Path, edit known: Digests) {
 }
 
 // Backup tools keep old runs in hidden folders, where the printer won't take them for current ones.
-fn is_on_shelf(found: Found) -> Bool {
-  is_hidden = found.is_nested() and inbox.is_clutter(found.name.cut_last('/').0)
-  Shelf.from_name(found.folder) is not none and not is_hidden
+fn is_backup(found: Found) -> Bool {
+  found.is_nested() and inbox.is_clutter(found.name.cut_last('/').0)
 }
 
 // Withdraws each run that isn't a whole copy of a planned one, and returns the runs that are left.
@@ -112,6 +111,7 @@ fn Pass.withdraw_outdated(
   planned = Set.of(@report.entries.map(entry => entry.run))
   var remaining = List<Found>()
   for found in offered {
+    if is_backup(found) { continue }
     if found.manifest is none and not planned.has(found.name) {
       @report.warnings.push("\"{found.path()}\" isn't a run, and has been left alone.")
       continue
