@@ -58,9 +58,26 @@ fn Pass.run(edit self, studio: Path, edit known: Digests) {
     shelf is :proposed or schedule.can_wait(old @press, run, old @report.today)
   }
 
+  // The plan is made from all the orders that were read, and from the record as it now stands.
+  claim before plan_open_orders(press, record, given, _) {
+    press == old @press
+      and last inbox.read_all returned found_orders
+      and given == found_orders
+      and last printing.freeze returned held
+      and identical(record, held.record)
+  }
+
   // Each run of the plan gets its turn.
   claim if succeeds {
     last plan_open_orders returned plan and every run in plan { Pass.shelve(run: run) called }
+  }
+
+  // The warnings about orders reach the report.
+  claim if succeeds {
+    last inbox.read_all returned found_orders
+      and last printing.freeze returned held
+      and last plan_open_orders returned plan
+      and accounts_for(found_orders, plan, held.record, @report.warnings)
   }
 
   // The folders are read in the order that runs move through them, so a moving run isn't missed.
@@ -107,6 +124,8 @@ fn Pass.withdraw_outdated(
   claim before Shelves.withdraw(_, found) {
     not found.is_nested() and every inner in offered { not found.holds(inner) }
   }
+
+  claim (old @report.warnings).is_prefix_of(@report.warnings)
 
   planned = Set.of(@report.entries.map(entry => entry.run))
   var remaining = List<Found>()
@@ -163,6 +182,7 @@ fn Pass.withdraw(edit self, found: Found, offered: [Found]) -> Bool {
 fn Pass.shelve(edit self, run: Run, shelf: Shelf, remaining: [Found]) {
   claim before Shelves.publish(_, _, _, made, to) { made == run and to == shelf }
   claim before Shelves.move(_, _, to) { to == shelf }
+  claim (old @report.warnings).is_prefix_of(@report.warnings)
 
   name = paperwork.name(@press, run)
   {
@@ -188,6 +208,21 @@ fn shares_a_job(found: Found, run: Run) -> Bool {
 
 fn announce(event: Str, run: Str) {
   Console.print("{event}: {printf.replace_control_chars(run)}")
+}
+
+// Each order is in a run, or is exactly what was frozen, or has a warning.
+spec fn accounts_for(
+  readings: [Reading],
+  planned: [Run],
+  record: Record,
+  warnings: [Text],
+) -> Bool {
+  every reading in readings {
+    (reading is :complete(order)
+        and (plans.times_in_runs(planned, order) > 0
+          or frozen.is_frozen_as_it_stands(record, order)))
+      or any warning in warnings { orders.is_about(warning, reading) }
+  }
 }
 
 // Returns the runs for the orders that aren't frozen, with the most urgent first.
@@ -220,13 +255,7 @@ fn plan_open_orders(
   }
 
   // No order is overlooked.
-  claim every reading in readings {
-    (reading is :complete(order)
-        and (plans.times_in_runs(result, order) > 0
-          or frozen.is_frozen_as_it_stands(record, order)))
-      or any warning in warnings { orders.is_about(warning, reading) }
-  }
-
+  claim accounts_for(readings, result, record, warnings)
   claim (old warnings).is_prefix_of(warnings)
 
   var open = List<Order>()
