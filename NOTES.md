@@ -10,6 +10,9 @@ SPEC.md is a brief, so these were decided without the owner.
 - **Can a run be unfrozen?** No. Dragging it out of printing/ again, or deleting it, doesn't put its
   jobs back in the plan.
 - **What makes a job the same job?** The name of its order folder.
+- **Should a run that vanishes get a warning?** It gets none. If a run is deleted, or moved out of
+  the watcher's four folders of runs, before it has been seen in printing/ or done/, it's proposed
+  again. So a printer who drags it straight to a desktop could print it twice.
 
 ## Rules that must always hold
 1. No job is in two runs, so nobody's order is printed twice.
@@ -35,7 +38,8 @@ SPEC.md is a brief, so these were decided without the owner.
 - Names that start with a dot or end in `~` are ignored, as are Thumbs.db and desktop.ini. But a run
   counts under any name, except inside such a folder in waiting/ or proposed/.
 - A run is frozen at any depth in printing/ or done/, as in done/january/. One that's inside another
-  run in printing/ gets a warning too. A subfolder's artwork/ isn't searched, since clients fill it.
+  run in printing/ gets a warning too. A subfolder's artwork/ isn't searched, since clients fill it,
+  so a run that's dropped in there counts as having vanished.
 - An order with the same note and artwork as a frozen job is taken for that job under a new name. It
   gets a warning and isn't planned. With a new name and any change, it's a new job.
 - Removing a frozen job's order gets a warning only while its run is in printing/.
@@ -44,14 +48,13 @@ SPEC.md is a brief, so these were decided without the owner.
 - A run that's put in a subfolder of waiting/ or proposed/ is left there, with a warning. No other
   run is made for its jobs until it's moved or deleted, even on their last day, and `--once` exits
   with 1 if one is held up. An outdated run isn't withdrawn while it has another run in it.
-- If an old run turns up in printing/ with a job that another run has frozen, that job stays with the
-  first run and the printer is warned. The old run's other jobs are frozen with it.
+- If an old run turns up in printing/ with a job that another run has frozen, that job stays with
+  the first run and the printer is warned. The old run's other jobs are frozen with it.
 - A run in printing/ gets a warning if a run in done/ has any of its jobs. Two runs in done/ don't.
-- Anything in printing/ that holds no run gets a warning. In done/, only a link, a folder that can't
-  be listed or a damaged run.json does. None of them freezes anything.
-- A run that's deleted from printing/ before the watcher has seen it there is proposed again.
-- If .pressruns/frozen.json is damaged, planning stops with a warning. If it's missing, it's made
-  again from printing/ and done/.
+- Anything in printing/ that holds no run, and isn't inside one, gets a warning. In done/, only a
+  link, a folder that can't be listed or a damaged run.json does. None of them freezes anything.
+- If .pressruns/frozen.json is damaged, or it, printing/ or done/ can't be read, planning stops with
+  a warning. If the record is missing, it's made again from printing/ and done/.
 - The watcher replans after half a second of quiet, or five seconds of constant change, and once a
   minute in any case. So a run is proposed within about a minute of the start of its last day.
 - `--once` exits with 1 if the folders couldn't be made to match the plan. A warning about an order

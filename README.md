@@ -33,8 +33,8 @@ pieces, sheets a day, and days for finishing.
 | `orders/` | A folder for each job, with `note.txt` and its artwork. Sizes are in mm, cm or in. A note's other lines go on the ticket. |
 | `waiting/` | Runs that are held for more jobs. The printer may still take one early. |
 | `proposed/` | Runs to print now. Each has `ticket.txt`, `sheet.svg` and its own copy of the artwork. |
-| `printing/` | Drag a run here to freeze it. |
-| `done/` | Optional. Move a run here when it's printed, or delete it. |
+| `printing/` | Drag a run here, or into a folder in here, to freeze it. |
+| `done/` | Optional. Move a run here when it's printed, or delete it. It may have folders too, such as `january/`. |
 | `STATUS.txt` | Every run, and why it's proposed or waiting. |
 | `WARNINGS.txt` | Only there while something needs a look, such as an edit to a frozen job. |
 | `.pressruns/` | Has the record of frozen jobs, so back it up with the rest. |
@@ -48,15 +48,27 @@ proposed or printing needs all of its inks anyway, which saves a wash. NOTES.md 
 
 ## What's proved
 
-- Pieces in a layout never overlap. They keep the gap between them, and stay inside the margins.
-- The jobs in a run have the same paper and inks, and each gets its size and at least its quantity.
-- A plan has each order that it's given exactly once: in one run, or set aside because no layout was
-  found for it. That a layout is found for a piece that fits is only tested.
-- A run is only told to wait if each of its jobs would still be on time, by the press's settings,
-  with a start tomorrow. Two runs only merge into one that takes no more days than either.
-- While the record of frozen jobs is in memory, a job in it keeps its run and its order. An order
-  whose name is in it is never judged open to planning, and is judged to need a warning unless it's
-  exactly what was frozen.
+A pass searches the folders for runs, reads the orders, plans, and then makes and withdraws runs. The
+proofs start from what the search and the reading returned, and stop at the calls that change the
+disk. Each is about one pass.
+
+- **Layouts.** Pieces never overlap. Every planned run is laid out on the press's sheet, inside its
+  margins and with its gap between pieces. Its jobs have the same paper and inks, and each gets its
+  size and at least its quantity.
+- **No job twice.** A pass plans an order no more often than it read it, which is once for each name
+  in `orders/`. It makes no run with a job that it found in `printing/` or `done/`, or that's in the
+  record of frozen jobs, even under another name with the same note and artwork.
+- **No order overlooked.** Each order that's read is in a planned run, or is exactly what was frozen,
+  or has a warning that starts with its name. So an edit to a frozen job has one. A usable order
+  that isn't frozen under any name is planned if its piece fits inside the margins. A pass that ends
+  without an error has those warnings in its report, and has tried to put each run in its folder.
+- **No job held too long.** A run is only sent to `waiting/` if each of its jobs would still be on
+  time, by the press's settings, with a start tomorrow. No run takes more days than the planner's run
+  for any one of its jobs alone.
+- **Frozen jobs.** A job that's newly frozen has the run and the order that were given, and a job in
+  the record keeps them. The record's JSON and a manifest's read back as they were written. A frozen
+  run that's in `waiting/` or `proposed/` is only withdrawn if the check for a whole copy in
+  `printing/` or `done/` has passed. That check is only tested.
 
 ## What's checked as it runs
 
@@ -65,10 +77,15 @@ is checked against its planned digest as it's copied into a run.
 
 ## What's only tested
 
-Everything that joins those rules to the disk: reading notes and artwork, tickets and drawings,
-noticing drags and new days, saving the record, showing warnings, and keeping `waiting/` and
-`proposed/` in step with the plan. So is the choice of which jobs share.
+- Finding the runs in the folders, and telling which are whole and which are out of date.
+- Reading the options, the notes and the artwork, which names are ignored, and what day it is.
+- That tickets, drawings and manifests say what was planned.
+- Saving the record, and making, moving and withdrawing runs on the disk. That includes removing a
+  job's old run before its new one appears.
+- Writing warnings to `WARNINGS.txt`, their wording, and all the warnings about runs.
+- Noticing drags and new days, the choice of which jobs share, and when a run is proposed early.
 
-src/main.tests drags a run, and revises artwork, before each file operation of a pass, and tries
-kills, power cuts and a failing disk. The scripts in test/ run the built watcher on a real disk, one
-of them with 1,000 orders that change while runs are taken.
+src/main.tests compares generated days at the studio with a plain model. It drags a run, moves a taken
+one and revises artwork before each file operation of a pass, and tries kills, power cuts and a
+failing disk. The scripts in test/ run the built watcher on a real disk, one of them with 1,000 orders
+that change while runs are taken.
