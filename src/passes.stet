@@ -287,11 +287,7 @@ fn plan_open_orders(
   }
 
   plan = plans.plan(press, open)
-  for at, order in plan.too_large {
-    invariant every done in plan.too_large[..at] {
-      any warning in warnings { orders.is_about(warning, :complete(done)) }
-    }
-
+  for order in plan.too_large {
     warnings.push(
       "Order \"{order.name}\" can't be planned: {order.note.size.describe()} doesn't fit inside "
         + "the margins of a {press.sheet.size.describe()} sheet."

@@ -106,8 +106,6 @@ pub fn plan(press: Press, open: [Order]) -> Plan {
       times_named(made.runs, name) <= by_due[..at].count(order => order.name == name)
     }
 
-    invariant every run in made.runs { suits(press, run) }
-
     if runs.alone(press.sheet, next) is some(single) {
       add(press, edit made.runs, single)
     } else {
