@@ -646,11 +646,14 @@ fn outdated_proposal() -> Text {
   runs_in("proposed")[0]
 }
 
-// The jobs that the printer could print or has taken, with a job named once for each of its runs.
-fn all_jobs() -> List<Text> {
-  everywhere = ["waiting", "proposed", "printing"].map(folder => jobs_in(folder)).join(" ")
+// A job is named once for each of its runs.
+fn jobs_among(folders: [Str]) -> List<Text> {
+  everywhere = folders.map(folder => jobs_in(folder)).join(" ")
   everywhere.replace("+", " ").words().map(name => Text(name)).sorted()
 }
+
+// The jobs that the printer could print or has taken.
+fn all_jobs() -> List<Text> { jobs_among(["waiting", "proposed", "printing"]) }
 
 const max_operations = 400
 const max_idle_operations = 200  // in a pass that has no run to make
@@ -675,6 +678,30 @@ test "whenever the printer drags a run during a pass, it's whole, and no job is 
     } else {
       expect jobs_in("proposed") == "ann+bo"
     }
+  })
+}
+
+test "whenever the printer drags a whole shelf during a pass, printing/ has just what was dragged" {
+  set_time_limit(120s)
+  with_studio(() => {
+    // The pass has one run to withdraw, one to move from waiting/ to proposed/, and one to make.
+    drop_order("cy", note_text(inks: "red", due: "2027-03-04"))
+    _ = outdated_proposal()
+    move_clock(24h)
+    shelf = each("waiting", "proposed")
+    operation = each(1..=max_operations)
+    (result, dragged) = sim.pause_at_file_operation(
+      operation,
+      1m,
+      () => run_command("studio --once"),
+      _ => contents(drag(shelf, "printing")),
+    )
+
+    if operation == max_operations { expect dragged is none }
+    taken = "printing/{shelf}"
+    if dragged is some(files) { expect contents(taken) == files }
+    expect result.exit_code == 0
+    expect jobs_among(["waiting", "proposed", taken]) == ["ann", "bo", "cy"]
   })
 }
 
