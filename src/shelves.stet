@@ -14,42 +14,53 @@ import ./runs { Run }
 
 pub type Shelf = waiting | proposed
 
-pub type Shelves { waiting: io.Folder, proposed: io.Folder, scratch: io.Folder }
+pub type Shelves { studio: Path, scratch: io.Folder }
 
 pub fn Shelves.open(studio: Path) -> Shelves {
-  Shelves {
-    waiting: io.Folder.open_or_create("{studio}/waiting"),
-    proposed: io.Folder.open_or_create("{studio}/proposed"),
-    scratch: io.Folder.open_or_create("{studio}/.pressruns/scratch"),
-  }
+  shelves = Shelves { studio, scratch: io.Folder.open_or_create("{studio}/.pressruns/scratch") }
+  for shelf in Shelf.all { io.make_folders(shelves.folder(shelf)) }
+  shelves
 }
 
-fn Shelves.folder(self, shelf: Shelf) -> read io.Folder {
+// A shelf is never held open, since an open folder would follow a drag of it into printing/.
+fn Shelves.folder(self, shelf: Shelf) -> Path {
   match shelf {
-    :waiting => @waiting
-    :proposed => @proposed
+    :waiting => "{@studio}/waiting"
+    :proposed => "{@studio}/proposed"
   }
 }
 
-fn Shelves.take_out(self, found: Found, into: io.Folder) {
-  shelf = Shelf.from_name(found.folder) else panic("only a run on a shelf is moved")
-  @folder(shelf)
-      .rename_new(found.name, found.name, into: into) catch io.Error { reason: :missing, .. } {
+fn Shelves.on_shelf(self, shelf: Shelf, name: Str) -> Path { "{@folder(shelf)}/{name}" }
+fn Shelves.in_scratch(self, name: Str) -> Path { "{@studio}/.pressruns/scratch/{name}" }
+
+// `rename_new` and a durable `rename` open both folders first, so the syncs are done here. All that
+// a run can replace is an empty folder. What's missing may be the run, or a shelf at either end.
+fn rename_run(from: Path, to: Path) {
+  {
+    io.rename(from, to, durable: false)
+    io.sync_parent(to)
+    io.sync_parent(from)
+  } catch io.Error { reason: :missing, .. } {
     fail RunMoved {}
   }
 }
 
-pub fn Shelves.move(self, found: Found, to: Shelf) { @take_out(found, @folder(to)) }
+fn Shelves.take_out(self, found: Found, to: Path) {
+  shelf = Shelf.from_name(found.folder) else panic("only a run on a shelf is moved")
+  rename_run(@on_shelf(shelf, found.name), to)
+}
+
+pub fn Shelves.move(self, found: Found, to: Shelf) { @take_out(found, @on_shelf(to, found.name)) }
 
 // The run stays in the scratch folder until that's cleared.
 pub fn Shelves.withdraw(self, found: Found) {
   @scratch.remove_tree(found.name, durable: false)
-  @take_out(found, @scratch)
+  @take_out(found, @in_scratch(found.name))
 }
 
 // A pass that was cut short may have left a rename that a power cut would still undo.
 pub fn Shelves.sync(self) {
-  for shelf in Shelf.all { @folder(shelf).sync() }
+  for shelf in Shelf.all { io.sync(@folder(shelf)) }
 }
 
 pub fn Shelves.clear_scratch(self) {
@@ -78,7 +89,7 @@ pub fn Shelves.publish(self, top: io.Folder, press: Press, run: Run, shelf: Shel
 
   _ = write(draft, manifests.file_name, json.encode(Manifest { name, jobs: run.jobs, files }))
   draft.sync_tree()
-  @scratch.rename_new(name, name, into: @folder(shelf))
+  rename_run(@in_scratch(name), @on_shelf(shelf, name))
 }
 
 fn write(draft: io.Folder, name: Str, text: Str) -> FileDigest {
