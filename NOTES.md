@@ -25,8 +25,8 @@ SPEC.md is a brief, so these were decided without the owner.
 ## Other rules
 - Each ink takes a working day for every `--sheets-per-day` sheets, or part of that. The work ends
   on the working day before the due date. "Today" is in the machine's time zone.
-- Jobs share a sheet only if that takes at most 100 sheets more than printing them apart, and they
-  need the same number of days. Those that are due first are placed first.
+- A job joins a run only if that takes at most 100 sheets more than printing the two apart, and no
+  more days than either. Those that are due first are placed first.
 - A sheet is full when it couldn't take another piece as small as its smallest, even with just one
   piece for each job.
 - A ticket's count of sheets has no allowance for spoilage. Bleed has to fit in the gap.

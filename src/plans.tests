@@ -1,4 +1,5 @@
 import ./samples { note_text, order, press }
+import ./workdays
 
 // Plans jobs that are named a, b, c and so on, and returns the names in each run.
 fn grouping(notes: [Text]) -> Text {
@@ -34,6 +35,17 @@ test "a short job doesn't share with one that takes more days" {
   expect grouping([note_text(), note_text(quantity: 50_000)]) == "a b"
 }
 
+test "a job may start later if its shared layout happens to take a day less" {
+  // Alone there are 9 cards on a sheet, and beside the strip there are 10.
+  cards = order("cards", note_text(size: "111 x 82 mm", quantity: 18_001))
+  strip = order("strip", note_text(size: "30 x 316 mm", quantity: 1))
+  outcomes = [plan(press(), [cards]), plan(press(), [cards, strip])].flat_map(made => {
+    made.runs.map(run => "{run.sheets} by {workdays.describe(press().last_day_to_start(run))}")
+  })
+
+  expect outcomes == ["2001 by 2027-03-16", "1801 by 2027-03-17"]
+}
+
 test "a piece that's too large is set aside" {
   poster = order("poster", note_text(size: "500 x 700 mm"))
   made = plan(press(), [poster, order("cards")])
@@ -63,8 +75,10 @@ test "each job is planned once, starts no later than it has to, and order doesn'
     single = runs.alone(press().sheet, job)
     expect with_job.size == if single is none { 0 } else { 1 }
     if single is some(own) {
-      expect press().last_day_to_start(with_job[0]) <= press().last_day_to_start(own)
-      expect press().days_for(with_job[0]) <= press().days_for(own)
+      days = press().days_for(with_job[0])
+      expect days <= press().days_for(own)
+      expect press().last_day_to_start(with_job[0])
+        <= workdays.last_start(job.note.due.day_number(), days)
     }
   }
 }
