@@ -398,6 +398,17 @@ test "a run in a subfolder of a shelf is left alone, and its jobs get no second 
   })
 }
 
+test "a run that's out of place doesn't hold up a new job that could have shared with it" {
+  with_studio(() => {
+    drop_order("ann")
+    replan()
+    _ = drag(runs_in("waiting")[0], "waiting/later")
+    drop_order("bo", note_text(due: "2027-03-03"))
+    _ = run_command("studio --once")
+    expect jobs_in("proposed") == "bo"
+  })
+}
+
 test "a backup in a hidden folder of a shelf holds nothing up" {
   with_studio(() => {
     drop_order("ann")
