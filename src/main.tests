@@ -835,12 +835,26 @@ table Place | path: Str {
   archive   | "done/2027/march~"
 }
 
-type Step = order(Client, Wish) | cancel(Client) | take_run(Place) | clear_out | next_day | pass
+// A run is misplaced in a folder of waiting/, or in another run.
+type Step =
+  | order(Client, Wish)
+  | cancel(Client)
+  | take_run(Place)
+  | misplace_run(is_in_run: Bool)
+  | clear_out
+  | next_day
+  | pass
+
 type Steps = List<Step> where it.size <= 16
 type FirstDay = Int where 0 <= it <= 16
 
 // What the studio's people know, with none of the program's code.
-data Model { orders: Map<Client, Wish>, frozen: Map<Client, Wish> = Map(), day: Int = 0 }
+data Model {
+  orders: Map<Client, Wish>,
+  frozen: Map<Client, Wish> = Map(),
+  stuck: Set<Client> = Set(),  // their run is misplaced, or has a misplaced run in it
+  day: Int = 0,
+}
 
 fn drop_wish(client: Client, wish: Wish) {
   note = note_text(paper: wish.paper, inks: wish.inks, quantity: wish.quantity, due: wish.due)
@@ -848,7 +862,9 @@ fn drop_wish(client: Client, wish: Wish) {
   write_file("studio/orders/{client.name}/note.txt", note)
 }
 
-fn offered_runs() -> List<Text> { runs_in("proposed") + runs_in("waiting") }
+fn offered_runs() -> List<Text> {
+  (runs_in("proposed") + runs_in("waiting")).filter(path => path != "waiting/later")
+}
 
 // The version of a client's order that a run has, going by its artwork.
 fn wish_in(run: Str, client: Client) -> Wish? {
@@ -856,14 +872,23 @@ fn wish_in(run: Str, client: Client) -> Wish? {
   Wish.from_name(artwork.trim_prefix("{client.name} ")) else panic("that's another's artwork")
 }
 
+fn has_a_run_in_it(run: Str) -> Bool {
+  runs_in(run).any(path => read_file("studio/{path}/run.json") is not none)
+}
+
+fn free_runs() -> List<Text> { offered_runs().filter(run => not has_a_run_in_it(run)) }
+
 fn Model.replan_and_check(self) {
-  replan()
+  exit_code = run_command("studio --once").exit_code
+  expect exit_code == 0 or (exit_code == 1 and not @stuck.is_empty())
   for client in Client.all {
     wish = @orders.get(client)
     with_job = offered_runs().filter(run => wish_in(run, client) is not none)
     is_edited = wish is not none and @frozen.has(client) and wish != @frozen.get(client)
     expect warnings().contains("Order \"{client.name}\" was edited") == is_edited
-    if wish is some(wanted) and not @frozen.has(client) {
+    if @stuck.has(client) {
+      expect with_job.all(run => has_a_run_in_it(run))  // So no new run was made for it.
+    } else if wish is some(wanted) and not @frozen.has(client) {
       expect with_job.size == 1 and wish_in(with_job[0], client) == wanted
       expect with_job[0].starts_with("proposed/") or @day < wanted.last_day
       ticket = read_file("studio/{with_job[0]}/ticket.txt") else ""
@@ -886,12 +911,22 @@ fn Model.take_step(edit self, step: Step) {
       by_hand(top => top.remove_tree("orders/{client.name}"))
       _ = @orders.swap_remove(client)
     }
-    :take_run(place) => if offered_runs().first() is some(run) {
+    :take_run(place) => if free_runs().first() is some(run) {
       for client in Client.all {
         if wish_in(run, client) is some(wish) { @frozen[client] = wish }
       }
 
       _ = drag(run, place.path)
+    }
+    :misplace_run(is_in_run) => {
+      free = free_runs()
+      run = free.first() else return
+      outer = if is_in_run and free.size > 1 { free[1] } else { "waiting/later" }
+      for client in Client.all {
+        if [run, outer].any(path => wish_in(path, client) is not none) { @stuck.add(client) }
+      }
+
+      _ = drag(run, outer)
     }
     :clear_out => {
       @replan_and_check()  // A run that the watcher never saw there would be proposed again.
