@@ -47,7 +47,8 @@ SPEC.md is a brief, so these were decided without the owner.
   is whole. A frozen run that's dragged back to proposed/ or waiting/ is left there, with a warning.
 - A run that's put in a subfolder of waiting/ or proposed/ is left there, with a warning. No other
   run is made for its jobs until it's moved or deleted, even on their last day, and `--once` exits
-  with 1 if one is held up. An outdated run isn't withdrawn while it has another run in it.
+  with 1 if one is held up. An outdated run isn't withdrawn while it has another run in it. Other
+  jobs are planned apart from the jobs of such runs, so they aren't held up too.
 - If an old run turns up in printing/ with a job that another run has frozen, that job stays with
   the first run and the printer is warned. The old run's other jobs are frozen with it.
 - A run in printing/ gets a warning if a run in done/ has any of its jobs. Two runs in done/ don't.

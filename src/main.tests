@@ -390,8 +390,15 @@ test "a run in a subfolder of a shelf is left alone, and its jobs get no second 
     replan()
     run = drag(runs_in("waiting")[0], "{each("waiting", "proposed")}/monday")
     before = (contents("waiting"), contents("proposed"))
-    if each(true, false) { drop_order("bo") }
+    has_new_job = each(true, false)
+    if has_new_job { drop_order("bo") }
     expect run_command("studio --once").exit_code == 1
+    if has_new_job {
+      new_run = runs_in("waiting")[0]
+      expect by_hand(top => top.list_names("{new_run}/artwork")) == ["bo"]
+      by_hand(top => top.remove_tree(new_run))
+    }
+
     expect (contents("waiting"), contents("proposed")) == before
     expect warnings().starts_with("\"{run}\" is out of place.")
     expect warnings().contains("is held up until \"{run}\" is removed.")

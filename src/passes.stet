@@ -59,7 +59,7 @@ fn Pass.run(edit self, studio: Path, edit known: Digests) {
   }
 
   // The plan is made from all the orders that were read, and from the record as it now stands.
-  claim before plan_open_orders(press, record, given, _) {
+  claim before plan_open_orders(press, record, given, _, _) {
     press == old @press
       and last inbox.read_all returned found_orders
       and given == found_orders
@@ -89,7 +89,8 @@ fn Pass.run(edit self, studio: Path, edit known: Digests) {
 
   readings = inbox.read_all(@top.subfolder("orders"), edit known)
   @report.warnings.append(taken.warnings(readings, @top, edit known))
-  planned = plan_open_orders(@press, taken.record, readings, edit @report.warnings)
+  stuck = stuck_jobs(offered)
+  planned = plan_open_orders(@press, taken.record, readings, stuck, edit @report.warnings)
   decisions = schedule.decide(@press, planned, taken.inks_on_press(), @report.today)
   for at, run in planned { @report.entries.push(entry_for(@press, run, decisions[at])) }
 
@@ -106,6 +107,21 @@ fn Pass.run(edit self, studio: Path, edit known: Digests) {
 // Backup tools keep old runs in hidden folders, where the printer won't take them for current ones.
 fn is_backup(found: Found) -> Bool {
   found.is_nested() and inbox.is_clutter(found.name.cut_last('/').0)
+}
+
+// A run that's out of place isn't withdrawn, and nor is one that has another run in it.
+fn stuck_jobs(offered: [Found]) -> Set<Text> {
+  nested = offered.filter(found => found.is_nested())
+  var names = Set<Text>()
+  for found in offered {
+    if is_backup(found) { continue }
+    manifest = found.manifest else continue
+    if found.is_nested() or nested.any(inner => found.holds(inner)) {
+      for job in manifest.jobs { names.add(job.name) }
+    }
+  }
+
+  names
 }
 
 // Withdraws each run that isn't a whole copy of a planned one, and returns the runs that are left.
@@ -230,6 +246,7 @@ fn plan_open_orders(
   press: Press,
   record: Record,
   readings: [Reading],
+  stuck: Set<Text>,
   edit warnings: List<Text>,
 ) -> List<Run> {
   claim every run in result { plans.suits(press, run) }
@@ -286,7 +303,7 @@ fn plan_open_orders(
     }
   }
 
-  plan = plans.plan(press, open)
+  plan = plans.plan(press, open, stuck)
   for order in plan.too_large {
     warnings.push(
       "Order \"{order.name}\" can't be planned: {order.note.size.describe()} doesn't fit inside "

@@ -46,9 +46,15 @@ fn share(press: Press, a: Run, b: Run) -> Run? {
   runs.fit(press.sheet, a.jobs + b.jobs, max_sheets)
 }
 
+// Either all of the run's jobs are stuck or none is.
+spec fn is_unmixed(run: Run, stuck: Set<Text>) -> Bool {
+  every job in run.jobs { stuck.has(job.name) == stuck.has(run.jobs[0].name) }
+}
+
 // Adds a job's own run to the first run that it can share, or else to the end.
-fn add(press: Press, edit planned: List<Run>, take single: Run) {
+fn add(press: Press, stuck: Set<Text>, edit planned: List<Run>, take single: Run) {
   proved require suits(press, single) and every run in planned { suits(press, run) }
+  proved require is_unmixed(single, stuck) and every run in planned { is_unmixed(run, stuck) }
   claim every order: Order {
     times_in_runs(planned, order)
       == times_in_runs(old planned, order) + (old single).jobs.count(job => job == order)
@@ -60,10 +66,13 @@ fn add(press: Press, edit planned: List<Run>, take single: Run) {
   }
 
   claim every run in planned { suits(press, run) }
+  claim every run in planned { is_unmixed(run, stuck) }
 
+  is_stuck = stuck.has(single.jobs[0].name)
   for at in 0..planned.size {
     invariant every run in planned { suits(press, run) }
 
+    if stuck.has(planned[at].jobs[0].name) != is_stuck { continue }
     if share(press, planned[at], single) is some(run) {
       planned[at] = run
       return
@@ -73,8 +82,9 @@ fn add(press: Press, edit planned: List<Run>, take single: Run) {
   planned.push(single)
 }
 
-// The jobs that are due first are placed first, so that they share with each other.
-pub fn plan(press: Press, open: [Order]) -> Plan {
+// The jobs that are due first are placed first, so that they share with each other. `stuck` names
+// the jobs that can't be given a new run for now.
+pub fn plan(press: Press, open: [Order], stuck: Set<Text> = Set()) -> Plan {
   // No order is lost, and none is in two runs.
   claim every order: Order {
     times_in_runs(result.runs, order) + result.too_large.count(other => other == order)
@@ -94,6 +104,9 @@ pub fn plan(press: Press, open: [Order]) -> Plan {
 
   claim every run in result.runs { suits(press, run) }
 
+  // A stuck job never holds up another by sharing its run.
+  claim every run in result.runs { is_unmixed(run, stuck) }
+
   var made = Plan {}
   by_due = open.sorted_by(order => (order.note.due, order.name[..]))
   for at, next in by_due {
@@ -107,7 +120,7 @@ pub fn plan(press: Press, open: [Order]) -> Plan {
     }
 
     if runs.alone(press.sheet, next) is some(single) {
-      add(press, edit made.runs, single)
+      add(press, stuck, edit made.runs, single)
     } else {
       made.too_large.push(next)
     }
