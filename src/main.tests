@@ -645,6 +645,21 @@ test "the watcher outlasts a full disk" {
   })
 }
 
+test "a run that's too large for the disk doesn't hold up one that fits" {
+  with_studio(() => {
+    drop_order("ann", note_text(due: "2027-03-02"))
+    for page in 0..8 {
+      write_file("studio/orders/ann/{page}.pdf", "a".repeat(10_000))
+    }
+
+    drop_order("bo", note_text(inks: "red", due: "2027-03-03"))
+    write_file("studio/orders/bo/art.pdf", "b".repeat(20_000))
+    main_host().edit_disk(disk => disk.free_bytes = 60_000)
+    expect run_command("studio --once").exit_code == 1
+    expect jobs_in("proposed") == "bo"
+  })
+}
+
 test "a second copy refuses to start, and the first stops if its folder is moved" {
   with_studio(() => {
     first = start_command("studio")
