@@ -660,6 +660,39 @@ test "a run that's too large for the disk doesn't hold up one that fits" {
   })
 }
 
+type Pages = Int where 0 <= it <= 6
+type Room = Int where 0 <= it <= 100_000
+
+const page_bytes = 10_000
+const max_paperwork_bytes = 8_000  // for one small run, and the two reports
+
+test "however little room the disk has, a job only goes without a run if that wouldn't fit" (
+  versions: [[Pages; 3]; 2],
+  room: Room,
+) {
+  set_time_limit(120s)
+  with_studio(() => {
+    for pages in versions {
+      for at, client in Client.all {
+        by_hand(top => top.remove_tree("orders/{client.name}"))
+        drop_order(client.name, note_text(inks: client.name, quantity: 1))
+        for page in 0..pages[at] {
+          write_file("studio/orders/{client.name}/{page}.pdf", "a".repeat(page_bytes))
+        }
+      }
+
+      main_host().edit_disk(disk => disk.free_bytes = room)
+      _ = run_command("studio --once")
+      var free_bytes = 0
+      main_host().edit_disk(disk => free_bytes = replace(edit disk.free_bytes, 1_000_000))
+      for at, client in Client.all {
+        expect all_jobs().has(client.name)
+          or free_bytes < pages[at] * page_bytes + max_paperwork_bytes
+      }
+    }
+  })
+}
+
 test "a second copy refuses to start, and the first stops if its folder is moved" {
   with_studio(() => {
     first = start_command("studio")
