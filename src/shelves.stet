@@ -70,6 +70,10 @@ pub fn Shelves.clear_scratch(self) {
 // The run gets its own copy of the artwork, so that a client's later edits can't reach it. Fails
 // with :changed if a file is no longer the one that was planned.
 pub fn Shelves.publish(self, top: io.Folder, press: Press, run: Run, shelf: Shelf) {
+  // Withdrawn and half-made runs may have the room that this one needs. The pass tries again at its
+  // end, and reports what can't be deleted.
+  @clear_scratch() catch io.Error(_) {}
+
   name = paperwork.name(press, run)
   @scratch.remove_tree(name, durable: false)
   @scratch.make_folders(name, durable: false)
