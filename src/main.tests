@@ -173,6 +173,23 @@ test "a run is replanned as orders come, change and go" {
   })
 }
 
+fn drop_order_in(folder: Str, name: Str) {
+  drop_order(name, note_text(inks: "red"))
+  _ = drag("orders/{name}", "orders/{folder}")
+}
+
+test "an order that's inside another gets a warning, and the other is still planned" {
+  with_studio(() => {
+    drop_order("ann")
+    drop_order_in("ann", "rsvp")
+    replan()
+    expect jobs_in("waiting") == "ann"
+    expect warnings()
+      == "Order \"ann\" has another note in it, rsvp/note.txt, which is taken for artwork. "
+        + "If that's an order, move its folder to orders/. If not, rename that file.\n"
+  })
+}
+
 test "a damaged run is made again, and other people's files are left alone" {
   with_studio(() => {
     drop_order("ann")
