@@ -190,6 +190,27 @@ test "an order that's inside another gets a warning, and the other is still plan
   })
 }
 
+test "wherever an order is put below orders/, a warning names the folder that it's in" {
+  with_studio(() => {
+    outer = each("open", "frozen", "too large", "unusable", "no order")
+    match outer {
+      "too large" => drop_order(outer, note_text(size: "50 x 70 cm"))
+      "unusable" => drop_order(outer, "hello")
+      "no order" => {}
+      else => drop_order(outer)
+    }
+
+    drop_order_in(outer + each("", "/2027/march", "/artwork"), "rsvp")
+    if outer == "frozen" {
+      replan()
+      _ = drag(runs_in("waiting")[0], each("printing", "done"))
+    }
+
+    replan()
+    expect warnings().starts_with("Order \"{outer}\" ")
+  })
+}
+
 test "a damaged run is made again, and other people's files are left alone" {
   with_studio(() => {
     drop_order("ann")
