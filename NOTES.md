@@ -35,6 +35,7 @@ SPEC.md is a brief, so these were decided without the owner.
   A7, are refused, since they differ between countries.
 - An order is taken out of its run, with a warning, while its note is wrong, it has no artwork, it
   has a link or a pipe in it, or one of its files is unreadable or open for writing.
+- Only a folder directly in orders/ is an order. A note.txt further down is artwork, with a warning.
 - Names that start with a dot or end in `~` are ignored, as are Thumbs.db and desktop.ini. But a run
   counts under any name, except inside such a folder in waiting/ or proposed/.
 - A run is frozen at any depth in printing/ or done/, as in done/january/. One that's inside another

@@ -44,6 +44,23 @@ pub fn read_all(inbox: io.Folder, edit known: Digests) -> List<Reading> {
   readings
 }
 
+// A note in a subfolder may be a second order, which would never be printed.
+pub fn warnings(readings: [Reading]) -> List<Text> {
+  var found = List<Text>()
+  for reading in readings {
+    :complete(order) = reading else continue
+    for file in order.artwork {
+      if not file.name.ends_with("/{note_name}") { continue }
+      found.push(
+        "Order \"{order.name}\" has another note in it, {file.name}, which is taken for artwork. "
+          + "If that's an order, move its folder to orders/. If not, rename that file."
+      )
+    }
+  }
+
+  found
+}
+
 fn read_order(inbox: io.Folder, name: Str, edit known: Digests) -> Order {
   claim if succeeds { result.name == name }
 

@@ -89,6 +89,7 @@ fn Pass.run(edit self, studio: Path, edit known: Digests) {
 
   readings = inbox.read_all(@top.subfolder("orders"), edit known)
   @report.warnings.append(taken.warnings(readings, @top, edit known))
+  @report.warnings.append(inbox.warnings(readings))
   stuck = stuck_jobs(offered)
   planned = plan_open_orders(@press, taken.record, readings, stuck, edit @report.warnings)
   decisions = schedule.decide(@press, planned, taken.inks_on_press(), @report.today)
