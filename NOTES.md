@@ -4,15 +4,32 @@
 SPEC.md is a brief, so these were decided without the owner.
 
 - **What is a job's last day to start?** It's counted back from the due date in working days, Monday
-  to Friday: a day for each ink (more for a long job), and a day for cutting. Holidays aren't known.
+  to Friday: a day for each ink (more for a long job), and a day for cutting. Holidays aren't known,
+  and nor are other runs: five runs that each need the press for a day can all wait for the same
+  day. Counting the press's load would propose some of them sooner.
+- **Is "black and red" one ink or two?** One, as are "black + red" and "black/red", since a mix may
+  have such a name. If two were meant, the job waits a day too long. Such notes could be refused.
 - **Which jobs are compatible?** Those with the same paper and exactly the same inks, in any order.
   Pieces may be turned, so the paper's grain is ignored.
 - **Can a run be unfrozen?** No. Dragging it out of printing/ again, or deleting it, doesn't put its
   jobs back in the plan.
-- **What makes a job the same job?** The name of its order folder.
+- **What makes a job the same job?** The name of its order folder. So a frozen order that's
+  renamed and edited, if only to add "paid", is planned again. Its artwork could prompt a warning.
 - **Should a run that vanishes get a warning?** It gets none. If a run is deleted, or moved out of
   the watcher's four folders of runs, before it has been seen in printing/ or done/, it's proposed
-  again. So a printer who drags it straight to a desktop could print it twice.
+  again. So a printer who drags it straight to a desktop could print it twice, as could one who
+  takes it and deletes it while the watcher is stopped. A warning would need a record of what was
+  offered. Nor is there one if .pressruns/ is lost, which forgets the runs that have been deleted.
+- **Should a run's artwork/ be searched for other runs?** It isn't, since that would list every
+  folder of artwork in done/ on each pass. So a run that's dropped in there has vanished. In
+  waiting/ or proposed/ it's deleted with the run around it, even if it was frozen.
+- **Should two runs of one job in done/ get a warning?** They get none, since it's too late to help.
+- **Do uploads belong to the watcher's user, on a local disk?** That's assumed, or that it runs as
+  root. Otherwise Linux doesn't say that a file is open for writing, and half an upload can be
+  proposed until the next pass. Waiting until files have been still for a while would narrow that.
+- **Should a shared run that the disk refuses be split up?** It isn't. If one job's artwork doesn't
+  fit, or its old run can't be removed, the jobs that share with it are held up too, with a warning.
+- **How large may a note be?** There's no limit, and one of 100 MB can make a run of 900 MB.
 
 ## Rules that must always hold
 1. No job is in two runs, so nobody's order is printed twice.
@@ -34,16 +51,16 @@ SPEC.md is a brief, so these were decided without the owner.
 - A piece's sides are at least 10 mm, and a quantity is at most a billion. Names of sizes, such as
   A7, are refused, since they differ between countries.
 - An order is taken out of its run, with a warning, while its note is wrong, it has no artwork, it
-  has a link or a pipe in it, or one of its files is unreadable or open for writing.
+  has a link or a pipe in it, or one of its files is unreadable or known to be open for writing.
 - Only a folder directly in orders/ is an order. A note.txt further down is artwork, with a warning.
 - Names that start with a dot or end in `~` are ignored, as are Thumbs.db and desktop.ini. But a run
   counts under any name, except inside such a folder in waiting/ or proposed/.
 - A run is frozen at any depth in printing/ or done/, as in done/january/. One that's inside another
-  run in printing/ gets a warning too. A subfolder's artwork/ isn't searched, since clients fill it,
-  so a run that's dropped in there counts as having vanished.
+  run in printing/ gets a warning too. A subfolder's artwork/ isn't searched, since clients fill it.
 - An order with the same note and artwork as a frozen job is taken for that job under a new name. It
   gets a warning and isn't planned. With a new name and any change, it's a new job.
 - Removing a frozen job's order gets a warning only while its run is in printing/.
+- All of waiting/ or proposed/ may be dragged into printing/ at once. The folder is then made again.
 - A run may be copied into printing/, or renamed there. A copy's original is withdrawn once the copy
   is whole. A frozen run that's dragged back to proposed/ or waiting/ is left there, with a warning.
 - A run that's put in a subfolder of waiting/ or proposed/ is left there, with a warning. No other

@@ -30,10 +30,10 @@ pieces, sheets a day, and days for finishing.
 
 | | |
 |-|-|
-| `orders/` | A folder for each job, with `note.txt` and its artwork. Sizes are in mm, cm or in. A note's other lines go on the ticket. |
+| `orders/` | A folder for each job, with `note.txt` and its artwork. Sizes are in mm, cm or in, and only a comma separates inks. A note's other lines go on the ticket. |
 | `waiting/` | Runs that are held for more jobs. The printer may still take one early. |
 | `proposed/` | Runs to print now. Each has `ticket.txt`, `sheet.svg` and its own copy of the artwork. |
-| `printing/` | Drag a run here, or into a folder in here, to freeze it. |
+| `printing/` | Drag a run here, or into a folder in here, to freeze it. Don't delete it until `STATUS.txt` lists it under Printing, or it's proposed again. |
 | `done/` | Optional. Move a run here when it's printed, or delete it. It may have folders too, such as `january/`. |
 | `STATUS.txt` | Every run, and why it's proposed or waiting. |
 | `WARNINGS.txt` | Only there while something needs a look, such as an edit to a frozen job. |
@@ -61,19 +61,24 @@ disk. Each is about one pass.
 - **No order overlooked.** Each order that's read is in a planned run, or is exactly what was frozen,
   or has a warning that starts with its name. So an edit to a frozen job has one. A usable order
   that isn't frozen under any name is planned if its piece fits inside the margins. A pass that ends
-  without an error has those warnings in its report, and has tried to put each run in its folder.
+  without an error has those warnings in its report. That a planned run then appears in its folder
+  is only tested.
 - **No job held too long.** A run is only sent to `waiting/` if each of its jobs would still be on
-  time, by the press's settings, with a start tomorrow. No run takes more days than the planner's run
-  for any one of its jobs alone.
-- **Frozen jobs.** A job that's newly frozen has the run and the order that were given, and a job in
-  the record keeps them. The record's JSON and a manifest's read back as they were written. A frozen
-  run that's in `waiting/` or `proposed/` is only withdrawn if the check for a whole copy in
-  `printing/` or `done/` has passed. That check is only tested.
+  time with a start tomorrow, by the press's settings and with the press to itself. Moving it on to
+  `proposed/` when its day comes is only tested. No run takes more days than the planner's run for
+  any one of its jobs alone. The planner keeps jobs that are held up by a misplaced run apart from
+  all others, but finding those jobs is only tested.
+- **Frozen jobs.** Each job that's found in `printing/` or `done/` is put in the record, and its run
+  and its order there never change. That they're the ones in its `run.json` is only tested. The
+  record and `run.json` read back as they were written. A frozen run that's found in `waiting/` or
+  `proposed/` is only withdrawn if the check for a whole copy in `printing/` or `done/` has passed.
+  That check is only tested.
 
 ## What's checked as it runs
 
-The runtime denies the program any write in `orders/`, `printing/` and `done/` (package.stet). Artwork
-is checked against its planned digest as it's copied into a run.
+The runtime denies the program any write to a path in `orders/`, `printing/` or `done/` (package.stet).
+A path is looked up an instant before it's used, so this can't cover a drag of all of `waiting/` or
+`proposed/` in that instant. Artwork is checked against its planned digest as it's copied into a run.
 
 ## What's only tested
 
@@ -85,7 +90,7 @@ is checked against its planned digest as it's copied into a run.
 - Writing warnings to `WARNINGS.txt`, their wording, and all the warnings about runs.
 - Noticing drags and new days, the choice of which jobs share, and when a run is proposed early.
 
-src/main.tests compares generated days at the studio with a plain model. It drags a run, moves a taken
-one and revises artwork before each file operation of a pass, and tries kills, power cuts and a
-failing disk. The scripts in test/ run the built watcher on a real disk, one of them with 1,000 orders
-that change while runs are taken.
+src/main.tests compares generated days at the studio with a plain model. It drags a run or a whole
+folder of them, moves a taken one and revises artwork before each file operation of a pass, and tries
+kills, power cuts and a failing or nearly full disk. The scripts in test/ run the built watcher on a
+real disk, one of them with 1,000 orders that change while runs are taken.
