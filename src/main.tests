@@ -621,6 +621,51 @@ test "a missing record is made again from printing/ and done/" {
   })
 }
 
+const today = "2027-03-01"
+
+fn vanished_warning(job: Str, run: Str) -> Text {
+  name = run.cut_last('/').1 else run
+  "Order \"{job}\" may already have been printed, since run \"{name}\" has vanished. "
+    + "Check before you print it.\n"
+}
+
+test "the jobs of a run that vanishes have warnings until they're frozen or removed" {
+  with_studio(() => {
+    for job in ["ann", "bo"] { drop_order(job, note_text(due: today)) }
+    replan()
+    run = drag(runs_in("proposed")[0], "desk")
+    replan()
+    both = vanished_warning("ann", run) + vanished_warning("bo", run)
+    expect jobs_in("proposed") == "ann+bo" and warnings() == both
+
+    drop_order("ann", note_text(quantity: 600, due: today))
+    replan()
+    expect warnings() == both
+
+    by_hand(top => top.remove_tree("orders/bo"))
+    replan()
+    expect warnings() == vanished_warning("ann", run)
+
+    _ = drag(runs_in("proposed")[0], "printing")
+    replan()
+    expect read_file("studio/WARNINGS.txt") is none
+  })
+}
+
+test "a run that's taken and deleted has vanished, unless a pass saw it in printing/" {
+  with_studio(() => {
+    drop_order("ann", note_text(due: today))
+    replan()
+    run = drag(runs_in("proposed")[0], "printing")
+    is_seen = each(false, true)
+    if is_seen { replan() }
+    by_hand(top => top.remove_tree(run))
+    replan()
+    expect (jobs_in("proposed"), warnings())
+      == if is_seen { ("", "") } else { ("ann", vanished_warning("ann", run)) }
+  })
+}
+
 test "the watcher replans and freezes as the folder changes, and logs each warning once" {
   with_studio(() => {
     process = start_command("studio")
