@@ -933,6 +933,66 @@ test "whatever fails, no job is in two runs, every run is whole, and the next pa
   })
 }
 
+// Drags each run in waiting/ to the desk, and returns the warnings that ann's job is owed for that.
+fn drag_away_waiting() -> Text {
+  runs_in("waiting").map(run => vanished_warning("ann", drag(run, "desk"))).join("")
+}
+
+test "wherever a pass is killed or a run is dragged away, just the dragged run has vanished" {
+  set_time_limit(240s)
+  with_studio(() => {
+    drop_order("ann")
+    replan()
+    drop_order("ann", note_text(quantity: 600))
+    (is_killed, is_dragged) = each((true, false), (false, true), (true, true))
+    operation = each(1..=max_operations)
+    (_, owed) = sim.pause_at_file_operation(
+      operation,
+      1m,
+      () => run_command("studio --once"),
+      watcher => {
+        if is_killed { sim.kill(watcher) }
+        if is_dragged { drag_away_waiting() } else { "" }
+      },
+    )
+
+    if operation == max_operations { expect owed is none }
+    replan()
+    expect jobs_in("waiting") == "ann" and warnings() == (owed else "")
+  })
+}
+
+test "whatever fails as a run is replaced, it has only vanished if it was dragged away" {
+  set_time_limit(240s)
+  with_studio(() => {
+    drop_order("ann")
+    replan()
+    drop_order("ann", note_text(quantity: 600))
+    is_dragged = each(false, true)
+    _ = simulate(() => run_command("studio --once").exit_code)
+    owed = if is_dragged { drag_away_waiting() } else { "" }
+    replan()
+    expect jobs_in("waiting") == "ann" and warnings() == owed
+  })
+}
+
+test "whatever fails, a job whose run has vanished is never on offer without its warning" {
+  set_time_limit(240s)
+  with_studio(() => {
+    drop_order("ann")
+    replan()
+    owed = drag_away_waiting()
+    if each(false, true) { replan() }
+    _ = simulate(() => run_command("studio --once").exit_code)
+    expect jobs_in("waiting") == "" or warnings().contains(owed)
+
+    replan()
+    power_loss()
+    replan()
+    expect jobs_in("waiting") == "ann" and warnings() == owed
+  })
+}
+
 test "a run that can't be withdrawn holds up only the runs that share its jobs" {
   with_studio(() => {
     run = outdated_proposal()
@@ -979,6 +1039,7 @@ type Step =
   | cancel(Client)
   | take_run(Place)
   | misplace_run(is_in_run: Bool)
+  | lose_run
   | clear_out
   | next_day
   | pass
@@ -990,7 +1051,8 @@ type FirstDay = Int where 0 <= it <= 16
 data Model {
   orders: Map<Client, Wish>,
   frozen: Map<Client, Wish> = Map(),
-  stuck: Set<Client> = Set(),  // their run is misplaced, or has a misplaced run in it
+  stuck: Set<Client> = Set(),       // their run is misplaced, or has a misplaced run in it
+  lost: List<(Client, Text)> = [],  // the runs that may have printed their jobs
   day: Int = 0,
 }
 
@@ -1016,9 +1078,14 @@ fn has_a_run_in_it(run: Str) -> Bool {
 
 fn free_runs() -> List<Text> { offered_runs().filter(run => not has_a_run_in_it(run)) }
 
-fn Model.replan_and_check(self) {
+fn Model.replan_and_check(edit self) {
   exit_code = run_command("studio --once").exit_code
   expect exit_code == 0 or (exit_code == 1 and not @stuck.is_empty())
+
+  @lost = @lost.filter(((client, _)) => @orders.has(client) and not @frozen.has(client))
+  owed = Set.of(@lost.map(((client, run)) => vanished_warning(client.name, run)))
+  expect warnings().count("vanished") == owed.size and owed.all(line => warnings().contains(line))
+
   for client in Client.all {
     wish = @orders.get(client)
     with_job = offered_runs().filter(run => wish_in(run, client) is not none)
@@ -1065,6 +1132,13 @@ fn Model.take_step(edit self, step: Step) {
       }
 
       _ = drag(run, outer)
+    }
+    :lose_run => if free_runs().first() is some(run) {
+      for client in Client.all {
+        if wish_in(run, client) is not none { @lost.push((client, run)) }
+      }
+
+      by_hand(top => top.remove_tree(run))
     }
     :clear_out => {
       @replan_and_check()  // A run that the watcher never saw there would be proposed again.
