@@ -15,11 +15,6 @@ SPEC.md is a brief, so these were decided without the owner.
   jobs back in the plan.
 - **What makes a job the same job?** The name of its order folder. So a frozen order that's
   renamed and edited, if only to add "paid", is planned again. Its artwork could prompt a warning.
-- **Should a run that vanishes get a warning?** It gets none. If a run is deleted, or moved out of
-  the watcher's four folders of runs, before it has been seen in printing/ or done/, it's proposed
-  again. So a printer who drags it straight to a desktop could print it twice, as could one who
-  takes it and deletes it while the watcher is stopped. A warning would need a record of what was
-  offered. Nor is there one if .pressruns/ is lost, which forgets the runs that have been deleted.
 - **Should a run's artwork/ be searched for other runs?** It isn't, since that would list every
   folder of artwork in done/ on each pass. So a run that's dropped in there has vanished. In
   waiting/ or proposed/ it's deleted with the run around it, even if it was frozen.
@@ -38,6 +33,7 @@ SPEC.md is a brief, so these were decided without the owner.
 4. No job is held for a better grouping beyond its last day to start.
 5. No order is overlooked: it's in a run, or a warning says why it isn't.
 6. Every job gets the paper, inks and size that it asked for, and at least its quantity.
+7. A job whose run vanished is never offered again without a warning.
 
 ## Other rules
 - Each ink takes a working day for every `--sheets-per-day` sheets, or part of that. The work ends
@@ -72,8 +68,13 @@ SPEC.md is a brief, so these were decided without the owner.
 - A run in printing/ gets a warning if a run in done/ has any of its jobs. Two runs in done/ don't.
 - Anything in printing/ that holds no run, and isn't inside one, gets a warning. In done/, only a
   link, a folder that can't be listed or a damaged run.json does. None of them freezes anything.
-- If .pressruns/frozen.json is damaged, or it, printing/ or done/ can't be read, planning stops with
-  a warning. If the record is missing, it's made again from printing/ and done/.
+- A run has vanished if it was in waiting/ or proposed/, can't be found, and wasn't withdrawn by the
+  watcher. Its jobs are planned again, each with a warning that names the run. That lasts until the
+  job is frozen or a pass finds its order gone, even if the run is put back.
+- A run that's moved where runs don't count, such as a hidden folder of waiting/, has vanished too.
+  One that's only damaged hasn't, so long as it has its run.json, or its name and its ticket.
+- If a record in .pressruns/ is damaged or can't be read or saved, or printing/ or done/ can't be
+  read, planning stops with a warning. The warnings of vanished runs stay beside it.
 - The watcher replans after half a second of quiet, or five seconds of constant change, and once a
   minute in any case. So a run is proposed within about a minute of the start of its last day.
 - `--once` exits with 1 if the folders couldn't be made to match the plan. A warning about an order

@@ -33,11 +33,11 @@ pieces, sheets a day, and days for finishing.
 | `orders/` | A folder for each job, with `note.txt` and its artwork. Sizes are in mm, cm or in, and only a comma separates inks. A note's other lines go on the ticket. |
 | `waiting/` | Runs that are held for more jobs. The printer may still take one early. |
 | `proposed/` | Runs to print now. Each has `ticket.txt`, `sheet.svg` and its own copy of the artwork. |
-| `printing/` | Drag a run here, or into a folder in here, to freeze it. Don't delete it until `STATUS.txt` lists it under Printing, or it's proposed again. |
+| `printing/` | Drag a run here, or into a folder in here, to freeze it. Don't delete it until `STATUS.txt` lists it under Printing, or it's proposed again, with a warning. |
 | `done/` | Optional. Move a run here when it's printed, or delete it. It may have folders too, such as `january/`. |
 | `STATUS.txt` | Every run, and why it's proposed or waiting. |
 | `WARNINGS.txt` | Only there while something needs a look, such as an edit to a frozen job. |
-| `.pressruns/` | Has the record of frozen jobs, so back it up with the rest. |
+| `.pressruns/` | Has the records of frozen jobs, and of offered and vanished runs, so back it up with the rest. |
 
 You make `orders/`, `printing/` and `done/`, since the watcher can only read them. Runs in `waiting/`
 and `proposed/` are deleted when the plan changes, so don't save work in them. `sheet.svg` shows

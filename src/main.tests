@@ -385,7 +385,8 @@ test "in done/, only what may be hiding a run gets a warning" {
     }
 
     replan()
-    expect warnings() == "\"{path}\" has no readable run.json, so it freezes nothing.\n"
+    losses = vanished_warning("ann", run) + vanished_warning("bo", run)
+    expect warnings() == "\"{path}\" has no readable run.json, so it freezes nothing.\n{losses}"
   })
 }
 
@@ -458,9 +459,9 @@ test "a backup in a hidden folder of a shelf holds nothing up" {
   with_studio(() => {
     drop_order("ann")
     replan()
-    _ = drag(runs_in("waiting")[0], "waiting/.versions")
+    run = drag(runs_in("waiting")[0], "waiting/.versions")
     replan()
-    expect jobs_in("waiting") == "ann" and warnings() == ""
+    expect jobs_in("waiting") == "ann" and warnings() == vanished_warning("ann", run)
   })
 }
 
@@ -663,6 +664,76 @@ test "a run that's taken and deleted has vanished, unless a pass saw it in print
     replan()
     expect (jobs_in("proposed"), warnings())
       == if is_seen { ("", "") } else { ("ann", vanished_warning("ann", run)) }
+  })
+}
+
+test "a run has vanished if only an empty folder or a client's copy of it is left" {
+  with_studio(() => {
+    drop_order("ann")
+    replan()
+    [run] = runs_in("waiting") else panic("there's one run")
+    if each(true, false) {
+      by_hand(top => top.remove_tree(run))
+      by_hand(top => top.make_folders(run))
+    } else {
+      drop_order("cy", note_text(inks: "red"))
+      _ = drag(run, "orders/cy")
+    }
+
+    replan()
+    expect all_jobs().has("ann") and warnings() == vanished_warning("ann", run)
+  })
+}
+
+test "a run can still vanish after its spare copy is withdrawn, or its receipt is lost" {
+  with_studio(() => {
+    drop_order("ann")
+    replan()
+    if each(true, false) {
+      for (name, text) in contents("waiting") { write_file("studio/proposed/{name}", text) }
+    } else {
+      by_hand(top => top.remove_tree(".pressruns"))
+    }
+
+    replan()
+    expect warnings() == ""
+    owed = drag_away_waiting()
+    replan()
+    expect warnings() == owed
+  })
+}
+
+test "a vanished run's warning outlasts its return and a wrong note, but not the order" {
+  with_studio(() => {
+    drop_order("ann")
+    replan()
+    owed = drag_away_waiting()
+    drop_order("ann", "hello")
+    replan()
+    drop_order("ann")
+    _ = drag(runs_in("desk")[0], "waiting")
+    replan()
+    expect warnings() == owed
+
+    by_hand(top => top.remove_tree("orders/ann"))
+    replan()
+    drop_order("ann")
+    replan()
+    expect warnings() == ""
+  })
+}
+
+test "a damaged record of offers stops the planning, and earlier warnings of losses stay" {
+  with_studio(() => {
+    drop_order("ann")
+    replan()
+    owed = drag_away_waiting()
+    replan()
+    _ = drag(runs_in("waiting")[0], "bin")
+    path = each(".pressruns/vanished.json", runs_in(".pressruns/offered")[0])
+    write_file("studio/{path}", "scribble")
+    expect run_command("studio --once").exit_code == 1 and jobs_in("waiting") == ""
+    expect warnings().contains("{path} is damaged") and warnings().ends_with(owed)
   })
 }
 

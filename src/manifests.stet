@@ -30,6 +30,7 @@ pub data Found {
   name: Text,
   manifest: Manifest?,
   may_hide_run: Bool = false,  // it's a link, it can't be listed, or its manifest can't be read
+  has_ticket: Bool = false,
 }
 
 // Someone moved a run while the pass was working from where it had been.
@@ -42,6 +43,16 @@ pub fn Found.is_run(self) -> Bool { @manifest is not none }
 fn Found.may_be_run(self) -> Bool { @is_run() or @may_hide_run }
 
 pub fn Found.is_nested(self) -> Bool { @name.has('/') }
+
+// Backup tools keep old runs in hidden folders, where the printer won't take them for current ones.
+pub fn Found.is_backup(self) -> Bool { @is_nested() and inbox.is_clutter(@name.cut_last('/').0) }
+
+// The run that this is a copy of. One that has only lost its manifest is still known by its name.
+pub fn Found.run_name(self) -> Str? {
+  if @is_backup() { return none }
+  if @manifest is some(manifest) { return manifest.name }
+  if @has_ticket { @name } else { none }
+}
 
 pub fn Found.holds(self, inner: Found) -> Bool {
   @folder == inner.folder and inner.name.strip_prefix(@name)?.starts_with("/") == true
@@ -105,7 +116,8 @@ fn search_entry(
   manifest = if names.has(file_name) { read_manifest(top, path) } else { none }
   may_hide_run = names.has(file_name) and manifest is none
   listings.push(Listing { folder, prefix: "{name}/", names })
-  worth_reporting(Found { folder, name, manifest, may_hide_run }, below)
+  has_ticket = names.has(ticket_name)
+  worth_reporting(Found { folder, name, manifest, may_hide_run, has_ticket }, below)
 }
 
 fn worth_reporting(take found: Found, take below: List<Found>) -> List<Found> {

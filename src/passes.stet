@@ -7,6 +7,7 @@ import ./frozen { Record }
 import ./inbox
 import ./layouts
 import ./manifests { Found, RunMoved }
+import ./offers { Loss }
 import ./orders { Order, Reading }
 import ./paperwork
 import ./plans
@@ -20,26 +21,27 @@ import ./shelves { Shelf, Shelves }
 // How often a pass starts again because a run has moved, before it gives up.
 const max_attempts = 5
 
-type Pass { top: io.Folder, shelves: Shelves, press: Press, report: Report }
+type Pass { studio: Path, top: io.Folder, shelves: Shelves, press: Press, report: Report }
 
 pub fn replan(studio: Path, press: Press, today: time.Date, edit known: Digests) -> Report {
   known.forget_unused()
   for _ in 0..max_attempts {
     var pass = Pass {
+      studio,
       top: io.Folder.open_to_read(studio),
       shelves: Shelves.open(studio),
       press,
       report: Report { today },
     }
 
-    pass.run(studio, edit known) catch RunMoved(_) { continue }
+    pass.run(edit known) catch RunMoved(_) { continue }
     return take pass.report
   }
 
   fail io.error(studio, :changed)
 }
 
-fn Pass.run(edit self, studio: Path, edit known: Digests) {
+fn Pass.run(edit self, edit known: Digests) {
   // No run is made for a job that the printer has, or that's in the record.
   claim before Shelves.publish(_, _, _, run, _) {
     last manifests.search returned seen
@@ -54,7 +56,7 @@ fn Pass.run(edit self, studio: Path, edit known: Digests) {
     press == old @press and plans.suits(press, run)
   }
 
-  claim before Pass.shelve(_, run, shelf, _) {
+  claim before Pass.shelve(_, run, shelf, _, _) {
     shelf is :proposed or schedule.can_wait(old @press, run, old @report.today)
   }
 
@@ -83,31 +85,35 @@ fn Pass.run(edit self, studio: Path, edit known: Digests) {
   // The folders are read in the order that runs move through them, so a moving run isn't missed.
   all = manifests.search(@top, ["waiting", "proposed", "printing", "done"])
   offered = all.filter(found => Shelf.from_name(found.folder) is not none)
-  taken = printing.freeze(studio, all)
+  taken = printing.freeze(@studio, all)
   for name in taken.newly_frozen { announce("frozen", name) }
   @report.printing = taken.names_in_printing()
 
   readings = inbox.read_all(@top.subfolder("orders"), edit known)
   @report.warnings.append(taken.warnings(readings, @top, edit known))
   @report.warnings.append(inbox.warnings(readings))
+
+  @shelves.sync()
+  losses = @shelves.losses(offered, open_names(readings, taken.record))
+  @report.warnings.append(losses.map(loss => loss.warning()))
+
   stuck = stuck_jobs(offered)
   planned = plan_open_orders(@press, taken.record, readings, stuck, edit @report.warnings)
   decisions = schedule.decide(@press, planned, taken.inks_on_press(), @report.today)
   for at, run in planned { @report.entries.push(entry_for(@press, run, decisions[at])) }
 
   // Old runs go before new ones come, so that a job is never on the shelves twice.
-  @shelves.sync()
   remaining = @withdraw_outdated(offered, taken, edit known)
   for at, run in planned {
-    @shelve(run, if decisions[at].is_proposed { :proposed } else { :waiting }, remaining)
+    @shelve(run, if decisions[at].is_proposed { :proposed } else { :waiting }, remaining, losses)
   }
 
   @shelves.clear_scratch() catch e { @report.add_failure("Old runs can't be deleted: {e}.") }
 }
 
-// Backup tools keep old runs in hidden folders, where the printer won't take them for current ones.
-fn is_backup(found: Found) -> Bool {
-  found.is_nested() and inbox.is_clutter(found.name.cut_last('/').0)
+// The orders that aren't frozen, whether or not they can be planned.
+fn open_names(readings: [Reading], record: Record) -> Set<Text> {
+  Set.of(readings.map(reading => Text(reading.name())).filter(name => not record.jobs.has(name)))
 }
 
 // A run that's out of place isn't withdrawn, and nor is one that has another run in it.
@@ -115,7 +121,7 @@ fn stuck_jobs(offered: [Found]) -> Set<Text> {
   nested = offered.filter(found => found.is_nested())
   var names = Set<Text>()
   for found in offered {
-    if is_backup(found) { continue }
+    if found.is_backup() { continue }
     manifest = found.manifest else continue
     if found.is_nested() or nested.any(inner => found.holds(inner)) {
       for job in manifest.jobs { names.add(job.name) }
@@ -133,12 +139,12 @@ fn Pass.withdraw_outdated(
   edit known: Digests,
 ) -> List<Found> {
   // A frozen run is only withdrawn if the printer has a whole copy, and never inside another run.
-  claim before Shelves.withdraw(_, found) {
+  claim before Shelves.withdraw(_, found, _) {
     not printing.is_frozen_run(taken.record, found)
       or Taken.has_whole_copy(original: found) returned true
   }
 
-  claim before Shelves.withdraw(_, found) {
+  claim before Shelves.withdraw(_, found, _) {
     not found.is_nested() and every inner in offered { not found.holds(inner) }
   }
 
@@ -146,8 +152,8 @@ fn Pass.withdraw_outdated(
 
   planned = Set.of(@report.entries.map(entry => entry.run))
   var remaining = List<Found>()
-  for found in offered {
-    if is_backup(found) { continue }
+  for at, found in offered {
+    if found.is_backup() { continue }
     if found.manifest is none and not planned.has(found.name) {
       @report.warnings.push("\"{found.path()}\" isn't a run, and has been left alone.")
       continue
@@ -173,20 +179,30 @@ fn Pass.withdraw_outdated(
       and found.manifest?.name == found.name
       and not remaining.any(other => other.name == found.name)
       and found.damaged_file(@top, edit known) is none
-    if is_current or not @withdraw(found, offered) { remaining.push(found) }
+    if is_current {
+      remaining.push(found)
+      continue
+    }
+
+    is_last_copy = not has_copy(remaining, found) and not has_copy(offered[at + 1..], found)
+    if not @withdraw(found, is_last_copy, offered) { remaining.push(found) }
   }
 
   remaining
 }
 
-fn Pass.withdraw(edit self, found: Found, offered: [Found]) -> Bool {
+fn has_copy(others: [Found], found: Found) -> Bool {
+  others.any(other => other.run_name() == found.run_name())
+}
+
+fn Pass.withdraw(edit self, found: Found, is_last_copy: Bool, offered: [Found]) -> Bool {
   refusal = "Don't print \"{found.path()}\". It's out of date, but can't be removed"
   if offered.any(inner => found.holds(inner)) {
     @report.add_failure("{refusal}: it has another run in it.")
     return false
   }
 
-  @shelves.withdraw(found) catch io.Error(e) {
+  @shelves.withdraw(found, is_last_copy) catch io.Error(e) {
     @report.add_failure("{refusal}: {e}.")
     return false
   }
@@ -196,10 +212,20 @@ fn Pass.withdraw(edit self, found: Found, offered: [Found]) -> Bool {
 }
 
 // One run's failure, as when its artwork fills the disk, doesn't hold up the others.
-fn Pass.shelve(edit self, run: Run, shelf: Shelf, remaining: [Found]) {
+fn Pass.shelve(edit self, run: Run, shelf: Shelf, remaining: [Found], losses: Set<Loss>) {
   claim before Shelves.publish(_, _, _, made, to) { made == run and to == shelf }
   claim before Shelves.move(_, _, to) { to == shelf }
   claim (old @report.warnings).is_prefix_of(@report.warnings)
+
+  // A job whose run has vanished only gets another once its warning has been saved.
+  claim before Shelves.publish(_, _, _, made, _) {
+    every loss in losses {
+      every job in made.jobs {
+        job.name != loss.job
+          or any reports.add_warnings(_, added) returned _ { added.has(loss.warning()) }
+      }
+    }
+  }
 
   name = paperwork.name(@press, run)
   {
@@ -209,6 +235,10 @@ fn Pass.shelve(edit self, run: Run, shelf: Shelf, remaining: [Found]) {
     } else if remaining.first_where(found => shares_a_job(found, run)) is some(found) {
       return @report.add_failure("Run \"{name}\" is held up until \"{found.path()}\" is removed.")
     } else {
+      if losses.any(loss => run.jobs.any(job => job.name == loss.job)) {
+        reports.add_warnings(@studio, losses.map(loss => loss.warning()))
+      }
+
       @shelves.publish(@top, @press, run, shelf)
     }
   } catch io.Error(e) {

@@ -6,6 +6,7 @@ import ./frozen { Record }
 import ./manifests { Found }
 import ./notes { Inks }
 import ./orders { Reading }
+import ./records
 
 pub type Taken {
   printing: List<Found>,
@@ -40,7 +41,7 @@ pub fn freeze(studio: Path, all: [Found]) -> Taken {
   printing = all.filter(found => found.folder == "printing")
   done = all.filter(found => found.folder == "done")
   path: Path = "{studio}/.pressruns/frozen.json"
-  var record = load_record(path), newly_frozen = List<Text>()
+  var record = load_record(studio), newly_frozen = List<Text>()
   taken = done + printing
   for at, found in taken {
     invariant every earlier in taken[..at] {
@@ -58,16 +59,8 @@ pub fn freeze(studio: Path, all: [Found]) -> Taken {
   Taken { printing, done, record, newly_frozen }
 }
 
-// A damaged record stops the planning, since without it printed jobs would be proposed again.
-fn load_record(path: Path) -> Record {
-  saved = io.read(path) catch io.Error { reason: :missing, .. } { return Record.new() }
-  json.decode_saved<Record>(saved) catch e { fail DamagedRecord { reason: "{e}" } }
-}
-
-pub data DamagedRecord { reason: Text }
-
-pub DamagedRecord is Shown {
-  fn text(self) -> LogLine { ".pressruns/frozen.json is damaged: {@reason}" }
+fn load_record(studio: Path) -> Record {
+  records.load<Record>(studio, "frozen.json") else Record.new()
 }
 
 pub fn Taken.inks_on_press(self) -> List<Inks> {

@@ -1,6 +1,7 @@
 // What one pass has to tell the studio, and the two files that say it.
 import io
 import time
+import ./offers
 import ./paperwork
 import ./schedule { Decision }
 import ./workdays
@@ -57,7 +58,7 @@ pub fn Report.save(self, studio: Path) {
 }
 
 // The file is only there while there's something to warn of, so that it stands out.
-pub fn save_warnings(studio: Path, warnings: [Text]) {
+fn save_warnings(studio: Path, warnings: [Text]) {
   path: Path = "{studio}/WARNINGS.txt"
   if not warnings.is_empty() {
     save_if_changed(path, paperwork.safe_lines(warnings))
@@ -66,7 +67,32 @@ pub fn save_warnings(studio: Path, warnings: [Text]) {
   }
 }
 
+// Adds those of the warnings that the file lacks, without waiting for the pass to end.
+pub fn add_warnings(studio: Path, warnings: [Text]) {
+  var lines = saved_warnings(studio)
+  saved = Set.of(lines)
+  for line in paperwork.safe_lines(warnings).lines() {
+    if not saved.has(line) { lines.push(line) }
+  }
+
+  save_warnings(studio, lines)
+  io.sync(studio)
+}
+
+// The jobs of vanished runs are still on offer after a pass has failed, so their warnings stay.
+pub fn save_failure(studio: Path, warning: Text) {
+  losses = saved_warnings(studio).filter(line => offers.is_loss_warning(line))
+  save_warnings(studio, [warning] + losses)
+}
+
+fn saved_warnings(studio: Path) -> List<Text> {
+  read_or_empty("{studio}/WARNINGS.txt").utf8_lossy().lines().map(line => Text(line))
+}
+
 fn save_if_changed(path: Path, text: Str) {
-  before = io.read(path) catch io.Error { reason: :missing, .. } { [] }
-  if before != text.bytes { io.save(path, text) }
+  if read_or_empty(path) != text.bytes { io.save(path, text) }
+}
+
+fn read_or_empty(path: Path) -> List<u8> {
+  io.read(path) catch io.Error { reason: :missing, .. } { [] }
 }

@@ -3,10 +3,14 @@
 // The printer may drag a run away at any moment, so a run is never changed where it stands. It's
 // built out of sight and renamed in, and it's renamed out of sight before it's deleted. Of the
 // printer's rename and the watcher's, only one can succeed, so whoever gets a run gets all of it.
+//
+// Out of sight is the scratch folder, where a run is under the key of its receipt. So wherever a
+// pass is cut short, the next can tell that the run is the watcher's, and hasn't vanished.
 import io
 import json
 import ./digests
 import ./manifests { Found, Manifest, RunMoved }
+import ./offers { Loss, Offers }
 import ./orders { FileDigest }
 import ./paperwork
 import ./presses { Press }
@@ -14,10 +18,11 @@ import ./runs { Run }
 
 pub type Shelf = waiting | proposed
 
-pub type Shelves { studio: Path, scratch: io.Folder }
+pub type Shelves { studio: Path, scratch: io.Folder, offers: Offers }
 
 pub fn Shelves.open(studio: Path) -> Shelves {
-  shelves = Shelves { studio, scratch: io.Folder.open_or_create("{studio}/.pressruns/scratch") }
+  scratch = io.Folder.open_or_create("{studio}/.pressruns/scratch")
+  shelves = Shelves { studio, scratch, offers: Offers.open(studio) }
   for shelf in Shelf.all { io.make_folders(shelves.folder(shelf)) }
   shelves
 }
@@ -52,32 +57,58 @@ fn Shelves.take_out(self, found: Found, to: Path) {
 
 pub fn Shelves.move(self, found: Found, to: Shelf) { @take_out(found, @on_shelf(to, found.name)) }
 
-// The run stays in the scratch folder until that's cleared.
-pub fn Shelves.withdraw(self, found: Found) {
-  @scratch.remove_tree(found.name, durable: false)
-  @take_out(found, @in_scratch(found.name))
+// The run stays in the scratch folder until that's cleared. Only its last copy takes the key of its
+// receipt, since any other could still vanish.
+pub fn Shelves.withdraw(self, found: Found, is_last_copy: Bool) {
+  run = if is_last_copy { found.run_name() } else { none }
+  key = offers.key_of(run else found.path())
+  @discard(key)
+  @take_out(found, @in_scratch(key))
+}
+
+// Returns the jobs in `open` whose runs have vanished, now or earlier.
+pub fn Shelves.losses(self, offered: [Found], open: Set<Text>) -> Set<Loss> {
+  @try_to_clear_scratch()
+  @offers.check(offered, @scratch.list_names(), open)
 }
 
 // A pass that was cut short may have left a rename that a power cut would still undo.
 pub fn Shelves.sync(self) {
   for shelf in Shelf.all { io.sync(@folder(shelf)) }
+  @scratch.sync()
+}
+
+fn Shelves.discard(self, key: Str) {
+  // Otherwise a pass that's cut short would leave a run that seems to have vanished.
+  claim before io.Folder.remove_tree(_, removed, _) { Offers.forget(key: removed) returned _ }
+
+  if not @scratch.exists(key) { return }
+  @sync()  // A run that a power cut put back on its shelf would still need its receipt.
+  @offers.forget(key)
+  @scratch.remove_tree(key, durable: false)
 }
 
 pub fn Shelves.clear_scratch(self) {
-  for name in @scratch.list_names() { @scratch.remove_tree(name, durable: false) }
+  for key in @scratch.list_names() { @discard(key) }
+}
+
+// Withdrawn and half-made runs may have the room that's needed next. The pass tries again at its
+// end, and reports what can't be deleted.
+fn Shelves.try_to_clear_scratch(self) {
+  @clear_scratch() catch io.Error(_) {}
 }
 
 // The run gets its own copy of the artwork, so that a client's later edits can't reach it. Fails
 // with :changed if a file is no longer the one that was planned.
 pub fn Shelves.publish(self, top: io.Folder, press: Press, run: Run, shelf: Shelf) {
-  // Withdrawn and half-made runs may have the room that this one needs. The pass tries again at its
-  // end, and reports what can't be deleted.
-  @clear_scratch() catch io.Error(_) {}
+  claim before rename_run(_, _) { Offers.remember returned _ }
 
+  @try_to_clear_scratch()
   name = paperwork.name(press, run)
-  @scratch.remove_tree(name, durable: false)
-  @scratch.make_folders(name, durable: false)
-  draft = @scratch.subfolder(name)
+  key = offers.key_of(name)
+  @discard(key)
+  @scratch.make_folders(key, durable: false)
+  draft = @scratch.subfolder(key)
 
   var files: List<FileDigest> = [
     write(draft, manifests.ticket_name, paperwork.ticket(press, run)),
@@ -91,9 +122,12 @@ pub fn Shelves.publish(self, top: io.Folder, press: Press, run: Run, shelf: Shel
     }
   }
 
-  _ = write(draft, manifests.file_name, json.encode(Manifest { name, jobs: run.jobs, files }))
+  manifest = Manifest { name, jobs: run.jobs, files }
+  _ = write(draft, manifests.file_name, json.encode(manifest))
   draft.sync_tree()
-  rename_run(@in_scratch(name), @on_shelf(shelf, name))
+  @scratch.sync()
+  @offers.remember(manifest)
+  rename_run(@in_scratch(key), @on_shelf(shelf, name))
 }
 
 fn write(draft: io.Folder, name: Str, text: Str) -> FileDigest {

@@ -8,11 +8,7 @@ test "a shelf that's dragged into printing/ during a pass is no longer changed" 
   shelves = Shelves.open("studio")
   io.rename("studio/proposed", "studio/printing/monday")
 
-  expect shelves.withdraw(Found {
-    folder: "proposed",
-    name: "cards",
-    manifest: none,
-  }) fails RunMoved {}
-
+  found = Found { folder: "proposed", name: "cards", manifest: none }
+  expect shelves.withdraw(found, is_last_copy: true) fails RunMoved {}
   expect io.read_text("studio/printing/monday/cards/ticket.txt") == "frozen"
 }

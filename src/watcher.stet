@@ -43,7 +43,7 @@ pub fn Watcher.replan(edit self) -> Bool {
 
 fn Watcher.report_failure(edit self, take warning: Text) {
   var warnings: List<Text> = [warning]
-  reports.save_warnings(@studio, warnings) catch e {
+  reports.save_failure(@studio, warning) catch e {
     warnings.push("WARNINGS.txt can't be written: {e.reason}.")
   }
 
