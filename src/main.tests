@@ -25,6 +25,13 @@ fn replan(options: Str = "") { expect run_command("studio --once {options}").exi
 fn status() -> Text { read_file("studio/STATUS.txt") else "" }
 fn warnings() -> Text { read_file("studio/WARNINGS.txt") else "" }
 
+// The names of the runs in a section of STATUS.txt.
+fn listed_under(title: Str) -> List<Text> {
+  report = status()
+  section = (report.cut_text("\n\n{title}\n").1 else "").cut_text("\n\n").0
+  section.lines().filter(line => line.starts_with("  20")).map(line => Text(line.trim()))
+}
+
 // Leaves the digests out of runs' names.
 fn without_digests(text: Str) -> Text {
   text.lines()
@@ -452,6 +459,47 @@ test "a run that's out of place doesn't hold up a new job that could have shared
     drop_order("bo", note_text(due: "2027-03-03"))
     _ = run_command("studio --once")
     expect jobs_in("proposed") == "bo"
+  })
+}
+
+test "an outdated run that's out of place isn't to be printed, and its new run is held up" {
+  with_studio(() => {
+    drop_order("ann")
+    replan()
+    run = drag(runs_in("waiting")[0], "waiting/later")
+    before = contents("waiting")
+    drop_order("ann", note_text(due: today))
+    expect run_command("studio --once").exit_code == 1 and contents("waiting") == before
+    expect without_digests(status()) == """
+      The plan on 2027-03-01
+      See WARNINGS.txt for 2 warnings.
+
+      Printing
+        nothing
+
+      Proposed
+        nothing
+
+      Waiting
+        nothing
+
+      Held up
+        2027-02-25 black on cotton
+          22 sheets of ann
+          start by 2027-02-25: its last day to start has passed
+      """
+
+    [name] = listed_under("Held up") else panic("there's one run")
+    expect warnings().lines() == [
+      "\"{run}\" is out of place. Don't print it, since it's out of date. Move it back to waiting/.",
+      "Run \"{name}\" of ann is held up by \"{run}\". Its last day to start has passed: it was 2027-02-25.",
+    ]
+
+    _ = drag(run, "waiting")
+    by_hand(top => top.remove("waiting/later"))
+    replan()
+    expect runs_in("proposed") == ["proposed/{name}"] and runs_in("waiting") == []
+    expect not status().contains("Held up") and warnings() == ""
   })
 }
 
