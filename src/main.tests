@@ -32,6 +32,18 @@ fn listed_under(title: Str) -> List<Text> {
   section.lines().filter(line => line.starts_with("  20")).map(line => Text(line.trim()))
 }
 
+// Each run that's listed as proposed or waiting is in that folder, and any other has a warning.
+fn is_status_true() -> Bool {
+  is_in = ["Proposed", "Waiting"].all(title => {
+    listed_under(title).all(name => {
+      ticket = read_file("studio/{title.lower_ascii()}/{name}/ticket.txt") else ""
+      ticket.starts_with("Run {name}\n")
+    })
+  })
+
+  is_in and listed_under("Held up").all(name => warnings().contains("Run \"{name}\" of "))
+}
+
 // Leaves the digests out of runs' names.
 fn without_digests(text: Str) -> Text {
   text.lines()
@@ -462,6 +474,11 @@ test "a run that's out of place doesn't hold up a new job that could have shared
   })
 }
 
+fn misplaced_warning(run: Str, is_outdated: Bool) -> Text {
+  caution = if is_outdated { "Don't print it, since it's out of date. " } else { "" }
+  "\"{run}\" is out of place. {caution}Move it back to waiting/."
+}
+
 test "an outdated run that's out of place isn't to be printed, and its new run is held up" {
   with_studio(() => {
     drop_order("ann")
@@ -500,6 +517,76 @@ test "an outdated run that's out of place isn't to be printed, and its new run i
     replan()
     expect runs_in("proposed") == ["proposed/{name}"] and runs_in("waiting") == []
     expect not status().contains("Held up") and warnings() == ""
+  })
+}
+
+test "whatever keeps a run out of its folder, it's held up, and its warning says how urgent it is" {
+  with_studio(() => {
+    drop_order("ann")
+    drop_order("bo")
+    drop_order("cy", note_text(inks: "red", due: "2027-04-30"))
+    replan()
+    [run, other] = runs_in("waiting") else panic("there are two runs")
+    (days, urgency) = each(
+      (15, "is 2027-03-17."),
+      (16, "is today, 2027-03-17."),
+      (17, "has passed: it was 2027-03-17."),
+    )
+
+    move_clock(24h * days)
+    match each("misplaced", "full disk", "read-only", "name taken", "damaged") {
+      "misplaced" => _ = drag(run, "proposed/later")
+      "full disk" => {
+        for job in ["ann", "bo"] {
+          write_file("studio/orders/{job}/art.pdf", job.repeat(50_000))
+        }
+
+        main_host().edit_disk(disk => disk.free_bytes = 10_000)
+      }
+      "read-only" => {
+        write_file("studio/orders/ann/art.pdf", "revised")
+        by_hand(top => file_details.set_metadata(top, "waiting", mode: 0o555))
+      }
+      "name taken" => {
+        by_hand(top => top.remove_tree(run))
+        move(other, run)
+        by_hand(top => file_details.set_metadata(top, "waiting", mode: 0o555))
+      }
+      else => {
+        remove_file("studio/{run}/ticket.txt")
+        _ = drag(other, run)
+      }
+    }
+
+    expect run_command("studio --once").exit_code == 1 and is_status_true()
+    name = listed_under("Held up").first() else ""
+    expect warnings().lines().any(line => {
+      line.starts_with("Run \"{name}\" of ann, bo ")
+        and line.ends_with("Its last day to start {urgency}")
+    })
+  })
+}
+
+test "a misplaced run is only not to be printed if an order has changed, gone or been frozen" {
+  with_studio(() => {
+    drop_order("ann")
+    drop_order("bo")
+    replan()
+    files = contents("waiting")
+    run = drag(runs_in("waiting")[0], "{each("waiting", "proposed")}/later")
+    change = each("another order", "note", "artwork", "unusable", "gone", "frozen")
+    match change {
+      "another order" => drop_order("cy")
+      "note" => drop_order("bo", note_text() + "call first")
+      "artwork" => write_file("studio/orders/bo/art.pdf", "revised")
+      "unusable" => drop_order("bo", "hello")
+      "gone" => by_hand(top => top.remove_tree("orders/bo"))
+      else => for (name, text) in files { write_file("studio/printing/{name}", text) }
+    }
+
+    _ = run_command("studio --once")
+    expect warnings().lines().has(misplaced_warning(run, is_outdated: change != "another order"))
+    expect not ["delete", "remove", "printing/"].any(word => warnings().contains(word))
   })
 }
 
@@ -973,6 +1060,28 @@ test "whenever the printer drags a whole shelf during a pass, printing/ has just
   })
 }
 
+test "whenever a run is dragged away before STATUS.txt is written, the status is still true" {
+  set_time_limit(120s)
+  with_studio(() => {
+    drop_order("cy", note_text(inks: "red"))
+    _ = outdated_proposal()
+    shelf = each("waiting", "proposed")
+    operation = each(1..=max_operations)
+    (_, status_then) = sim.pause_at_file_operation(
+      operation,
+      1m,
+      () => run_command("studio --once"),
+      _ => {
+        for run in runs_in(shelf) { _ = drag(run, "desk") }
+        status()
+      },
+    )
+
+    if operation == max_operations { expect status_then is none }
+    expect is_status_true() or status_then == status()
+  })
+}
+
 test "whenever the printer moves a taken run during a pass, it's frozen" {
   set_time_limit(120s)
   with_studio(() => {
@@ -1191,15 +1300,23 @@ fn wish_in(run: Str, client: Client) -> Wish? {
   Wish.from_name(artwork.trim_prefix("{client.name} ")) else panic("that's another's artwork")
 }
 
-fn has_a_run_in_it(run: Str) -> Bool {
-  runs_in(run).any(path => read_file("studio/{path}/run.json") is not none)
+fn runs_inside(folder: Str) -> List<Text> {
+  runs_in(folder).filter(path => read_file("studio/{path}/run.json") is not none)
 }
+
+fn has_a_run_in_it(run: Str) -> Bool { not runs_inside(run).is_empty() }
 
 fn free_runs() -> List<Text> { offered_runs().filter(run => not has_a_run_in_it(run)) }
 
 fn Model.replan_and_check(edit self) {
   exit_code = run_command("studio --once").exit_code
   expect exit_code == 0 or (exit_code == 1 and not @stuck.is_empty())
+  expect is_status_true() and status().contains("Held up") == not listed_under("Held up").is_empty()
+  for run in runs_inside("waiting/later") + offered_runs().flat_map(outer => runs_inside(outer)) {
+    is_outdated =
+      Client.all.any(client => wish_in(run, client) is some(wish) and @orders.get(client) != wish)
+    expect warnings().lines().has(misplaced_warning(run, is_outdated))
+  }
 
   @lost = @lost.filter(((client, _)) => @orders.has(client) and not @frozen.has(client))
   owed = Set.of(@lost.map(((client, run)) => vanished_warning(client.name, run)))
