@@ -34,6 +34,7 @@ SPEC.md is a brief, so these were decided without the owner.
 5. No order is overlooked: it's in a run, or a warning says why it isn't.
 6. Every job gets the paper, inks and size that it asked for, and at least its quantity.
 7. A job whose run vanished is never offered again without a warning.
+8. A run that STATUS.txt lists as proposed or waiting was in that folder when the pass ended.
 
 ## Other rules
 - Each ink takes a working day for every `--sheets-per-day` sheets, or part of that. The work ends
@@ -59,10 +60,13 @@ SPEC.md is a brief, so these were decided without the owner.
 - All of waiting/ or proposed/ may be dragged into printing/ at once. The folder is then made again.
 - A run may be copied into printing/, or renamed there. A copy's original is withdrawn once the copy
   is whole. A frozen run that's dragged back to proposed/ or waiting/ is left there, with a warning.
-- A run that's put in a subfolder of waiting/ or proposed/ is left there, with a warning. No other
-  run is made for its jobs until it's moved or deleted, even on their last day, and `--once` exits
-  with 1 if one is held up. An outdated run isn't withdrawn while it has another run in it. Other
-  jobs are planned apart from the jobs of such runs, so they aren't held up too.
+- A run that's put in a subfolder of waiting/ or proposed/ is left there, with a warning to move it
+  back to waiting/. That says "Don't print" if any of its orders has changed, gone or been frozen.
+- No other run is made for a misplaced run's jobs until it's moved, even on their last day. An
+  outdated run isn't withdrawn while it has another run in it. Other jobs are planned apart from the
+  jobs of such runs, so they aren't held up too.
+- A planned run that isn't in its folder, for any reason, is under "Held up" in STATUS.txt. Its
+  warning names its jobs and its last day to start, and says so once that has come or passed.
 - If an old run turns up in printing/ with a job that another run has frozen, that job stays with
   the first run and the printer is warned. The old run's other jobs are frozen with it.
 - A run in printing/ gets a warning if a run in done/ has any of its jobs. Two runs in done/ don't.

@@ -35,7 +35,7 @@ pieces, sheets a day, and days for finishing.
 | `proposed/` | Runs to print now. Each has `ticket.txt`, `sheet.svg` and its own copy of the artwork. |
 | `printing/` | Drag a run here, or into a folder in here, to freeze it. Don't delete it until `STATUS.txt` lists it under Printing, or it's proposed again, with a warning. |
 | `done/` | Optional. Move a run here when it's printed, or delete it. It may have folders too, such as `january/`. |
-| `STATUS.txt` | Every run, and why it's proposed or waiting. |
+| `STATUS.txt` | Every run, and why it's proposed or waiting. One that couldn't be put in its folder is under "Held up". |
 | `WARNINGS.txt` | Only there while something needs a look, such as an edit to a frozen job. |
 | `.pressruns/` | Has the records of frozen jobs, and of offered and vanished runs, so back it up with the rest. |
 

@@ -459,7 +459,7 @@ test "a run in a subfolder of a shelf is left alone, and its jobs get no second 
 
     expect (contents("waiting"), contents("proposed")) == before
     expect warnings().starts_with("\"{run}\" is out of place.")
-    expect warnings().contains("is held up until \"{run}\" is removed.")
+    expect warnings().contains("is held up by \"{run}\".")
   })
 }
 

@@ -34,14 +34,18 @@ pub fn replan(studio: Path, press: Press, today: time.Date, edit known: Digests)
       report: Report { today },
     }
 
-    pass.run(edit known) catch RunMoved(_) { continue }
-    return take pass.report
+    paths = pass.run(edit known) catch RunMoved(_) { continue }
+    pass.report.save(studio)
+
+    // A run may have been moved since it was seen, and then the report is already wrong.
+    if paths.all(path => pass.top.exists(path)) { return take pass.report }
   }
 
   fail io.error(studio, :changed)
 }
 
-fn Pass.run(edit self, edit known: Digests) {
+// Returns the paths at which the report says that there are runs on the shelves.
+fn Pass.run(edit self, edit known: Digests) -> List<Text> {
   // No run is made for a job that the printer has, or that's in the record.
   claim before Shelves.publish(_, _, _, run, _) {
     last manifests.search returned seen
@@ -103,12 +107,20 @@ fn Pass.run(edit self, edit known: Digests) {
   for at, run in planned { @report.entries.push(entry_for(@press, run, decisions[at])) }
 
   // Old runs go before new ones come, so that a job is never on the shelves twice.
-  remaining = @withdraw_outdated(offered, taken, edit known)
+  left = @withdraw_outdated(offered, taken, readings, edit known)
+  var paths =
+    offered.filter(found => found.is_run() and found.is_nested()).map(found => found.path())
   for at, run in planned {
-    @shelve(run, if decisions[at].is_proposed { :proposed } else { :waiting }, remaining, losses)
+    shelf: Shelf = if decisions[at].is_proposed { :proposed } else { :waiting }
+    if @shelve(run, shelf, left, losses) is some(obstacle) {
+      @report.hold_up(at, obstacle)
+    } else {
+      paths.push("{shelf.name}/{@report.entries[at].run}")
+    }
   }
 
   @shelves.clear_scratch() catch e { @report.add_failure("Old runs can't be deleted: {e}.") }
+  paths
 }
 
 // The orders that aren't frozen, whether or not they can be planned.
@@ -131,13 +143,21 @@ fn stuck_jobs(offered: [Found]) -> Set<Text> {
   names
 }
 
-// Withdraws each run that isn't a whole copy of a planned one, and returns the runs that are left.
+// The runs that are left on the shelves: whole copies of planned ones, and those in their way.
+data Left { current: List<Found> = [], blocking: List<Found> = [] }
+
+fn Left.has_copy(self, found: Found) -> Bool {
+  has_copy(@current, found) or has_copy(@blocking, found)
+}
+
+// Withdraws each run that isn't a whole copy of a planned one.
 fn Pass.withdraw_outdated(
   edit self,
   offered: [Found],
   taken: Taken,
+  readings: [Reading],
   edit known: Digests,
-) -> List<Found> {
+) -> Left {
   // A frozen run is only withdrawn if the printer has a whole copy, and never inside another run.
   claim before Shelves.withdraw(_, found, _) {
     not printing.is_frozen_run(taken.record, found)
@@ -151,7 +171,7 @@ fn Pass.withdraw_outdated(
   claim (old @report.warnings).is_prefix_of(@report.warnings)
 
   planned = Set.of(@report.entries.map(entry => entry.run))
-  var remaining = List<Found>()
+  var left = Left {}
   for at, found in offered {
     if found.is_backup() { continue }
     if found.manifest is none and not planned.has(found.name) {
@@ -168,27 +188,33 @@ fn Pass.withdraw_outdated(
 
     // The printer may be dragging the folder around it, so taking it out could alter a frozen run.
     if found.is_nested() {
-      @report.warnings.push(
-        "\"{found.path()}\" is out of place. Move it to printing/, or delete it."
-      )
-      remaining.push(found)
+      @report.warnings.push(misplaced_warning(found, readings, taken.record))
+      left.blocking.push(found)
       continue
     }
 
     is_current = planned.has(found.name)
       and found.manifest?.name == found.name
-      and not remaining.any(other => other.name == found.name)
+      and not left.current.any(other => other.name == found.name)
       and found.damaged_file(@top, edit known) is none
     if is_current {
-      remaining.push(found)
+      left.current.push(found)
       continue
     }
 
-    is_last_copy = not has_copy(remaining, found) and not has_copy(offered[at + 1..], found)
-    if not @withdraw(found, is_last_copy, offered) { remaining.push(found) }
+    is_last_copy = not left.has_copy(found) and not has_copy(offered[at + 1..], found)
+    if not @withdraw(found, is_last_copy, offered) { left.blocking.push(found) }
   }
 
-  remaining
+  left
+}
+
+// Back in waiting/ a run is kept or withdrawn like any other. If it were deleted, it would vanish.
+fn misplaced_warning(found: Found, readings: [Reading], record: Record) -> Text {
+  is_outdated = found.manifest is some(manifest)
+    and manifest.jobs.any(job => record.jobs.has(job.name) or not readings.has(:complete(job)))
+  caution = if is_outdated { "Don't print it, since it's out of date. " } else { "" }
+  "\"{found.path()}\" is out of place. {caution}Move it back to waiting/."
 }
 
 fn has_copy(others: [Found], found: Found) -> Bool {
@@ -211,11 +237,20 @@ fn Pass.withdraw(edit self, found: Found, is_last_copy: Bool, offered: [Found]) 
   true
 }
 
-// One run's failure, as when its artwork fills the disk, doesn't hold up the others.
-fn Pass.shelve(edit self, run: Run, shelf: Shelf, remaining: [Found], losses: Set<Loss>) {
+// Returns what kept the run off its shelf, if anything did. One run's failure, as when its artwork
+// fills the disk, doesn't hold up the others.
+fn Pass.shelve(self, run: Run, shelf: Shelf, left: Left, losses: Set<Loss>) -> Text? {
   claim before Shelves.publish(_, _, _, made, to) { made == run and to == shelf }
   claim before Shelves.move(_, _, to) { to == shelf }
-  claim (old @report.warnings).is_prefix_of(@report.warnings)
+
+  // A run only counts as shelved if it was found there, or has been put there.
+  claim if succeeds and result is none {
+    any found in left.current {
+      found.name == paperwork.name(@press, run) and found.folder == shelf.name
+    }
+      or Shelves.move returned _
+      or Shelves.publish returned _
+  }
 
   // A job whose run has vanished only gets another once its warning has been saved.
   claim before Shelves.publish(_, _, _, made, _) {
@@ -229,11 +264,11 @@ fn Pass.shelve(edit self, run: Run, shelf: Shelf, remaining: [Found], losses: Se
 
   name = paperwork.name(@press, run)
   {
-    if remaining.first_where(found => found.name == name) is some(found) {
-      if found.folder == shelf.name { return }
+    if left.current.first_where(found => found.name == name) is some(found) {
+      if found.folder == shelf.name { return none }
       @shelves.move(found, shelf)
-    } else if remaining.first_where(found => shares_a_job(found, run)) is some(found) {
-      return @report.add_failure("Run \"{name}\" is held up until \"{found.path()}\" is removed.")
+    } else if left.blocking.first_where(found => is_in_the_way(found, name, run)) is some(found) {
+      return "is held up by \"{found.path()}\""
     } else {
       if losses.any(loss => run.jobs.any(job => job.name == loss.job)) {
         reports.add_warnings(@studio, losses.map(loss => loss.warning()))
@@ -242,13 +277,15 @@ fn Pass.shelve(edit self, run: Run, shelf: Shelf, remaining: [Found], losses: Se
       @shelves.publish(@top, @press, run, shelf)
     }
   } catch io.Error(e) {
-    return @report.add_failure("Run \"{name}\" can't be put in {shelf.name}/: {e}.")
+    return "can't be put in {shelf.name}/: {e}"
   }
 
   announce(shelf.name, name)
+  none
 }
 
-fn shares_a_job(found: Found, run: Run) -> Bool {
+fn is_in_the_way(found: Found, name: Str, run: Run) -> Bool {
+  if found.name == name { return true }
   manifest = found.manifest else return false
   manifest.jobs.any(old_job => run.jobs.any(job => job.name == old_job.name))
 }

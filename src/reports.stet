@@ -6,7 +6,14 @@ import ./paperwork
 import ./schedule { Decision }
 import ./workdays
 
-pub data Entry { run: Text, jobs: List<Text>, sheets: Int, last_day: Int, decision: Decision }
+pub data Entry {
+  run: Text,
+  jobs: List<Text>,
+  sheets: Int,
+  last_day: Int,
+  decision: Decision,
+  is_held_up: Bool = false,  // it isn't in the folder that the decision calls for
+}
 
 pub data Report {
   today: time.Date,
@@ -19,6 +26,22 @@ pub data Report {
 pub fn Report.add_failure(edit self, warning: Str) {
   @warnings.push(warning)
   @has_failure = true
+}
+
+// `obstacle` says why the entry's run isn't in its folder, as in "is held up by …".
+pub fn Report.hold_up(edit self, at: Size, obstacle: Str) {
+  @entries[at].is_held_up = true
+  entry = @entries[at]
+  @add_failure("Run \"{entry.run}\" of {entry.jobs.join(", ")} {obstacle}. {entry.urgency()}")
+}
+
+fn Entry.urgency(self) -> Text {
+  day = workdays.describe(@last_day)
+  match @decision {
+    :late => "Its last day to start has passed: it was {day}."
+    :last_day => "Its last day to start is today, {day}."
+    :full | :shares_inks | :wait => "Its last day to start is {day}."
+  }
 }
 
 fn Entry.lines(self) -> List<Text> {
@@ -36,10 +59,9 @@ fn section(title: Str, lines: [Text]) -> List<Text> {
 }
 
 fn Report.status(self) -> Text {
-  (proposed, waiting) = (
-    @entries.filter(entry => entry.decision.is_proposed),
-    @entries.filter(entry => not entry.decision.is_proposed),
-  )
+  held_up = @entries.filter(entry => entry.is_held_up)
+  proposed = @entries.filter(entry => not entry.is_held_up and entry.decision.is_proposed)
+  waiting = @entries.filter(entry => not entry.is_held_up and not entry.decision.is_proposed)
 
   var lines: List<Text> = ["The plan on {@today}"]
   if not @warnings.is_empty() {
@@ -49,6 +71,10 @@ fn Report.status(self) -> Text {
   lines.append(section("Printing", @printing.map(name => "  {name}")))
   lines.append(section("Proposed", proposed.flat_map(entry => entry.lines())))
   lines.append(section("Waiting", waiting.flat_map(entry => entry.lines())))
+  if not held_up.is_empty() {
+    lines.append(section("Held up", held_up.flat_map(entry => entry.lines())))
+  }
+
   paperwork.safe_lines(lines)
 }
 

@@ -28,11 +28,7 @@ pub fn Watcher.new(studio: Path, press: Press, take local: Zone) -> Watcher {
 // Returns true if the folder now matches the plan.
 pub fn Watcher.replan(edit self) -> Bool {
   today = @local.to_local(Clock.now()).date
-  report = {
-    made = passes.replan(@studio, @press, today, edit @known)
-    made.save(@studio)
-    made
-  } catch e {
+  report = passes.replan(@studio, @press, today, edit @known) catch e {
     @report_failure("The runs and STATUS.txt may be out of date, since planning failed: {e}")
     return false
   }
