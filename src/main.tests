@@ -616,6 +616,37 @@ test "a frozen run that's dropped into a waiting one isn't deleted with it" {
   })
 }
 
+// Leaves a proposed run of cy's, and returns its path and that of a frozen run of ann's and bo's.
+fn proposed_and_frozen() -> (Text, Text) {
+  frozen = take_a_run()
+  drop_order("cy", note_text(inks: "gold", due: today))
+  replan()
+  (runs_in("proposed")[0], frozen)
+}
+
+fn revise_cy() {
+  drop_order("cy", note_text(inks: "gold", quantity: 600, due: today))
+}
+
+test "a frozen run that's dropped in a proposed run's artwork isn't deleted with it" {
+  with_studio(() => {
+    (outer, frozen) = proposed_and_frozen()
+    before = contents(frozen)
+    inner = drag(frozen, "{outer}/artwork/cy")
+    revise_cy()
+    expect run_command("studio --once").exit_code == 1 and contents(inner) == before
+    expect warnings().contains("\"{inner}\" is frozen, and stays so.")
+    expect warnings().contains("Don't print \"{outer}\".")
+    expect listed_under("Held up").size == 1 and listed_under("Proposed") == []
+
+    _ = drag(inner, "done")
+    replan()
+    [run] = runs_in("proposed") else panic("there's one run")
+    expect read_file("studio/{run}/ticket.txt")?.contains("an order of 600") == true
+    expect read_file("studio/WARNINGS.txt") is none
+  })
+}
+
 test "a run that's copied into printing/ is withdrawn once the copy is whole" {
   with_studio(() => {
     drop_order("ann")
