@@ -647,6 +647,96 @@ test "a frozen run that's dropped in a proposed run's artwork isn't deleted with
   })
 }
 
+// Copies a run into cy's order, as a client might who wants the same again.
+fn send_as_artwork(run: Str, folder: Str) {
+  for (name, text) in contents(run) { write_file("studio/orders/cy/{folder}/{name}", text) }
+}
+
+test "wherever a frozen run is dropped in another, it's kept, whatever becomes of the other" {
+  set_time_limit(120s)
+  with_studio(() => {
+    (_, frozen) = proposed_and_frozen()
+    send_as_artwork(frozen, "sent")
+    replan()
+    outer = runs_in("proposed")[0]
+    before = contents(frozen)
+    inner = outer + each(
+      "/notes/job",
+      "/artwork/job",
+      "/artwork/cy/a/b/job~",
+      "/artwork/cy/artwork",
+      "/artwork/cy/sent/job",
+      "/artwork/cy/sent/artwork/ann/job",
+      "/artwork/cy/ticket.txt",
+      "/artwork/.hidden/job",
+    )
+
+    move(frozen, inner)
+    match each("revised", "canceled", "no ticket", "no manifest", "bad manifest") {
+      "revised" => revise_cy()
+      "canceled" => by_hand(top => top.remove_tree("orders/cy"))
+      "no ticket" => remove_file("studio/{outer}/ticket.txt")
+      "no manifest" => remove_file("studio/{outer}/run.json")
+      else => write_file("studio/{outer}/run.json", "scribble")
+    }
+
+    _ = run_command("studio --once")
+    expect contents(inner) == before and is_status_true()
+    expect warnings().contains("\"{inner}\" is frozen") == not inner.contains(".hidden")
+  })
+}
+
+test "whenever a frozen run is dropped in another during a pass, it's kept" {
+  set_time_limit(240s)
+  with_studio(() => {
+    (outer, frozen) = proposed_and_frozen()
+    before = contents(frozen)
+    revise_cy()
+    operation = each(1..=max_operations)
+    (_, dropped) = sim.pause_at_file_operation(
+      operation,
+      1m,
+      () => run_command("studio --once"),
+      _ => if runs_in("proposed").has(outer) {
+        some(drag(frozen, "{outer}/artwork"))
+      } else {
+        none
+      },
+    )
+
+    if operation == max_operations { expect dropped is none }
+    _ = run_command("studio --once")
+    if dropped is some(some(inner)) { expect contents(inner) == before }
+    expect not warnings().contains("vanished")
+  })
+}
+
+test "a run that a client sent as artwork is never taken for one" {
+  with_studio(() => {
+    drop_order("ann")
+    replan()
+    sent = runs_in("waiting")[0]
+    if each(true, false) { _ = drag(sent, "done") }
+    drop_order("cy", note_text(inks: "gold", due: today))
+    send_as_artwork(runs_in("waiting").first() else runs_in("done")[0], each("old", "a/artwork"))
+    replan()
+    outer = runs_in("proposed")[0]
+    before = contents("waiting")
+    match each("revised", "taken back", "no manifest", "bad manifest") {
+      "revised" => revise_cy()
+      "taken back" => {
+        by_hand(top => top.remove_tree("orders/cy"))
+        revise_cy()
+      }
+      "no manifest" => remove_file("studio/{outer}/run.json")
+      else => write_file("studio/{outer}/run.json", "scribble")
+    }
+
+    replan()
+    expect jobs_in("proposed") == "cy" and contents("waiting") == before and warnings() == ""
+  })
+}
+
 test "a run that's copied into printing/ is withdrawn once the copy is whole" {
   with_studio(() => {
     drop_order("ann")
@@ -1292,12 +1382,13 @@ table Place | path: Str {
   archive   | "done/2027/march~"
 }
 
-// A run is misplaced in a folder of waiting/, or in another run.
+type Misplacing = in_folder | in_run | in_artwork
+
 type Step =
   | order(Client, Wish)
   | cancel(Client)
   | take_run(Place)
-  | misplace_run(is_in_run: Bool)
+  | misplace_run(Misplacing)
   | lose_run
   | clear_out
   | next_day
@@ -1332,7 +1423,8 @@ fn wish_in(run: Str, client: Client) -> Wish? {
 }
 
 fn runs_inside(folder: Str) -> List<Text> {
-  runs_in(folder).filter(path => read_file("studio/{path}/run.json") is not none)
+  paths = runs_in(folder) + runs_in("{folder}/artwork")
+  paths.filter(path => read_file("studio/{path}/run.json") is not none)
 }
 
 fn has_a_run_in_it(run: Str) -> Bool { not runs_inside(run).is_empty() }
@@ -1390,15 +1482,15 @@ fn Model.take_step(edit self, step: Step) {
 
       _ = drag(run, place.path)
     }
-    :misplace_run(is_in_run) => {
+    :misplace_run(place) => {
       free = free_runs()
       run = free.first() else return
-      outer = if is_in_run and free.size > 1 { free[1] } else { "waiting/later" }
+      outer = if place is not :in_folder and free.size > 1 { free[1] } else { "waiting/later" }
       for client in Client.all {
         if [run, outer].any(path => wish_in(path, client) is not none) { @stuck.add(client) }
       }
 
-      _ = drag(run, outer)
+      _ = drag(run, if place is :in_artwork { "{outer}/artwork" } else { outer })
     }
     :lose_run => if free_runs().first() is some(run) {
       for client in Client.all {
