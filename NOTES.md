@@ -15,9 +15,6 @@ SPEC.md is a brief, so these were decided without the owner.
   jobs back in the plan.
 - **What makes a job the same job?** The name of its order folder. So a frozen order that's
   renamed and edited, if only to add "paid", is planned again. Its artwork could prompt a warning.
-- **Should a run's artwork/ be searched for other runs?** It isn't, since that would list every
-  folder of artwork in done/ on each pass. So a run that's dropped in there has vanished. In
-  waiting/ or proposed/ it's deleted with the run around it, even if it was frozen.
 - **Should two runs of one job in done/ get a warning?** They get none, since it's too late to help.
 - **Do uploads belong to the watcher's user, on a local disk?** That's assumed, or that it runs as
   root. Otherwise Linux doesn't say that a file is open for writing, and half an upload can be
@@ -29,7 +26,8 @@ SPEC.md is a brief, so these were decided without the owner.
 ## Rules that must always hold
 1. No job is in two runs, so nobody's order is printed twice.
 2. Pieces on a sheet never overlap, and never run into its margin.
-3. A frozen run is never altered, and an edit to one of its orders gets a warning.
+3. A frozen run is never altered or deleted, wherever in waiting/ or proposed/ it's dropped, and an
+   edit to one of its orders gets a warning.
 4. No job is held for a better grouping beyond its last day to start.
 5. No order is overlooked: it's in a run, or a warning says why it isn't.
 6. Every job gets the paper, inks and size that it asked for, and at least its quantity.
@@ -53,7 +51,11 @@ SPEC.md is a brief, so these were decided without the owner.
 - Names that start with a dot or end in `~` are ignored, as are Thumbs.db and desktop.ini. But a run
   counts under any name, except inside such a folder in waiting/ or proposed/.
 - A run is frozen at any depth in printing/ or done/, as in done/january/. One that's inside another
-  run in printing/ gets a warning too. A subfolder's artwork/ isn't searched, since clients fill it.
+  run in printing/ gets a warning too. A subfolder's artwork/ isn't searched there.
+- In waiting/ and proposed/, a run that's dropped in artwork/, at any depth, is like any run inside
+  another. What a client sent never counts as a run. That's told by the outer run's run.json, or, if
+  that's lost, by what the client's order has now.
+- A run is known by its run.json. One without a readable run.json doesn't protect a run around it.
 - An order with the same note and artwork as a frozen job is taken for that job under a new name. It
   gets a warning and isn't planned. With a new name and any change, it's a new job.
 - Removing a frozen job's order gets a warning only while its run is in printing/.

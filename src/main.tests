@@ -1131,7 +1131,7 @@ fn jobs_among(folders: [Str]) -> List<Text> {
 // The jobs that the printer could print or has taken.
 fn all_jobs() -> List<Text> { jobs_among(["waiting", "proposed", "printing"]) }
 
-const max_operations = 400
+const max_operations = 500
 const max_idle_operations = 200  // in a pass that has no run to make
 
 test "whenever the printer drags a run during a pass, it's whole, and no job is in two runs" {

@@ -42,6 +42,8 @@ pub fn Found.is_run(self) -> Bool { @manifest is not none }
 
 fn Found.may_be_run(self) -> Bool { @is_run() or @may_hide_run }
 
+fn Found.is_taken(self) -> Bool { @folder is "printing" | "done" }
+
 pub fn Found.is_nested(self) -> Bool { @name.has('/') }
 
 // Backup tools keep old runs in hidden folders, where the printer won't take them for current ones.
@@ -77,6 +79,11 @@ pub fn search(top: io.Folder, folders: [Str]) -> List<Found> {
   all
 }
 
+pub fn has_a_run_inside(top: io.Folder, folder: Str, name: Str) -> Bool {
+  var unused = List<Listing>()
+  search_entry(top, folder, name, edit unused).any(found => found.is_run() and found.name != name)
+}
+
 fn names_in(top: io.Folder, path: Str) -> List<Text> {
   top.list_names(path) catch io.Error { reason: :missing, .. } { [] }
 }
@@ -106,30 +113,86 @@ fn search_entry(
     return worth_reporting(found, [])
   }
 
-  var below = List<Found>()
-  for child in names {
-    // Clients fill the artwork, so a manifest in there mustn't be believed.
-    if [file_name, ticket_name, drawing_name, artwork_name].has(child) { continue }
-    below.append(search_entry(top, folder, "{name}/{child}", edit listings))
-  }
-
   manifest = if names.has(file_name) { read_manifest(top, path) } else { none }
   may_hide_run = names.has(file_name) and manifest is none
+  found = Found { folder, name, manifest, may_hide_run, has_ticket: names.has(ticket_name) }
+
+  var below = List<Found>()
+  for child in names {
+    if not [file_name, ticket_name, drawing_name, artwork_name].has(child) {
+      below.append(search_entry(top, folder, "{name}/{child}", edit listings))
+    } else if not found.is_taken() {
+      below.append(dropped_runs(top, found, child, edit listings))
+    }
+  }
+
   listings.push(Listing { folder, prefix: "{name}/", names })
-  has_ticket = names.has(ticket_name)
-  worth_reporting(Found { folder, name, manifest, may_hide_run, has_ticket }, below)
+  worth_reporting(found, below)
+}
+
+// Returns the runs that have been dropped in `part` of a run, such as its artwork. Clients fill
+// that, so a manifest that came with the order mustn't be believed.
+fn dropped_runs(
+  top: io.Folder,
+  outer: Found,
+  part: Str,
+  edit listings: List<Listing>,
+) -> List<Found> {
+  name = "{outer.name}/{part}"
+  path = "{outer.folder}/{name}"
+  names = top.list_names(path) catch e {
+    if e.reason is :missing { fail RunMoved {} }
+    if e.reason is not :not_folder | :link | :denied { fail e }
+    return []
+  }
+
+  is_run = names.has(file_name)
+    and not was_sent(top, outer, "{part}/{file_name}")
+    and read_manifest(top, path) is not none
+  if is_run { return search_entry(top, outer.folder, name, edit listings) }
+
+  var below = List<Found>()
+  for child in names {
+    below.append(dropped_runs(top, outer, "{part}/{child}", edit listings))
+  }
+
+  listings.push(Listing { folder: outer.folder, prefix: "{name}/", names })
+  below
+}
+
+// Says whether a file of the run's is just what a client sent. If the run has lost its manifest,
+// the client's order is all that there is to go by.
+fn was_sent(top: io.Folder, run: Found, file: Str) -> Bool {
+  sha256 = digest_of(top, "{run.path()}/{file}") else return false
+  if run.manifest is some(manifest) { return manifest.files.has(FileDigest { name: file, sha256 }) }
+  in_order = file.strip_prefix("{artwork_name}/") else return false
+  digest_of(top, "orders/{in_order}") == sha256
+}
+
+fn digest_of(top: io.Folder, path: Str) -> Text? {
+  digests.read_through(top, path, _ => {}) catch e {
+    if not is_no_file(e) { fail e }
+    return none
+  }
 }
 
 fn worth_reporting(take found: Found, take below: List<Found>) -> List<Found> {
   if not found.is_run() and inbox.is_clutter(found.name) { return below }
-  if found.may_be_run() { return [found] + below.filter(inner => inner.is_run()) }
+  if found.may_be_run() or (found.has_ticket and not found.is_taken()) {
+    return [found] + below.filter(inner => inner.is_run())
+  }
+
   if below.any(inner => inner.may_be_run()) { below } else { [found] }
 }
 
 // Other failures, such as the disk's, end the pass, since they may be hiding a frozen run.
+fn is_no_file(error: io.Error) -> Bool {
+  error.reason is :missing | :not_folder | :is_folder | :not_file | :link | :denied
+}
+
 fn read_manifest(top: io.Folder, path: Str) -> Manifest? {
   saved = top.read("{path}/{file_name}") catch e {
-    if e.reason is not :missing | :not_folder | :is_folder | :not_file | :link | :denied { fail e }
+    if not is_no_file(e) { fail e }
     if top.stat(path) is none { fail RunMoved {} }
     return none
   }

@@ -29,7 +29,7 @@ pub fn replan(studio: Path, press: Press, today: time.Date, edit known: Digests)
     var pass = Pass {
       studio,
       top: io.Folder.open_to_read(studio),
-      shelves: Shelves.open(studio),
+      shelves: Shelves.open(studio) catch RunMoved(_) { continue },
       press,
       report: Report { today },
     }
@@ -159,12 +159,12 @@ fn Pass.withdraw_outdated(
   edit known: Digests,
 ) -> Left {
   // A frozen run is only withdrawn if the printer has a whole copy, and never inside another run.
-  claim before Shelves.withdraw(_, found, _) {
+  claim before Shelves.withdraw(_, _, found, _) {
     not printing.is_frozen_run(taken.record, found)
       or Taken.has_whole_copy(original: found) returned true
   }
 
-  claim before Shelves.withdraw(_, found, _) {
+  claim before Shelves.withdraw(_, _, found, _) {
     not found.is_nested() and every inner in offered { not found.holds(inner) }
   }
 
@@ -228,7 +228,7 @@ fn Pass.withdraw(edit self, found: Found, is_last_copy: Bool, offered: [Found]) 
     return false
   }
 
-  @shelves.withdraw(found, is_last_copy) catch io.Error(e) {
+  @shelves.withdraw(@top, found, is_last_copy) catch io.Error(e) {
     @report.add_failure("{refusal}: {e}.")
     return false
   }

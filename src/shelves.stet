@@ -23,7 +23,12 @@ pub type Shelves { studio: Path, scratch: io.Folder, offers: Offers }
 pub fn Shelves.open(studio: Path) -> Shelves {
   scratch = io.Folder.open_or_create("{studio}/.pressruns/scratch")
   shelves = Shelves { studio, scratch, offers: Offers.open(studio) }
-  for shelf in Shelf.all { io.make_folders(shelves.folder(shelf)) }
+  for shelf in Shelf.all {
+    io.make_folders(shelves.folder(shelf))
+    io.make_folders(shelves.leaving(shelf))
+    shelves.put_back(shelf)  // The last pass may have been cut short in the middle of a withdrawal.
+  }
+
   shelves
 }
 
@@ -32,6 +37,15 @@ fn Shelves.folder(self, shelf: Shelf) -> Path {
   match shelf {
     :waiting => "{@studio}/waiting"
     :proposed => "{@studio}/proposed"
+  }
+}
+
+// Where a run that's being withdrawn is looked over, once nobody can drop another in it.
+fn Shelves.leaving(self, shelf: Shelf) -> Path { "{@studio}/.pressruns/leaving/{shelf.name}" }
+
+fn Shelves.put_back(self, shelf: Shelf) {
+  for name in io.list_names(@leaving(shelf)) {
+    rename_run("{@leaving(shelf)}/{name}", @on_shelf(shelf, name))
   }
 }
 
@@ -50,20 +64,32 @@ fn rename_run(from: Path, to: Path) {
   }
 }
 
-fn Shelves.take_out(self, found: Found, to: Path) {
-  shelf = Shelf.from_name(found.folder) else panic("only a run on a shelf is moved")
-  rename_run(@on_shelf(shelf, found.name), to)
+fn shelf_of(found: Found) -> Shelf {
+  Shelf.from_name(found.folder) else panic("only a run on a shelf is moved")
 }
 
-pub fn Shelves.move(self, found: Found, to: Shelf) { @take_out(found, @on_shelf(to, found.name)) }
+pub fn Shelves.move(self, found: Found, to: Shelf) {
+  rename_run(@on_shelf(shelf_of(found), found.name), @on_shelf(to, found.name))
+}
 
 // The run stays in the scratch folder until that's cleared. Only its last copy takes the key of its
 // receipt, since any other could still vanish.
-pub fn Shelves.withdraw(self, found: Found, is_last_copy: Bool) {
+pub fn Shelves.withdraw(self, top: io.Folder, found: Found, is_last_copy: Bool) {
+  claim if succeeds { last manifests.has_a_run_inside returned false }
+
   run = if is_last_copy { found.run_name() } else { none }
   key = offers.key_of(run else found.path())
   @discard(key)
-  @take_out(found, @in_scratch(key))
+
+  shelf = shelf_of(found)
+  aside: Path = "{@leaving(shelf)}/{found.name}"
+  rename_run(@on_shelf(shelf, found.name), aside)
+  if manifests.has_a_run_inside(top, ".pressruns/leaving/{shelf.name}", found.name) {
+    @put_back(shelf)
+    fail RunMoved {}
+  }
+
+  rename_run(aside, @in_scratch(key))
 }
 
 // Returns the jobs in `open` whose runs have vanished, now or earlier.

@@ -1,3 +1,4 @@
+import sim
 import system { FakeDisk }
 
 with Fs, Disk, FileInfo, FileControl = FakeDisk.new()
@@ -9,6 +10,25 @@ test "a shelf that's dragged into printing/ during a pass is no longer changed" 
   io.rename("studio/proposed", "studio/printing/monday")
 
   found = Found { folder: "proposed", name: "cards", manifest: none }
-  expect shelves.withdraw(found, is_last_copy: true) fails RunMoved {}
+  expect shelves.withdraw(
+    io.Folder.open_to_read("studio"),
+    found,
+    is_last_copy: true,
+  ) fails RunMoved {}
   expect io.read_text("studio/printing/monday/cards/ticket.txt") == "frozen"
+}
+
+test "a run that has had another dropped in it goes back on its shelf, whatever fails" {
+  path = "studio/proposed/cards/artwork/ann/frozen/run.json"
+  Fs.files[path] = json.encode(Manifest { name: "frozen", jobs: [], files: [] }).bytes
+  found = Found { folder: "proposed", name: "cards", manifest: none }
+  simulate(() => sim.with_crashes(() => {
+    {
+      shelves = Shelves.open("studio")
+      shelves.withdraw(io.Folder.open_to_read("studio"), found, is_last_copy: true)
+    } catch _ {}
+  }))
+
+  Shelves.open("studio").clear_scratch()
+  expect Fs.files.has(path)
 }
