@@ -93,6 +93,20 @@ test "an order that can't be planned has a warning until it's mended" {
   })
 }
 
+test "inks that aren't separated by commas get a warning and no run" {
+  with_studio(() => {
+    inks =
+      each("black and red", "Black AND Red", "black & red", "black+red", "black/red", "black; red")
+    drop_order("ann", note_text(inks: inks))
+    drop_order("bo", note_text(inks: "sand, brandy"))
+    replan()
+    expect all_jobs() == ["bo"] and listed_under("Waiting")[0].starts_with("2027-03-16 brandy+sand")
+    expect warnings()
+      == "Order \"ann\" can't be planned: \"{inks.lower_ascii()}\" may be more than one ink, "
+        + "so separate inks with commas, and give a mix a plain name.\n"
+  })
+}
+
 test "today is the studio's own day" {
   with_studio(["TZ=HST10"], () => {
     replan()
