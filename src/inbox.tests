@@ -1,6 +1,7 @@
 import file_details
 import system { FakeDisk, FileTime }
 import tasks
+import ./frozen { Record, Verdict }
 import ./samples { note_text }
 
 fn disk_with_order() -> FakeDisk {
@@ -87,4 +88,45 @@ test "an edit is noticed even if it keeps the file's size and modification time"
   file_details.set_times("orders/ann/art.pdf", long_ago, long_ago)
   expect read_with(edit known)[0] is :complete(order)
     and order.artwork == [artwork("art.pdf", "FIRST")]
+}
+
+fn verdict() -> Verdict { Record.new().judge(read_afresh()[0]) }
+
+table Ink | text: Str {
+  black   | "black"
+  sand    | "Sand"
+  brandy  | "brandy"
+  andes   | "Andes green"
+  grand   | "égrand 2"
+  accent  | "andé"
+}
+
+// The ways in which people join the names of inks.
+table Joiner | text: Str {
+  comma      | ", "
+  bare_comma | ","
+  word       | " and "
+  capitals   | "\u{a0}AND\t"
+  hyphens    | "-And-"
+  brackets   | " (and) "
+  oxford     | ", and "
+  ampersand  | "&"
+  plus       | " + "
+  slash      | "/"
+  semicolon  | "; "
+}
+
+test "an order is only used if each ink that its client meant has been counted" (
+  first: Ink,
+  others: List<(Joiner, Ink)>,
+) {
+  line = first.text + others.map(((joiner, ink)) => joiner.text + ink.text).join("")
+  Fs.files["orders/ann/note.txt"] = note_text(inks: line).bytes
+  if others.all(((joiner, _)) => joiner is :comma | :bare_comma) {
+    meant = Set.of([first] + others.map(((_, ink)) => ink))
+    expect verdict() is :open
+    expect read_afresh() is [:complete(order)] and order.note.inks.size == meant.size
+  } else {
+    expect verdict() is :warn(warning) and warning.contains("with commas")
+  }
 }

@@ -1,11 +1,15 @@
 // These tests run the real main on a simulated machine, where it's Monday 2027-03-01.
 import file_details
 import io
+import json
 import sim
 import server/scenarios {
   CommandResult, main_host, move_clock, power_loss, read_file, remove_file, run_command,
   start_command, wait, write_file,
 }
+import ./digests
+import ./manifests { Manifest }
+import ./orders { FileDigest, Order }
 import ./samples { note_text }
 
 with scenarios
@@ -307,6 +311,32 @@ test "a frozen run stays as it is, and later edits get warnings" {
     drop_order("bo")
     replan()
     expect warnings() == ""
+  })
+}
+
+// Makes a run of ann's order as it stands, as a version with fewer rules did, and freezes it.
+fn freeze_by_hand(note: Str, artwork: [(Str, Str)]) {
+  write_file("studio/orders/ann/note.txt", note)
+  for (name, text) in artwork { write_file("studio/orders/ann/{name}", text) }
+  files = artwork.map(((name, text)) => FileDigest { name, sha256: digests.of_bytes(text) })
+  jobs: List<Order> = [Order { ..samples.order("ann", note), artwork: files }]
+  write_file("studio/printing/old/run.json", json.encode(Manifest { name: "old", jobs, files: [] }))
+}
+
+test "an order that was frozen with unclear inks only gets a warning if it changes" {
+  with_studio(() => {
+    freeze_by_hand(note_text(inks: "black and red"), [("art.pdf", "artwork for ann")])
+    replan()
+    expect runs_in("waiting") == [] and warnings() == ""
+
+    move("orders/ann", "orders/ann paid")
+    replan()
+    expect runs_in("waiting") == [] and warnings().contains("it's the same as \"ann\"")
+    move("orders/ann paid", "orders/ann")
+
+    drop_order("ann", note_text(inks: "black and red", quantity: 600))
+    replan()
+    expect runs_in("waiting") == [] and warnings().contains("was 500 and is now 600")
   })
 }
 
