@@ -7,8 +7,6 @@ SPEC.md is a brief, so these were decided without the owner.
   to Friday: a day for each ink (more for a long job), and a day for cutting. Holidays aren't known,
   and nor are other runs: five runs that each need the press for a day can all wait for the same
   day. Counting the press's load would propose some of them sooner.
-- **Is "black and red" one ink or two?** One, as are "black + red" and "black/red", since a mix may
-  have such a name. If two were meant, the job waits a day too long. Such notes could be refused.
 - **Which jobs are compatible?** Those with the same paper and exactly the same inks, in any order.
   Pieces may be turned, so the paper's grain is ignored.
 - **Can a run be unfrozen?** No. Dragging it out of printing/ again, or deleting it, doesn't put its
@@ -43,6 +41,8 @@ SPEC.md is a brief, so these were decided without the owner.
   piece for each job.
 - A ticket's count of sheets has no allowance for spoilage. Bleed has to fit in the gap.
 - Names of papers and inks ignore case and extra spaces. A note that gives a field twice is refused.
+- An order can't be planned if an ink's name has any of `& + / ;`, or the word "and" in any case, as
+  "black-and-red" has. An order that's frozen and hasn't changed gets no warning for that.
 - A piece's sides are at least 10 mm, and a quantity is at most a billion. Names of sizes, such as
   A7, are refused, since they differ between countries.
 - An order is taken out of its run, with a warning, while its note is wrong, it has no artwork, it

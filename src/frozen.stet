@@ -55,13 +55,17 @@ pub spec fn is_new(record: Record, order: Order) -> Bool {
   }
 }
 
+pub spec fn is_open(record: Record, order: Order) -> Bool {
+  is_new(record, order) and order.flaw() is none
+}
+
 pub spec fn is_frozen_as_it_stands(record: Record, order: Order) -> Bool {
   record.jobs.get(order.name) is some(job) and job.order == order
 }
 
 pub fn Record.judge(self, reading: Reading) -> Verdict {
   // A frozen job is never planned again, and every other order that can be used is.
-  claim (result is :open) == (reading is :complete(order) and is_new(self, order))
+  claim (result is :open) == (reading is :complete(order) and is_open(self, order))
 
   // An order that isn't planned gets a warning, unless it's exactly what was frozen.
   claim (result is :settled)
@@ -70,9 +74,13 @@ pub fn Record.judge(self, reading: Reading) -> Verdict {
 
   if @jobs.get(reading.name()) is some(job) { return judge_frozen(job, reading) }
   match reading {
-    :unusable(name, reason) => :warn("Order \"{name}\" can't be planned: {reason}.")
+    :unusable(name, reason) => refusal(name, reason)
     :complete(order) => @judge_new(order)
   }
+}
+
+fn refusal(name: Str, reason: Str) -> Verdict {
+  :warn("Order \"{name}\" can't be planned: {reason}.")
 }
 
 fn judge_frozen(job: FrozenJob, reading: Reading) -> Verdict {
@@ -99,5 +107,6 @@ fn Record.judge_new(self, order: Order) -> Verdict {
     }
   }
 
-  :open
+  // This comes last, since a job may have been frozen before its flaw was looked for.
+  if order.flaw() is some(reason) { refusal(order.name, reason) } else { :open }
 }

@@ -37,6 +37,20 @@ pub fn Note.describe(self, field: Field) -> Text {
   }
 }
 
+// Returns an ink whose name may be a list of inks. Each takes a day, so a guess could make it late.
+pub fn Note.unclear_ink(self) -> Text? {
+  @inks.first_where(ink => ink.chars.any(c => c is '&' | '+' | '/' | ';') or has_word(ink, "and"))
+}
+
+fn has_word(name: Str, word: Str) -> Bool {
+  var spaced = ""
+  for c in name.chars {
+    spaced.push_char(if unicode.is_letter(c) or c.is_digit() { c } else { ' ' })
+  }
+
+  spaced.words().has(word)
+}
+
 pub type NoteError = missing(Field) | repeated(Field) | unreadable(Field, Text)
 
 pub fn NoteError.describe(self) -> Text {

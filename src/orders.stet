@@ -12,6 +12,12 @@ pub data Order { name: Text, note: Note, artwork: List<FileDigest> }
 
 pub Order is Json
 
+// Says why an order that was read in full still can't be planned.
+pub fn Order.flaw(self) -> Text? {
+  ink = try @note.unclear_ink()
+  "\"{ink}\" may be more than one ink, so separate inks with commas, and give a mix a plain name"
+}
+
 // What was found in an order's folder. `unusable` has the folder's name and what's wrong with it.
 pub type Reading = complete(Order) | unusable(name: Text, reason: Text)
 

@@ -319,15 +319,15 @@ fn plan_open_orders(
 ) -> List<Run> {
   claim every run in result { plans.suits(press, run) }
 
-  // No frozen job is planned again, and each job is just as its order was read.
+  // No frozen or flawed job is planned, and each job is just as its order was read.
   claim every run in result {
-    every job in run.jobs { frozen.is_new(record, job) and readings.has(:complete(job)) }
+    every job in run.jobs { frozen.is_open(record, job) and readings.has(:complete(job)) }
   }
 
-  // A new order that fits the sheet is in one run, and any other is in none.
+  // An open order that fits the sheet is in one run, and any other is in none.
   claim every order: Order {
     plans.times_in_runs(result, order)
-      == if frozen.is_new(record, order) and layouts.fits_on(press.sheet, order.note.size) {
+      == if frozen.is_open(record, order) and layouts.fits_on(press.sheet, order.note.size) {
         readings.count(reading => reading == :complete(order))
       } else {
         0
@@ -347,7 +347,7 @@ fn plan_open_orders(
   for at, reading in readings {
     invariant every order: Order {
       open.count(other => other == order)
-        == if frozen.is_new(record, order) {
+        == if frozen.is_open(record, order) {
           readings[..at].count(other => other == :complete(order))
         } else {
           0
@@ -360,7 +360,7 @@ fn plan_open_orders(
 
     invariant every done in readings[..at] {
       (done is :complete(order)
-          and (frozen.is_new(record, order) or frozen.is_frozen_as_it_stands(record, order)))
+          and (frozen.is_open(record, order) or frozen.is_frozen_as_it_stands(record, order)))
         or any warning in warnings { orders.is_about(warning, done) }
     }
 
