@@ -111,6 +111,32 @@ test "inks that aren't separated by commas get a warning and no run" {
   })
 }
 
+test "an order with an unfinished download has no run until that's renamed" {
+  with_studio(() => {
+    drop_order("ann", note_text(due: today))
+    write_file("studio/orders/ann/back.pdf.PART", "half")
+    replan()
+    expect all_jobs() == []
+    expect warnings() == "Order \"ann\" can't be planned: back.pdf.PART is still being written.\n"
+
+    move("orders/ann/back.pdf.PART", "orders/ann/back.pdf")
+    replan()
+    expect jobs_in("proposed") == "ann" and warnings() == ""
+  })
+}
+
+test "an order has no artwork if all of its files are empty" {
+  with_studio(() => {
+    drop_order("ann", note_text(due: today))
+    write_file("studio/orders/ann/art.pdf", "")
+    drop_order("bo", note_text(due: today))
+    write_file("studio/orders/bo/approved.txt", "")
+    replan()
+    expect jobs_in("proposed") == "bo"
+    expect warnings() == "Order \"ann\" can't be planned: it has no artwork, only empty files.\n"
+  })
+}
+
 test "today is the studio's own day" {
   with_studio(["TZ=HST10"], () => {
     replan()
