@@ -130,3 +130,35 @@ test "an order is only used if each ink that its client meant has been counted" 
     expect verdict() is :warn(warning) and warning.contains("with commas")
   }
 }
+
+table Upload  | path: Str                  | is_unfinished: Bool | is_artwork: Bool {
+  front       | "front.pdf"                | false               | true
+  plate       | "plates/black.pdf"         | false               | true
+  partner     | "logo.partner"             | false               | true
+  counterpart | "counterpart"              | false               | true
+  middle      | "back.part.pdf"            | false               | true
+  in_folder   | "first.part/back.pdf"      | false               | true
+  firefox     | "front.pdf.part"           | true                | true
+  winscp      | "plates/red.pdf.FilePart"  | true                | true
+  chrome      | "Unconfirmed 1.CRDOWNLOAD" | true                | true
+  hidden      | ".front.pdf.part"          | false               | false
+}
+
+test "an order is only used if it has something to print, and all of that has arrived" (
+  is_empty: Map<Upload, Bool>,
+) {
+  io.remove("orders/ann/art.pdf")
+  for upload, has_nothing in is_empty {
+    Fs.files["orders/ann/{upload.path}"] = if has_nothing { "".bytes } else { "ink".bytes }
+  }
+
+  unfinished = is_empty.keys().filter(upload => upload.is_unfinished)
+  if not unfinished.is_empty() {
+    expect verdict() is :warn(warning)
+      and unfinished.any(upload => warning.ends_with(": {upload.path} is still being written."))
+  } else if is_empty.any((upload, has_nothing) => upload.is_artwork and not has_nothing) {
+    expect verdict() is :open
+  } else {
+    expect verdict() is :warn(warning) and warning.contains("it has no artwork")
+  }
+}

@@ -366,6 +366,19 @@ test "an order that was frozen with unclear inks only gets a warning if it chang
   })
 }
 
+test "an order that was frozen with unusable artwork only gets a warning if it changes" {
+  with_studio(() => {
+    (name, text) = each(("front.pdf.part", "half"), ("front.pdf", ""))
+    freeze_by_hand(note_text(), [(name, text)])
+    replan()
+    expect runs_in("waiting") == [] and warnings() == ""
+
+    write_file("studio/orders/ann/back.pdf.part", "")
+    replan()
+    expect runs_in("waiting") == [] and warnings().contains("back.pdf.part was added")
+  })
+}
+
 test "a job stays printed when its run is renamed, filed or deleted" {
   with_studio(() => {
     run = take_a_run()
