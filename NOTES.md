@@ -42,7 +42,10 @@ SPEC.md is a brief, so these were decided without the owner.
 - A ticket's count of sheets has no allowance for spoilage. Bleed has to fit in the gap.
 - Names of papers and inks ignore case and extra spaces. A note that gives a field twice is refused.
 - An order can't be planned if an ink's name has any of `& + / ;`, or the word "and" in any case, as
-  "black-and-red" has. An order that's frozen and hasn't changed gets no warning for that.
+  "black-and-red" has.
+- An order is still being written while an artwork file's name ends in `.part`, `.filepart` or
+  `.crdownload`, in any case. If all of its artwork files are empty, it has no artwork.
+- An order that's frozen and hasn't changed gets no warning for such inks or such files.
 - A piece's sides are at least 10 mm, and a quantity is at most a billion. Names of sizes, such as
   A7, are refused, since they differ between countries.
 - An order is taken out of its run, with a warning, while its note is wrong, it has no artwork, it

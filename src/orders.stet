@@ -1,5 +1,6 @@
 // An order, as it stood when its folder was read. Two orders are equal only if nothing was edited.
 import json { Json }
+import ./digests
 import ./notes { Field, Note }
 
 // `name` is the file's path below its order's or its run's folder.
@@ -12,8 +13,23 @@ pub data Order { name: Text, note: Note, artwork: List<FileDigest> }
 
 pub Order is Json
 
+const empty_digest: Text = digests.of_bytes("")
+
+// Browsers and upload tools give a file such a name until all of it has arrived.
+fn FileDigest.is_unfinished(self) -> Bool {
+  [".part", ".filepart", ".crdownload"].any(ending => @name.lower_ascii().ends_with(ending))
+}
+
 // Says why an order that was read in full still can't be planned.
 pub fn Order.flaw(self) -> Text? {
+  if @artwork.first_where(file => file.is_unfinished()) is some(file) {
+    return "{file.name} is still being written"
+  }
+
+  if @artwork.all(file => file.sha256 == empty_digest) {
+    return "it has no artwork, only empty files"
+  }
+
   ink = try @note.unclear_ink()
   "\"{ink}\" may be more than one ink, so separate inks with commas, and give a mix a plain name"
 }

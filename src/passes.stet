@@ -379,6 +379,7 @@ fn plan_open_orders(
     )
   }
 
+  prove accounts_for(readings, plan.runs, record, warnings)
   plan.runs.sorted_by(run => press.last_day_to_start(run))
 }
 
