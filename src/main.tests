@@ -1394,6 +1394,26 @@ test "wherever a pass is killed or a run is dragged away, just the dragged run h
   })
 }
 
+test "revisions leave no warning, whichever of their passes is cut short" {
+  set_time_limit(240s)
+  with_studio(() => {
+    drop_order("ann", note_text(due: "2027-04-30"))
+    replan()
+    cut_short = each(600, 700, 800)
+    for quantity in [600, 700, 800] {
+      drop_order("ann", note_text(quantity: quantity, due: "2027-04-30"))
+      if quantity == cut_short {
+        _ = simulate(() => run_command("studio --once"))
+      } else {
+        replan()
+      }
+    }
+
+    replan()
+    expect jobs_in("waiting") == "ann" and read_file("studio/WARNINGS.txt") is none
+  })
+}
+
 test "whatever fails as a run is replaced, it has only vanished if it was dragged away" {
   set_time_limit(240s)
   with_studio(() => {

@@ -79,6 +79,8 @@ finally:
     watcher.wait()
 subprocess.run(COMMAND + ["--once"], check=True, stdout=subprocess.DEVNULL)
 
+warnings = studio / "WARNINGS.txt"
+assert not warnings.exists() or "vanished" not in warnings.read_text()
 assert frozen and all(contents(run) == files for run, files in frozen.items())
 runs = [run for folder in ["waiting", "proposed", "printing"] for run in (studio / folder).iterdir()]
 assert sorted(job for run in runs for job in check_sheet(run)) == list(range(ORDER_COUNT))

@@ -83,3 +83,23 @@ for place in done/january/cards printing/job~ printing/monday/cards; do
   test -z "$(ls studio/proposed)"
   test "$(cat studio/WARNINGS.txt)" = "$warned"
 done
+
+# A frozen run outlasts the run that it's dropped in, whose successor is held up meanwhile.
+order eve gold 100 "$(date +%F)"
+"$PROGRAM" studio --once
+mv studio/done/january/cards studio/proposed/*/artwork/eve/
+order eve gold 200 "$(date +%F)"
+if "$PROGRAM" studio --once; then echo "nothing was held up"; exit 1; fi
+says STATUS.txt '^Held up$'
+mv studio/proposed/*/artwork/eve/cards studio/done/january/
+"$PROGRAM" studio --once
+test "$(cat studio/WARNINGS.txt)" = "$warned"
+
+# A run that's dragged out of the studio has a warning, whatever bytes are in its job's name.
+order "$(printf 'ev\351')" gold 100 "$(date +%F)"
+"$PROGRAM" studio --once
+mv studio/proposed/* desktop
+for _ in first again; do
+  "$PROGRAM" studio --once
+  test "$(grep -c 'may already have been printed' studio/WARNINGS.txt)" = 2
+done
