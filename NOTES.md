@@ -1,25 +1,9 @@
 # Notes
 
 ## Open questions
-SPEC.md is a brief, so these were decided without the owner.
-
-- **What is a job's last day to start?** It's counted back from the due date in working days, Monday
-  to Friday: a day for each ink (more for a long job), and a day for cutting. Holidays aren't known,
-  and nor are other runs: five runs that each need the press for a day can all wait for the same
-  day. Counting the press's load would propose some of them sooner.
-- **Which jobs are compatible?** Those with the same paper and exactly the same inks, in any order.
-  Pieces may be turned, so the paper's grain is ignored.
-- **Can a run be unfrozen?** No. Dragging it out of printing/ again, or deleting it, doesn't put its
-  jobs back in the plan.
-- **What makes a job the same job?** The name of its order folder. So a frozen order that's
-  renamed and edited, if only to add "paid", is planned again. Its artwork could prompt a warning.
-- **Should two runs of one job in done/ get a warning?** They get none, since it's too late to help.
-- **Do uploads belong to the watcher's user, on a local disk?** That's assumed, or that it runs as
-  root. Otherwise Linux doesn't say that a file is open for writing, and half an upload can be
-  proposed until the next pass. Waiting until files have been still for a while would narrow that.
-- **Should a shared run that the disk refuses be split up?** It isn't. If one job's artwork doesn't
-  fit, or its old run can't be removed, the jobs that share with it are held up too, with a warning.
-- **How large may a note be?** There's no limit, and one of 100 MB can make a run of 900 MB.
+- **Should a vanished run's warning come back with its order?** It doesn't. It ends when a pass finds
+  the order gone, and rule 7 ends with it. So an order that's taken out of orders/ and put back
+  later, or renamed, is offered with no warning, like a new one.
 
 ## Rules that must always hold
 1. No job is in two runs, so nobody's order is printed twice.
@@ -30,13 +14,19 @@ SPEC.md is a brief, so these were decided without the owner.
 5. No order is overlooked: it's in a run, or a warning says why it isn't.
 6. Every job gets the paper, inks and size that it asked for, and at least its quantity.
 7. A job whose run vanished is never offered again without a warning.
-8. A run that STATUS.txt lists as proposed or waiting was in that folder when the pass ended.
+8. A run that STATUS.txt lists as proposed or waiting was in that folder when the pass ended. A
+   pass that fails may leave an earlier STATUS.txt, and warns that it may be out of date.
 
 ## Other rules
+- A job's last day to start is counted back from its due date in working days, Monday to Friday.
+  Holidays and the press's load are left for later, so five runs can all wait for the same day.
 - Each ink takes a working day for every `--sheets-per-day` sheets, or part of that. The work ends
   on the working day before the due date. "Today" is in the machine's time zone.
+- Only jobs with the same paper and exactly the same inks, in any order, share a run. Pieces may be
+  turned, so the paper's grain is ignored.
 - A job joins a run only if that takes at most 100 sheets more than printing the two apart, and no
   more days than either. Those that are due first are placed first.
+- A shared run that the disk refuses isn't split up, so all of its jobs are held up.
 - A sheet is full when it couldn't take another piece as small as its smallest, even with just one
   piece for each job.
 - A ticket's count of sheets has no allowance for spoilage. Bleed has to fit in the gap.
@@ -48,6 +38,7 @@ SPEC.md is a brief, so these were decided without the owner.
 - An order that's frozen and hasn't changed gets no warning for such inks or such files.
 - A piece's sides are at least 10 mm, and a quantity is at most a billion. Names of sizes, such as
   A7, are refused, since they differ between countries.
+- A note has no limit on its size, and one of 100 MB can make a run of 900 MB.
 - An order is taken out of its run, with a warning, while its note is wrong, it has no artwork, it
   has a link or a pipe in it, or one of its files is unreadable or known to be open for writing.
 - Only a folder directly in orders/ is an order. A note.txt further down is artwork, with a warning.
@@ -58,9 +49,10 @@ SPEC.md is a brief, so these were decided without the owner.
 - In waiting/ and proposed/, a run that's dropped in artwork/, at any depth, is like any run inside
   another. What a client sent never counts as a run. That's told by the outer run's run.json, or, if
   that's lost, by what the client's order has now.
-- A run is known by its run.json. One without a readable run.json doesn't protect a run around it.
-- An order with the same note and artwork as a frozen job is taken for that job under a new name. It
-  gets a warning and isn't planned. With a new name and any change, it's a new job.
+- A run is known by its run.json. Without a readable one, it's deleted with a run that it's in.
+- Nothing unfreezes a run. Dragging it out of printing/, or deleting it, doesn't replan its jobs.
+- A job is its folder's name. So a frozen order that's renamed and edited at all is a new job. One
+  with the same note and artwork as a frozen job gets a warning, and isn't planned.
 - Removing a frozen job's order gets a warning only while its run is in printing/.
 - All of waiting/ or proposed/ may be dragged into printing/ at once. The folder is then made again.
 - A run may be copied into printing/, or renamed there. A copy's original is withdrawn once the copy
@@ -86,5 +78,6 @@ SPEC.md is a brief, so these were decided without the owner.
   read, planning stops with a warning. The warnings of vanished runs stay beside it.
 - The watcher replans after half a second of quiet, or five seconds of constant change, and once a
   minute in any case. So a run is proposed within about a minute of the start of its last day.
-- `--once` exits with 1 if the folders couldn't be made to match the plan. A warning about an order
-  doesn't change the exit code. A wrong option or a missing orders/ or printing/ exits with 2.
+- `--once` exits with 1 if the folders couldn't be made to match the plan, as when a run is held up.
+  A warning about an order or a vanished run doesn't change the exit code. A wrong option or a
+  missing orders/ or printing/ exits with 2.

@@ -46,6 +46,19 @@ where each piece goes, at true size. The artwork itself isn't placed on it.
 A run is proposed when its last day to start has come, when its sheet is full, or when a run that's
 proposed or printing needs all of its inks anyway, which saves a wash. NOTES.md has the finer rules.
 
+If a run vanishes from `waiting/` or `proposed/`, its jobs are planned again, with a warning that they
+may already have been printed. Deleting a run can't be told from dragging it away, so both warn.
+
+If `.pressruns/` is lost, the runs that are still in the four folders are learned again. The rest is
+forgotten. A frozen job whose run is no longer in `printing/` or `done/` is planned again with no
+warning, and its run is withdrawn like any other if it was dragged back. The warnings of vanished
+runs end, and a run that vanishes before the next pass gets none.
+
+An order isn't planned while one of its files is open for writing. Linux only tells that for a file
+on a local disk that belongs to the watcher's user, or for anyone's if the watcher runs as root.
+Otherwise half an upload can be proposed until the next pass, unless its name ends in `.part`,
+`.filepart` or `.crdownload`.
+
 ## What's proved
 
 A pass searches the folders for runs, reads the orders, plans, and then makes and withdraws runs. The
@@ -60,9 +73,9 @@ disk. Each is about one pass.
   record of frozen jobs, even under another name with the same note and artwork.
 - **No order overlooked.** Each order that's read is in a planned run, or is exactly what was frozen,
   or has a warning that starts with its name. So an edit to a frozen job has one. A usable order
-  that isn't frozen under any name is planned if its piece fits inside the margins. A pass that ends
-  without an error has those warnings in its report. That a planned run then appears in its folder
-  is only tested.
+  that isn't frozen under any name is planned if its piece fits inside the margins, and no other
+  is. A pass that ends without an error has those warnings in its report. Telling which orders are
+  usable is only tested, as is that a planned run then appears in its folder or is listed as held up.
 - **No job held too long.** A run is only sent to `waiting/` if each of its jobs would still be on
   time with a start tomorrow, by the press's settings and with the press to itself. Moving it on to
   `proposed/` when its day comes is only tested. No run takes more days than the planner's run for
@@ -72,7 +85,13 @@ disk. Each is about one pass.
   and its order there never change. That they're the ones in its `run.json` is only tested. The
   record and `run.json` read back as they were written. A frozen run that's found in `waiting/` or
   `proposed/` is only withdrawn if the check for a whole copy in `printing/` or `done/` has passed.
-  That check is only tested.
+  That check is only tested. No run is withdrawn if the search found another in it, but finding
+  those is only tested.
+- **Vanished runs.** A run's receipt is saved before it's put in `waiting/` or `proposed/`. Given the
+  runs that have vanished and the orders that are open, the list of jobs to warn of has each of
+  their open jobs, keeps the earlier ones that are still open, and has no others. A job on that list
+  gets no new run until the call that saves its warning has succeeded. Telling which runs have
+  vanished, and carrying the list from one step and one pass to the next, are only tested.
 
 ## What's checked as it runs
 
@@ -82,15 +101,18 @@ A path is looked up an instant before it's used, so this can't cover a drag of a
 
 ## What's only tested
 
-- Finding the runs in the folders, and telling which are whole and which are out of date.
+- Finding the runs in the folders, and telling which are whole, which are out of date and which a
+  client sent as artwork.
 - Reading the options, the notes and the artwork, which names are ignored, and what day it is.
 - That tickets, drawings and manifests say what was planned.
-- Saving the record, and making, moving and withdrawing runs on the disk. That includes removing a
-  job's old run before its new one appears.
+- Saving the records, and making, moving and withdrawing runs on the disk. That includes removing a
+  job's old run before its new one appears, and that a withdrawal never passes for a vanished run.
+- That `STATUS.txt` agrees with the folders.
 - Writing warnings to `WARNINGS.txt`, their wording, and all the warnings about runs.
 - Noticing drags and new days, the choice of which jobs share, and when a run is proposed early.
 
 src/main.tests compares generated days at the studio with a plain model. It drags a run or a whole
-folder of them, moves a taken one and revises artwork before each file operation of a pass, and tries
-kills, power cuts and a failing or nearly full disk. The scripts in test/ run the built watcher on a
-real disk, one of them with 1,000 orders that change while runs are taken.
+folder of them, moves a taken one, drops one in another and revises artwork before each file
+operation of a pass, and tries kills, power cuts and a failing or nearly full disk. The scripts in
+test/ run the built watcher on a real disk, one of them with 1,000 orders that change while runs are
+taken.
