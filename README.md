@@ -51,7 +51,7 @@ may already have been printed. Deleting a run can't be told from dragging it awa
 
 If `.pressruns/` is lost, the runs that are still in the four folders are learned again. The rest is
 forgotten. A frozen job whose run is no longer in `printing/` or `done/` is planned again with no
-warning, and its run is withdrawn like any other if it was dragged back. The warnings of vanished
+warning, and its run is treated like any other if it was dragged back. The warnings of vanished
 runs end, and a run that vanishes before the next pass gets none.
 
 An order isn't planned while one of its files is open for writing. Linux only tells that for a file
