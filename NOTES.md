@@ -1,25 +1,30 @@
 # Notes
 
 ## Open questions
-- **Should a vanished run's warning come back with its order?** It doesn't. It ends when a pass finds
-  the order gone, and rule 7 ends with it. So an order that's taken out of orders/ and put back
-  later, or renamed, is offered with no warning, like a new one.
+- **Should an ink that's marked as printed still hurry other runs?** It does, until its run leaves
+  printing/, since the ticket for the diary only has printed.txt free the press's time.
+- **Should a run that's late in any case warn of its other jobs?** It doesn't, even if one of them is
+  only late because the press is busy. That job is still listed as late in DIARY.txt.
 
 ## Rules that must always hold
 1. No job is in two runs, so nobody's order is printed twice.
 2. Pieces on a sheet never overlap, and never run into its margin.
 3. A frozen run is never altered or deleted, wherever in waiting/ or proposed/ it's dropped, and an
-   edit to one of its orders gets a warning.
+   edit to one of its orders gets a warning. That holds whatever the diary, closed.txt, inks.txt or
+   printed.txt says.
 4. No job is held for a better grouping beyond its last day to start.
 5. No order is overlooked: it's in a run, or a warning says why it isn't.
 6. Every job gets the paper, inks and size that it asked for, and at least its quantity.
-7. A job whose run vanished is never offered again without a warning.
+7. A job whose run vanished is never offered again without a warning, while its order stays.
 8. A run that STATUS.txt lists as proposed or waiting was in that folder when the pass ended. A
    pass that fails may leave an earlier STATUS.txt, and warns that it may be out of date.
+9. A run only waits if the diary starts it after today and finishes it on time.
+10. No day is booked beyond 480 minutes or while the studio is closed, and each lot of a booked run
+    is booked once, in order.
 
 ## Other rules
-- A job's last day to start is counted back from its due date in working days, Monday to Friday.
-  Holidays and the press's load are left for later, so five runs can all wait for the same day.
+- A job's last day to start is counted back from its due date in working days, as if it had the press
+  to itself. Those are Monday to Friday, apart from the days in closed.txt.
 - Each ink takes a working day for every `--sheets-per-day` sheets, or part of that. The work ends
   on the working day before the due date. "Today" is in the machine's time zone.
 - Only jobs with the same paper and exactly the same inks, in any order, share a run. Pieces may be
@@ -71,7 +76,8 @@
   link, a folder that can't be listed or a damaged run.json does. None of them freezes anything.
 - A run has vanished if it was in waiting/ or proposed/, can't be found, and wasn't withdrawn by the
   watcher. Its jobs are planned again, each with a warning that names the run. That lasts until the
-  job is frozen or a pass finds its order gone, even if the run is put back.
+  job is frozen or a pass finds its order gone, even if the run is put back. So an order that's taken
+  out of orders/ and put back later, or renamed, is offered with no warning, like a new one.
 - A run that's moved where runs don't count, such as a hidden folder of waiting/, has vanished too.
   One that's only damaged hasn't, so long as it has its run.json, or its name and its ticket.
 - If a record in .pressruns/ is damaged or can't be read or saved, or printing/ or done/ can't be
@@ -79,5 +85,38 @@
 - The watcher replans after half a second of quiet, or five seconds of constant change, and once a
   minute in any case. So a run is proposed within about a minute of the start of its last day.
 - `--once` exits with 1 if the folders couldn't be made to match the plan, as when a run is held up.
-  A warning about an order or a vanished run doesn't change the exit code. A wrong option or a
-  missing orders/ or printing/ exits with 2.
+  A warning about an order, a vanished run, the diary or its three files doesn't change the exit
+  code. A wrong option or a missing orders/ or printing/ exits with 2.
+
+### The diary
+- closed.txt, inks.txt and printed.txt have one entry a line. Blank lines and repeats are ignored. A
+  bad line or an unreadable file is skipped, with a warning. A link counts as unreadable.
+- A range in closed.txt includes both ends, and has at most 366 days. A backward one is a bad line.
+- In inks.txt, a line is bad if a note couldn't give it as one ink. Unlisted inks follow the listed
+  ones alphabetically, with accented letters after z, as on tickets.
+- In printed.txt, a line is bad unless it's one of the run's inks. The file only counts in printing/.
+- A run is printed ink by ink, in ink order. Each unfinished ink goes in lots of `--sheets-per-day`
+  sheets, and then any remainder. Lots aren't split, and a run gets at most one a day.
+- A working day, even today, has 480 minutes. A lot takes 480 × its sheets ÷ sheets a day, rounded up.
+  Each lot after a day's first adds `--setup-minutes`, and each different ink after its first adds
+  `--wash-minutes`. Both default to 30, and take 0 to 480.
+- Each pass books afresh, from today on, in three rounds. Each takes runs in order of their names,
+  which are those that their tickets were made with, whatever their folders are called.
+  1. Each run in printing/. Each lot goes on the earliest day with room.
+  2. Each planned run, held up or not, backward from its last lot. Each goes on the latest day with
+     room that leaves the finishing days before the run's first due date, or else none is booked.
+  3. The runs that didn't fit, as in round 1.
+- A run in printing/ has the sheets that its ticket now gives, and the due dates that were frozen.
+  Copies of it are booked once, by the first ticket that gives its sheets, and an ink is finished if
+  any copy's printed.txt says so.
+- A run with over 250 lots left, or whose sheets can't be told, isn't booked, never waits, and gets a
+  warning.
+- A run is proposed if round 2 starts it today or can't fit it. Unless its last day has come or
+  passed, the reason is that the press is busy later, even if its sheet is full too.
+- A late job's "ready" date is the day after its finishing ends, which may not be a working day. A
+  run with no lots left has no late jobs.
+- A planned run that's late, though its last day to start hasn't passed, gets a warning that names
+  its late jobs. A run in printing/ doesn't.
+- The diary doesn't change which jobs share. A planned run keeps its name and files unless closed
+  days move its last day, so its ticket lists its inks alphabetically, whatever inks.txt says.
+- If DIARY.txt can't be written, the pass goes on, with a warning that it may be out of date.
