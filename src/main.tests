@@ -1630,3 +1630,50 @@ test "whatever clients and the printer do, each order is in one run in time, or 
     model.replan_and_check()
   })
 }
+
+// An order as the diary's cases have it. There are 21 pieces on a sheet, so 500 take 24 sheets.
+fn drop_cards(name: Str, inks: Str, due_day: Int, quantity: Int = 500) {
+  due = "2027-03-{due_day.zero_pad(2)}"
+  drop_order(name, note_text("3.5 x 2 in", "Cotton 300", inks, quantity, due))
+}
+
+test "a run keeps the name that it had before the diary, unless closed days move its last day" {
+  with_studio(() => {
+    drop_cards("ann", "black, red", 11)
+    replan()
+    expect runs_in("waiting") == ["waiting/2027-03-08 black+red on cotton 300 43b08c1ad1"]
+    before = contents("waiting")
+
+    write_file("studio/closed.txt", "2027-03-02\n2027-03-06 to 2027-03-07\n2027-03-11\n")
+    expect run_command("studio --once") == CommandResult {} and contents("waiting") == before
+
+    write_file("studio/closed.txt", "2027-03-09\n")
+    replan()
+    [run] = runs_in("waiting") else panic("there's one run")
+    expect run == "waiting/2027-03-05 black+red on cotton 300 43b08c1ad1" and warnings() == ""
+    expect read_file("studio/{run}/ticket.txt")?.contains("Start by  2027-03-05\n") == true
+  })
+}
+
+test "the watcher notices closed days, which replace a planned run and not a frozen one" {
+  with_studio(() => {
+    drop_cards("ann", "black", 11)
+    drop_cards("bo", "gold", 11)
+    replan()
+    expect listed_under("Waiting").map(name => Text(name.cut(' ').0))
+      == ["2027-03-09", "2027-03-09"]
+    _ = drag(runs_in("waiting")[1], "printing")
+    before = contents("printing")
+    _ = start_command("studio")
+    wait(10s)
+
+    write_file("studio/closed.txt", "2027-03-02 to 2027-03-09\nnext friday\n")
+    wait(3s)
+    expect jobs_in("waiting") == "" and jobs_in("proposed") == "ann"
+    expect runs_in("proposed")[0].starts_with("proposed/2027-03-01 ")
+    expect contents("printing") == before
+    expect warnings()
+      == "The line \"next friday\" of \"closed.txt\" is skipped, since it isn't a date, or a range "
+        + "of at most 366 days such as 2027-03-02 to 2027-03-09.\n"
+  })
+}

@@ -1,23 +1,30 @@
 // What the printer sees of a run: its name, its ticket and a drawing of its sheet. None of it
 // depends on today's date, so a run's folder never has to change once it's made.
 import codec
-import json
+import json { Json }
 import markup
 import printf
 import sha256
 import unicode
-import ./layouts { Piece }
+import ./layouts { Piece, Sheet }
 import ./lengths { millimeter, millimeters }
 import ./presses { Press }
 import ./runs { Run }
 import ./workdays
+
+// The settings that go into a run's name. Any change here would rename every planned run.
+data Settings { sheet: Sheet, sheets_per_day: Int, finishing_days: Int }
+
+Settings is Json
 
 // The name starts with the last day to start, so that the most urgent run is listed first. It ends
 // with a digest of all that the run is made from, so that a revised run has a new name.
 pub fn name(press: Press, run: Run) -> Text {
   day = workdays.describe(press.last_day_to_start(run))
   inks = for_file_name(run.inks().join("+"))
-  digest = codec.hex(sha256.sha256(json.encode(press) + json.encode(run.jobs)))
+  Press { sheet, sheets_per_day, finishing_days, .. } = press
+  settings = Settings { sheet, sheets_per_day, finishing_days }
+  digest = codec.hex(sha256.sha256(json.encode(settings) + json.encode(run.jobs)))
   "{day} {inks} on {for_file_name(run.paper())} {digest.first_bytes(10)}"
 }
 

@@ -6,6 +6,7 @@ import ./digests { Digests }
 import ./frozen { Record }
 import ./inbox
 import ./layouts
+import ./lists
 import ./manifests { Found, RunMoved }
 import ./offers { Loss }
 import ./orders { Order, Reading }
@@ -26,12 +27,15 @@ type Pass { studio: Path, top: io.Folder, shelves: Shelves, press: Press, report
 pub fn replan(studio: Path, press: Press, today: time.Date, edit known: Digests) -> Report {
   known.forget_unused()
   for _ in 0..max_attempts {
+    top = io.Folder.open_to_read(studio)
+    var report = Report { today }
+    calendar = lists.read_calendar(top, edit report.warnings)
     var pass = Pass {
       studio,
-      top: io.Folder.open_to_read(studio),
+      top,
       shelves: Shelves.open(studio) catch RunMoved(_) { continue },
-      press,
-      report: Report { today },
+      press: Press { ..press, calendar },
+      report,
     }
 
     paths = pass.run(edit known) catch RunMoved(_) { continue }

@@ -78,7 +78,7 @@ test "each job is planned once, starts no later than it has to, and order doesn'
       days = press().days_for(with_job[0])
       expect days <= press().days_for(own)
       expect press().last_day_to_start(with_job[0])
-        <= workdays.last_start(job.note.due.day_number(), days)
+        <= press().calendar.last_start(job.note.due.day_number(), days)
     }
   }
 }

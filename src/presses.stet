@@ -1,15 +1,17 @@
 // What the studio's press can do, and so how long a run takes.
-import json { Json }
 import ./layouts { Sheet }
 import ./notes { Quantity }
 import ./runs { Run }
-import ./workdays
+import ./workdays { Calendar }
 
 pub type Days = Int where 0 <= it <= 365
 
-pub data Press { sheet: Sheet, sheets_per_day: Quantity, finishing_days: Days }
-
-pub Press is Json
+pub data Press {
+  sheet: Sheet,
+  sheets_per_day: Quantity,
+  finishing_days: Days,
+  calendar: Calendar = Calendar.new(),
+}
 
 pub fn Press.days_per_ink(self, run: Run) -> Int { run.sheets.ceil_div(@sheets_per_day) }
 
@@ -25,5 +27,5 @@ pub fn Press.days_for(self, run: Run) -> Int {
 }
 
 pub fn Press.last_day_to_start(self, run: Run) -> Int {
-  workdays.last_start(run.first_due().day_number(), @days_for(run))
+  @calendar.last_start(run.first_due().day_number(), @days_for(run))
 }

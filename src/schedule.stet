@@ -17,7 +17,8 @@ pub table Decision | is_proposed: Bool | reason: Str {
 pub spec fn can_wait(press: Press, run: Run, today: time.Date) -> Bool {
   days_per_ink = run.sheets.ceil_div(press.sheets_per_day)
   every job in run.jobs {
-    workdays_before(job.note.due.day_number()) - workdays_before(today.day_number() + 1)
+    workdays_before(press.calendar, job.note.due.day_number())
+        - workdays_before(press.calendar, today.day_number() + 1)
       >= job.note.inks.size * days_per_ink + press.finishing_days
   }
 }

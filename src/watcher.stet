@@ -72,7 +72,7 @@ pub fn Watcher.watch(edit self) {
 
 // The watcher's own files are left out, and so is done/, which only grows.
 fn is_unwatched(path: [u8]) -> Bool {
-  path.cut('/').0.utf8() is not some("orders" | "waiting" | "proposed" | "printing")
+  path.cut('/').0.utf8() is not some("orders" | "waiting" | "proposed" | "printing" | "closed.txt")
 }
 
 // Fails if the studio's folder has been removed or moved.
