@@ -3,6 +3,8 @@
 import io
 import time
 import unicode
+import ./lots { InkOrder }
+import ./notes
 import ./workdays { Calendar }
 
 const max_range_days = 366
@@ -59,4 +61,13 @@ fn parse_range(line: Str) -> (Int, Int)? {
   first: Int = (try time.Date.parse(from)).day_number()
   last: Int = (try time.Date.parse(to)).day_number()
   if first <= last < first + max_range_days { (first, last) } else { none }
+}
+
+pub fn read_ink_order(top: io.Folder, edit warnings: List<Text>) -> InkOrder {
+  InkOrder.new(read_entries(top, "inks.txt", "the name of one ink", edit warnings, parse_ink))
+}
+
+fn parse_ink(line: Str) -> Text? {
+  ink = try notes.parse_name(line)
+  if ink.has(',') or notes.is_unclear(ink) { none } else { ink }
 }

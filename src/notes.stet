@@ -38,8 +38,10 @@ pub fn Note.describe(self, field: Field) -> Text {
 }
 
 // Returns an ink whose name may be a list of inks. Each takes a day, so a guess could make it late.
-pub fn Note.unclear_ink(self) -> Text? {
-  @inks.first_where(ink => ink.chars.any(c => c is '&' | '+' | '/' | ';') or has_word(ink, "and"))
+pub fn Note.unclear_ink(self) -> Text? { @inks.first_where(ink => is_unclear(ink)) }
+
+pub fn is_unclear(ink: Str) -> Bool {
+  ink.chars.any(c => c is '&' | '+' | '/' | ';') or has_word(ink, "and")
 }
 
 fn has_word(name: Str, word: Str) -> Bool {
@@ -96,7 +98,7 @@ fn read_field<T: Owned>(values: Map<Field, Text>, field: Field, read: fn(Str) ->
 }
 
 // "Warm  Red" and "warm red" are the same ink.
-fn parse_name(text: Str) -> Text? {
+pub fn parse_name(text: Str) -> Text? {
   name = unicode.words(unicode.nfc(unicode.lower(text))).join(" ")
   if name.is_empty() { none } else { name }
 }

@@ -1,0 +1,46 @@
+// A run is printed ink by ink, in lots that each take a day at most.
+import ./notes { Quantity }
+import ./orders { Order }
+import ./presses { Press }
+
+pub const max_lots = 250
+
+// The studio's inks from light to dark. Those that aren't listed follow, alphabetically.
+pub type InkOrder { places: Map<Text, Int> }
+
+pub fn InkOrder.new(listed: [Text] = []) -> InkOrder {
+  var places = Map<Text, Int>()
+  for at, ink in listed { _ = places.get_or_insert(ink, at - listed.size) }
+  InkOrder { places }
+}
+
+// Inks are sorted by this, and then by name. Only a listed ink's place is negative.
+pub fn InkOrder.place(self, ink: Str) -> Int { @places.get(ink) else 0 }
+
+pub data Lot { run: Text, ink: Text, sheets: Quantity }
+
+// What's left to print of a run. `run` is the name on its ticket.
+pub data Work { run: Text, jobs: List<Order>, lots: List<Lot> }
+
+// Returns the lots in the order that they're printed, or none if there are too many to book.
+pub fn split(
+  press: Press,
+  order: InkOrder,
+  run: Str,
+  inks: [Text],
+  sheets: Quantity,
+) -> List<Lot>? {
+  if inks.size * sheets.ceil_div(press.sheets_per_day) > max_lots { return none }
+
+  var lots = List<Lot>()
+  for ink in inks.sorted_by(ink => (order.place(ink), ink[..])) {
+    var left: Int = sheets
+    while left > 0 {
+      size = min(left, press.sheets_per_day)
+      lots.push(Lot { run, ink, sheets: size })
+      left -= size
+    }
+  }
+
+  lots
+}
