@@ -11,7 +11,7 @@ import ./lengths
 import ./notes { Quantity }
 import ./passes
 import ./shelves
-import ./presses { Days, Press }
+import ./presses { Days, Minutes, Press }
 import ./watcher { Watcher }
 
 // Gathers print jobs that share paper and ink onto common sheets.
@@ -23,6 +23,8 @@ data Options {
   gap: Text = "6mm",                 // the space between two pieces
   sheets_per_day: Quantity = 2_000,  // how many sheets the press prints in a day, in one ink
   finishing_days: Days = 1,          // working days for drying and cutting, after the last ink
+  setup_minutes: Minutes = 30,       // minutes to set up each lot after a day's first
+  wash_minutes: Minutes = 30,        // minutes to wash for each ink after a day's first
 }
 
 Options is cli.Cli {
@@ -53,6 +55,8 @@ fn Options.press(self) -> Press {
     sheet: Sheet { size, margin, gap },
     sheets_per_day: @sheets_per_day,
     finishing_days: @finishing_days,
+    setup_minutes: @setup_minutes,
+    wash_minutes: @wash_minutes,
   }
 }
 

@@ -146,7 +146,16 @@ test "today is the studio's own day" {
 
 test "a wrong option or folder is refused" {
   with_studio(() => {
-    wrong = each("--sheet big", "--margin 10", "--margin 16cm", "--gap x", "--sheets-per-day 0")
+    wrong = each(
+      "--sheet big",
+      "--margin 10",
+      "--margin 16cm",
+      "--gap x",
+      "--sheets-per-day 0",
+      "--wash-minutes 481",
+      "--setup-minutes 481",
+      "--setup-minutes -1",
+    )
     result = run_command("studio --once {wrong}")
     expect result.exit_code == 2 and result.stderr.contains(wrong.cut(' ').0)
     expect run_command("studio/orders").stderr.contains("needs the folders orders and printing")

@@ -6,10 +6,16 @@ import ./workdays { Calendar }
 
 pub type Days = Int where 0 <= it <= 365
 
+pub const day_minutes = 480
+
+pub type Minutes = Int where 0 <= it <= day_minutes
+
 pub data Press {
   sheet: Sheet,
   sheets_per_day: Quantity,
   finishing_days: Days,
+  setup_minutes: Minutes,
+  wash_minutes: Minutes,
   calendar: Calendar = Calendar.new(),
 }
 

@@ -33,7 +33,13 @@ pub fn order(name: Str, note: Str = note_text()) -> Order {
 }
 
 pub fn press() -> Press {
-  Press { sheet: sra3(), sheets_per_day: 2_000, finishing_days: 1 }
+  Press {
+    sheet: sra3(),
+    sheets_per_day: 2_000,
+    finishing_days: 1,
+    setup_minutes: 30,
+    wash_minutes: 30,
+  }
 }
 
 pub fn run_of(note: Str) -> Run {
