@@ -1,7 +1,9 @@
 // A run is printed ink by ink, in lots that each take a day at most.
 import ./notes { Quantity }
 import ./orders { Order }
+import ./paperwork
 import ./presses { Press }
+import ./runs { Run }
 
 pub const max_lots = 250
 
@@ -43,4 +45,26 @@ pub fn split(
   }
 
   lots
+}
+
+pub fn planned_work(
+  press: Press,
+  order: InkOrder,
+  planned: [Run],
+  edit warnings: List<Text>,
+) -> List<Work> {
+  var work = List<Work>()
+  for run in planned {
+    name = paperwork.name(press, run)
+    if split(press, order, name, run.inks(), run.sheets) is some(lots) {
+      work.push(Work { run: name, jobs: run.jobs, lots })
+    } else {
+      jobs = run.jobs.map(job => job.name).join(", ")
+      warnings.push(
+        "DIARY.txt leaves out run \"{name}\" of {jobs}, since it has over {max_lots} lots."
+      )
+    }
+  }
+
+  work
 }

@@ -27,6 +27,7 @@ fn drop_order(name: Str, note: Str = note_text()) {
 fn replan(options: Str = "") { expect run_command("studio --once {options}").exit_code == 0 }
 
 fn status() -> Text { read_file("studio/STATUS.txt") else "" }
+fn diary() -> Text { read_file("studio/DIARY.txt") else "" }
 fn warnings() -> Text { read_file("studio/WARNINGS.txt") else "" }
 
 // The names of the runs in a section of STATUS.txt.
@@ -1684,5 +1685,93 @@ test "the watcher notices closed days, which replace a planned run and not a fro
     expect warnings()
       == "The line \"next friday\" of \"closed.txt\" is skipped, since it isn't a date, or a range "
         + "of at most 366 days such as 2027-03-02 to 2027-03-09.\n"
+  })
+}
+
+// Puts <ann> in place of the name on the ticket of ann's run, and so on.
+fn by_job(text: Str) -> Text {
+  var short = Text(text)
+  for run in ["waiting", "proposed", "printing"].flat_map(folder => runs_in(folder)) {
+    ticket = read_file("studio/{run}/ticket.txt") else continue
+    jobs = by_hand(top => top.list_names("{run}/artwork")).join("+")
+    short = short.replace(ticket.cut('\n').0.trim_prefix("Run "), "<{jobs}>")
+  }
+
+  short.trim_end()
+}
+
+test "the diary has each day's lots in ink order, and the watcher notices a new order of inks" {
+  with_studio(() => {
+    write_file("studio/inks.txt", "Yellow\nred\n")
+    drop_cards("ann", "black, yellow", 5)
+    drop_cards("bo", "black", 5)
+    drop_cards("cy", "red", 5)
+    _ = start_command("studio")
+    wait(10s)
+    expect jobs_in("waiting") == "ann bo cy" and warnings() == ""
+    expect by_job(diary()) == """
+      2027-03-02: 6 min, 0 washes
+        yellow: 24 sheets of <ann>
+      2027-03-03: 108 min, 1 wash
+        red: 24 sheets of <cy>
+        black: 24 sheets of <ann>
+        black: 24 sheets of <bo>
+      """
+
+    before = contents("waiting")
+    remove_file("studio/inks.txt")
+    wait(3s)
+    expect contents("waiting") == before
+    expect by_job(diary()) == """
+      2027-03-02: 6 min, 0 washes
+        black: 24 sheets of <ann>
+      2027-03-03: 138 min, 2 washes
+        black: 24 sheets of <bo>
+        red: 24 sheets of <cy>
+        yellow: 24 sheets of <ann>
+      """
+  })
+}
+
+test "a run that would be late in any case is in the diary as late, with no warning" {
+  with_studio(() => {
+    drop_cards("ann", "black", 1, quantity: 84_000)
+    drop_cards("bo", "red", 4)
+    replan()
+    expect jobs_in("proposed") == "ann" and jobs_in("waiting") == "bo"
+    expect read_file("studio/WARNINGS.txt") is none
+    expect by_job(diary()) == """
+      Late: ann, ready 2027-03-05
+      2027-03-01: 480 min, 0 washes
+        black: 2,000 sheets of <ann>
+      2027-03-02: 6 min, 0 washes
+        red: 24 sheets of <bo>
+      2027-03-03: 480 min, 0 washes
+        black: 2,000 sheets of <ann>
+      """
+  })
+}
+
+test "a run that's held up is still booked" {
+  with_studio(() => {
+    drop_cards("ann", "black", 5)
+    replan()
+    before = diary()
+    _ = drag(runs_in("waiting")[0], "waiting/later")
+    expect run_command("studio --once").exit_code == 1 and listed_under("Held up").size == 1
+    expect diary() == before and before.starts_with("2027-03-03: 6 min")
+  })
+}
+
+test "a diary that can't be written gets a warning, and stops nothing" {
+  with_studio(() => {
+    replan()
+    expect diary() == "nothing\n"
+    remove_file("studio/DIARY.txt")
+    write_file("studio/DIARY.txt/inside.txt", "")
+    drop_order("ann")
+    replan()
+    expect listed_under("Waiting").size == 1 and status().contains("for 1 warning.")
+    expect warnings().starts_with("DIARY.txt may be out of date, since it can't be written: ")
   })
 }

@@ -2,11 +2,13 @@
 import io
 import printf
 import time
+import ./diaries
 import ./digests { Digests }
 import ./frozen { Record }
 import ./inbox
 import ./layouts
 import ./lists
+import ./lots
 import ./manifests { Found, RunMoved }
 import ./offers { Loss }
 import ./orders { Order, Reading }
@@ -107,6 +109,11 @@ fn Pass.run(edit self, edit known: Digests) -> List<Text> {
 
   stuck = stuck_jobs(offered)
   planned = plan_open_orders(@press, taken.record, readings, stuck, edit @report.warnings)
+  order = lists.read_ink_order(@top, edit @report.warnings)
+  planned_work = lots.planned_work(@press, order, planned, edit @report.warnings)
+  diary = diaries.book(@press, @report.today, [], planned_work)
+  @report.diary = diary.lines(order)
+
   decisions = schedule.decide(@press, planned, taken.inks_on_press(), @report.today)
   for at, run in planned { @report.entries.push(entry_for(@press, run, decisions[at])) }
 

@@ -1,4 +1,4 @@
-// What one pass has to tell the studio, and the two files that say it.
+// What one pass has to tell the studio, and the three files that say it.
 import io
 import time
 import ./offers
@@ -19,6 +19,7 @@ pub data Report {
   today: time.Date,
   printing: List<Text> = [],
   entries: List<Entry> = [],
+  diary: List<Text> = [],
   warnings: List<Text> = [],
   has_failure: Bool = false,  // the folders don't match the plan, and a warning says where
 }
@@ -78,7 +79,12 @@ fn Report.status(self) -> Text {
   paperwork.safe_lines(lines)
 }
 
-pub fn Report.save(self, studio: Path) {
+pub fn Report.save(edit self, studio: Path) {
+  // A long diary may not fit on the disk, and that mustn't cost the studio its other warnings.
+  save_if_changed("{studio}/DIARY.txt", paperwork.safe_lines(@diary)) catch e {
+    @warnings.push("DIARY.txt may be out of date, since it can't be written: {e.reason}.")
+  }
+
   save_warnings(studio, @warnings)
   save_if_changed("{studio}/STATUS.txt", @status())
 }

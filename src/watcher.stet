@@ -29,7 +29,9 @@ pub fn Watcher.new(studio: Path, press: Press, take local: Zone) -> Watcher {
 pub fn Watcher.replan(edit self) -> Bool {
   today = @local.to_local(Clock.now()).date
   report = passes.replan(@studio, @press, today, edit @known) catch e {
-    @report_failure("The runs and STATUS.txt may be out of date, since planning failed: {e}")
+    @report_failure(
+      "The runs and STATUS.txt may be out of date, as may DIARY.txt, since planning failed: {e}"
+    )
     return false
   }
 
@@ -72,7 +74,8 @@ pub fn Watcher.watch(edit self) {
 
 // The watcher's own files are left out, and so is done/, which only grows.
 fn is_unwatched(path: [u8]) -> Bool {
-  path.cut('/').0.utf8() is not some("orders" | "waiting" | "proposed" | "printing" | "closed.txt")
+  path.cut('/').0.utf8()
+    is not some("orders" | "waiting" | "proposed" | "printing" | "closed.txt" | "inks.txt")
 }
 
 // Fails if the studio's folder has been removed or moved.
