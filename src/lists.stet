@@ -71,3 +71,17 @@ fn parse_ink(line: Str) -> Text? {
   ink = try notes.parse_name(line)
   if ink.has(',') or notes.is_unclear(ink) { none } else { ink }
 }
+
+// Returns those of a run's inks that are finished.
+pub fn read_printed(
+  top: io.Folder,
+  run: Str,
+  inks: [Text],
+  edit warnings: List<Text>,
+) -> List<Text> {
+  known = Set.of(inks)
+  read_entries(top, "{run}/printed.txt", "one of the run's inks", edit warnings, line => {
+    ink = try notes.parse_name(line)
+    if known.has(ink) { some(ink) } else { none }
+  })
+}

@@ -357,6 +357,7 @@ fn freeze_by_hand(note: Str, artwork: [(Str, Str)]) {
   files = artwork.map(((name, text)) => FileDigest { name, sha256: digests.of_bytes(text) })
   jobs: List<Order> = [Order { ..samples.order("ann", note), artwork: files }]
   write_file("studio/printing/old/run.json", json.encode(Manifest { name: "old", jobs, files: [] }))
+  write_file("studio/printing/old/ticket.txt", "Run old\n\nSheets    22, plus spoilage\n")
 }
 
 test "an order that was frozen with unclear inks only gets a warning if it changes" {
@@ -868,7 +869,10 @@ test "a run that's damaged in printing/ gets a warning, and stays frozen" {
     path = "studio/{run}/{file}"
     if each(true, false) { remove_file(path) } else { write_file(path, "scribble") }
     replan()
-    expect warnings() == "\"{run}\" isn't as it was proposed: {file} is missing or has changed.\n"
+    damage = "\"{run}\" isn't as it was proposed: {file} is missing or has changed.\n"
+    unbooked = "DIARY.txt leaves out \"{run}\", since its sheets can't be told from its ticket.\n"
+    expect warnings() == if file == "ticket.txt" { damage + unbooked } else { damage }
+    expect (diary() == "nothing\n") == (file == "ticket.txt")
     expect jobs_in("waiting") == "" and jobs_in("proposed") == ""
   })
 }
@@ -1225,7 +1229,7 @@ fn jobs_among(folders: [Str]) -> List<Text> {
 fn all_jobs() -> List<Text> { jobs_among(["waiting", "proposed", "printing"]) }
 
 const max_operations = 500
-const max_idle_operations = 200  // in a pass that has no run to make
+const max_idle_operations = 250  // in a pass that has no run to make
 
 test "whenever the printer drags a run during a pass, it's whole, and no job is in two runs" {
   set_time_limit(120s)
@@ -1312,6 +1316,8 @@ test "whenever the printer moves a taken run during a pass, it's frozen" {
 
     if operation == max_idle_operations { expect moved is none }
     expect result.exit_code == 0 and jobs_in("waiting") == "" and jobs_in("proposed") == ""
+    expect not warnings().contains("DIARY.txt")
+    expect from == "done" or diary().contains("black: 46 sheets")
   })
 }
 
@@ -1682,6 +1688,12 @@ test "the watcher notices closed days, which replace a planned run and not a fro
     expect jobs_in("waiting") == "" and jobs_in("proposed") == "ann"
     expect runs_in("proposed")[0].starts_with("proposed/2027-03-01 ")
     expect contents("printing") == before
+    expect by_job(diary()) == """
+      2027-03-01: 72 min, 1 wash
+        black: 24 sheets of <ann>
+        gold: 24 sheets of <bo>
+      """
+
     expect warnings()
       == "The line \"next friday\" of \"closed.txt\" is skipped, since it isn't a date, or a range "
         + "of at most 366 days such as 2027-03-02 to 2027-03-09.\n"
@@ -1773,5 +1785,90 @@ test "a diary that can't be written gets a warning, and stops nothing" {
     replan()
     expect listed_under("Waiting").size == 1 and status().contains("for 1 warning.")
     expect warnings().starts_with("DIARY.txt may be out of date, since it can't be written: ")
+  })
+}
+
+// Returns the path of a run in printing/ that takes a day in black and a day in red.
+fn take_two_days() -> Text {
+  drop_cards("ann", "black, red", 31, quantity: 42_000)
+  replan()
+  drag(runs_in("waiting")[0], "printing")
+}
+
+// The diary's lots, without its other lines.
+fn booked_lots() -> List<Text> {
+  by_job(diary()).lines().filter(line => line.starts_with(" ")).map(line => Text(line.trim()))
+}
+
+test "a run in printing/ takes room until it's marked as printed or leaves" {
+  with_studio(() => {
+    run = take_two_days()
+    _ = start_command("studio")
+    wait(10s)
+    expect booked_lots() == ["black: 2,000 sheets of <ann>", "red: 2,000 sheets of <ann>"]
+
+    write_file("studio/{run}/printed.txt", " RED\n\nred\n")
+    wait(3s)
+    expect booked_lots() == ["black: 2,000 sheets of <ann>"]
+
+    if each(true, false) {
+      write_file("studio/{run}/printed.txt", "red\nblack")
+    } else {
+      _ = drag(run, "done")
+    }
+
+    wait(3s)
+    expect diary() == "nothing\n" and warnings() == ""
+  })
+}
+
+test "a run in printing/ is booked once, by its ticket and its frozen due date" {
+  with_studio(() => {
+    drop_cards("ann", "black, red", 2)
+    replan()
+    move(runs_in("proposed")[0], "printing/monday")
+    for (name, text) in contents("printing/monday") {
+      write_file("studio/printing/spare/{name}", text)
+    }
+
+    remove_file("studio/printing/{each("monday", "spare")}/ticket.txt")
+    write_file("studio/printing/{each("monday", "spare")}/printed.txt", "black")
+    drop_cards("ann", "black, red", 31, quantity: 900)
+    replan("--sheet 250x200mm --sheets-per-day 20")
+    expect not warnings().contains("DIARY.txt")
+    expect by_job(diary()) == """
+      Late: ann, ready 2027-03-04
+      2027-03-01: 480 min, 0 washes
+        red: 20 sheets of <ann>
+      2027-03-02: 96 min, 0 washes
+        red: 4 sheets of <ann>
+      """
+  })
+}
+
+test "a run in printing/ is only booked once it has at most 250 lots left" {
+  with_studio(() => {
+    run = take_two_days()
+    replan("--sheets-per-day 8")
+    expect warnings() == "DIARY.txt leaves out \"{run}\", since it has over 250 lots.\n"
+    expect diary() == "nothing\n"
+
+    write_file("studio/{run}/printed.txt", "black")
+    replan("--sheets-per-day 8")
+    expect warnings() == "" and booked_lots() == List.filled(250, Text("red: 8 sheets of <ann>"))
+  })
+}
+
+test "a list that can't be read is skipped, with a warning and no other change" {
+  with_studio(() => {
+    run = take_two_days()
+    replan()
+    before = diary()
+    (path, text) = each(("closed.txt", today), ("inks.txt", "red"), ("{run}/printed.txt", "red"))
+    write_file("studio/{path}", text)
+    by_hand(top => file_details.set_metadata(top, path, mode: 0o000))
+    replan()
+    expect diary() == before and warnings().lines().size == 1
+    expect warnings().starts_with("\"{path}\" is skipped, since it can't be read: ")
   })
 }

@@ -112,7 +112,7 @@ fn parse_inks(text: Str) -> Inks? {
 }
 
 // Commas may only separate thousands, so that "2,5" isn't taken for 25.
-fn parse_quantity(text: Str) -> Quantity? {
+pub fn parse_quantity(text: Str) -> Quantity? {
   quantity = try Quantity.of(try text.replace(",", "").parse_digits(10))
   if text.has(',') and text != quantity.with_commas() { none } else { quantity }
 }

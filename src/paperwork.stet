@@ -8,6 +8,7 @@ import sha256
 import unicode
 import ./layouts { Piece, Sheet }
 import ./lengths { millimeter, millimeters }
+import ./notes { Quantity }
 import ./presses { Press }
 import ./runs { Run }
 import ./workdays
@@ -69,6 +70,14 @@ pub fn ticket(press: Press, run: Run) -> Text {
   }
 
   safe_lines(lines)
+}
+
+// A client's lines are indented, so none can pass for this one.
+pub fn sheets_on(ticket: Str) -> Quantity? {
+  line = try ticket.lines().first_where(line => line.starts_with("Sheets "))
+  notes.parse_quantity(
+    (try line.trim().strip_suffix(", plus spoilage")).trim_prefix("Sheets").trim()
+  )
 }
 
 // Draws the sheet at its true size, with each piece's outline and its job's number on the ticket.

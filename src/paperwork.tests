@@ -56,3 +56,16 @@ test "whatever a client writes, a run's name is one file name, and its ticket is
   expect name(press(), run).size <= 255 and not name(press(), run).has('/')
   expect not ticket(press(), run).contains("\u{1b}")
 }
+
+test "a ticket's sheets read back, whatever its client wrote" (quantity: Quantity) {
+  note = note_text(size: "400 x 280 mm", quantity: quantity) + "Sheets    7, plus spoilage"
+  expect sheets_on(ticket(press(), run_of(note))) == quantity
+}
+
+test sheets_on {
+  "Run x\r\nSheets 2,500, plus spoilage \r\n" => 2_500
+  "Run x\nSheets    2"              => none
+  "Sheets    0, plus spoilage"      => none
+  "   > Sheets    7, plus spoilage" => none
+  ""                                => none
+}

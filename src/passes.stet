@@ -110,8 +110,9 @@ fn Pass.run(edit self, edit known: Digests) -> List<Text> {
   stuck = stuck_jobs(offered)
   planned = plan_open_orders(@press, taken.record, readings, stuck, edit @report.warnings)
   order = lists.read_ink_order(@top, edit @report.warnings)
+  taken_work = taken.work(@press, order, @top, edit @report.warnings)
   planned_work = lots.planned_work(@press, order, planned, edit @report.warnings)
-  diary = diaries.book(@press, @report.today, [], planned_work)
+  diary = diaries.book(@press, @report.today, taken_work, planned_work)
   @report.diary = diary.lines(order)
 
   decisions = schedule.decide(@press, planned, taken.inks_on_press(), @report.today)

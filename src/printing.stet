@@ -3,9 +3,13 @@ import io
 import json
 import ./digests { Digests }
 import ./frozen { Record }
-import ./manifests { Found }
-import ./notes { Inks }
+import ./lists
+import ./lots { InkOrder, Work, max_lots }
+import ./manifests { Found, RunMoved }
+import ./notes { Inks, Quantity }
 import ./orders { Reading }
+import ./paperwork
+import ./presses { Press }
 import ./records
 
 pub type Taken {
@@ -69,6 +73,51 @@ pub fn Taken.inks_on_press(self) -> List<Inks> {
 
 pub fn Taken.names_in_printing(self) -> List<Text> {
   @printing.filter(found => found.is_run()).map(found => found.name)
+}
+
+// What's left to print of each run in printing/, once however many copies it has there.
+pub fn Taken.work(
+  self,
+  press: Press,
+  order: InkOrder,
+  top: io.Folder,
+  edit warnings: List<Text>,
+) -> List<Work> {
+  var work = List<Work>()
+  for _, copies in @printing.group_by(
+    found => found.manifest.map(manifest => Text(manifest.name))
+  ) {
+    manifest = copies[0].manifest else continue
+    inks = manifest.jobs.first()?.note.inks else continue
+    var finished = Set<Text>(), told: Quantity? = none
+    for found in copies {
+      finished.extend(lists.read_printed(top, found.path(), inks, edit warnings))
+      told = told else read_sheets(top, found)
+
+      // If the run has just been moved, its files only seemed to be missing.
+      if not top.exists(found.path()) { fail RunMoved {} }
+    }
+
+    left_out = "DIARY.txt leaves out \"{copies[0].path()}\", since"
+    sheets = told else {
+      warnings.push("{left_out} its sheets can't be told from its ticket.")
+      continue
+    }
+
+    unfinished = inks.filter(ink => not finished.has(ink))
+    if lots.split(press, order, manifest.name, unfinished, sheets) is some(left) {
+      work.push(Work { run: manifest.name, jobs: manifest.jobs, lots: left })
+    } else {
+      warnings.push("{left_out} it has over {max_lots} lots.")
+    }
+  }
+
+  work
+}
+
+fn read_sheets(top: io.Folder, found: Found) -> Quantity? {
+  ticket = top.read("{found.path()}/{manifests.ticket_name}") catch _ { return none }
+  paperwork.sheets_on(ticket.utf8_lossy())
 }
 
 // The record says that one of its jobs belongs to this run.
