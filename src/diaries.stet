@@ -89,6 +89,15 @@ pub fn book(press: Press, today: time.Date, printing: [Work], planned: [Work]) -
   diary
 }
 
+pub fn Diary.booking_of(self, jobs: [Order]) -> read Booking? {
+  @bookings.first_where(booking => booking.work.jobs == jobs)
+}
+
+pub fn Booking.starts_after(self, press: Press, today: time.Date) -> Bool {
+  first = @days.first() else return false
+  press.calendar.workday(first) > today.day_number()
+}
+
 pub fn Booking.late_jobs(self, press: Press) -> List<Text> {
   last = @days.last() else return []
   @work.jobs.filter(job => last > last_day_to_print(press, job)).map(job => job.name)

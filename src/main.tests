@@ -1872,3 +1872,147 @@ test "a list that can't be read is skipped, with a warning and no other change" 
     expect warnings().starts_with("\"{path}\" is skipped, since it can't be read: ")
   })
 }
+
+const busy_reason = "the press is busy later, so see DIARY.txt"
+
+fn drop_ten_inks(due_day: Int) {
+  for name in "a b c d e f g h i j".words() { drop_cards(name, name, due_day) }
+}
+
+// The diary's lines about late jobs and days, without its lots.
+fn diary_outline() -> List<Text> {
+  diary().lines().filter(line => not line.starts_with(" ")).map(line => Text(line))
+}
+
+fn busy_warning(job: Str) -> Text {
+  "The press is too busy for run \"<{job}>\", so \"{job}\" will be late. See DIARY.txt."
+}
+
+test "runs that their last day can't hold are proposed, unless washing is quick enough" {
+  with_studio(() => {
+    drop_ten_inks(4)
+    replan()
+    expect jobs_in("waiting") == "a b c d e f g h" and jobs_in("proposed") == "i j"
+    expect diary_outline() == ["2027-03-01: 72 min, 1 wash", "2027-03-02: 468 min, 7 washes"]
+    expect booked_lots()[..2] == ["i: 24 sheets of <i>", "j: 24 sheets of <j>"]
+    expect status().count("start by 2027-03-02: {busy_reason}\n") == 2
+    expect read_file("studio/WARNINGS.txt") is none
+
+    before = contents("waiting") + contents("proposed")
+    (option, minutes) = each(("--wash-minutes 10", 420), ("--setup-minutes 0", 330))
+    replan(option)
+    expect contents("waiting") == before and jobs_in("proposed") == ""
+    expect diary_outline() == ["2027-03-02: {minutes} min, 9 washes"]
+  })
+}
+
+test "runs that are late because the press is busy have warnings, until there's room" {
+  with_studio(() => {
+    drop_ten_inks(3)
+    replan()
+    expect jobs_in("proposed") == "a b c d e f g h i j"
+    expect status().count("today is its last day to start") == 10
+    expect by_job(warnings()).lines() == [busy_warning("i"), busy_warning("j")]
+    expect by_job(diary()).lines()[..4] == [
+      "Late: i, ready 2027-03-04",
+      "Late: j, ready 2027-03-04",
+      "2027-03-01: 468 min, 7 washes",
+      "  a: 24 sheets of <a>",
+    ]
+
+    expect by_job(diary())
+      .ends_with("2027-03-02: 72 min, 1 wash\n  i: 24 sheets of <i>\n  j: 24 sheets of <j>")
+
+    _ = drag(runs_in("proposed")[0], "done")
+    replan()
+    expect by_job(warnings()) == busy_warning("j")
+    expect by_job(diary()).starts_with("Late: j, ready 2027-03-04\n2027-03-01: ")
+    expect by_job(diary()).ends_with("<i>\n2027-03-02: 6 min, 0 washes\n  j: 24 sheets of <j>")
+  })
+}
+
+test "a short run is proposed early if a long one needs its days" {
+  with_studio(() => {
+    drop_cards("ann", "black", 8, quantity: 94_500)
+    drop_cards("bo", "red", 5)
+    replan()
+    expect jobs_in("waiting") == "ann" and jobs_in("proposed") == "bo"
+    expect status().contains("of bo\n    start by 2027-03-03: {busy_reason}\n")
+    expect by_job(diary()) == """
+      2027-03-01: 6 min, 0 washes
+        red: 24 sheets of <bo>
+      2027-03-02: 480 min, 0 washes
+        black: 2,000 sheets of <ann>
+      2027-03-03: 480 min, 0 washes
+        black: 2,000 sheets of <ann>
+      2027-03-04: 120 min, 0 washes
+        black: 500 sheets of <ann>
+      """
+  })
+}
+
+test "a run that's crowded out by one in printing/ waits again once an ink is marked as printed" {
+  with_studio(() => {
+    run = take_two_days()
+    drop_cards("bo", "gold", 4)
+    replan()
+    expect jobs_in("proposed") == "bo" and by_job(warnings()) == busy_warning("bo")
+    expect by_job(diary()) == """
+      Late: bo, ready 2027-03-05
+      2027-03-01: 480 min, 0 washes
+        black: 2,000 sheets of <ann>
+      2027-03-02: 480 min, 0 washes
+        red: 2,000 sheets of <ann>
+      2027-03-03: 6 min, 0 washes
+        gold: 24 sheets of <bo>
+      """
+
+    write_file("studio/{run}/printed.txt", "Black\n")
+    replan()
+    expect jobs_in("waiting") == "bo" and read_file("studio/WARNINGS.txt") is none
+    expect by_job(diary()) == """
+      2027-03-01: 480 min, 0 washes
+        red: 2,000 sheets of <ann>
+      2027-03-02: 6 min, 0 washes
+        gold: 24 sheets of <bo>
+      """
+
+    write_file("studio/{run}/printed.txt", "Black\ngreen\n")
+    before = (diary(), contents("waiting"), contents("printing"))
+    replan()
+    expect (diary(), contents("waiting"), contents("printing")) == before
+    expect warnings()
+      == "The line \"green\" of \"{run}/printed.txt\" is skipped, since it isn't one of the run's inks.\n"
+  })
+}
+
+test "of the jobs that share a run, only those that miss their own due dates are late" {
+  with_studio(() => {
+    _ = take_two_days()
+    for (job, due_day) in [("bo", 5), ("cy", 4), ("di", 3)] { drop_cards(job, "gold", due_day) }
+    replan()
+    expect diary_outline()[..3] == [
+      "Late: cy, ready 2027-03-05",
+      "Late: di, ready 2027-03-05",
+      "2027-03-01: 480 min, 0 washes",
+    ]
+
+    expect by_job(warnings())
+      == `The press is too busy for run "<bo+cy+di>", so "cy", "di" will be late. See DIARY.txt.`
+  })
+}
+
+test "a run of 250 lots is booked and waits, and a longer one is proposed with a warning" {
+  with_studio(() => {
+    drop_order("ann", note_text("3.5 x 2 in", quantity: 10_500_000, due: "2030-03-01"))
+    replan()
+    expect jobs_in("waiting") == "ann" and warnings() == ""
+    expect diary_outline().size == 250 and booked_lots().size == 250
+
+    drop_order("ann", note_text("3.5 x 2 in", quantity: 10_500_001, due: "2030-03-01"))
+    replan()
+    expect jobs_in("proposed") == "ann" and diary() == "nothing\n"
+    expect by_job(warnings())
+      == `DIARY.txt leaves out run "<ann>" of ann, since it has over 250 lots.`
+  })
+}

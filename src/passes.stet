@@ -115,7 +115,8 @@ fn Pass.run(edit self, edit known: Digests) -> List<Text> {
   diary = diaries.book(@press, @report.today, taken_work, planned_work)
   @report.diary = diary.lines(order)
 
-  decisions = schedule.decide(@press, planned, taken.inks_on_press(), @report.today)
+  decisions = schedule.decide(@press, planned, taken.inks_on_press(), diary, @report.today)
+  @report.warnings.append(schedule.warnings(@press, planned, diary, @report.today))
   for at, run in planned { @report.entries.push(entry_for(@press, run, decisions[at])) }
 
   // Old runs go before new ones come, so that a job is never on the shelves twice.

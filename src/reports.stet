@@ -41,7 +41,7 @@ fn Entry.urgency(self) -> Text {
   match @decision {
     :late => "Its last day to start has passed: it was {day}."
     :last_day => "Its last day to start is today, {day}."
-    :full | :shares_inks | :wait => "Its last day to start is {day}."
+    :busy | :unbooked | :full | :shares_inks | :wait => "Its last day to start is {day}."
   }
 }
 

@@ -1,6 +1,8 @@
 // Decides whether a run is proposed now, or waits for more jobs to share it.
 import time
+import ./diaries { Diary }
 import ./notes { Inks }
+import ./paperwork
 import ./presses { Press }
 import ./runs { Run }
 import ./workdays { workdays_before }
@@ -8,6 +10,8 @@ import ./workdays { workdays_before }
 pub table Decision | is_proposed: Bool | reason: Str {
   late             | true              | "its last day to start has passed"
   last_day         | true              | "today is its last day to start"
+  busy             | true              | "the press is busy later, so see DIARY.txt"
+  unbooked         | true              | "it has too many lots for the diary"
   full             | true              | "its sheet is full"
   shares_inks      | true              | "its inks will be on the press anyway"
   wait             | false             | "there is room and time for more jobs"
@@ -23,24 +27,37 @@ pub spec fn can_wait(press: Press, run: Run, today: time.Date) -> Bool {
   }
 }
 
-fn decide_alone(press: Press, run: Run, today: time.Date) -> Decision {
+fn decide_alone(press: Press, run: Run, diary: Diary, today: time.Date) -> Decision {
   claim (result is :late | :last_day) == not can_wait(press, run, today)
 
   last_day = press.last_day_to_start(run)
   if last_day < today.day_number() { return :late }
   if last_day == today.day_number() { return :last_day }
+  booking = diary.booking_of(run.jobs) else return :unbooked
+
+  // A run that's booked in the last round is always late, or it would have fitted in the second.
+  if not booking.starts_after(press, today) or not booking.late_jobs(press).is_empty() {
+    return :busy
+  }
+
   if run.is_full() { :full } else { :wait }
 }
 
 // Returns a decision for each run. `printing` has the inks of each run that the printer has taken.
 // A run stops waiting if another needs all of its inks, since printing them together saves a wash.
-pub fn decide(press: Press, runs: [Run], printing: [Inks], today: time.Date) -> List<Decision> {
+pub fn decide(
+  press: Press,
+  runs: [Run],
+  printing: [Inks],
+  diary: Diary,
+  today: time.Date,
+) -> List<Decision> {
   claim result.size == runs.size
 
   // No job is held beyond its last day to start.
   claim every at, run in runs { result[at].is_proposed or can_wait(press, run, today) }
 
-  alone = runs.map(run => decide_alone(press, run, today))
+  alone = runs.map(run => decide_alone(press, run, diary, today))
   var wanted = Set.of(printing)
   for at, run in runs {
     if alone[at].is_proposed { wanted.add(run.inks()) }
@@ -50,4 +67,20 @@ pub fn decide(press: Press, runs: [Run], printing: [Inks], today: time.Date) -> 
     is_inked = wanted.any(inks => runs[at].inks().all(ink => inks.has(ink)))
     if alone[at] is :wait and is_inked { :shares_inks } else { alone[at] }
   })
+}
+
+// Warns of each run that would be on time if it had the press to itself, and won't be.
+pub fn warnings(press: Press, runs: [Run], diary: Diary, today: time.Date) -> List<Text> {
+  var found = List<Text>()
+  for run in runs {
+    if press.last_day_to_start(run) < today.day_number() { continue }
+    booking = diary.booking_of(run.jobs) else continue
+    late = booking.late_jobs(press).sorted().map(job => "\"{job}\"")
+    if late.is_empty() { continue }
+    found.push(
+      "The press is too busy for run \"{paperwork.name(press, run)}\", so {late.join(", ")} will be late. See DIARY.txt."
+    )
+  }
+
+  found
 }

@@ -1,7 +1,11 @@
+import ./lots { InkOrder }
 import ./samples { date, note_text, press, run_of }
 
 fn decide_on(today: Str, notes: [Text], printing: [Inks] = []) -> List<Decision> {
-  decide(press(), notes.map(note => run_of(note)), printing, date(today))
+  planned = notes.map(note => run_of(note))
+  var unused = List<Text>()
+  work = lots.planned_work(press(), InkOrder.new(), planned, edit unused)
+  decide(press(), planned, printing, diaries.book(press(), date(today), [], work), date(today))
 }
 
 // The sample is due on Friday 2027-03-19.
@@ -39,4 +43,25 @@ test "a run goes with one that the printer has taken" {
   expect decide_on("2027-03-01", [note_text()], printing: [["black", "red"]]) == [:shares_inks]
   expect decide_on("2027-03-01", [note_text()], printing: [["red"]]) == [:wait]
   expect decide_on("2027-03-01", []) == []
+}
+
+test "a run that the diary starts today is proposed for that, and others with its inks go too" {
+  // The first takes all of Tuesday and Wednesday, and its name is before the second's.
+  notes = [
+    note_text(quantity: 92_000, due: "2027-03-05"),
+    note_text(size: each("85 x 55 mm", "400 x 280 mm"), inks: "red", due: "2027-03-05"),
+    note_text(paper: "kraft", inks: "red"),
+  ]
+
+  expect decide_on("2027-03-01", notes) == [:wait, :busy, :shares_inks]
+}
+
+test "on a day off, a run waits if the diary starts it on the next working day, and it fits" {
+  notes = ["black", "red"].map(ink => note_text(inks: ink, quantity: 46_000, due: "2027-03-10"))
+  expect decide_on("2027-03-06", notes) == [:wait, :busy]
+}
+
+test "a run that's too long for the diary never waits, and others with its inks go too" {
+  notes = [note_text(quantity: 11_500_001, due: "2030-03-01"), note_text(paper: "kraft")]
+  expect decide_on("2027-03-01", notes) == [:unbooked, :shares_inks]
 }
