@@ -4,7 +4,7 @@ import time
 import ./lots { InkOrder, Lot, Work }
 import ./orders { Order }
 import ./presses { Press, day_minutes }
-import ./workdays
+import ./workdays { workdays_before }
 
 // `days` has the day of each of the work's lots.
 pub data Booking { work: Work, days: List<Int> }
@@ -13,10 +13,46 @@ pub data Booking { work: Work, days: List<Int> }
 type Page { lots: List<Lot> = [], inks: Set<Text> = Set(), minutes: Int = 0 }
 
 pub type Diary {
-  press: Press,
-  first_day: Int,
+  pub readonly press: Press,
+  pub readonly first_day: Int,
   pages: Map<Int, Page> = Map(),
-  bookings: List<Booking> = [],
+  pub readonly bookings: List<Booking> = [],
+}
+  // No day is booked beyond its minutes.
+  claim every _, page in @pages { adds_up(@press, page) and page.minutes <= 480 }
+  // Each lot of a booked run is booked once, in order, and nothing else is.
+  claim every booking in @bookings { is_in_order(booking.work, booking.days, @first_day) }
+  claim every day: Int {
+    lots_on(@pages, day) == @bookings.flat_map(booking => lot_on(booking.work, booking.days, day))
+  }
+
+spec fn printing_minutes(press: Press, lot: Lot) -> Int {
+  (480 * lot.sheets).ceil_div(press.sheets_per_day)
+}
+
+spec fn adds_up(press: Press, page: Page) -> Bool {
+  (every ink: Text {
+    page.inks.has(ink) == any lot in page.lots { lot.ink == ink }
+  })
+    and page.minutes
+      == page.lots.sum(lot => printing_minutes(press, lot))
+        + max(page.lots.size - 1, 0) * press.setup_minutes
+        + max(page.inks.size - 1, 0) * press.wash_minutes
+}
+
+// Each lot has a day, which is later than that of the lot before.
+pub spec fn is_in_order(work: Work, days: [Int], first_day: Int) -> Bool {
+  days.size == work.lots.size and every i, day in days {
+    day >= first_day and every j, later in days { i >= j or day < later }
+  }
+}
+
+spec fn lots_on(pages: Map<Int, Page>, day: Int) -> [Lot] {
+  if pages.get(day) is some(page) { page.lots } else { [] }
+}
+
+spec fn lot_on(work: Work, days: [Int], day: Int) -> [Lot] {
+  if days.find(day) is some(at) and at < work.lots.size { [work.lots[at]] } else { [] }
 }
 
 fn Page.minutes_with(self, press: Press, lot: Lot) -> Int {
@@ -27,25 +63,61 @@ fn Page.minutes_with(self, press: Press, lot: Lot) -> Int {
 }
 
 fn Page.add(edit self, press: Press, lot: Lot) {
+  proved require adds_up(press, self)
+  claim adds_up(press, self) and @lots == old @lots + [lot]
+  claim @minutes == (old self).minutes_with(press, lot)
+
+  prove if @lots.first() is some(first) { @inks.has(first.ink) }
   @minutes = @minutes_with(press, lot)
   @lots.push(lot)
   @inks.add(lot.ink)
+  prove @inks.size == (old @inks).size + if (old @inks).has(lot.ink) { 0 } else { 1 }
+  prove (old @lots).is_empty() == (old @inks).is_empty()
+  prove @lots.sum(each => printing_minutes(press, each))
+    == (old @lots).sum(each => printing_minutes(press, each)) + printing_minutes(press, lot)
 }
 
 // No lot takes more than a day, so an empty one has room for any.
 fn Diary.has_room(self, day: Int, lot: Lot) -> Bool {
-  page = @pages.get(day) else return true
+  page = @pages.get(day) else return Page {}.minutes_with(@press, lot) <= day_minutes
   page.minutes_with(@press, lot) <= day_minutes
 }
 
+spec fn can_book(diary: Diary, work: Work, days: [Int]) -> Bool {
+  is_in_order(work, days, diary.first_day)
+    and every at, day in days { diary.has_room(day, work.lots[at]) }
+}
+
 fn Diary.add(edit self, work: Work, take days: List<Int>) {
-  for at, lot in work.lots { @pages.get_or_insert(days[at], Page {}).add(@press, lot) }
+  proved require can_book(self, work, days)
+  claim @bookings == old @bookings + [Booking { work, days: old days }]
+  claim @press == old @press and @first_day == old @first_day
+
+  for at, lot in work.lots {
+    invariant every _, page in @pages { adds_up(@press, page) and page.minutes <= 480 }
+    invariant every i in at..days.size { identical(@pages.get(days[i]), (old @pages).get(days[i])) }
+    invariant every day: Int {
+      lots_on(@pages, day) == lots_on(old @pages, day) + lot_on(work, days[..at], day)
+    }
+
+    @pages.get_or_insert(days[at], Page {}).add(@press, lot)
+  }
+
   @bookings.push(Booking { work, days })
 }
 
 fn Diary.earliest_days(self, work: Work) -> List<Int> {
+  claim can_book(self, work, result)
+
   var days = List<Int>(), day = @first_day
-  for lot in work.lots {
+  for at, lot in work.lots {
+    invariant days.size == at and day >= @first_day
+    invariant every i, earlier in days {
+      @first_day <= earlier < day
+        and @has_room(earlier, work.lots[i])
+        and every j in 0..i { days[j] < earlier }
+    }
+
     while not @has_room(day, lot) { day += 1 }
     days.push(day)
     day += 1
@@ -56,9 +128,18 @@ fn Diary.earliest_days(self, work: Work) -> List<Int> {
 
 // Returns none if the work can't be done in time.
 fn Diary.latest_days(self, work: Work) -> List<Int>? {
+  claim if result is some(days) { can_book(self, work, days) }
+
   var days = List.filled(work.lots.size, 0)
   var day = try work.jobs.map(job => last_day_to_print(@press, job)).min()
   for at, lot in reverse work.lots {
+    invariant every i in at..days.size {
+      days[i] > day
+        and days[i] >= @first_day
+        and @has_room(days[i], work.lots[i])
+        and every j in i + 1..days.size { days[i] < days[j] }
+    }
+
     while day >= @first_day and not @has_room(day, lot) { day -= 1 }
     if day < @first_day { return none }
     days[at] = day
@@ -72,20 +153,54 @@ fn last_day_to_print(press: Press, job: Order) -> Int {
   press.calendar.number_of(job.note.due.day_number()) - press.finishing_days - 1
 }
 
+spec fn times_booked(diary: Diary, work: Work) -> Int {
+  diary.bookings.count(booking => booking.work == work)
+}
+
 // What the printer has taken goes as early as it can. Planned runs go as late as they can, so that
 // they can wait for more jobs, and those that can't be on time take what room is left.
 pub fn book(press: Press, today: time.Date, printing: [Work], planned: [Work]) -> Diary {
+  claim result.press == press
+  claim result.first_day == workdays_before(press.calendar, today.day_number())
+
+  // Each run is booked once.
+  claim every work: Work {
+    times_booked(result, work)
+      == printing.count(other => other == work) + planned.count(other => other == work)
+  }
+
   var diary = Diary { press, first_day: press.calendar.number_of(today.day_number()) }
-  for work in printing.sorted_by(work => work.run[..]) {
+  taken = printing.sorted_by(work => work.run[..])
+  for at, work in taken {
+    invariant every any_work: Work {
+      times_booked(diary, any_work) == taken[..at].count(other => other == any_work)
+    }
+
     diary.add(work, diary.earliest_days(work))
   }
 
   var left = List<Work>()
-  for work in planned.sorted_by(work => work.run[..]) {
+  offered = planned.sorted_by(work => work.run[..])
+  for at, work in offered {
+    invariant every any_work: Work {
+      times_booked(diary, any_work) + left.count(other => other == any_work)
+        == printing.count(other => other == any_work)
+          + offered[..at].count(other => other == any_work)
+    }
+
     if diary.latest_days(work) is some(days) { diary.add(work, days) } else { left.push(work) }
   }
 
-  for work in left { diary.add(work, diary.earliest_days(work)) }
+  spec on_time = diary
+  for at, work in left {
+    invariant every any_work: Work {
+      times_booked(diary, any_work)
+        == times_booked(on_time, any_work) + left[..at].count(other => other == any_work)
+    }
+
+    diary.add(work, diary.earliest_days(work))
+  }
+
   diary
 }
 
@@ -95,7 +210,7 @@ pub fn Diary.booking_of(self, jobs: [Order]) -> read Booking? {
 
 pub fn Booking.starts_after(self, press: Press, today: time.Date) -> Bool {
   first = @days.first() else return false
-  press.calendar.workday(first) > today.day_number()
+  first >= press.calendar.number_of(today.day_number() + 1)
 }
 
 pub fn Booking.late_jobs(self, press: Press) -> List<Text> {

@@ -24,6 +24,10 @@ pub data Lot { run: Text, ink: Text, sheets: Quantity }
 // What's left to print of a run. `run` is the name on its ticket.
 pub data Work { run: Text, jobs: List<Order>, lots: List<Lot> }
 
+spec fn sheets_in(lots: [Lot], ink: Str) -> Int {
+  lots.sum(lot => if lot.ink == ink { lot.sheets } else { 0 })
+}
+
 // Returns the lots in the order that they're printed, or none if there are too many to book.
 pub fn split(
   press: Press,
@@ -32,12 +36,36 @@ pub fn split(
   inks: [Text],
   sheets: Quantity,
 ) -> List<Lot>? {
+  claim (result is none) == (inks.size * sheets.ceil_div(press.sheets_per_day) > 250)
+
+  // Each ink is printed on all of the sheets, and no lot takes more than a day.
+  claim if result is some(lots) {
+    every ink: Text {
+      sheets_in(lots, ink) == inks.count(other => other == ink) * sheets
+    }
+  }
+
+  claim if result is some(lots) {
+    every lot in lots { lot.run == run and lot.sheets <= press.sheets_per_day }
+  }
+
   if inks.size * sheets.ceil_div(press.sheets_per_day) > max_lots { return none }
 
   var lots = List<Lot>()
-  for ink in inks.sorted_by(ink => (order.place(ink), ink[..])) {
+  in_order = inks.sorted_by(ink => (order.place(ink), ink[..]))
+  for at, ink in in_order {
+    invariant every name: Text {
+      sheets_in(lots, name) == in_order[..at].count(other => other == name) * sheets
+    }
+
     var left: Int = sheets
+    spec earlier = lots
     while left > 0 {
+      invariant left >= 0 and every name: Text {
+        sheets_in(lots, name)
+          == sheets_in(earlier, name) + if name == ink { sheets - left } else { 0 }
+      }
+
       size = min(left, press.sheets_per_day)
       lots.push(Lot { run, ink, sheets: size })
       left -= size

@@ -70,6 +70,17 @@ fn Pass.run(edit self, edit known: Digests) -> List<Text> {
     shelf is :proposed or schedule.can_wait(old @press, run, old @report.today)
   }
 
+  // Nor does it go there unless the diary starts it after today and finishes it on time.
+  claim before Pass.shelve(_, run, shelf, _, _) {
+    shelf is :proposed
+      or (last diaries.book returned diary
+        and schedule.is_booked_in_time(old @press, run, diary, old @report.today))
+  }
+
+  claim before diaries.book(press, today, _, _) {
+    press == old @press and today == old @report.today
+  }
+
   // The plan is made from all the orders that were read, and from the record as it now stands.
   claim before plan_open_orders(press, record, given, _, _) {
     press == old @press

@@ -27,10 +27,24 @@ pub spec fn can_wait(press: Press, run: Run, today: time.Date) -> Bool {
   }
 }
 
+// Says that the diary starts the run after today, and leaves each job its finishing days.
+pub spec fn is_booked_in_time(press: Press, run: Run, diary: Diary, today: time.Date) -> Bool {
+  any booking in diary.bookings {
+    booking.work.jobs == run.jobs and not booking.days.is_empty() and every day in booking.days {
+      day >= workdays_before(press.calendar, today.day_number() + 1) and every job in run.jobs {
+        workdays_before(press.calendar, job.note.due.day_number()) - (day + 1)
+          >= press.finishing_days
+      }
+    }
+  }
+}
+
 fn decide_alone(press: Press, run: Run, diary: Diary, today: time.Date) -> Decision {
   claim (result is :late | :last_day) == not can_wait(press, run, today)
+  claim result.is_proposed or is_booked_in_time(press, run, diary, today)
 
   last_day = press.last_day_to_start(run)
+  proof workdays.numbers_are_in_order(press.calendar, last_day, today.day_number() + 1)
   if last_day < today.day_number() { return :late }
   if last_day == today.day_number() { return :last_day }
   booking = diary.booking_of(run.jobs) else return :unbooked
@@ -56,6 +70,11 @@ pub fn decide(
 
   // No job is held beyond its last day to start.
   claim every at, run in runs { result[at].is_proposed or can_wait(press, run, today) }
+
+  // A run only waits if the diary starts it after today and finishes it on time.
+  claim every at, run in runs {
+    result[at].is_proposed or is_booked_in_time(press, run, diary, today)
+  }
 
   alone = runs.map(run => decide_alone(press, run, diary, today))
   var wanted = Set.of(printing)

@@ -38,6 +38,30 @@ pub proof fn only_workdays_are_counted(calendar: Calendar, day: Int) {
     == if is_workday(calendar, day) { 1 } else { 0 }
 }
 
+// A working day comes before another day just if its number is lower.
+pub proof fn numbers_are_in_order(calendar: Calendar, workday: Int, day: Int) {
+  require is_workday(calendar, workday)
+  claim (workday < day) == (workdays_before(calendar, workday) < workdays_before(calendar, day))
+
+  only_workdays_are_counted(calendar, workday)
+  if workday < day {
+    counts_never_fall(calendar, workday + 1, day)
+  } else {
+    counts_never_fall(calendar, day, workday)
+  }
+}
+
+pub proof fn counts_never_fall(calendar: Calendar, from: Int, to: Int) {
+  require from <= to
+  decreases to - from
+  claim workdays_before(calendar, from) <= workdays_before(calendar, to)
+
+  if from < to {
+    only_workdays_are_counted(calendar, from)
+    counts_never_fall(calendar, from + 1, to)
+  }
+}
+
 pub fn Calendar.new(closed: Set<Int> = Set()) -> Calendar {
   claim every day: Int {
     is_workday(result, day) == (is_weekday(day) and not closed.has(day))
@@ -62,10 +86,13 @@ pub fn Calendar.workday(self, number: Int) -> Int {
 
   var low = nth_weekday(number), high = nth_weekday(number + @closed.size) + 1
   while high - low > 1 {
+    invariant low < high and workdays_before(self, low) <= number < workdays_before(self, high)
+
     middle = low + (high - low) / 2
     if @number_of(middle) <= number { low = middle } else { high = middle }
   }
 
+  proof only_workdays_are_counted(self, low)
   low
 }
 
