@@ -43,7 +43,6 @@ pub proof fn numbers_are_in_order(calendar: Calendar, workday: Int, day: Int) {
   require is_workday(calendar, workday)
   claim (workday < day) == (workdays_before(calendar, workday) < workdays_before(calendar, day))
 
-  only_workdays_are_counted(calendar, workday)
   if workday < day {
     counts_never_fall(calendar, workday + 1, day)
   } else {
