@@ -49,6 +49,15 @@ exec 3>&-
 rm studio/orders/di/pipe
 wait_for says STATUS.txt 'of cy, di'
 
+# The studio's lists are noticed when an editor renames one into place, and a pipe is skipped.
+echo "next friday" > studio/.closed.txt.new
+mv studio/.closed.txt.new studio/closed.txt
+wait_for says WARNINGS.txt '"next friday" of "closed.txt"'
+mkfifo studio/inks.txt
+wait_for says WARNINGS.txt '"inks.txt" is skipped'
+rm studio/closed.txt studio/inks.txt
+wait_for test ! -e studio/WARNINGS.txt
+
 # The printer takes the run. Then a client overwrites the artwork, keeping its size and its time.
 mv studio/proposed/* studio/printing/
 before=$(fingerprint)
