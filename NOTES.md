@@ -17,7 +17,8 @@
 6. Every job gets the paper, inks and size that it asked for, and at least its quantity.
 7. A job whose run vanished is never offered again without a warning, while its order stays.
 8. A run that STATUS.txt lists as proposed or waiting was in that folder when the pass ended. A
-   pass that fails may leave an earlier STATUS.txt, and warns that it may be out of date.
+   pass that fails may leave an earlier STATUS.txt and DIARY.txt, and warns that they may be out of
+   date.
 9. A run only waits if the diary starts it after today and finishes it on time.
 10. No day is booked beyond 480 minutes or while the studio is closed, and each lot of a booked run
     is booked once, in order.

@@ -2,7 +2,7 @@
 
 A drop folder watcher for a letterpress studio, on Linux. It lays out jobs that share paper and inks
 on common sheets, decides whether each run should wait for more, and replans as clients revise their
-orders. Dragging a run into `printing/` freezes it.
+orders. Dragging a run into `printing/` freezes it. A diary books each day's inks and washes.
 
 ## Try it
 
@@ -19,12 +19,12 @@ orders. Dragging a run into `printing/` freezes it.
     END
 
     ./pressruns studio --once
-    cat studio/STATUS.txt
+    cat studio/STATUS.txt studio/DIARY.txt
     mv studio/proposed/* studio/printing/
 
 Without `--once` it keeps watching, and logs each change and each new warning. It's safe to stop at
 any moment. `--help` lists the press's settings: the sheet's size, its margin, the gap between
-pieces, sheets a day, and days for finishing.
+pieces, sheets a day, days for finishing, and minutes for a setup and for a wash.
 
 ## The studio's folder
 
@@ -36,6 +36,9 @@ pieces, sheets a day, and days for finishing.
 | `printing/` | Drag a run here, or into a folder in here, to freeze it. Don't delete it until `STATUS.txt` lists it under Printing, or it's proposed again, with a warning. |
 | `done/` | Optional. Move a run here when it's printed, or delete it. It may have folders too, such as `january/`. |
 | `STATUS.txt` | Every run, and why it's proposed or waiting. One that couldn't be put in its folder is under "Held up". |
+| `DIARY.txt` | The jobs that will be late, and then what to print on each day. |
+| `closed.txt` | Optional. A day that the studio is closed on each line, or a range such as `2027-03-02 to 2027-03-09`. |
+| `inks.txt` | Optional. An ink on each line, from light to dark. Runs are printed in that order, and unlisted inks follow alphabetically. |
 | `WARNINGS.txt` | Only there while something needs a look, such as an edit to a frozen job. |
 | `.pressruns/` | Has the records of frozen jobs, and of offered and vanished runs, so back it up with the rest. |
 
@@ -43,8 +46,17 @@ You make `orders/`, `printing/` and `done/`, since the watcher can only read the
 and `proposed/` are deleted when the plan changes, so don't save work in them. `sheet.svg` shows
 where each piece goes, at true size. The artwork itself isn't placed on it.
 
-A run is proposed when its last day to start has come, when its sheet is full, or when a run that's
-proposed or printing needs all of its inks anyway, which saves a wash. NOTES.md has the finer rules.
+A run is proposed when its last day to start has come, when the press is too busy later for it to
+wait, when it's too long for the diary, when its sheet is full, or when a run that's proposed or
+printing needs all of its inks anyway, which saves a wash. NOTES.md has the finer rules.
+
+The diary splits each run into lots, of one ink and at most a day's sheets, and books them in days
+of 480 minutes. Runs in `printing/` go as early as they can, and planned runs as late as they can. A
+run of over 250 lots is left out, with a warning.
+
+**A run in `printing/` takes room in the diary until it's marked as printed or leaves.** To mark it,
+put a `printed.txt` in its folder, with each finished ink on a line. Until then it's booked afresh
+from each day on, and can make other runs early or late.
 
 If a run vanishes from `waiting/` or `proposed/`, its jobs are planned again, with a warning that they
 may already have been printed. Deleting a run can't be told from dragging it away, so both warn.
@@ -77,10 +89,17 @@ disk. Each is about one pass.
   is. A pass that ends without an error has those warnings in its report. Telling which orders are
   usable is only tested, as is that a planned run then appears in its folder or is listed as held up.
 - **No job held too long.** A run is only sent to `waiting/` if each of its jobs would still be on
-  time with a start tomorrow, by the press's settings and with the press to itself. Moving it on to
-  `proposed/` when its day comes is only tested. No run takes more days than the planner's run for
-  any one of its jobs alone. The planner keeps jobs that are held up by a misplaced run apart from
-  all others, but finding those jobs is only tested.
+  time with a start tomorrow, by the press's settings and the closed days, with the press to itself.
+  The diary must also start it after today, and leave each of its jobs its finishing days. Moving it
+  on to `proposed/` when its day comes is only tested. No run takes more days than the planner's run
+  for any one of its jobs alone. The planner keeps jobs that are held up by a misplaced run apart
+  from all others, but finding those jobs is only tested.
+- **The diary.** No day has more than 480 minutes of lots, setups and washes. Each run that's given
+  to the diary is booked once, with each of its lots on one day, in order, from today on, and
+  nothing else is booked. Days are booked by their number among the working days, and no number
+  stands for a weekend or a closed day. A run is split into lots that add up to its sheets in each
+  ink, unless there would be over 250. Which runs, inks and sheets are given to the diary, the order
+  of inks, and that a lot gets the earliest or latest day with room, are only tested.
 - **Frozen jobs.** Each job that's found in `printing/` or `done/` is put in the record, and its run
   and its order there never change. That they're the ones in its `run.json` is only tested. The
   record and `run.json` read back as they were written. A frozen run that's found in `waiting/` or
@@ -104,6 +123,8 @@ A path is looked up an instant before it's used, so this can't cover a drag of a
 - Finding the runs in the folders, and telling which are whole, which are out of date and which a
   client sent as artwork.
 - Reading the options, the notes and the artwork, which names are ignored, and what day it is.
+- Reading `closed.txt`, `inks.txt`, `printed.txt` and the sheets on a ticket.
+- That `DIARY.txt` says what was booked, and which jobs will be late.
 - That tickets, drawings and manifests say what was planned.
 - Saving the records, and making, moving and withdrawing runs on the disk. That includes removing a
   job's old run before its new one appears, and that a withdrawal never passes for a vanished run.
@@ -115,4 +136,5 @@ src/main.tests compares generated days at the studio with a plain model. It drag
 folder of them, moves a taken one, drops one in another and revises artwork before each file
 operation of a pass, and tries kills, power cuts and a failing or nearly full disk. The scripts in
 test/ run the built watcher on a real disk, one of them with 1,000 orders that change while runs are
-taken.
+taken, and one with years of work in the diary. src/diaries.tests compares generated diaries with a
+model that books a day at a time.
