@@ -1,10 +1,10 @@
 # Notes
 
 ## Open questions
-- **Should an ink that's marked as printed still hurry other runs?** It does, until its run leaves
-  printing/, since the ticket for the diary only has printed.txt free the press's time.
-- **Should a run that's late in any case warn of its other jobs?** It doesn't, even if one of them is
-  only late because the press is busy. That job is still listed as late in DIARY.txt.
+- **May a run on hold wait in waiting/ if it will be late?** Rule 9 says no, and rule 11 says that it
+  isn't proposed. Both are kept, so it's in neither folder until its hold ends, and can't be dragged
+  to printing/ unless its hold line is changed. It has a warning. To let it wait, rule 9 would need
+  an exception.
 
 ## Rules that must always hold
 1. No job is in two runs, so nobody's order is printed twice.
@@ -22,6 +22,8 @@
 9. A run only waits if the diary starts it after today and finishes it on time.
 10. No day is booked beyond 480 minutes or while the studio is closed, and each lot of a booked run
     is booked once, in order.
+11. A job isn't proposed while it's on hold.
+12. Once its day has come, a hold never changes what's proposed or booked.
 
 ## Other rules
 - A job's last day to start is counted back from its due date in working days, as if it had the press
@@ -41,7 +43,8 @@
   "black-and-red" has.
 - An order is still being written while an artwork file's name ends in `.part`, `.filepart` or
   `.crdownload`, in any case. If all of its artwork files are empty, it has no artwork.
-- An order that's frozen and hasn't changed gets no warning for such inks or such files.
+- An order that's frozen and hasn't changed gets no warning for such inks, such files or a wrong
+  hold line.
 - A piece's sides are at least 10 mm, and a quantity is at most a billion. Names of sizes, such as
   A7, are refused, since they differ between countries.
 - A note has no limit on its size, and one of 100 MB can make a run of 900 MB.
@@ -57,8 +60,8 @@
   that's lost, by what the client's order has now.
 - A run is known by its run.json. Without a readable one, it's deleted with a run that it's in.
 - Nothing unfreezes a run. Dragging it out of printing/, or deleting it, doesn't replan its jobs.
-- A job is its folder's name. So a frozen order that's renamed and edited at all is a new job. One
-  with the same note and artwork as a frozen job gets a warning, and isn't planned.
+- A job is its folder's name. So a frozen order that's renamed and edited is a new job. One with the
+  same note and artwork as a frozen job, apart from any hold, gets a warning, and isn't planned.
 - Removing a frozen job's order gets a warning only while its run is in printing/.
 - All of waiting/ or proposed/ may be dragged into printing/ at once. The folder is then made again.
 - A run may be copied into printing/, or renamed there. A copy's original is withdrawn once the copy
@@ -86,8 +89,23 @@
 - The watcher replans after half a second of quiet, or five seconds of constant change, and once a
   minute in any case. So a run is proposed within about a minute of the start of its last day.
 - `--once` exits with 1 if the folders couldn't be made to match the plan, as when a run is held up.
-  A warning about an order, a vanished run, the diary or its three files doesn't change the exit
-  code. A wrong option or a missing orders/ or printing/ exits with 2.
+  A warning about an order, a hold, a vanished run, the diary or its three files doesn't change the
+  exit code. A wrong option or a missing orders/ or printing/ exits with 2.
+
+### Holds
+- A note may have one `hold:` line, whose label and date are read like those of `due:`. Two, or one
+  that isn't a date, make the note wrong. The job is on hold before that day.
+- A run is on hold until the latest hold of its jobs. That's its reason in STATUS.txt. It isn't
+  proposed for any reason, and hurries no other run.
+- A job on hold only shares a run if the hold ends by that run's last day to start. If the diary then
+  can't finish the run on time, each of its jobs on hold gets a run of its own, and the rest are
+  planned together without them.
+- A run on hold that the diary has late, or leaves out, is in neither waiting/ nor proposed/. It's
+  under "Held up", with a warning, and keeps any days that it has in the diary.
+- A ticket has `hold until` and the date under the job's due date, even after that day.
+- A run with a hold line has the name that it would have without, and then a second digest. So a
+  changed hold makes a new run, but doesn't change its turn in the diary.
+- A hold has no effect in printing/. Adding, changing or removing a frozen job's hold is an edit.
 
 ### The diary
 - closed.txt, inks.txt and printed.txt have one entry a line. Blank lines and repeats are ignored. A
@@ -96,6 +114,8 @@
 - In inks.txt, a line is bad if a note couldn't give it as one ink. Unlisted inks follow the listed
   ones alphabetically, with accented letters after z, as on tickets.
 - In printed.txt, a line is bad unless it's one of the run's inks. The file only counts in printing/.
+- A run in printing/ only hurries a waiting run if it still has all of that run's inks to print,
+  whether or not it's booked.
 - A run is printed ink by ink, in ink order. Each unfinished ink goes in lots of `--sheets-per-day`
   sheets, and then any remainder. Lots aren't split, and a run gets at most one a day.
 - A working day, even today, has 480 minutes. A lot takes 480 × its sheets ÷ sheets a day, rounded up.
@@ -107,17 +127,19 @@
   2. Each planned run, held up or not, backward from its last lot. Each goes on the latest day with
      room that leaves the finishing days before the run's first due date, or else none is booked.
   3. The runs that didn't fit, as in round 1.
+- Rounds 2 and 3 book nothing of a run before its hold ends.
 - A run in printing/ has the sheets that its ticket now gives, and the due dates that were frozen.
   Copies of it are booked once, by the first ticket that gives its sheets, and an ink is finished if
   any copy's printed.txt says so.
 - A run with over 250 lots left, or whose sheets can't be told, isn't booked, never waits, and gets a
   warning.
-- A run is proposed if round 2 starts it today or can't fit it. Unless its last day has come or
-  passed, the reason is that the press is busy later, even if its sheet is full too.
+- A run that isn't on hold is proposed if round 2 starts it today or can't fit it. Unless its last
+  day has come or passed, the reason is that the press is busy later, even if its sheet is full too.
 - A late job's "ready" date is the day after its finishing ends, which may not be a working day. A
   run with no lots left has no late jobs.
-- A planned run that's late, though its last day to start hasn't passed, gets a warning that names
-  its late jobs. A run in printing/ doesn't.
-- The diary doesn't change which jobs share. A planned run keeps its name and files unless closed
-  days move its last day, so its ticket lists its inks alphabetically, whatever inks.txt says.
+- A planned run that's only late because the press is busy gets a warning that names its late jobs.
+  A run that's late in any case doesn't, even for its other jobs, and nor does one in printing/.
+- Apart from holds, the diary doesn't change which jobs share. A planned run keeps its name and files
+  unless closed days move its last day, so its ticket lists its inks alphabetically, whatever
+  inks.txt says.
 - If DIARY.txt can't be written, the pass goes on, with a warning that it may be out of date.
