@@ -2016,3 +2016,52 @@ test "a run of 250 lots is booked and waits, and a longer one is proposed with a
       == `DIARY.txt leaves out run "<ann>" of ann, since it has over 250 lots.`
   })
 }
+
+const inked_reason = "its inks will be on the press anyway"
+
+fn drop_kraft(name: Str, inks: Str, due: Str = "2027-03-19") {
+  drop_order(name, note_text("3.5 x 2 in", "Kraft", inks, due: due))
+}
+
+test "an ink that's marked as printed no longer hurries other runs" {
+  with_studio(() => {
+    drop_cards("ann", "black, red", 19)
+    replan()
+    run = drag(runs_in("waiting")[0], "printing")
+    drop_kraft("bo", "black")
+    drop_kraft("cy", "red")
+    replan()
+    expect jobs_in("proposed") == "bo cy" and status().count(inked_reason) == 2
+
+    write_file("studio/{run}/printed.txt", "black\n")
+    replan()
+    expect jobs_in("waiting") == "bo" and jobs_in("proposed") == "cy"
+
+    write_file("studio/{run}/printed.txt", "black\nred\n")
+    replan()
+    expect jobs_in("waiting") == "bo cy" and jobs_in("proposed") == "" and warnings() == ""
+  })
+}
+
+test "a run in printing/ only hurries one whose inks it has all still to print, booked or not" {
+  with_studio(() => {
+    run = take_two_days()
+    drop_kraft("bo", "black, red")
+    drop_kraft("cy", "red")
+    for (name, text) in contents(run) { write_file("studio/printing/spare/{name}", text) }
+    copies: List<Text> = [run, "printing/spare"]
+    trouble = each("none", "no ticket", "too many lots")
+    if trouble == "no ticket" {
+      for path in copies { remove_file("studio/{path}/ticket.txt") }
+    }
+
+    options = if trouble == "too many lots" { "--sheets-per-day 7" } else { "" }
+    replan(options)
+    expect jobs_in("proposed") == "bo cy" and status().count(inked_reason) == 2
+
+    write_file("studio/{copies[each(0, 1)]}/printed.txt", "black")
+    replan(options)
+    expect jobs_in("waiting") == "bo" and jobs_in("proposed") == "cy"
+    expect warnings().contains("DIARY.txt leaves out") == (trouble != "none")
+  })
+}

@@ -121,12 +121,12 @@ fn Pass.run(edit self, edit known: Digests) -> List<Text> {
   stuck = stuck_jobs(offered)
   planned = plan_open_orders(@press, taken.record, readings, stuck, edit @report.warnings)
   order = lists.read_ink_order(@top, edit @report.warnings)
-  taken_work = taken.work(@press, order, @top, edit @report.warnings)
+  unprinted = taken.unprinted(@press, order, @top, edit @report.warnings)
   planned_work = lots.planned_work(@press, order, planned, edit @report.warnings)
-  diary = diaries.book(@press, @report.today, taken_work, planned_work)
+  diary = diaries.book(@press, @report.today, unprinted.work, planned_work)
   @report.diary = diary.lines(order)
 
-  decisions = schedule.decide(@press, planned, taken.inks_on_press(), diary, @report.today)
+  decisions = schedule.decide(@press, planned, unprinted.inks, diary, @report.today)
   @report.warnings.append(schedule.warnings(@press, planned, diary, @report.today))
   for at, run in planned { @report.entries.push(entry_for(@press, run, decisions[at])) }
 

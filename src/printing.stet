@@ -67,23 +67,22 @@ fn load_record(studio: Path) -> Record {
   records.load<Record>(studio, "frozen.json") else Record.new()
 }
 
-pub fn Taken.inks_on_press(self) -> List<Inks> {
-  @printing.filter_map(found => found.manifest?.jobs.first()?.note.inks)
-}
-
 pub fn Taken.names_in_printing(self) -> List<Text> {
   @printing.filter(found => found.is_run()).map(found => found.name)
 }
 
+// `inks` has each run's unfinished inks, even if the run is left out of `work` and the diary.
+pub data Unprinted { work: List<Work> = [], inks: List<Inks> = [] }
+
 // What's left to print of each run in printing/, once however many copies it has there.
-pub fn Taken.work(
+pub fn Taken.unprinted(
   self,
   press: Press,
   order: InkOrder,
   top: io.Folder,
   edit warnings: List<Text>,
-) -> List<Work> {
-  var work = List<Work>()
+) -> Unprinted {
+  var unprinted = Unprinted {}
   for _, copies in @printing.group_by(
     found => found.manifest.map(manifest => Text(manifest.name))
   ) {
@@ -98,21 +97,23 @@ pub fn Taken.work(
       if not top.exists(found.path()) { fail RunMoved {} }
     }
 
+    unfinished = inks.filter(ink => not finished.has(ink))
+    if Inks.of(unfinished) is some(to_print) { unprinted.inks.push(to_print) }
+
     left_out = "DIARY.txt leaves out \"{copies[0].path()}\", since"
     sheets = told else {
       warnings.push("{left_out} its sheets can't be told from its ticket.")
       continue
     }
 
-    unfinished = inks.filter(ink => not finished.has(ink))
     if lots.split(press, order, manifest.name, unfinished, sheets) is some(left) {
-      work.push(Work { run: manifest.name, jobs: manifest.jobs, lots: left })
+      unprinted.work.push(Work { run: manifest.name, jobs: manifest.jobs, lots: left })
     } else {
       warnings.push("{left_out} it has over {max_lots} lots.")
     }
   }
 
-  work
+  unprinted
 }
 
 fn read_sheets(top: io.Folder, found: Found) -> Quantity? {

@@ -57,7 +57,7 @@ fn decide_alone(press: Press, run: Run, diary: Diary, today: time.Date) -> Decis
   if run.is_full() { :full } else { :wait }
 }
 
-// Returns a decision for each run. `printing` has the inks of each run that the printer has taken.
+// Returns a decision for each run. `printing` has the unfinished inks of each run in printing/.
 // A run stops waiting if another needs all of its inks, since printing them together saves a wash.
 pub fn decide(
   press: Press,
