@@ -51,7 +51,7 @@ pub type Verdict = open | settled | warn(Text)
 // The order's job isn't frozen, under this name or any other.
 pub spec fn is_new(record: Record, order: Order) -> Bool {
   not record.jobs.has(order.name) and every _, job in record.jobs {
-    job.order.note != order.note or job.order.artwork != order.artwork
+    job.order.artwork != order.artwork or job.order.note.without_hold() != order.note.without_hold()
   }
 }
 
@@ -96,10 +96,12 @@ fn judge_frozen(job: FrozenJob, reading: Reading) -> Verdict {
   )
 }
 
-// Renaming or copying the folder of a frozen job mustn't get it printed again by accident.
+// Renaming or copying the folder of a frozen job mustn't get it printed again by accident, even
+// if its hold is lifted as well.
 fn Record.judge_new(self, order: Order) -> Verdict {
   for name, job in @jobs {
-    if job.order.note == order.note and job.order.artwork == order.artwork {
+    if job.order.artwork == order.artwork
+        and job.order.note.without_hold() == order.note.without_hold() {
       return :warn(
         "Order \"{order.name}\" isn't planned: it's the same as \"{name}\", which is frozen in run "
           + "\"{job.run}\". To print it again, add a line such as \"reprint\" to its note."

@@ -57,3 +57,20 @@ test "a frozen job under a new name is only planned if something else changes to
 test "the record reads back as it was saved" {
   expect json.decode_saved<Record>(json.encode(with_ann_frozen())).jobs == with_ann_frozen().jobs
 }
+
+test "a change to a frozen job's hold is an edit, and doesn't make it new under another name" {
+  var held = order("ann", note_text() + "hold: 2027-02-10")
+  expect warning_for(:complete(held)).contains(": hold was not given and is now 2027-02-10. The")
+  held.name = "ann (paid)"
+  expect warning_for(:complete(held)).contains("it's the same as \"ann\"")
+}
+
+test "a warning tells a changed hold from changes to the note's other lines" {
+  was = order("ann", note_text() + "hold: 2027-03-10")
+  [lifted, respelled, both] = ["", "Hold:2027-03-10", "approved"].map(line => {
+    orders.changes(was, order("ann", note_text() + line)).join("; ")
+  }) else panic("there are three")
+
+  expect lifted == "hold was 2027-03-10 and is now not given"
+  expect respelled == "the note's other lines changed" and both == "{lifted}; {respelled}"
+}

@@ -2065,3 +2065,40 @@ test "a run in printing/ only hurries one whose inks it has all still to print, 
     expect warnings().contains("DIARY.txt leaves out") == (trouble != "none")
   })
 }
+
+// An order as the cases about holds have it. `lines` are added to its note.
+fn drop_held(name: Str, lines: Str, due: Str = "2027-03-19", size: Str = "3.5 x 2 in") {
+  drop_order(name, note_text(size, "Cotton 300", due: due) + lines)
+}
+
+test "an order with a hold that isn't a date, or with two, has a warning and no run" {
+  with_studio(() => {
+    drop_held("ann", "hold: until approved")
+    drop_held("bo", "hold: 2027-03-08\nhold: 2027-03-10")
+    replan()
+    expect all_jobs() == [] and diary() == "nothing\n"
+    expect warnings().lines() == [
+      `Order "ann" can't be planned: its note says "hold: until approved", where it needs something like 2027-03-10.`,
+      `Order "bo" can't be planned: its note has more than one "hold:" line.`,
+    ]
+  })
+}
+
+test "an order that was frozen when its hold was a remark only gets a warning if it changes" {
+  with_studio(() => {
+    line = each("Hold: 2027-03-10", "hold: until approved")
+    freeze_by_hand(note_text() + line, [("art.pdf", "artwork for ann")])
+    expect read_file("studio/printing/old/run.json")?.contains("\"remarks\":[\"{line}\"]") == true
+    replan()
+    expect runs_in("waiting") == [] and warnings() == ""
+
+    drop_order("ann")
+    replan()
+    expect runs_in("waiting") == [] and warnings().contains(" and is now not given.")
+
+    move("orders/ann", "orders/ann approved")
+    replan()
+    expect runs_in("waiting") == [] and runs_in("proposed") == []
+    expect warnings().contains("it's the same as \"ann\"")
+  })
+}

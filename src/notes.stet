@@ -8,6 +8,8 @@ pub type Quantity = Int where 1 <= it <= 1_000_000_000
 pub type Inks = List<Text> where it.size >= 1
 
 // `paper` and `inks` are in one spelling, and `inks` is sorted, so that `==` compares them.
+// A hold line stays in `remarks`, and is read from there. That's where it is in jobs that were
+// frozen before there were holds, whose orders would otherwise seem to have been edited.
 pub data Note {
   size: Dimensions,
   paper: Text,
@@ -25,6 +27,7 @@ pub table Field | example: Str {
   inks          | "black, warm red"
   quantity      | "500"
   due           | "2027-03-19"
+  hold          | "2027-03-10"
 }
 
 pub fn Note.describe(self, field: Field) -> Text {
@@ -34,7 +37,35 @@ pub fn Note.describe(self, field: Field) -> Text {
     :inks => @inks.join(", ")
     :quantity => @quantity.with_commas()
     :due => "{@due}"
+    :hold => if @has_hold_line() { @hold_values().join(", ") } else { "not given" }
   }
+}
+
+fn hold_value(line: Str) -> Text? {
+  (label, some(value)) = line.cut(':') else return none
+  if field_labeled(label) == :hold { Text(unicode.trim(value)) } else { none }
+}
+
+fn Note.hold_values(self) -> List<Text> { @remarks.filter_map(line => hold_value(line)) }
+
+pub fn Note.has_hold_line(self) -> Bool { not @hold_values().is_empty() }
+
+// The job is on hold before this day.
+pub fn Note.hold(self) -> time.Date? {
+  [value] = @hold_values() else return none
+  time.Date.parse(value)
+}
+
+pub fn Note.hold_error(self) -> NoteError? {
+  match @hold_values() {
+    [] => none
+    [value] => if @hold() is none { :unreadable(:hold, value) } else { none }
+    else => :repeated(:hold)
+  }
+}
+
+pub fn Note.without_hold(self) -> Note {
+  Note { ..self, remarks: @remarks.filter(line => hold_value(line) is none) }
 }
 
 // Returns an ink whose name may be a list of inks. Each takes a day, so a guess could make it late.
@@ -68,7 +99,7 @@ pub fn parse(text: Str) -> Note {
   var values = Map<Field, Text>(), remarks = List<Text>()
   for line in text.trim_prefix("\u{feff}").lines() {
     (label, rest) = line.cut(':')
-    if rest is some(value) and field_labeled(label) is some(field) {
+    if rest is some(value) and field_labeled(label) is some(field) and field is not :hold {
       // A client who adds a line below the old one may mean either, so don't guess.
       if values.has(field) { fail NoteError.repeated(field) }
       values[field] = unicode.trim(value)

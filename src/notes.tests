@@ -51,3 +51,21 @@ test "a value that can't be read is refused" {
   expect parse(sample.replace("Warm Red", "")) fails NoteError.unreadable(:inks, _)
   expect parse(sample.replace("Cotton  300", " ")) fails NoteError.unreadable(:paper, _)
 }
+
+test "a hold's label and date are read like those of a due date" (day: time.Date) {
+  label = each("hold:", "Hold: ", " HOLD\u{a0}:\t")
+  note = parse("For Ann\r\n{label}{day} \r\n{sample}")
+  expect note.hold() == day and note.hold_error() is none
+  expect note.without_hold() == parse("For Ann\n{sample}")
+}
+
+test "other lines about holding are only remarks" {
+  note = parse("{sample}\n{each("hold", "hold 2027-03-10", "on hold: 2027-03-10", "holder: Ann")}")
+  expect note.hold() is none and note.hold_error() is none and note.without_hold() == note
+}
+
+test "a hold that isn't a date is wrong, and so are two" {
+  value = each("", "until approved", "2027-02-30", "2027-03-10 or so")
+  expect parse("{sample}\nhold: {value}").hold_error() == :unreadable(:hold, value)
+  expect parse("hold: 2027-03-10\n{sample}\nHold: 2027-03-10").hold_error() == :repeated(:hold)
+}

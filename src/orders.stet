@@ -22,6 +22,7 @@ fn FileDigest.is_unfinished(self) -> Bool {
 
 // Says why an order that was read in full still can't be planned.
 pub fn Order.flaw(self) -> Text? {
+  if @note.hold_error() is some(error) { return error.describe() }
   if @artwork.first_where(file => file.is_unfinished()) is some(file) {
     return "{file.name} is still being written"
   }
@@ -62,7 +63,12 @@ pub fn changes(was: Order, now: Order) -> List<Text> {
     if before != after { found.push("{field.name} was {before} and is now {after}") }
   }
 
-  if was.note.remarks != now.note.remarks { found.push("the note's other lines changed") }
+  is_only_hold = was.note.describe(:hold) != now.note.describe(:hold)
+    and was.note.without_hold().remarks == now.note.without_hold().remarks
+  if was.note.remarks != now.note.remarks and not is_only_hold {
+    found.push("the note's other lines changed")
+  }
+
   for file in now.artwork {
     if was.artwork.has(file) { continue }
     is_new = not was.artwork.any(earlier => earlier.name == file.name)

@@ -9,6 +9,7 @@ import unicode
 import ./layouts { Piece, Sheet }
 import ./lengths { millimeter, millimeters }
 import ./notes { Quantity }
+import ./orders { Order }
 import ./presses { Press }
 import ./runs { Run }
 import ./workdays
@@ -19,14 +20,25 @@ data Settings { sheet: Sheet, sheets_per_day: Int, finishing_days: Int }
 Settings is Json
 
 // The name starts with the last day to start, so that the most urgent run is listed first. It ends
-// with a digest of all that the run is made from, so that a revised run has a new name.
+// with a digest of all that the run is made from, so that a revised run has a new name. Runs are
+// booked in order of their names, and an ended hold mustn't change that, so holds only add an
+// ending.
 pub fn name(press: Press, run: Run) -> Text {
   day = workdays.describe(press.last_day_to_start(run))
   inks = for_file_name(run.inks().join("+"))
+  title = "{day} {inks} on {for_file_name(run.paper())}"
+  if not run.jobs.any(job => job.note.has_hold_line()) {
+    return "{title} {digest(press, run.jobs)}"
+  }
+
+  unheld = run.jobs.map(job => Order { ..job, note: job.note.without_hold() })
+  "{title} {digest(press, unheld)}-{digest(press, run.jobs)}"
+}
+
+fn digest(press: Press, jobs: List<Order>) -> Text {
   Press { sheet, sheets_per_day, finishing_days, .. } = press
   settings = Settings { sheet, sheets_per_day, finishing_days }
-  digest = codec.hex(sha256.sha256(json.encode(settings) + json.encode(run.jobs)))
-  "{day} {inks} on {for_file_name(run.paper())} {digest.first_bytes(10)}"
+  codec.hex(sha256.sha256(json.encode(settings) + json.encode(jobs))).first_bytes(10)
 }
 
 // A client wrote the text, so it may be long or have slashes in it.
@@ -57,16 +69,15 @@ pub fn ticket(press: Press, run: Run) -> Text {
 
   for at, job in run.jobs {
     up = run.layout.count(at)
-    lines.append([
-      "",
-      "{at + 1}. {job.name}",
-      "   {job.note.size.describe()}, due {job.note.due}",
+    lines.append(["", "{at + 1}. {job.name}", "   {job.note.size.describe()}, due {job.note.due}"])
+    if job.note.hold() is some(day) { lines.push("   hold until {day}") }
+    lines.push(
       "   {up} on a sheet makes {(up * run.sheets).with_commas()}, "
-        + "for an order of {job.note.quantity.with_commas()}",
-    ])
+        + "for an order of {job.note.quantity.with_commas()}"
+    )
 
     for file in job.artwork { lines.push("   artwork/{job.name}/{file.name}") }
-    for remark in job.note.remarks { lines.push("   > {remark}") }
+    for remark in job.note.without_hold().remarks { lines.push("   > {remark}") }
   }
 
   safe_lines(lines)

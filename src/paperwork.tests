@@ -69,3 +69,23 @@ test sheets_on {
   "   > Sheets    7, plus spoilage" => none
   ""                                => none
 }
+
+test "a hold is on the line under its job's due date, and isn't a remark" {
+  expect ticket(press(), run_of(note_text() + "Hold: 2027-03-10\ncall first")).ends_with("""
+    1. job
+       85 x 55 mm, due 2027-03-19
+       hold until 2027-03-10
+       23 on a sheet makes 506, for an order of 500
+       artwork/job/art.pdf
+       > call first
+
+    """)
+}
+
+test "each hold gives a run another name, which starts with the one that it has without" {
+  names = ["", "hold: 2027-03-08", "hold: 2027-03-10"].map(line => {
+    name(press(), run_of(note_text() + line))
+  })
+
+  expect Set.of(names).size == 3 and names.all(held => held.starts_with(names[0]))
+}
