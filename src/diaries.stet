@@ -106,14 +106,15 @@ fn Diary.add(edit self, work: Work, take days: List<Int>) {
   @bookings.push(Booking { work, days })
 }
 
-fn Diary.earliest_days(self, work: Work) -> List<Int> {
-  claim can_book(self, work, result)
+fn Diary.earliest_days(self, work: Work, start: Int) -> List<Int> {
+  proved require start >= @first_day
+  claim can_book(self, work, result) and every day in result { day >= start }
 
-  var days = List<Int>(), day = @first_day
+  var days = List<Int>(), day = start
   for at, lot in work.lots {
-    invariant days.size == at and day >= @first_day
+    invariant days.size == at and day >= start
     invariant every i, earlier in days {
-      @first_day <= earlier < day
+      start <= earlier < day
         and @has_room(earlier, work.lots[i])
         and every j in 0..i { days[j] < earlier }
     }
@@ -127,21 +128,24 @@ fn Diary.earliest_days(self, work: Work) -> List<Int> {
 }
 
 // Returns none if the work can't be done in time.
-fn Diary.latest_days(self, work: Work) -> List<Int>? {
-  claim if result is some(days) { can_book(self, work, days) }
+fn Diary.latest_days(self, work: Work, start: Int) -> List<Int>? {
+  proved require start >= @first_day
+  claim if result is some(days) {
+    can_book(self, work, days) and every day in days { day >= start }
+  }
 
   var days = List.filled(work.lots.size, 0)
   var day = try work.jobs.map(job => last_day_to_print(@press, job)).min()
   for at, lot in reverse work.lots {
     invariant every i in at..days.size {
       days[i] > day
-        and days[i] >= @first_day
+        and days[i] >= start
         and @has_room(days[i], work.lots[i])
         and every j in i + 1..days.size { days[i] < days[j] }
     }
 
-    while day >= @first_day and not @has_room(day, lot) { day -= 1 }
-    if day < @first_day { return none }
+    while day >= start and not @has_room(day, lot) { day -= 1 }
+    if day < start { return none }
     days[at] = day
     day -= 1
   }
@@ -151,6 +155,19 @@ fn Diary.latest_days(self, work: Work) -> List<Int>? {
 
 fn last_day_to_print(press: Press, job: Order) -> Int {
   press.calendar.number_of(job.note.due.day_number()) - press.finishing_days - 1
+}
+
+spec fn is_past_holds(press: Press, work: Work, day: Int) -> Bool {
+  every job in work.jobs {
+    if job.note.hold() is some(hold) { day >= workdays_before(press.calendar, hold.day_number()) }
+  }
+}
+
+fn first_day_to_print(press: Press, work: Work, today: time.Date) -> Int {
+  claim result >= workdays_before(press.calendar, today.day_number())
+  claim is_past_holds(press, work, result)
+
+  press.calendar.number_of((orders.held_until(work.jobs, today) else today).day_number())
 }
 
 spec fn times_booked(diary: Diary, work: Work) -> Int {
@@ -169,6 +186,12 @@ pub fn book(press: Press, today: time.Date, printing: [Work], planned: [Work]) -
       == printing.count(other => other == work) + planned.count(other => other == work)
   }
 
+  // No job is booked before its hold ends, unless the printer has taken it.
+  claim every booking in result.bookings {
+    printing.has(booking.work)
+      or every day in booking.days { is_past_holds(press, booking.work, day) }
+  }
+
   var diary = Diary { press, first_day: press.calendar.number_of(today.day_number()) }
   taken = printing.sorted_by(work => work.run[..])
   for at, work in taken {
@@ -176,7 +199,7 @@ pub fn book(press: Press, today: time.Date, printing: [Work], planned: [Work]) -
       times_booked(diary, any_work) == taken[..at].count(other => other == any_work)
     }
 
-    diary.add(work, diary.earliest_days(work))
+    diary.add(work, diary.earliest_days(work, diary.first_day))
   }
 
   var left = List<Work>()
@@ -188,7 +211,12 @@ pub fn book(press: Press, today: time.Date, printing: [Work], planned: [Work]) -
           + offered[..at].count(other => other == any_work)
     }
 
-    if diary.latest_days(work) is some(days) { diary.add(work, days) } else { left.push(work) }
+    start = first_day_to_print(press, work, today)
+    if diary.latest_days(work, start) is some(days) {
+      diary.add(work, days)
+    } else {
+      left.push(work)
+    }
   }
 
   spec on_time = diary
@@ -198,7 +226,7 @@ pub fn book(press: Press, today: time.Date, printing: [Work], planned: [Work]) -
         == times_booked(on_time, any_work) + left[..at].count(other => other == any_work)
     }
 
-    diary.add(work, diary.earliest_days(work))
+    diary.add(work, diary.earliest_days(work, first_day_to_print(press, work, today)))
   }
 
   diary

@@ -6,9 +6,11 @@ type Sheets = Int where 1 <= it <= 25
 type Offset = Int where -2 <= it <= 20  // in days from Monday 2027-03-01
 type Finishing = Int where 0 <= it <= 2
 type Inks = List<Ink> where it.size <= 3
-type Dues = List<Offset> where 1 <= it.size <= 2
 
-data Wish { letter: Ink, inks: Inks, sheets: Sheets, dues: Dues, is_printing: Bool }
+data Job { due: Offset, hold: Offset? }
+type Jobs = List<Job> where 1 <= it.size <= 2
+
+data Wish { letter: Ink, inks: Inks, sheets: Sheets, jobs: Jobs, is_printing: Bool }
 type Wishes = List<Wish> where it.size <= 10
 
 // The ticket's rules, a day at a time and with none of the program's code.
@@ -28,6 +30,10 @@ fn date_of(day: Int) -> time.Date { date("2027-03-01").plus_days(day) else panic
 
 // The letter keeps the order of the names apart from that of the list.
 fn Wish.name(self, at: Int) -> Text { "{@letter.name} {at}" }
+
+fn Wish.is_on_hold(self, day: Int) -> Bool {
+  not @is_printing and @jobs.any(job => job.hold is some(hold) and day < hold)
+}
 
 fn Studio.is_open(self, day: Int) -> Bool {
   day.floor_mod(7) < 5 and not @closed.any(closed => closed == day)
@@ -68,7 +74,7 @@ fn Studio.lots(self, run: Str, wish: Wish) -> List<Entry> {
 fn Studio.book_forward(self, edit booked: List<Entry>, run: Str, wish: Wish) {
   var day: Int = @today
   for lot in @lots(run, wish) {
-    while not @fits(booked, Entry { ..lot, day }) { day += 1 }
+    while wish.is_on_hold(day) or not @fits(booked, Entry { ..lot, day }) { day += 1 }
     booked.push(Entry { ..lot, day })
     day += 1
   }
@@ -77,11 +83,11 @@ fn Studio.book_forward(self, edit booked: List<Entry>, run: Str, wish: Wish) {
 fn Studio.book_backward(self, edit booked: List<Entry>, run: Str, wish: Wish) -> Bool {
   var day = 30, tried = copy booked
   for lot in @lots(run, wish).reversed() {
-    while wish.dues.any(due => @ready(day) > due) or not @fits(tried, Entry { ..lot, day }) {
+    while wish.jobs.any(job => @ready(day) > job.due) or not @fits(tried, Entry { ..lot, day }) {
       day -= 1
     }
 
-    if day < @today { return false }
+    if day < @today or wish.is_on_hold(day) { return false }
     tried.push(Entry { ..lot, day })
     day -= 1
   }
@@ -111,8 +117,8 @@ fn Studio.diary(self, wishes: [Wish]) -> List<Text> {
   for (run, wish) in runs {
     ready =
       @ready(booked.filter(entry => entry.run == run).map(entry => entry.day).max() else continue)
-    for at, due in wish.dues {
-      if due < ready { lines.push("Late: {run}.{at}, ready {date_of(ready)}") }
+    for at, job in wish.jobs {
+      if job.due < ready { lines.push("Late: {run}.{at}, ready {date_of(ready)}") }
     }
   }
 
@@ -152,8 +158,9 @@ fn check_against_model(studio: Studio, wishes: [Wish]) {
   for at, wish in wishes {
     run = wish.name(at)
     inks = Set.of(wish.inks.map(ink => Text(ink.name))).keys()
-    jobs = List.filled_by(wish.dues.size, job => {
-      order("{run}.{job}", note_text(due: "{date_of(wish.dues[job])}"))
+    jobs = List.filled_by(wish.jobs.size, job => {
+      hold = if wish.jobs[job].hold is some(day) { "hold: {date_of(day)}" } else { "" }
+      order("{run}.{job}", note_text(due: "{date_of(wish.jobs[job].due)}") + hold)
     })
 
     split = lots.split(press, ink_order, run, inks, wish.sheets) else panic("75 lots at most")

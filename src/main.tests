@@ -2102,3 +2102,15 @@ test "an order that was frozen when its hold was a remark only gets a warning if
     expect warnings().contains("it's the same as \"ann\"")
   })
 }
+
+test "a run on hold may be dragged to printing/, where it's booked like any other" {
+  with_studio(() => {
+    drop_held("ann", "hold: 2027-03-10")
+    replan()
+    _ = drag(runs_in("waiting")[0], "printing")
+    replan()
+    expect listed_under("Printing").size == 1 and all_jobs() == ["ann"]
+    expect by_job(diary()) == "2027-03-01: 6 min, 0 washes\n  black: 24 sheets of <ann>"
+    expect read_file("studio/WARNINGS.txt") is none
+  })
+}

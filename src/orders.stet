@@ -1,5 +1,6 @@
 // An order, as it stood when its folder was read. Two orders are equal only if nothing was edited.
 import json { Json }
+import time
 import ./digests
 import ./notes { Field, Note }
 
@@ -33,6 +34,23 @@ pub fn Order.flaw(self) -> Text? {
 
   ink = try @note.unclear_ink()
   "\"{ink}\" may be more than one ink, so separate inks with commas, and give a mix a plain name"
+}
+
+pub spec fn is_on_hold(job: Order, today: time.Date) -> Bool {
+  job.note.hold() is some(day) and today < day
+}
+
+// Returns the latest of the jobs' holds. All planning goes by this, so it never sees an ended hold.
+pub fn held_until(jobs: [Order], today: time.Date) -> time.Date? {
+  claim (result is none) == every job in jobs { not is_on_hold(job, today) }
+  claim if result is some(latest) {
+    (any job in jobs { job.note.hold() == latest }) and every job in jobs {
+      if job.note.hold() is some(day) { day <= latest }
+    }
+  }
+
+  latest = try jobs.filter_map(job => job.note.hold()).max()
+  if today < latest { latest } else { none }
 }
 
 // What was found in an order's folder. `unusable` has the folder's name and what's wrong with it.
