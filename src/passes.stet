@@ -82,8 +82,9 @@ fn Pass.run(edit self, edit known: Digests) -> List<Text> {
   }
 
   // The plan is made from all the orders that were read, and from the record as it now stands.
-  claim before plan_open_orders(press, record, given, _, _) {
+  claim before plan_open_orders(press, today, record, given, _, _) {
     press == old @press
+      and today == old @report.today
       and last inbox.read_all returned found_orders
       and given == found_orders
       and last printing.freeze returned held
@@ -119,7 +120,8 @@ fn Pass.run(edit self, edit known: Digests) -> List<Text> {
   @report.warnings.append(losses.map(loss => loss.warning()))
 
   stuck = stuck_jobs(offered)
-  planned = plan_open_orders(@press, taken.record, readings, stuck, edit @report.warnings)
+  planned =
+    plan_open_orders(@press, @report.today, taken.record, readings, stuck, edit @report.warnings)
   order = lists.read_ink_order(@top, edit @report.warnings)
   unprinted = taken.unprinted(@press, order, @top, edit @report.warnings)
   planned_work = lots.planned_work(@press, order, planned, edit @report.warnings)
@@ -336,6 +338,7 @@ spec fn accounts_for(
 // Returns the runs for the orders that aren't frozen, with the most urgent first.
 fn plan_open_orders(
   press: Press,
+  today: time.Date,
   record: Record,
   readings: [Reading],
   stuck: Set<Text>,
@@ -395,7 +398,7 @@ fn plan_open_orders(
     }
   }
 
-  plan = plans.plan(press, open, stuck)
+  plan = plans.plan(press, today, open, stuck)
   for order in plan.too_large {
     warnings.push(
       "Order \"{order.name}\" can't be planned: {order.note.size.describe()} doesn't fit inside "

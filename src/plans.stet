@@ -1,5 +1,6 @@
-// Gathers jobs into runs. The plan depends only on the press and the orders, so it's made afresh
-// whenever they change.
+// Gathers jobs into runs. The plan depends only on the press, the orders and which of them are on
+// hold, so it's made afresh whenever they change.
+import time
 import ./layouts { fits_on }
 import ./notes { Quantity }
 import ./orders { Order }
@@ -27,8 +28,16 @@ pub spec fn suits(press: Press, run: Run) -> Bool {
   }
 }
 
+// Says whether a hold in either run would keep the two from starting in time together.
+fn is_held_too_long(press: Press, today: time.Date, a: Run, b: Run) -> Bool {
+  [orders.held_until(a.jobs, today), orders.held_until(b.jobs, today)].any(hold => {
+    hold is some(day)
+      and day.day_number() > min(press.last_day_to_start(a), press.last_day_to_start(b))
+  })
+}
+
 // Returns one run for the jobs of both, if that's cheaper than two and delays neither.
-fn share(press: Press, a: Run, b: Run) -> Run? {
+fn share(press: Press, today: time.Date, a: Run, b: Run) -> Run? {
   claim if result is some(run) { is_permutation(run.jobs, a.jobs + b.jobs) }
   claim if result is some(run) { run.layout.sheet == press.sheet }
 
@@ -40,6 +49,7 @@ fn share(press: Press, a: Run, b: Run) -> Run? {
   claim if result is some(run) and suits(press, a) and suits(press, b) { suits(press, run) }
 
   if a.paper() != b.paper() or a.inks() != b.inks() { return none }
+  if is_held_too_long(press, today, a, b) { return none }
   in_time = min(press.days_per_ink(a), press.days_per_ink(b)) * press.sheets_per_day
   worth_it = a.sheets + b.sheets + setup_sheets
   max_sheets = try Quantity.of(min(in_time, worth_it))
@@ -52,7 +62,13 @@ spec fn is_unmixed(run: Run, stuck: Set<Text>) -> Bool {
 }
 
 // Adds a job's own run to the first run that it can share, or else to the end.
-fn add(press: Press, stuck: Set<Text>, edit planned: List<Run>, take single: Run) {
+fn add(
+  press: Press,
+  today: time.Date,
+  stuck: Set<Text>,
+  edit planned: List<Run>,
+  take single: Run,
+) {
   proved require suits(press, single) and every run in planned { suits(press, run) }
   proved require is_unmixed(single, stuck) and every run in planned { is_unmixed(run, stuck) }
   claim every order: Order {
@@ -73,7 +89,7 @@ fn add(press: Press, stuck: Set<Text>, edit planned: List<Run>, take single: Run
     invariant every run in planned { suits(press, run) }
 
     if stuck.has(planned[at].jobs[0].name) != is_stuck { continue }
-    if share(press, planned[at], single) is some(run) {
+    if share(press, today, planned[at], single) is some(run) {
       planned[at] = run
       return
     }
@@ -84,7 +100,7 @@ fn add(press: Press, stuck: Set<Text>, edit planned: List<Run>, take single: Run
 
 // The jobs that are due first are placed first, so that they share with each other. `stuck` names
 // the jobs that can't be given a new run for now.
-pub fn plan(press: Press, open: [Order], stuck: Set<Text> = Set()) -> Plan {
+pub fn plan(press: Press, today: time.Date, open: [Order], stuck: Set<Text> = Set()) -> Plan {
   // No order is lost, and none is in two runs.
   claim every order: Order {
     times_in_runs(result.runs, order) + result.too_large.count(other => other == order)
@@ -120,7 +136,7 @@ pub fn plan(press: Press, open: [Order], stuck: Set<Text> = Set()) -> Plan {
     }
 
     if runs.alone(press.sheet, next) is some(single) {
-      add(press, stuck, edit made.runs, single)
+      add(press, today, stuck, edit made.runs, single)
     } else {
       made.too_large.push(next)
     }

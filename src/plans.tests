@@ -1,10 +1,14 @@
-import ./samples { note_text, order, press }
+import ./samples { date, note_text, order, press }
 import ./workdays
+
+fn today() -> time.Date { date("2027-03-01") }
 
 // Plans jobs that are named a, b, c and so on, and returns the names in each run.
 fn grouping(notes: [Text]) -> Text {
   open = List.filled_by(notes.size, at => order("abcdefgh"[at..at + 1], notes[at]))
-  plan(press(), open).runs.map(run => run.jobs.map(job => job.name).sorted().join("")).join(" ")
+  plan(press(), today(), open).runs
+    .map(run => run.jobs.map(job => job.name).sorted().join(""))
+    .join(" ")
 }
 
 test "jobs share a run only if they have the same paper and inks" {
@@ -35,20 +39,44 @@ test "a short job doesn't share with one that takes more days" {
   expect grouping([note_text(), note_text(quantity: 50_000)]) == "a b"
 }
 
+fn held(until: Str, due: Str = "2027-03-19") -> Text { note_text(due: due) + "hold: {until}" }
+
+test "a job on hold only shares if its hold ends by the last day to start" {
+  expect grouping([held("2027-03-17"), note_text()]) == "ab"
+  expect grouping([held("2027-03-18"), note_text()]) == "a b"
+  expect grouping([note_text(), held("2027-03-18", due: "2027-04-30")]) == "a b"
+
+  // A job that's due on Tuesday the 16th has to start on Friday, and the hold ends on Saturday.
+  expect grouping([held("2027-03-13"), note_text(due: "2027-03-16")]) == "b a"
+  expect grouping([held("2027-03-13"), note_text(due: "2027-03-17")]) == "ab"
+}
+
+test "jobs on hold still share with each other when an urgent job can't wait for them" {
+  urgent = note_text(due: "2027-03-03")
+  expect grouping([held("2027-03-10"), urgent, held("2027-03-08"), note_text()]) == "bd ac"
+  expect grouping([held("2027-03-02", due: "2027-03-05"), held("2027-03-10")]) == "a b"
+}
+
+test "a hold that has ended keeps no jobs apart, even if they're late" {
+  expect grouping([held("2027-03-01"), note_text(due: "2027-02-10")]) == "ab"
+}
+
 test "a job may start later if its shared layout happens to take a day less" {
   // Alone there are 9 cards on a sheet, and beside the strip there are 10.
   cards = order("cards", note_text(size: "111 x 82 mm", quantity: 18_001))
   strip = order("strip", note_text(size: "30 x 316 mm", quantity: 1))
-  outcomes = [plan(press(), [cards]), plan(press(), [cards, strip])].flat_map(made => {
-    made.runs.map(run => "{run.sheets} by {workdays.describe(press().last_day_to_start(run))}")
-  })
+  outcomes = [plan(press(), today(), [cards]), plan(press(), today(), [cards, strip])].flat_map(
+    made => {
+      made.runs.map(run => "{run.sheets} by {workdays.describe(press().last_day_to_start(run))}")
+    }
+  )
 
   expect outcomes == ["2001 by 2027-03-16", "1801 by 2027-03-17"]
 }
 
 test "a piece that's too large is set aside" {
   poster = order("poster", note_text(size: "500 x 700 mm"))
-  made = plan(press(), [poster, order("cards")])
+  made = plan(press(), today(), [poster, order("cards")])
   expect made.too_large == [poster] and made.runs.size == 1
 }
 
@@ -68,8 +96,8 @@ test "each job is planned once, starts no later than it has to, and order doesn'
     order("job {at}", note)
   })
 
-  made = plan(press(), open)
-  expect made.runs == plan(press(), open.reversed()).runs
+  made = plan(press(), today(), open)
+  expect made.runs == plan(press(), today(), open.reversed()).runs
   for job in open {
     with_job = made.runs.filter(run => run.jobs.has(job))
     single = runs.alone(press().sheet, job)
