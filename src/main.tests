@@ -1789,10 +1789,10 @@ test "a diary that can't be written gets a warning, and stops nothing" {
 }
 
 // Returns the path of a run in printing/ that takes a day in black and a day in red.
-fn take_two_days() -> Text {
-  drop_cards("ann", "black, red", 31, quantity: 42_000)
+fn take_two_days(job: Str = "ann") -> Text {
+  drop_cards(job, "black, red", 31, quantity: 42_000)
   replan()
-  drag(runs_in("waiting")[0], "printing")
+  drag(runs_in("waiting").last() else panic("it waits"), "printing")
 }
 
 // The diary's lots, without its other lines.
@@ -2112,5 +2112,147 @@ test "a run on hold may be dragged to printing/, where it's booked like any othe
     expect listed_under("Printing").size == 1 and all_jobs() == ["ann"]
     expect by_job(diary()) == "2027-03-01: 6 min, 0 washes\n  black: 24 sheets of <ann>"
     expect read_file("studio/WARNINGS.txt") is none
+  })
+}
+
+fn ticket_of(run: Str) -> Text {
+  read_file("studio/{run}/ticket.txt") else panic("a run has one")
+}
+
+test "a job on hold waits though its ink is on the press, until its hold line is removed" {
+  with_studio(() => {
+    drop_held("ann", "hold: 2027-03-10")
+    drop_kraft("bo", "black", due: "2027-03-03")
+    replan()
+    expect jobs_in("proposed") == "bo" and jobs_in("waiting") == "ann"
+    expect by_job(diary()) == """
+      2027-03-01: 6 min, 0 washes
+        black: 24 sheets of <bo>
+      2027-03-17: 6 min, 0 washes
+        black: 24 sheets of <ann>
+      """
+
+    expect status().contains("of ann\n    start by 2027-03-17: on hold until 2027-03-10\n")
+    ticket = ticket_of(runs_in("waiting")[0])
+    expect ticket.contains("due 2027-03-19\n   hold until 2027-03-10\n") and not ticket.has('>')
+    expect read_file("studio/WARNINGS.txt") is none
+
+    drop_held("ann", "")
+    replan()
+    expect jobs_in("proposed") == "bo ann" and jobs_in("waiting") == ""
+    expect status().contains("of ann\n    start by 2027-03-17: {inked_reason}\n")
+  })
+}
+
+const full_sheet = "420 x 297 mm"
+
+test "a full sheet on hold waits, and on its day the same run is proposed" {
+  with_studio(() => {
+    drop_held("ann", "Hold: 2027-03-10", size: full_sheet)
+    _ = start_command("studio")
+    wait(10s)
+    expect jobs_in("waiting") == "ann"
+    before = contents("waiting")
+
+    move_clock(24h * 8 + 14h + 50m)  // It's 23:50 on the 9th.
+    wait(8m)
+    expect status().starts_with("The plan on 2027-03-09") and contents("waiting") == before
+
+    wait(4m)
+    expect contents("proposed") == before and jobs_in("waiting") == ""
+    expect status().contains(": its sheet is full\n") and warnings() == ""
+  })
+}
+
+test "a hold whose day has come is only a line on the ticket" {
+  with_studio(() => {
+    day = each(today, "2027-02-10")
+    drop_held("ann", "hold: {day}", size: full_sheet)
+    replan()
+    expect jobs_in("proposed") == "ann" and status().contains(": its sheet is full\n")
+    expect ticket_of(runs_in("proposed")[0]).contains("\n   hold until {day}\n")
+  })
+}
+
+test "a shared run is on hold until the latest hold of its jobs" {
+  with_studio(() => {
+    drop_held("ann", "hold: 2027-03-08")
+    drop_held("bo", "hold: 2027-03-10")
+    drop_held("cy", "")
+    replan()
+    run = "72 sheets of ann, bo, cy\n    start by 2027-03-17"
+    expect jobs_in("waiting") == "ann+bo+cy"
+    expect status().contains("{run}: on hold until 2027-03-10\n")
+
+    drop_held("bo", "hold: 2027-03-04")
+    replan()
+    expect jobs_in("waiting") == "ann+bo+cy" and warnings() == ""
+    expect status().contains("{run}: on hold until 2027-03-08\n")
+    expect ticket_of(runs_in("waiting")[0]).contains("hold until 2027-03-04")
+  })
+}
+
+test "a proposed run is taken back when one of its jobs is put on hold, and an urgent one goes on" {
+  with_studio(() => {
+    drop_held("ann", "")
+    drop_held("bo", "", due: "2027-03-03")
+    replan()
+    expect jobs_in("proposed") == "ann+bo"
+
+    drop_held("ann", "hold: 2027-03-10")
+    replan()
+    expect jobs_in("proposed") == "bo" and jobs_in("waiting") == "ann"
+    _ = drag(runs_in("waiting")[0], "proposed")
+    replan()
+    expect jobs_in("proposed") == "bo" and jobs_in("waiting") == "ann" and warnings() == ""
+  })
+}
+
+fn withheld_warning(job: Str, hold: Str, urgency: Str) -> Text {
+  "Run \"{listed_under("Held up")[0]}\" of {job} is on hold until {hold}, and the diary can't finish "
+    + "it on time, so it has no folder until then. To print it sooner, change its hold line. "
+    + "Its last day to start {urgency}\n"
+}
+
+test "a job that its own hold makes late is neither proposed nor waiting, and has a warning" {
+  with_studio(() => {
+    drop_held("ann", "hold: 2027-03-19")
+    drop_held("bo", "", due: "2027-03-31")
+    (days, urgency) = each(
+      (0, "is 2027-03-17."),
+      (16, "is today, 2027-03-17."),
+      (17, "has passed: it was 2027-03-17."),
+    )
+
+    move_clock(24h * days)
+    replan()
+    expect jobs_in("waiting") == "bo" and jobs_in("proposed") == "" and is_status_true()
+    expect status().ends_with("of ann\n    start by 2027-03-17: on hold until 2027-03-19\n")
+    expect warnings() == withheld_warning("ann", "2027-03-19", urgency)
+    expect diary_outline()[..2] == ["Late: ann, ready 2027-03-23", "2027-03-19: 6 min, 0 washes"]
+
+    move_clock(24h * (18 - days))
+    replan()
+    expect jobs_in("proposed") == "ann+bo" and warnings() == ""
+  })
+}
+
+test "a run on hold leaves waiting/ while the press is too busy for it, and hasn't vanished" {
+  with_studio(() => {
+    drop_held("ann", "hold: 2027-03-02", due: "2027-03-04")
+    replan()
+    before = contents("waiting")
+    expect jobs_in("waiting") == "ann"
+
+    run = take_two_days("bo")
+    replan()
+    expect all_jobs() == ["bo"] and is_status_true()
+    expect warnings()
+      == "The press is too busy for run \"{listed_under("Held up")[0]}\", so \"ann\" will be late. See DIARY.txt.\n"
+        + withheld_warning("ann", "2027-03-02", "is 2027-03-02.")
+
+    _ = drag(run, "done")
+    replan()
+    expect contents("waiting") == before and warnings() == ""
   })
 }

@@ -77,6 +77,11 @@ fn Pass.run(edit self, edit known: Digests) -> List<Text> {
         and schedule.is_booked_in_time(old @press, run, diary, old @report.today))
   }
 
+  // A job isn't proposed while it's on hold.
+  claim before Pass.shelve(_, run, shelf, _, _) {
+    shelf is :waiting or not schedule.has_job_on_hold(run, old @report.today)
+  }
+
   claim before diaries.book(press, today, _, _) {
     press == old @press and today == old @report.today
   }
@@ -91,9 +96,11 @@ fn Pass.run(edit self, edit known: Digests) -> List<Text> {
       and identical(record, held.record)
   }
 
-  // Each run of the plan gets its turn.
+  // Each run of the plan gets its turn, unless it's on hold.
   claim if succeeds {
-    last plan_open_orders returned plan and every run in plan { Pass.shelve(run: run) called }
+    last plan_open_orders returned plan and every run in plan {
+      Pass.shelve(run: run) called or schedule.has_job_on_hold(run, old @report.today)
+    }
   }
 
   // The warnings about orders reach the report.
@@ -130,13 +137,20 @@ fn Pass.run(edit self, edit known: Digests) -> List<Text> {
 
   decisions = schedule.decide(@press, planned, unprinted.inks, diary, @report.today)
   @report.warnings.append(schedule.warnings(@press, planned, diary, @report.today))
-  for at, run in planned { @report.entries.push(entry_for(@press, run, decisions[at])) }
+  for at, run in planned {
+    @report.entries.push(entry_for(@press, @report.today, run, decisions[at]))
+  }
 
   // Old runs go before new ones come, so that a job is never on the shelves twice.
   left = @withdraw_outdated(offered, taken, readings, edit known)
   var paths =
     offered.filter(found => found.is_run() and found.is_nested()).map(found => found.path())
   for at, run in planned {
+    if decisions[at] is :withheld {
+      @report.withhold(at)
+      continue
+    }
+
     shelf: Shelf = if decisions[at].is_proposed { :proposed } else { :waiting }
     if @shelve(run, shelf, left, losses) is some(obstacle) {
       @report.hold_up(at, obstacle)
@@ -176,7 +190,7 @@ fn Left.has_copy(self, found: Found) -> Bool {
   has_copy(@current, found) or has_copy(@blocking, found)
 }
 
-// Withdraws each run that isn't a whole copy of a planned one.
+// Withdraws each run that isn't a whole copy of a planned one, or is withheld.
 fn Pass.withdraw_outdated(
   edit self,
   offered: [Found],
@@ -196,7 +210,7 @@ fn Pass.withdraw_outdated(
 
   claim (old @report.warnings).is_prefix_of(@report.warnings)
 
-  planned = Set.of(@report.entries.map(entry => entry.run))
+  planned = Map.of(@report.entries, entry => (entry.run, entry.decision))
   var left = Left {}
   for at, found in offered {
     if found.is_backup() { continue }
@@ -220,6 +234,7 @@ fn Pass.withdraw_outdated(
     }
 
     is_current = planned.has(found.name)
+      and planned.get(found.name) != :withheld
       and found.manifest?.name == found.name
       and not left.current.any(other => other.name == found.name)
       and found.damaged_file(@top, edit known) is none
@@ -410,12 +425,13 @@ fn plan_open_orders(
   plan.runs.sorted_by(run => press.last_day_to_start(run))
 }
 
-fn entry_for(press: Press, run: Run, decision: Decision) -> Entry {
+fn entry_for(press: Press, today: time.Date, run: Run, decision: Decision) -> Entry {
   Entry {
     run: paperwork.name(press, run),
     jobs: run.jobs.map(job => job.name),
     sheets: run.sheets,
     last_day: press.last_day_to_start(run),
     decision,
+    held_until: orders.held_until(run.jobs, today),
   }
 }

@@ -12,7 +12,8 @@ pub data Entry {
   sheets: Int,
   last_day: Int,
   decision: Decision,
-  is_held_up: Bool = false,  // it isn't in the folder that the decision calls for
+  held_until: time.Date?,
+  is_held_up: Bool = false,  // it's withheld, or isn't in the folder that the decision calls for
 }
 
 pub data Report {
@@ -32,24 +33,38 @@ pub fn Report.add_failure(edit self, warning: Str) {
 // `obstacle` says why the entry's run isn't in its folder, as in "is held up by …".
 pub fn Report.hold_up(edit self, at: Size, obstacle: Str) {
   @entries[at].is_held_up = true
-  entry = @entries[at]
-  @add_failure("Run \"{entry.run}\" of {entry.jobs.join(", ")} {obstacle}. {entry.urgency()}")
+  @add_failure(@entries[at].warning(obstacle, @today))
 }
 
-fn Entry.urgency(self) -> Text {
+// This is no failure, since the plan gives the run no folder.
+pub fn Report.withhold(edit self, at: Size) {
+  @entries[at].is_held_up = true
+  obstacle =
+    "is {@entries[at].reason()}, and the diary can't finish it on time, so it has no folder "
+      + "until then. To print it sooner, change its hold line"
+  @warnings.push(@entries[at].warning(obstacle, @today))
+}
+
+fn Entry.warning(self, obstacle: Str, today: time.Date) -> Text {
+  "Run \"{@run}\" of {@jobs.join(", ")} {obstacle}. {@urgency(today)}"
+}
+
+fn Entry.urgency(self, today: time.Date) -> Text {
   day = workdays.describe(@last_day)
-  match @decision {
-    :late => "Its last day to start has passed: it was {day}."
-    :last_day => "Its last day to start is today, {day}."
-    :busy | :unbooked | :full | :shares_inks | :wait => "Its last day to start is {day}."
-  }
+  if @last_day < today.day_number() { return "Its last day to start has passed: it was {day}." }
+  if @last_day == today.day_number() { return "Its last day to start is today, {day}." }
+  "Its last day to start is {day}."
+}
+
+fn Entry.reason(self) -> Text {
+  if @held_until is some(day) { "{@decision.reason} until {day}" } else { @decision.reason }
 }
 
 fn Entry.lines(self) -> List<Text> {
   [
     "  {@run}",
     "    {@sheets.with_noun("sheet", "sheets")} of {@jobs.join(", ")}",
-    "    start by {workdays.describe(@last_day)}: {@decision.reason}",
+    "    start by {workdays.describe(@last_day)}: {@reason()}",
   ]
 }
 

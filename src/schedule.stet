@@ -2,11 +2,13 @@
 import time
 import ./diaries { Diary }
 import ./notes { Inks }
+import ./orders { is_on_hold }
 import ./paperwork
 import ./presses { Press }
 import ./runs { Run }
 import ./workdays { workdays_before }
 
+// A run on hold that isn't booked on time may neither be proposed nor wait, so it's `withheld`.
 pub table Decision | is_proposed: Bool | reason: Str {
   late             | true              | "its last day to start has passed"
   last_day         | true              | "today is its last day to start"
@@ -15,6 +17,8 @@ pub table Decision | is_proposed: Bool | reason: Str {
   full             | true              | "its sheet is full"
   shares_inks      | true              | "its inks will be on the press anyway"
   wait             | false             | "there is room and time for more jobs"
+  on_hold          | false             | "on hold"
+  withheld         | false             | "on hold"
 }
 
 // Says that each of the run's jobs would be done before it's due, if the run started tomorrow.
@@ -39,7 +43,12 @@ pub spec fn is_booked_in_time(press: Press, run: Run, diary: Diary, today: time.
   }
 }
 
-fn decide_alone(press: Press, run: Run, diary: Diary, today: time.Date) -> Decision {
+pub spec fn has_job_on_hold(run: Run, today: time.Date) -> Bool {
+  any job in run.jobs { is_on_hold(job, today) }
+}
+
+fn decide_without_holds(press: Press, run: Run, diary: Diary, today: time.Date) -> Decision {
+  claim result.is_proposed or result is :wait
   claim (result is :late | :last_day) == not can_wait(press, run, today)
   claim result.is_proposed or is_booked_in_time(press, run, diary, today)
 
@@ -57,6 +66,17 @@ fn decide_alone(press: Press, run: Run, diary: Diary, today: time.Date) -> Decis
   if run.is_full() { :full } else { :wait }
 }
 
+fn decide_alone(press: Press, run: Run, diary: Diary, today: time.Date) -> Decision {
+  claim (result is :on_hold | :withheld) == has_job_on_hold(run, today)
+  claim result.is_proposed
+    or result is :withheld
+    or (can_wait(press, run, today) and is_booked_in_time(press, run, diary, today))
+
+  decision = decide_without_holds(press, run, diary, today)
+  if orders.held_until(run.jobs, today) is none { return decision }
+  if decision is :full | :wait { :on_hold } else { :withheld }
+}
+
 // Returns a decision for each run. `printing` has the unfinished inks of each run in printing/.
 // A run stops waiting if another needs all of its inks, since printing them together saves a wash.
 pub fn decide(
@@ -68,12 +88,20 @@ pub fn decide(
 ) -> List<Decision> {
   claim result.size == runs.size
 
-  // No job is held beyond its last day to start.
-  claim every at, run in runs { result[at].is_proposed or can_wait(press, run, today) }
+  // A job isn't proposed while it's on hold, and no hold keeps a run back once its day has come.
+  claim every at, run in runs { not (result[at].is_proposed and has_job_on_hold(run, today)) }
+  claim every at, run in runs {
+    (result[at] is :on_hold | :withheld) == has_job_on_hold(run, today)
+  }
+
+  // No job waits beyond its last day to start.
+  claim every at, run in runs {
+    result[at].is_proposed or result[at] is :withheld or can_wait(press, run, today)
+  }
 
   // A run only waits if the diary starts it after today and finishes it on time.
   claim every at, run in runs {
-    result[at].is_proposed or is_booked_in_time(press, run, diary, today)
+    result[at].is_proposed or result[at] is :withheld or is_booked_in_time(press, run, diary, today)
   }
 
   alone = runs.map(run => decide_alone(press, run, diary, today))
@@ -92,7 +120,8 @@ pub fn decide(
 pub fn warnings(press: Press, runs: [Run], diary: Diary, today: time.Date) -> List<Text> {
   var found = List<Text>()
   for run in runs {
-    if press.last_day_to_start(run) < today.day_number() { continue }
+    start = orders.held_until(run.jobs, today) else today
+    if press.last_day_to_start(run) < start.day_number() { continue }
     booking = diary.booking_of(run.jobs) else continue
     late = booking.late_jobs(press).sorted().map(job => "\"{job}\"")
     if late.is_empty() { continue }

@@ -65,3 +65,30 @@ test "a run that's too long for the diary never waits, and others with its inks 
   notes = [note_text(quantity: 11_500_001, due: "2030-03-01"), note_text(paper: "kraft")]
   expect decide_on("2027-03-01", notes) == [:unbooked, :shares_inks]
 }
+
+test "a run on hold isn't proposed for any reason, and only waits if it's booked on time" {
+  hold = "hold: 2027-03-10"
+  expect decide_on("2027-03-09", [note_text(size: "400 x 280 mm") + hold]) == [:on_hold]
+  expect decide_on("2027-03-09", [note_text() + hold], printing: [["black"]]) == [:on_hold]
+  expect decide_on("2027-03-09", [note_text(due: "2027-03-12") + hold]) == [:on_hold]
+
+  due = each("2027-03-11", "2027-03-10", "2020-01-01")
+  expect decide_on(each("2027-03-01", "2027-03-09"), [note_text(due: due) + hold]) == [:withheld]
+  expect decide_on("2027-03-10", [note_text(due: due) + hold]) == [:late]
+  expect decide_on("2027-03-01", [note_text() + "hold: 9999-12-31"]) == [:withheld]
+
+  too_long = note_text(quantity: 11_500_001, due: "2030-03-01")
+  expect decide_on("2027-03-01", [too_long + hold]) == [:withheld]
+}
+
+test "a run on hold hurries no other" {
+  held = note_text(size: "400 x 280 mm", due: each("2027-03-03", "2027-03-19")) + "hold: 2027-03-10"
+  expect decide_on("2027-03-01", [held, note_text(paper: "kraft")])[1] == :wait
+}
+
+test "a hold that ends on a day off lets its run start on the next working day" {
+  note = note_text(due: "2027-03-10") + "hold: 2027-03-07"
+  expect decide_on("2027-03-06", [note]) == [:on_hold]
+  expect decide_on("2027-03-07", [note]) == [:wait]
+  expect decide_on("2027-03-08", [note]) == [:last_day]
+}
