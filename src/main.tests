@@ -2256,3 +2256,23 @@ test "a run on hold leaves waiting/ while the press is too busy for it, and hasn
     expect contents("waiting") == before and warnings() == ""
   })
 }
+
+test "a job isn't made late by sharing with one on hold, when the press is busy after the hold" {
+  with_studio(() => {
+    // Di's run is booked first, and takes all of the 3rd, which is the only day after ann's hold.
+    drop_cards("di", "amber", 5, quantity: 42_000)
+    is_late = each(true, false)
+    drop_held("ann", "hold: 2027-03-03", due: if is_late { "2027-03-05" } else { "2027-03-31" })
+    drop_held("bo", "", due: "2027-03-05")
+    drop_held("cy", "", due: "2027-03-05")
+    replan()
+    expect status().contains("Held up\n  2027-03-03 black") == is_late
+    expect jobs_in("waiting") == if is_late { "di bo+cy" } else { "di bo+cy ann" }
+    expect diary().count("Late: ") == if is_late { 1 } else { 0 }
+    expect by_job(diary()).contains("2027-03-02: 12 min, 0 washes\n  black: 50 sheets of <bo+cy>\n")
+
+    by_hand(top => top.remove_tree("orders/di"))
+    replan()
+    expect jobs_in("waiting") == "ann+bo+cy" and warnings() == ""
+  })
+}

@@ -8,7 +8,6 @@ import ./frozen { Record }
 import ./inbox
 import ./layouts
 import ./lists
-import ./lots
 import ./manifests { Found, RunMoved }
 import ./offers { Loss }
 import ./orders { Order, Reading }
@@ -18,7 +17,7 @@ import ./presses { Press }
 import ./printing { Taken }
 import ./reports { Entry, Report }
 import ./runs { Run }
-import ./schedule { Decision }
+import ./schedule { Booked, Decision }
 import ./shelves { Shelf, Shelves }
 
 // How often a pass starts again because a run has moved, before it gives up.
@@ -127,12 +126,12 @@ fn Pass.run(edit self, edit known: Digests) -> List<Text> {
   @report.warnings.append(losses.map(loss => loss.warning()))
 
   stuck = stuck_jobs(offered)
-  planned =
+  grouped =
     plan_open_orders(@press, @report.today, taken.record, readings, stuck, edit @report.warnings)
   order = lists.read_ink_order(@top, edit @report.warnings)
   unprinted = taken.unprinted(@press, order, @top, edit @report.warnings)
-  planned_work = lots.planned_work(@press, order, planned, edit @report.warnings)
-  diary = diaries.book(@press, @report.today, unprinted.work, planned_work)
+  Booked { runs: planned, diary } =
+    schedule.book(@press, @report.today, order, unprinted.work, grouped, edit @report.warnings)
   @report.diary = diary.lines(order)
 
   decisions = schedule.decide(@press, planned, unprinted.inks, diary, @report.today)

@@ -144,3 +144,40 @@ pub fn plan(press: Press, today: time.Date, open: [Order], stuck: Set<Text> = Se
 
   made
 }
+
+// Gives each job on hold a run of its own, and plans the run's other jobs together.
+pub fn take_apart(press: Press, today: time.Date, shared: Run) -> List<Run> {
+  proved require suits(press, shared)
+  claim every order: Order {
+    times_in_runs(result, order) == shared.jobs.count(job => job == order)
+  }
+
+  claim every name: Text {
+    times_named(result, name) <= shared.jobs.count(job => job.name == name)
+  }
+
+  claim every run in result {
+    suits(press, run) and every job in run.jobs { shared.jobs.has(job) }
+  }
+
+  var parts = List<Run>(), others = List<Order>()
+  for at, job in shared.jobs {
+    invariant every order: Order {
+      times_in_runs(parts, order) + others.count(other => other == order)
+        == shared.jobs[..at].count(other => other == order)
+    }
+
+    invariant every name: Text {
+      times_named(parts, name) + others.count(other => other.name == name)
+        == shared.jobs[..at].count(other => other.name == name)
+    }
+
+    if orders.held_until([job], today) is none {
+      others.push(job)
+    } else {
+      parts.push(runs.alone(press.sheet, job) else panic("it fitted beside the others"))
+    }
+  }
+
+  parts + plan(press, today, others).runs
+}

@@ -1,9 +1,11 @@
 // Decides whether a run is proposed now, or waits for more jobs to share it.
 import time
 import ./diaries { Diary }
+import ./lots { InkOrder, Work }
 import ./notes { Inks }
-import ./orders { is_on_hold }
+import ./orders { Order, is_on_hold }
 import ./paperwork
+import ./plans { suits, times_in_runs, times_named }
 import ./presses { Press }
 import ./runs { Run }
 import ./workdays { workdays_before }
@@ -75,6 +77,69 @@ fn decide_alone(press: Press, run: Run, diary: Diary, today: time.Date) -> Decis
   decision = decide_without_holds(press, run, diary, today)
   if orders.held_until(run.jobs, today) is none { return decision }
   if decision is :full | :wait { :on_hold } else { :withheld }
+}
+
+// `runs` has the most urgent first.
+pub data Booked { runs: List<Run>, diary: Diary }
+
+// Books the planned runs. A withheld run would keep back all of its jobs, so one that's shared is
+// taken apart. Its parts may crowd out another, but none of them is taken apart again.
+pub fn book(
+  press: Press,
+  today: time.Date,
+  order: InkOrder,
+  printing: [Work],
+  planned: [Run],
+  edit warnings: List<Text>,
+) -> Booked {
+  proved require every run in planned { suits(press, run) }
+  claim has_same_jobs(press, result.runs, planned)
+  claim (old warnings).is_prefix_of(warnings)
+
+  // One job's hold never keeps another job off the shelves.
+  claim every run in result.runs {
+    run.jobs.size == 1 or decide_alone(press, run, result.diary, today) is not :withheld
+  }
+
+  var runs = copy planned
+  loop {
+    invariant has_same_jobs(press, runs, planned)
+
+    var left_out = List<Text>()
+    diary =
+      diaries.book(press, today, printing, lots.planned_work(press, order, runs, edit left_out))
+    if not runs.any(run => keeps_others_back(press, run, diary, today)) {
+      warnings.append(left_out)
+      return Booked { runs, diary }
+    }
+
+    runs = runs
+      .flat_map(run => {
+        if keeps_others_back(press, run, diary, today) {
+          plans.take_apart(press, today, run)
+        } else {
+          [run]
+        }
+      })
+      .sorted_by(run => press.last_day_to_start(run))
+  }
+}
+
+// Each job is still in one run, and shares with none that it didn't before.
+spec fn has_same_jobs(press: Press, runs: [Run], planned: [Run]) -> Bool {
+  (every order: Order { times_in_runs(runs, order) == times_in_runs(planned, order) })
+    and (every name: Text { times_named(runs, name) <= times_named(planned, name) })
+    and every run in runs {
+      suits(press, run) and any whole in planned {
+        every job in run.jobs { whole.jobs.has(job) }
+      }
+    }
+}
+
+fn keeps_others_back(press: Press, run: Run, diary: Diary, today: time.Date) -> Bool {
+  run.jobs.size > 1
+    and orders.held_until(run.jobs, today) is not none
+    and decide_alone(press, run, diary, today) is :withheld
 }
 
 // Returns a decision for each run. `printing` has the unfinished inks of each run in printing/.

@@ -92,3 +92,96 @@ test "a hold that ends on a day off lets its run start on the next working day" 
   expect decide_on("2027-03-07", [note]) == [:wait]
   expect decide_on("2027-03-08", [note]) == [:last_day]
 }
+
+type Offset = Int where -3 <= it <= 12  // in days from Monday 2027-03-01
+type Hundreds = Int where 1 <= it <= 30
+type Ink = black | red
+
+data Wish {
+  ink: Ink,
+  is_kraft: Bool,
+  is_large: Bool,
+  hundreds: Hundreds,
+  due: Offset,
+  hold: Offset?,
+}
+
+type Wishes = List<Wish> where it.size <= 12
+
+fn date_of(day: Int) -> time.Date { date("2027-03-01").plus_days(day) else panic("that's near") }
+
+fn Wish.note(self) -> Text {
+  size = if @is_large { "200 x 140 mm" } else { "85 x 55 mm" }
+  paper = if @is_kraft { "kraft" } else { "cotton" }
+  note_text(size, paper, @ink.name, @hundreds * 100, "{date_of(@due + 5)}")
+    + if @hold is some(day) { "hold: {date_of(day)}" } else { "" }
+}
+
+// What becomes of a job: who it shares with, its run's decision, and the days that it's printed on.
+data Fate { jobs: List<Text>, decision: Decision, days: List<time.Date> }
+
+// The press is slow, so that a few jobs crowd it.
+fn slow_press() -> Press { Press { ..press(), sheets_per_day: 200 } }
+
+fn fates(wishes: [Wish], today: time.Date) -> List<Fate> {
+  slow = slow_press()
+  open = List.filled_by(wishes.size, at => samples.order("{at}", wishes[at].note()))
+  var unused = List<Text>()
+  booked = book(slow, today, InkOrder.new(), [], plans.plan(slow, today, open).runs, edit unused)
+  decisions = decide(slow, booked.runs, [], booked.diary, today)
+  open.map(job => {
+    expect booked.runs.count(run => run.jobs.has(job)) == 1
+    at = booked.runs.find_where(run => run.jobs.has(job)) else panic("it's in one")
+    booking = booked.diary.booking_of(booked.runs[at].jobs) else panic("it has few lots")
+    Fate {
+      jobs: booking.work.jobs.map(other => other.name),
+      decision: decisions[at],
+      days: booking.days.map(day => date(workdays.describe(slow.calendar.workday(day)))),
+    }
+  })
+}
+
+test "no job is proposed or booked while it's on hold, or is kept late by another's hold" (
+  wishes: Wishes,
+  day: Offset,
+) {
+  today = date_of(day)
+  for at, fate in fates(wishes, today) {
+    wish = wishes[at]
+    if wish.hold is some(hold) and day < hold {
+      expect not fate.decision.is_proposed and fate.days.all(booked => booked >= date_of(hold))
+      if fate.decision is :withheld { expect fate.jobs == ["{at}"] }
+    } else {
+      expect fate.decision is not :withheld
+    }
+
+    if not fate.decision.is_proposed {
+      last = fate.days.last() else panic("it has a lot")
+      ready = slow_press().calendar.workday(slow_press().calendar.number_of(last.day_number()) + 1)
+      expect (ready >= date_of(wish.due + 5).day_number()) == (fate.decision is :withheld)
+    }
+  }
+}
+
+test "once its day has come, a hold never changes what's proposed or booked" (
+  wishes: Wishes,
+  day: Offset,
+) {
+  lifted = wishes.map(wish => if wish.hold is some(hold) and hold <= day {
+    Wish { ..wish, hold: none }
+  } else {
+    wish
+  })
+
+  expect fates(wishes, date_of(day)) == fates(lifted, date_of(day))
+}
+
+test "an ended hold doesn't change the turns of runs whose names differ only in their digests" {
+  wish = Wish { ink: :black, is_kraft: false, is_large: true, hundreds: 8, due: 3, hold: none }
+  var wishes = List.filled(5, wish)
+  before = fates(wishes, date_of(0))
+  expect Set.of(before.map(fate => "{fate.days}")).size == 5
+
+  wishes[each(0..5)].hold = each(-3, -2, -1, 0)
+  expect fates(wishes, date_of(0)) == before
+}
