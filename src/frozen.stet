@@ -100,7 +100,9 @@ fn judge_frozen(job: FrozenJob, reading: Reading) -> Verdict {
 // if its hold is lifted as well.
 fn Record.judge_new(self, order: Order) -> Verdict {
   for name, job in @jobs {
-    if job.order.artwork == order.artwork
+    // Many orders may have the same artwork, so due dates are compared before notes are copied.
+    if job.order.note.due == order.note.due
+        and job.order.artwork == order.artwork
         and job.order.note.without_hold() == order.note.without_hold() {
       return :warn(
         "Order \"{order.name}\" isn't planned: it's the same as \"{name}\", which is frozen in run "

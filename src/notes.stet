@@ -42,6 +42,8 @@ pub fn Note.describe(self, field: Field) -> Text {
 }
 
 fn hold_value(line: Str) -> Text? {
+  // Remarks are trimmed. A note may have very many, and this spares them the rest.
+  if line.get(0) is not some('h' | 'H') { return none }
   (label, some(value)) = line.cut(':') else return none
   if field_labeled(label) == :hold { Text(unicode.trim(value)) } else { none }
 }
