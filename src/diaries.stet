@@ -167,7 +167,21 @@ fn first_day_to_print(press: Press, work: Work, today: time.Date) -> Int {
   claim result >= workdays_before(press.calendar, today.day_number())
   claim is_past_holds(press, work, result)
 
-  press.calendar.number_of((orders.held_until(work.jobs, today) else today).day_number())
+  start = (orders.held_until(work.jobs, today) else today).day_number()
+  proof workdays.counts_never_fall(press.calendar, today.day_number(), start)
+  prove every job in work.jobs {
+    if job.note.hold() is some(hold) { hold.day_number() <= start }
+  }
+
+  prove every day: Int {
+    if day <= start {
+      workdays_before(press.calendar, day) <= workdays_before(press.calendar, start)
+    }
+  } by {
+    workdays.counts_never_fall(press.calendar, day, start)
+  }
+
+  press.calendar.number_of(start)
 }
 
 spec fn times_booked(diary: Diary, work: Work) -> Int {

@@ -95,10 +95,18 @@ fn Pass.run(edit self, edit known: Digests) -> List<Text> {
       and identical(record, held.record)
   }
 
-  // Each run of the plan gets its turn, unless it's on hold.
+  // The runs that are booked have the plan's jobs.
   claim if succeeds {
-    last plan_open_orders returned plan and every run in plan {
-      Pass.shelve(run: run) called or schedule.has_job_on_hold(run, old @report.today)
+    last plan_open_orders returned plan
+      and last schedule.book returned booked
+      and plans.has_same_jobs(old @press, booked.runs, plan)
+  }
+
+  // Each of them gets its turn, unless its only job is on hold.
+  claim if succeeds {
+    last schedule.book returned booked and every run in booked.runs {
+      Pass.shelve(run: run) called
+        or (run.jobs.size == 1 and schedule.has_job_on_hold(run, old @report.today))
     }
   }
 
@@ -135,6 +143,12 @@ fn Pass.run(edit self, edit known: Digests) -> List<Text> {
   @report.diary = diary.lines(order)
 
   decisions = schedule.decide(@press, planned, unprinted.inks, diary, @report.today)
+  prove every at, run in planned {
+    if decisions[at] is :withheld {
+      run.jobs.size == 1 and schedule.has_job_on_hold(run, old @report.today)
+    }
+  }
+
   @report.warnings.append(schedule.warnings(@press, planned, diary, @report.today))
   for at, run in planned {
     @report.entries.push(entry_for(@press, @report.today, run, decisions[at]))
@@ -145,6 +159,11 @@ fn Pass.run(edit self, edit known: Digests) -> List<Text> {
   var paths =
     offered.filter(found => found.is_run() and found.is_nested()).map(found => found.path())
   for at, run in planned {
+    invariant every done in planned[..at] {
+      Pass.shelve(run: done) called
+        or (done.jobs.size == 1 and schedule.has_job_on_hold(done, old @report.today))
+    }
+
     if decisions[at] is :withheld {
       @report.withhold(at)
       continue
@@ -418,6 +437,15 @@ fn plan_open_orders(
       "Order \"{order.name}\" can't be planned: {order.note.size.describe()} doesn't fit inside "
         + "the margins of a {press.sheet.size.describe()} sheet."
     )
+  }
+
+  prove every order: Order {
+    plans.times_in_runs(plan.runs, order)
+      == if layouts.fits_on(press.sheet, order.note.size) {
+        open.count(other => other == order)
+      } else {
+        0
+      }
   }
 
   prove accounts_for(readings, plan.runs, record, warnings)

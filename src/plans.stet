@@ -53,7 +53,12 @@ fn share(press: Press, today: time.Date, a: Run, b: Run) -> Run? {
   in_time = min(press.days_per_ink(a), press.days_per_ink(b)) * press.sheets_per_day
   worth_it = a.sheets + b.sheets + setup_sheets
   max_sheets = try Quantity.of(min(in_time, worth_it))
-  runs.fit(press.sheet, a.jobs + b.jobs, max_sheets)
+  shared = try runs.fit(press.sheet, a.jobs + b.jobs, max_sheets)
+  prove press.days_per_ink(shared) <= min(press.days_per_ink(a), press.days_per_ink(b))
+  prove shared.jobs[0].note.inks == a.jobs[0].note.inks
+  prove days_needed(press, shared) <= days_needed(press, a)
+  prove days_needed(press, shared) <= days_needed(press, b)
+  shared
 }
 
 // Either all of the run's jobs are stuck or none is.
@@ -146,7 +151,7 @@ pub fn plan(press: Press, today: time.Date, open: [Order], stuck: Set<Text> = Se
 }
 
 // Gives each job on hold a run of its own, and plans the run's other jobs together.
-pub fn take_apart(press: Press, today: time.Date, shared: Run) -> List<Run> {
+fn parts_of(press: Press, today: time.Date, shared: Run) -> List<Run> {
   proved require suits(press, shared)
   claim every order: Order {
     times_in_runs(result, order) == shared.jobs.count(job => job == order)
@@ -172,12 +177,56 @@ pub fn take_apart(press: Press, today: time.Date, shared: Run) -> List<Run> {
         == shared.jobs[..at].count(other => other.name == name)
     }
 
+    invariant every other in others { shared.jobs.has(other) }
+    invariant every run in parts { suits(press, run) }
+    invariant every run in parts {
+      every other in run.jobs { shared.jobs.has(other) }
+    }
+
     if orders.held_until([job], today) is none {
       others.push(job)
     } else {
-      parts.push(runs.alone(press.sheet, job) else panic("it fitted beside the others"))
+      single = runs.alone(press.sheet, job) else panic("it fitted beside the others")
+      prove suits(press, single)
+      parts.push(single)
     }
   }
 
   parts + plan(press, today, others).runs
+}
+
+// Each job is still in one run, and shares with none that it didn't before.
+pub spec fn has_same_jobs(press: Press, now: [Run], was: [Run]) -> Bool {
+  (every order: Order { times_in_runs(now, order) == times_in_runs(was, order) })
+    and (every name: Text { times_named(now, name) <= times_named(was, name) })
+    and every run in now {
+      suits(press, run) and any whole in was {
+        every job in run.jobs { whole.jobs.has(job) }
+      }
+    }
+}
+
+// Replaces each chosen run with its parts. The result has the most urgent first.
+pub fn take_apart(press: Press, today: time.Date, planned: [Run], is_chosen: [Bool]) -> List<Run> {
+  proved require is_chosen.size == planned.size and every run in planned { suits(press, run) }
+  claim has_same_jobs(press, result, planned)
+
+  var made = List<Run>()
+  for at, whole in planned {
+    invariant every order: Order {
+      times_in_runs(made, order) == times_in_runs(planned[..at], order)
+    }
+
+    invariant every name: Text { times_named(made, name) <= times_named(planned[..at], name) }
+    invariant every run in made { suits(press, run) }
+    invariant every run in made {
+      any earlier in planned {
+        every job in run.jobs { earlier.jobs.has(job) }
+      }
+    }
+
+    if is_chosen[at] { made.append(parts_of(press, today, whole)) } else { made.push(whole) }
+  }
+
+  made.sorted_by(run => press.last_day_to_start(run))
 }

@@ -3,9 +3,9 @@ import time
 import ./diaries { Diary }
 import ./lots { InkOrder, Work }
 import ./notes { Inks }
-import ./orders { Order, is_on_hold }
+import ./orders { is_on_hold }
 import ./paperwork
-import ./plans { suits, times_in_runs, times_named }
+import ./plans { has_same_jobs, suits }
 import ./presses { Press }
 import ./runs { Run }
 import ./workdays { workdays_before }
@@ -108,32 +108,14 @@ pub fn book(
     var left_out = List<Text>()
     diary =
       diaries.book(press, today, printing, lots.planned_work(press, order, runs, edit left_out))
-    if not runs.any(run => keeps_others_back(press, run, diary, today)) {
+    is_crowded = runs.map(run => keeps_others_back(press, run, diary, today))
+    if not is_crowded.has(true) {
       warnings.append(left_out)
       return Booked { runs, diary }
     }
 
-    runs = runs
-      .flat_map(run => {
-        if keeps_others_back(press, run, diary, today) {
-          plans.take_apart(press, today, run)
-        } else {
-          [run]
-        }
-      })
-      .sorted_by(run => press.last_day_to_start(run))
+    runs = plans.take_apart(press, today, runs, is_crowded)
   }
-}
-
-// Each job is still in one run, and shares with none that it didn't before.
-spec fn has_same_jobs(press: Press, runs: [Run], planned: [Run]) -> Bool {
-  (every order: Order { times_in_runs(runs, order) == times_in_runs(planned, order) })
-    and (every name: Text { times_named(runs, name) <= times_named(planned, name) })
-    and every run in runs {
-      suits(press, run) and any whole in planned {
-        every job in run.jobs { whole.jobs.has(job) }
-      }
-    }
 }
 
 fn keeps_others_back(press: Press, run: Run, diary: Diary, today: time.Date) -> Bool {
@@ -157,6 +139,10 @@ pub fn decide(
   claim every at, run in runs { not (result[at].is_proposed and has_job_on_hold(run, today)) }
   claim every at, run in runs {
     (result[at] is :on_hold | :withheld) == has_job_on_hold(run, today)
+  }
+
+  claim every at, run in runs {
+    (result[at] is :withheld) == (decide_alone(press, run, diary, today) is :withheld)
   }
 
   // No job waits beyond its last day to start.
