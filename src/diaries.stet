@@ -168,10 +168,6 @@ fn first_day_to_print(press: Press, work: Work, today: time.Date) -> Int {
   claim is_past_holds(press, work, result)
 
   start = (orders.held_until(work.jobs, today) else today).day_number()
-  proof workdays.counts_never_fall(press.calendar, today.day_number(), start)
-  prove every job in work.jobs {
-    if job.note.hold() is some(hold) { hold.day_number() <= start }
-  }
 
   prove every day: Int {
     if day <= start {

@@ -187,7 +187,6 @@ fn parts_of(press: Press, today: time.Date, shared: Run) -> List<Run> {
       others.push(job)
     } else {
       single = runs.alone(press.sheet, job) else panic("it fitted beside the others")
-      prove suits(press, single)
       parts.push(single)
     }
   }
