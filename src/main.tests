@@ -1486,12 +1486,15 @@ test "an unusable order's run that can't be withdrawn gets a warning, and holds 
 
 type Client = ann | bo | cy
 
-// `last_day` is the last day to start, counted by hand in days from today, Monday the 1st.
-table Wish | inks: Str    | paper: Str | quantity: Int | due: Str     | last_day: Int {
-  cards    | "black"      | "cotton"   | 500           | "2027-03-19" | 16
-  rush     | "black"      | "cotton"   | 100           | "2027-03-08" | 3
-  tags     | "black"      | "kraft"    | 500           | "2027-03-10" | 7
-  invites  | "black, red" | "cotton"   | 900           | "2027-03-09" | 3
+// `last_day` is the last day to start, counted by hand in days from today, Monday the 1st. So is
+// `hold`, which is 0 if the note has none.
+table Wish | inks: Str    | paper: Str | quantity: Int | due: Str     | last_day: Int | hold: Int {
+  cards    | "black"      | "cotton"   | 500           | "2027-03-19" | 16            | 0
+  rush     | "black"      | "cotton"   | 100           | "2027-03-08" | 3             | 0
+  tags     | "black"      | "kraft"    | 500           | "2027-03-10" | 7             | 0
+  invites  | "black, red" | "cotton"   | 900           | "2027-03-09" | 3             | 0
+  proofed  | "black"      | "cotton"   | 300           | "2027-03-19" | 16            | 8
+  stalled  | "black"      | "cotton"   | 200           | "2027-03-10" | 7             | 11
 }
 
 table Place | path: Str {
@@ -1528,7 +1531,8 @@ data Model {
 fn drop_wish(client: Client, wish: Wish) {
   note = note_text(paper: wish.paper, inks: wish.inks, quantity: wish.quantity, due: wish.due)
   write_file("studio/orders/{client.name}/art.pdf", "{client.name} {wish.name}")
-  write_file("studio/orders/{client.name}/note.txt", note)
+  hold = if wish.hold > 0 { "hold: 2027-03-{(1 + wish.hold).zero_pad(2)}" } else { "" }
+  write_file("studio/orders/{client.name}/note.txt", note + hold)
 }
 
 fn offered_runs() -> List<Text> {
@@ -1571,9 +1575,12 @@ fn Model.replan_and_check(edit self) {
     expect warnings().contains("Order \"{client.name}\" was edited") == is_edited
     if @stuck.has(client) {
       expect with_job.all(run => has_a_run_in_it(run))  // So no new run was made for it.
+    } else if wish == :stalled and not @frozen.has(client) and @day < Wish.stalled.hold {
+      expect with_job == [] and warnings().contains(" of {client.name} is on hold until 2027-03-12")
     } else if wish is some(wanted) and not @frozen.has(client) {
       expect with_job.size == 1 and wish_in(with_job[0], client) == wanted
       expect with_job[0].starts_with("proposed/") or @day < wanted.last_day
+      expect with_job[0].starts_with("waiting/") or @day >= wanted.hold
       ticket = read_file("studio/{with_job[0]}/ticket.txt") else ""
       expect ticket.contains("Paper     {wanted.paper},")
         and ticket.contains("Inks      {wanted.inks}\n")

@@ -1,6 +1,6 @@
 #!/usr/bin/env python3
-"""Runs the built program, $PROGRAM, on more work than the press can do, with runs of up to 250 lots.
-Then checks the diary's rules from the files alone, with none of the program's code."""
+"""Runs the built program, $PROGRAM, on more work than the press can do, with runs of up to 250 lots
+and jobs on hold. Then checks the diary's rules from the files alone, with none of its code."""
 import collections
 import datetime
 import math
@@ -11,6 +11,7 @@ import subprocess
 from pathlib import Path
 
 ORDER_COUNT = 600
+HELD_COUNT = 200
 SHEETS_PER_DAY = 2000
 INKS = [f"ink{number}" for number in range(40)]
 studio = Path("studio")
@@ -29,11 +30,13 @@ def write_order(number):
     due = days_from(datetime.date.today(), rng.randrange(1500))
     if number < 20:
         inks, quantity, due = inks[:1], 10_500_000, datetime.date.max
+    hold = f"hold: {days_from(due, -rng.randrange(300))}\n" if number >= ORDER_COUNT else ""
     folder = studio / "orders" / f"job{number}"
     folder.mkdir(parents=True)
     (folder / "art.pdf").write_text(f"artwork {number}")
     (folder / "note.txt").write_text(
         f"size: 3.5 x 2 in\npaper: cotton\ninks: {', '.join(inks)}\nquantity: {quantity}\ndue: {due}\n"
+        + hold
     )
 
 
@@ -51,6 +54,11 @@ def field(run, label):
 
 def is_open(day):
     return day.weekday() < 5 and day not in closed
+
+
+def finishing_after(day):
+    day = days_from(day, 1)
+    return day if is_open(day) else finishing_after(day)
 
 
 def check_days(diary):
@@ -79,17 +87,30 @@ def check_run(run, lots):
     if not days:
         return []
 
-    finishing = days_from(days[-1], 1)
-    while not is_open(finishing):
-        finishing = days_from(finishing, 1)
+    holds = re.findall(r"^   hold until (.*)", (run / "ticket.txt").read_text(), re.M)
+    for hold in map(parse_date, holds):
+        assert run.parent.name == "printing" or days[0] >= hold, run
+        assert run.parent.name != "proposed" or today >= hold, run
+
+    finishing = finishing_after(days[-1])
     jobs = re.findall(r"^\d+\. (.*)\n.*, due (.*)", (run / "ticket.txt").read_text(), re.M)
     late = [(job, days_from(finishing, 1)) for job, due in jobs if parse_date(due) <= finishing]
     assert run.parent.name != "waiting" or (days[0] > today and not late), run
     return late
 
 
+def check_withheld(job, lots):
+    """Returns the line for a late job that has no run in a folder, after checking its hold."""
+    note = (studio / "orders" / job / "note.txt").read_text()
+    due, hold = (parse_date(re.search(f"{label}: (.*)", note)[1]) for label in ["due", "hold"])
+    finishing = finishing_after(lots[-1][0])
+    assert today < hold <= lots[0][0] and due <= finishing, job
+    assert f" of {job} is on hold until {hold}" in (studio / "WARNINGS.txt").read_text(), job
+    return job, days_from(finishing, 1)
+
+
 (studio / "printing").mkdir(parents=True)
-for number in range(ORDER_COUNT):
+for number in range(ORDER_COUNT + HELD_COUNT):
     write_order(number)
 replan()
 
@@ -113,7 +134,12 @@ today = parse_date((studio / "STATUS.txt").read_text().split()[3])
 diary = (studio / "DIARY.txt").read_text()
 booked = check_days(diary)
 runs = [run for folder in ["waiting", "proposed", "printing"] for run in (studio / folder).iterdir()]
-late = sorted(job for run in runs for job in check_run(run, booked.pop(run.name, [])))
+held_up = (studio / "STATUS.txt").read_text().partition("\nHeld up\n")[2]
+withheld = re.findall(r"^  (\S.*)\n.* sheets? of (.*)", held_up, re.M)
+late = sorted(
+    [job for run in runs for job in check_run(run, booked.pop(run.name, []))]
+    + [check_withheld(job, booked.pop(name)) for name, job in withheld]
+)
 assert not booked and contents(studio / "printing") == frozen
 assert re.findall("^Late: .*", diary, re.M) == [f"Late: {job}, ready {day}" for job, day in late]
-assert late and any(run.parent.name == "waiting" for run in runs), "the test proves little"
+assert late and withheld and any(run.parent.name == "waiting" for run in runs), "the test proves little"
