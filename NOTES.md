@@ -97,9 +97,9 @@
   that isn't a date, make the note wrong. The job is on hold before that day.
 - A run is on hold until the latest hold of its jobs. That's its reason in STATUS.txt. It isn't
   proposed for any reason, and hurries no other run.
-- A job on hold only shares a run if the hold ends by that run's last day to start. If the diary then
+- A job on hold only shares a run if the hold ends by each job's last day to start. If the diary then
   can't finish the run on time, each of its jobs on hold gets a run of its own, and the rest are
-  planned together without them.
+  planned together without them. A run on hold keeps its turn in the diary, and gets no priority.
 - A run on hold that the diary has late, or leaves out, is in neither waiting/ nor proposed/. It's
   under "Held up", with a warning, and keeps any days that it has in the diary.
 - A ticket has `hold until` and the date under the job's due date, even after that day.

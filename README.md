@@ -30,12 +30,12 @@ pieces, sheets a day, days for finishing, and minutes for a setup and for a wash
 
 | | |
 |-|-|
-| `orders/` | A folder for each job, with `note.txt` and its artwork. Sizes are in mm, cm or in, and only a comma separates inks. A note's other lines go on the ticket. |
-| `waiting/` | Runs that are held for more jobs. The printer may still take one early. |
+| `orders/` | A folder for each job, with `note.txt` and its artwork. Sizes are in mm, cm or in, and only a comma separates inks. A note may have a `hold:` line, and its other lines go on the ticket. |
+| `waiting/` | Runs that are kept for more jobs, or are on hold. The printer may still take one early. |
 | `proposed/` | Runs to print now. Each has `ticket.txt`, `sheet.svg` and its own copy of the artwork. |
 | `printing/` | Drag a run here, or into a folder in here, to freeze it. Don't delete it until `STATUS.txt` lists it under Printing, or it's proposed again, with a warning. |
 | `done/` | Optional. Move a run here when it's printed, or delete it. It may have folders too, such as `january/`. |
-| `STATUS.txt` | Every run, and why it's proposed or waiting. One that couldn't be put in its folder is under "Held up". |
+| `STATUS.txt` | Every run, and why it's proposed or waiting. One that's in neither folder is under "Held up". |
 | `DIARY.txt` | The jobs that will be late, and then what to print on each day. |
 | `closed.txt` | Optional. A day that the studio is closed on each line, or a range such as `2027-03-02 to 2027-03-09`. |
 | `inks.txt` | Optional. An ink on each line, from light to dark. Runs are printed in that order, and unlisted inks follow alphabetically. |
@@ -46,9 +46,16 @@ You make `orders/`, `printing/` and `done/`, since the watcher can only read the
 and `proposed/` are deleted when the plan changes, so don't save work in them. `sheet.svg` shows
 where each piece goes, at true size. The artwork itself isn't placed on it.
 
-A run is proposed when its last day to start has come, when the press is too busy later for it to
-wait, when it's too long for the diary, when its sheet is full, or when a run that's proposed or
-printing needs all of its inks anyway, which saves a wash. NOTES.md has the finer rules.
+Unless it's on hold, a run is proposed when its last day to start has come, when the press is too
+busy later for it to wait, when it's too long for the diary, when its sheet is full, or when a run
+that's proposed or printing still needs all of its inks anyway, which saves a wash. NOTES.md has the
+finer rules.
+
+**To hold a job while its proof is out,** add a line such as `hold: 2027-03-10` to its note. Before
+that day it isn't proposed, and the diary books none of it. From that day on, the line is only shown
+on the ticket. The job may still share a sheet, with jobs that can wait that long, and you may still
+drag its run to `printing/`. If it can't be on time after its hold, it has a warning, and no run in
+either folder until the hold ends or you change it.
 
 The diary splits each run into lots, of one ink and at most a day's sheets, and books them in days
 of 480 minutes. Runs in `printing/` go as early as they can, and planned runs as late as they can. A
@@ -56,7 +63,7 @@ run of over 250 lots is left out, with a warning.
 
 **A run in `printing/` takes room in the diary until it's marked as printed or leaves.** To mark it,
 put a `printed.txt` in its folder, with each finished ink on a line. Until then it's booked afresh
-from each day on, and can make other runs early or late.
+from each day on, can make other runs early or late, and hurries those with its unfinished inks.
 
 If a run vanishes from `waiting/` or `proposed/`, its jobs are planned again, with a warning that they
 may already have been printed. Deleting a run can't be told from dragging it away, so both warn.
@@ -94,6 +101,12 @@ disk. Each is about one pass.
   on to `proposed/` when its day comes is only tested. No run takes more days than the planner's run
   for any one of its jobs alone. The planner keeps jobs that are held up by a misplaced run apart
   from all others, but finding those jobs is only tested.
+- **Holds.** No run is sent to `proposed/` with a job that's on hold, and the diary books none of a
+  planned run before its jobs' holds end. A planned run is only denied both folders if it has just
+  one job, which is on hold, so that never happens to a job because of another's hold. A run is only
+  kept back as "on hold" while one of its jobs is. Reading the hold line, taking back a run that was
+  already proposed, that a run on hold has a folder if it's on time and a warning if it isn't, and
+  that an ended hold changes no sharing or booking, are only tested.
 - **The diary.** No day has more than 480 minutes of lots, setups and washes. Each run that's given
   to the diary is booked once, with each of its lots on one day, in order, from today on, and
   nothing else is booked. Days are booked by their number among the working days, and no number
@@ -123,7 +136,8 @@ A path is looked up an instant before it's used, so this can't cover a drag of a
 - Finding the runs in the folders, and telling which are whole, which are out of date and which a
   client sent as artwork.
 - Reading the options, the notes and the artwork, which names are ignored, and what day it is.
-- Reading `closed.txt`, `inks.txt`, `printed.txt` and the sheets on a ticket.
+- Reading `closed.txt`, `inks.txt`, `printed.txt` and the sheets on a ticket, and that a printed ink
+  hurries no run.
 - That `DIARY.txt` says what was booked, and which jobs will be late.
 - That tickets, drawings and manifests say what was planned.
 - Saving the records, and making, moving and withdrawing runs on the disk. That includes removing a
@@ -137,4 +151,5 @@ folder of them, moves a taken one, drops one in another and revises artwork befo
 operation of a pass, and tries kills, power cuts and a failing or nearly full disk. The scripts in
 test/ run the built watcher on a real disk, one of them with 1,000 orders that change while runs are
 taken, and one with years of work in the diary. src/diaries.tests compares generated diaries with a
-model that books a day at a time.
+model that books a day at a time, and src/schedule.tests compares generated plans with and without
+their ended holds.
