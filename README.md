@@ -80,50 +80,44 @@ Otherwise half an upload can be proposed until the next pass, unless its name en
 
 ## What's proved
 
-A pass searches the folders for runs, reads the orders, plans, and then makes and withdraws runs. The
-proofs start from what the search and the reading returned, and stop at the calls that change the
-disk. Each is about one pass.
+In each *pass*, the watcher searches the folders for runs, reads the orders, plans, and then makes
+and withdraws runs. The proofs cover the decisions of one pass. They trust what it found and read,
+including each hold line, and they stop where it writes to the disk. So it's only tested that the
+folders, the reports and the saved records then match those decisions.
 
 - **Layouts.** Pieces never overlap. Every planned run is laid out on the press's sheet, inside its
   margins and with its gap between pieces. Its jobs have the same paper and inks, and each gets its
   size and at least its quantity.
-- **No job twice.** A pass plans an order no more often than it read it, which is once for each name
-  in `orders/`. It makes no run with a job that it found in `printing/` or `done/`, or that's in the
-  record of frozen jobs, even under another name with the same note and artwork.
-- **No order overlooked.** Each order that's read is in a planned run, or is exactly what was frozen,
-  or has a warning that starts with its name. So an edit to a frozen job has one. A usable order
-  that isn't frozen under any name is planned if its piece fits inside the margins, and no other
-  is. A pass that ends without an error has those warnings in its report. Telling which orders are
-  usable is only tested, as is that a planned run then appears in its folder or is listed as held up.
-- **No job held too long.** A run is only sent to `waiting/` if each of its jobs would still be on
-  time with a start tomorrow, by the press's settings and the closed days, with the press to itself.
-  The diary must also start it after today, and leave each of its jobs its finishing days. Moving it
-  on to `proposed/` when its day comes is only tested. No run takes more days than the planner's run
-  for any one of its jobs alone. The planner keeps jobs that are held up by a misplaced run apart
-  from all others, but finding those jobs is only tested.
-- **Holds.** No run is sent to `proposed/` with a job that's on hold, and the diary books none of a
-  planned run before its jobs' holds end. A planned run is only denied both folders if it has just
-  one job, which is on hold, so that never happens to a job because of another's hold. A run is only
-  kept back as "on hold" while one of its jobs is. Reading the hold line, taking back a run that was
-  already proposed, that a run on hold has a folder if it's on time and a warning if it isn't, and
-  that an ended hold changes no sharing or booking, are only tested.
-- **The diary.** No day has more than 480 minutes of lots, setups and washes. Each run that's given
-  to the diary is booked once, with each of its lots on one day, in order, from today on, and
-  nothing else is booked. Days are booked by their number among the working days, and no number
-  stands for a weekend or a closed day. A run is split into lots that add up to its sheets in each
-  ink, unless there would be over 250. Which runs, inks and sheets are given to the diary, the order
-  of inks, and that a lot gets the earliest or latest day with room, are only tested.
-- **Frozen jobs.** Each job that's found in `printing/` or `done/` is put in the record, and its run
-  and its order there never change. That they're the ones in its `run.json` is only tested. The
-  record and `run.json` read back as they were written. A frozen run that's found in `waiting/` or
-  `proposed/` is only withdrawn if the check for a whole copy in `printing/` or `done/` has passed.
-  That check is only tested. No run is withdrawn if the search found another in it, but finding
-  those is only tested.
-- **Vanished runs.** A run's receipt is saved before it's put in `waiting/` or `proposed/`. Given the
-  runs that have vanished and the orders that are open, the list of jobs to warn of has each of
-  their open jobs, keeps the earlier ones that are still open, and has no others. A job on that list
-  gets no new run until the call that saves its warning has succeeded. Telling which runs have
-  vanished, and carrying the list from one step and one pass to the next, are only tested.
+- **No job twice.** No folder in `orders/` is planned twice. No run is made for a job that was found
+  in `printing/` or `done/`, or that's recorded as frozen. Nor is one made for a frozen job's copy,
+  which is an order with another name but the same artwork and note, apart from any hold line.
+- **No order overlooked.** Each order is planned, or is just as it was when it was frozen, or gets a
+  warning that names it. So an edit to a frozen job gets one. An order is planned if, and only if,
+  it's usable, its piece fits inside the margins, and it's neither frozen nor a frozen job's copy.
+- **No job held too long.** A run only waits if each of its jobs would still be on time with a start
+  tomorrow and the press to itself. The diary must also start it after today, and leave each job its
+  finishing days. Sharing a run never makes a job take more days on the press. Jobs that are known
+  to be held up by a misplaced run share only with each other.
+- **Holds.** No run is proposed while one of its jobs is on hold, and no other run is kept back as
+  "on hold". The diary books none of a planned run before its holds end. The plan only leaves a run
+  without a folder if it has just one job, which is on hold. It's only tested that this happens just
+  when the diary can't finish the run on time, that it gets a warning, and that an ended hold
+  changes no sharing or booking. **A hold can still make another job late,** by changing which jobs
+  share and so which days have room. If that job is on hold too, it loses its folder.
+- **The diary.** No day has more than 480 minutes of lots, setups and washes, and nothing is booked
+  before today, at a weekend or on a closed day. A run's lots add up to its sheets in each ink,
+  unless there would be over 250. The diary books each run that it's given once, with its lots in
+  order on separate days, and books nothing else. It's only tested that it's given the right runs,
+  with their holds, inks and sheets, and that a lot gets the earliest or latest day with room.
+- **Frozen jobs.** Each job that's found in `printing/` or `done/` is recorded as frozen, and what's
+  recorded of it never changes. That record and `run.json` read back as they were written. A frozen
+  run that's found in `waiting/` or `proposed/` is only withdrawn once a whole copy has been found
+  in `printing/` or `done/`. No run is withdrawn if another was found inside it.
+- **Vanished runs.** A run is recorded as offered before it's put in `waiting/` or `proposed/`. Once
+  it's known to have vanished, its jobs go on a list to warn of, and no other job does. They stay
+  there while they still need printing. A job on that list gets no new run until its warning is
+  saved. Telling which jobs still need printing, and carrying the list from one step and one pass to
+  the next, are only tested.
 
 ## What's checked as it runs
 
@@ -133,16 +127,19 @@ A path is looked up an instant before it's used, so this can't cover a drag of a
 
 ## What's only tested
 
-- Finding the runs in the folders, and telling which are whole, which are out of date and which a
-  client sent as artwork.
-- Reading the options, the notes and the artwork, which names are ignored, and what day it is.
+- Finding the runs in the folders, and telling which are whole, out of date, misplaced or vanished,
+  and which a client sent as artwork.
+- Reading the options, the notes and the artwork, which orders are usable, which names are ignored,
+  and what day it is.
 - Reading `closed.txt`, `inks.txt`, `printed.txt` and the sheets on a ticket, and that a printed ink
   hurries no run.
-- That `DIARY.txt` says what was booked, and which jobs will be late.
-- That tickets, drawings and manifests say what was planned.
-- Saving the records, and making, moving and withdrawing runs on the disk. That includes removing a
-  job's old run before its new one appears, and that a withdrawal never passes for a vanished run.
-- That `STATUS.txt` agrees with the folders.
+- The order of inks, that `DIARY.txt` says what was booked, and which jobs will be late.
+- That tickets, drawings and `run.json` say what was planned, and that a job is recorded as frozen
+  just as its `run.json` has it.
+- Saving the records, and making, moving and withdrawing runs on the disk. That includes moving a
+  run on when its day comes, taking one back when a job is put on hold, removing a job's old run
+  before its new one appears, and that a withdrawal never passes for a vanished run.
+- That `STATUS.txt` agrees with the folders, and lists a planned run that has none as held up.
 - Writing warnings to `WARNINGS.txt`, their wording, and all the warnings about runs.
 - Noticing drags and new days, the choice of which jobs share, and when a run is proposed early.
 
