@@ -50,3 +50,70 @@ otherwise, an order is 500 pieces of 3.5 x 2 in, in black on Cotton 300, due on 
    for `red` on the line below `inks: black`, and for a double hit written as `black, black`.
 9. **Lifting a frozen job's hold gets advice that doesn't work.** Removing the line warns of an edit,
    and says to rename the folder to print the new version. The renamed order is then refused as a copy.
+
+## 2027-01-09, at d56d398
+
+**One bug found.** This review looked where the one above didn't. Orders are as described there.
+
+### Bug: a run that's moved away a file at a time can be proposed again with no warning
+A move to another disk may copy and delete each file in turn, and pause on large artwork.
+
+- **Input.** With the watcher running, ann's 420 x 297 mm job is proposed. `$run` is her run's folder,
+  and usb/ is outside the studio. The pause stands for a slow copy of the artwork.
+
+      mv "$run/run.json" usb/; sleep 2
+      mv "$run/artwork" "$run/sheet.svg" "$run/ticket.txt" usb/; rmdir "$run"
+
+- **The right answer.** If ann is offered again, a warning says that she may already have been
+  printed. README.md says that dragging a run away warns, and rule 7 is there so that no job is
+  printed twice unawares. The ticket on vanished runs called this outcome the worst of its faults.
+- **What it did.** usb/ has the whole run. The same run is whole in proposed/ too, STATUS.txt lists it
+  as proposed, and there's no WARNINGS.txt. The log shows it withdrawn and proposed twice more. The
+  only other sign is that `rmdir` fails, since the folder isn't empty.
+- **How far it goes.** With one pass during the artwork's copy, 8 of the 24 orders in which the four
+  entries can go end like this. One `mv` of the folder warns, as did four slow moves by
+  `tar --remove-files`, though one of those lost sheet.svg when the run was made again under it. No
+  file manager was tried. NOTES.md says that a run that's only damaged hasn't vanished, so each pass
+  alone follows it, and that line may have to change too.
+
+### What was tried
+All of it was on the built program and a real disk, with its clock shifted where a case needed that.
+- 200 random studios, each over 45 steps of up to four days, with holds that end, drags, deletions,
+  closed days and printed inks, under random press settings. A separate model agreed with every diary,
+  last day and vanished run's warning, and with each decision but whether a sheet is full. Each
+  sheet.svg had the right sizes, margins and quantities.
+- The watcher over midnight in four time zones, at changes of the clocks and at New Year. Each hold
+  ended within a minute. Eight watchers with about 100 random changes each always agreed with a fresh
+  `--once` within two seconds, leaked no files or watches, and then went idle.
+- Unreadable folders and files, pipes, loops of links and overlong paths, before and after the watcher
+  started. A log on a full disk, a replaced studio, and 407 odd names for orders, files and papers.
+- Studios made by four earlier versions. No frozen job seemed edited, and only runs with hold lines
+  were replaced.
+- 10,000 frozen jobs (under 1 s a pass), 3,000 runs that vanish at once (14 s), 2,000 crowded orders,
+  half on hold (3 s), tiny pieces on a large sheet, and 3 GB of artwork (under 4 MB of memory).
+
+### For the owner to decide
+Each was seen, and the rules allow each. These are besides the nine above.
+
+1. **A revised note under another name is taken for artwork, with no warning.** Put "note (1).txt"
+   beside note.txt, with 5,000 pieces and a hold. A 420 x 297 mm job is still proposed, for 500. An
+   order with only note.txt and note.txt.bak is proposed too, though it has no artwork.
+2. **A copy of a run in done/ cancels its jobs for good, with no warning.** Back up waiting/ into
+   done/backup/. Ann's run is withdrawn, and she's in none of the three reports, though she was never
+   printed. Deleting the backup doesn't bring her back. Should a run that's frozen straight into done/
+   while its original is still on offer get a warning?
+3. **An order that's dropped in a run is deleted.** Drag orders/ann onto her waiting run by accident.
+   The next pass deletes the run and the order with it, so no copy of her artwork is left. There's no
+   warning. README.md only says not to save work in runs.
+4. **An ink that takes several days makes jobs seem late from its second day.** Ann has 126,000 pieces
+   (three days), due on the 15th, and is dragged to printing/ on the 11th. Bo is in red, due on the
+   18th, with `hold: 2027-01-14`. Both are on time. On the 12th all three of her days are booked again,
+   since printed.txt can't mark part of an ink. Both are then called late, and bo loses his folder.
+5. **Taking a proposed run can make an urgent job late.** On the 11th, ann has 6,000 pieces of
+   420 x 297 mm, due on 2027-06-30, and is proposed because her sheet is full. Bo, in red and due on
+   the 14th, is told to wait. Drag her run to printing/: it takes the next three days, and he's late.
+   The warning only comes once she's frozen.
+6. **An upload under a hidden name doesn't keep its order back.** While .back.pdf.Xy12Ab, named as
+   rsync does, is open for writing, the order is proposed with front.pdf alone.
+7. **Two small things.** If .pressruns/ is deleted while the watcher runs, a second copy is no longer
+   refused. A tab in a remark is shown on the ticket as a replacement character.
