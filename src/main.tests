@@ -2283,3 +2283,69 @@ test "a job isn't made late by sharing with one on hold, when the press is busy 
     expect jobs_in("waiting") == "ann+bo+cy" and warnings() == ""
   })
 }
+
+fn dropped_warning(folder: Str) -> Text {
+  "\"{folder}\" has a note.txt that isn't part of its run. Move the order back to orders/."
+}
+
+fn kept_warning(run: Str) -> Text {
+  "Don't print \"{run}\". It's out of date, but can't be removed: it has an order in it."
+}
+
+test "an order that's dropped in its own run isn't deleted with it" {
+  with_studio(() => {
+    drop_cards("ann", "black", 19)
+    replan()
+    [run] = runs_in("waiting") else panic("there's one run")
+    (order, waiting) = (contents("orders/ann"), contents("waiting"))
+    dropped = drag("orders/ann", run)
+    exit_code = run_command("studio --once").exit_code
+    expect runs_in("waiting") == [run] and contents(dropped) == order and exit_code == 1
+    expect warnings().lines() == [dropped_warning(dropped), kept_warning(run)]
+
+    _ = drag(dropped, "orders")
+    replan()
+    expect contents("waiting") == waiting and read_file("studio/WARNINGS.txt") is none
+  })
+}
+
+test "an order that's dropped in another's run only holds that up once it's out of date" {
+  with_studio(() => {
+    drop_cards("ann", "black", 19)
+    drop_cards("bo", "gold", 19)
+    replan()
+    [_, run] = runs_in("waiting") else panic("there are two runs")
+    order = contents("orders/ann")
+    dropped = drag("orders/ann", "{run}/artwork/bo")
+    replan()
+    expect listed_under("Waiting") == [run.trim_prefix("waiting/")]
+    expect warnings().lines() == [dropped_warning(dropped)]
+
+    drop_cards("bo", "gold", 19, quantity: 600)
+    expect run_command("studio --once").exit_code == 1 and contents(dropped) == order
+    expect warnings().lines()[..2] == [dropped_warning(dropped), kept_warning(run)]
+    expect listed_under("Held up").size == 1 and listed_under("Waiting") == [] and is_status_true()
+
+    _ = drag(dropped, "orders")
+    replan()
+    expect jobs_in("waiting") == "ann bo" and read_file("studio/WARNINGS.txt") is none
+  })
+}
+
+test "a run that was made with a note among its artwork is replaced as usual" {
+  with_studio(() => {
+    drop_cards("ann", "black", 19)
+    write_file("studio/orders/ann/old/note.txt", "last year's")
+    write_file("studio/orders/ann/plates/note.txt/black.pdf", "a plate")
+    replan()
+    [run] = runs_in("waiting") else panic("there's one run")
+    match each("revised", "taken back", "bad manifest") {
+      "revised" => drop_cards("ann", "black", 19, quantity: 600)
+      "taken back" => remove_file("studio/orders/ann/old/note.txt")
+      else => write_file("studio/{run}/run.json", "scribble")
+    }
+
+    replan()
+    expect jobs_in("waiting") == "ann" and not warnings().contains("waiting/")
+  })
+}
