@@ -1511,6 +1511,7 @@ type Step =
   | cancel(Client)
   | take_run(Place)
   | misplace_run(Misplacing)
+  | misplace_order(Client)
   | lose_run
   | clear_out
   | next_day
@@ -1523,8 +1524,9 @@ type FirstDay = Int where 0 <= it <= 16
 data Model {
   orders: Map<Client, Wish>,
   frozen: Map<Client, Wish> = Map(),
-  stuck: Set<Client> = Set(),       // their run is misplaced, or has a misplaced run in it
-  lost: List<(Client, Text)> = [],  // the runs that may have printed their jobs
+  stuck: Set<Client> = Set(),              // their run is misplaced, or has a run or an order in it
+  dropped: List<List<(Text, Text)>> = [],  // the files of each order that was dropped in a run
+  lost: List<(Client, Text)> = [],         // the runs that may have printed their jobs
   day: Int = 0,
 }
 
@@ -1550,9 +1552,11 @@ fn runs_inside(folder: Str) -> List<Text> {
   paths.filter(path => read_file("studio/{path}/run.json") is not none)
 }
 
-fn has_a_run_in_it(run: Str) -> Bool { not runs_inside(run).is_empty() }
+fn has_more_in_it(run: Str) -> Bool {
+  not runs_inside(run).is_empty() or read_file("studio/{run}/order/note.txt") is not none
+}
 
-fn free_runs() -> List<Text> { offered_runs().filter(run => not has_a_run_in_it(run)) }
+fn free_runs() -> List<Text> { offered_runs().filter(run => not has_more_in_it(run)) }
 
 fn Model.replan_and_check(edit self) {
   exit_code = run_command("studio --once").exit_code
@@ -1564,6 +1568,10 @@ fn Model.replan_and_check(edit self) {
     expect warnings().lines().has(misplaced_warning(run, is_outdated))
   }
 
+  notes = notes_on_shelves()
+  expect notes.map(folder => contents(folder)).sorted() == @dropped.sorted()
+  expect notes.all(folder => warnings().contains(dropped_warning(folder)))
+
   @lost = @lost.filter(((client, _)) => @orders.has(client) and not @frozen.has(client))
   owed = Set.of(@lost.map(((client, run)) => vanished_warning(client.name, run)))
   expect warnings().count("vanished") == owed.size and owed.all(line => warnings().contains(line))
@@ -1574,7 +1582,7 @@ fn Model.replan_and_check(edit self) {
     is_edited = wish is not none and @frozen.has(client) and wish != @frozen.get(client)
     expect warnings().contains("Order \"{client.name}\" was edited") == is_edited
     if @stuck.has(client) {
-      expect with_job.all(run => has_a_run_in_it(run))  // So no new run was made for it.
+      expect with_job.all(run => has_more_in_it(run))  // So no new run was made for it.
     } else if wish == :stalled and not @frozen.has(client) and @day < Wish.stalled.hold {
       expect with_job == [] and warnings().contains(" of {client.name} is on hold until 2027-03-12")
     } else if wish is some(wanted) and not @frozen.has(client) {
@@ -1617,6 +1625,17 @@ fn Model.take_step(edit self, step: Step) {
       }
 
       _ = drag(run, if place is :in_artwork { "{outer}/artwork" } else { outer })
+    }
+    :misplace_order(owner) => {
+      if not @orders.has(owner) { return }
+      run = copy (free_runs().first() else return)
+      for client in Client.all {
+        if wish_in(run, client) is not none { @stuck.add(client) }
+      }
+
+      @dropped.push(contents("orders/{owner.name}"))
+      _ = @orders.swap_remove(owner)
+      move("orders/{owner.name}", "{run}/order")
     }
     :lose_run => if free_runs().first() is some(run) {
       for client in Client.all {
@@ -2347,5 +2366,95 @@ test "a run that was made with a note among its artwork is replaced as usual" {
 
     replan()
     expect jobs_in("waiting") == "ann" and not warnings().contains("waiting/")
+  })
+}
+
+// The folders on the shelves that have a note.txt.
+fn notes_on_shelves() -> List<Text> {
+  ["waiting", "proposed"].flat_map(shelf => {
+    contents(shelf).filter_map(((name, _)) => {
+      name.strip_suffix("/note.txt").map(folder => "{shelf}/{folder}")
+    })
+  })
+}
+
+test "wherever an order is dropped in a run, it's kept and named, whatever becomes of the run" {
+  set_time_limit(120s)
+  with_studio(() => {
+    drop_order("ann")
+    drop_order("bo", note_text(inks: "red"))
+    replan()
+    [run, other] = runs_in("waiting") else panic("there are two runs")
+    order = contents("orders/bo")
+    place = each("bo", ".bo", "old~/a/bo", "artwork/bo", "artwork/ann/.x/bo", "artwork/ann/artwork")
+    move("orders/bo", "{run}/{place}")
+    match each(0..13) {
+      0 => {}
+      1 => drop_order("ann", note_text(quantity: 600))
+      2 => drop_order("ann", note_text() + "hold: 2027-03-19")
+      3 => by_hand(top => top.remove_tree("orders/ann"))
+      4 => move_clock(24h * 16)
+      5 => move(run, "waiting/job~")
+      6 => _ = drag(run, "proposed/later")
+      7 => _ = drag(run, "{other}/artwork")
+      8 => for (name, text) in contents(run) { write_file("studio/done/copy/{name}", text) }
+      9 => write_file("studio/{run}/run.json", "scribble")
+      10 => remove_file("studio/{run}/ticket.txt")
+      11 => remove_file("studio/{run}/run.json")
+      else => for name in ["run.json", "ticket.txt"] { remove_file("studio/{run}/{name}") }
+    }
+
+    _ = run_command("studio --once")
+    expect notes_on_shelves() is [dropped]
+      and contents(dropped) == order
+      and warnings().contains(dropped_warning(dropped))
+    expect warnings().count("note.txt") == 1 and is_status_true()
+  })
+}
+
+test "an order's files are kept if they're mixed with a run's, or can't be read" {
+  with_studio(() => {
+    drop_order("ann")
+    write_file("studio/orders/ann/old/note.txt", "last year's")
+    replan()
+    [run] = runs_in("waiting") else panic("there's one run")
+    folder = run + each("", "/artwork/ann", "/artwork/ann/old", "/bo")
+    write_file("studio/{folder}/note.txt", note_text())
+    write_file("studio/{run}/{each("run.json", "sheet.svg")}", "scribble")
+    before = contents(run)
+    (closed, mode) = each((folder, 0o700), (folder, 0o300), ("{folder}/note.txt", 0o200))
+    by_hand(top => file_details.set_metadata(top, closed, mode: mode))
+
+    expect run_command("studio --once").exit_code == 1 and runs_in("waiting").has(run)
+    by_hand(top => file_details.set_metadata(top, closed, mode: 0o700))
+    expect contents(run) == before and warnings().contains("Don't print \"{run}\"")
+  })
+}
+
+test "whenever an order is dropped in a run during a pass, it's kept, even if the pass is killed" {
+  set_time_limit(240s)
+  with_studio(() => {
+    run = outdated_proposal()
+    drop_order("cy", "hello")
+    order = contents("orders/cy")
+    is_killed = each(false, true)
+    operation = each(1..=max_operations)
+    (_, dropped) = sim.pause_at_file_operation(
+      operation,
+      1m,
+      () => run_command("studio --once"),
+      watcher => {
+        if is_killed { sim.kill(watcher) }
+        if runs_in("proposed").has(run) { some(drag("orders/cy", run)) } else { none }
+      },
+    )
+
+    if operation == max_operations { expect dropped is none }
+    _ = run_command("studio --once")
+    expect not warnings().contains("vanished")
+    if dropped is some(some(path)) {
+      expect notes_on_shelves() == [path] and contents(path) == order
+      expect warnings().contains(dropped_warning(path))
+    }
   })
 }

@@ -18,8 +18,8 @@ test "a shelf that's dragged into printing/ during a pass is no longer changed" 
   expect io.read_text("studio/printing/monday/cards/ticket.txt") == "frozen"
 }
 
-test "a run that has had another dropped in it goes back on its shelf, whatever fails" {
-  path = "studio/proposed/cards/artwork/ann/frozen/run.json"
+test "a run that has had another or an order dropped in it goes back on its shelf, whatever fails" {
+  path = "studio/proposed/cards/artwork/ann/{each("frozen/run.json", "bo/note.txt")}"
   Fs.files[path] = json.encode(Manifest { name: "frozen", jobs: [], files: [] }).bytes
   found = Found { folder: "proposed", name: "cards", manifest: none }
   simulate(() => sim.with_crashes(() => {
