@@ -24,6 +24,7 @@
     is booked once, in order.
 11. A job isn't proposed while it's on hold.
 12. Once its day has come, a hold never changes what's proposed or booked.
+13. An order that's dropped in a run is never altered or deleted.
 
 ## Other rules
 - A job's last day to start is counted back from its due date in working days, as if it had the press
@@ -59,6 +60,11 @@
   another. What a client sent never counts as a run. That's told by the outer run's run.json, or, if
   that's lost, by what the client's order has now.
 - A run is known by its run.json. Without a readable one, it's deleted with a run that it's in.
+- A dropped order is known by a note.txt, at any depth and even in a hidden folder, that the run
+  wasn't made with. One that came as artwork counts too if it's changed or unreadable. Each gets a
+  warning that names its folder, which doesn't change the exit code. It moves with its run.
+- A run with a folder that can't be listed is kept as if it had an order in it, but only gets a
+  warning once it's out of date.
 - Nothing unfreezes a run. Dragging it out of printing/, or deleting it, doesn't replan its jobs.
 - A job is its folder's name. So a frozen order that's renamed and edited is a new job. One with the
   same note and artwork as a frozen job, apart from any hold, gets a warning, and isn't planned.
@@ -69,8 +75,8 @@
 - A run that's put in a subfolder of waiting/ or proposed/ is left there, with a warning to move it
   back to waiting/. That says "Don't print" if any of its orders has changed, gone or been frozen.
 - No other run is made for a misplaced run's jobs until it's moved, even on their last day. An
-  outdated run isn't withdrawn while it has another run in it. Other jobs are planned apart from the
-  jobs of such runs, so they aren't held up too.
+  outdated run isn't withdrawn while it has another run or an order in it. Other jobs are planned
+  apart from the jobs of such runs, so they aren't held up too.
 - A planned run that isn't in its folder, for any reason, is under "Held up" in STATUS.txt. Its
   warning names its jobs and its last day to start, and says so once that has come or passed.
 - If an old run turns up in printing/ with a job that another run has frozen, that job stays with

@@ -43,8 +43,10 @@ pieces, sheets a day, days for finishing, and minutes for a setup and for a wash
 | `.pressruns/` | Has the records of frozen jobs, and of offered and vanished runs, so back it up with the rest. |
 
 You make `orders/`, `printing/` and `done/`, since the watcher can only read them. Runs in `waiting/`
-and `proposed/` are deleted when the plan changes, so don't save work in them. `sheet.svg` shows
-where each piece goes, at true size. The artwork itself isn't placed on it.
+and `proposed/` are deleted when the plan changes, unless they hold another run or an order. An order
+is known by a `note.txt` that the run wasn't made with, and a warning says to move it back to
+`orders/`. **Any other work that's saved in a run is still deleted with it.** `sheet.svg` shows where
+each piece goes, at true size. The artwork itself isn't placed on it.
 
 Unless it's on hold, a run is proposed when its last day to start has come, when the press is too
 busy later for it to wait, when it's too long for the diary, when its sheet is full, or when a run
@@ -113,6 +115,8 @@ folders, the reports and the saved records then match those decisions.
   recorded of it never changes. That record and `run.json` read back as they were written. A frozen
   run that's found in `waiting/` or `proposed/` is only withdrawn once a whole copy has been found
   in `printing/` or `done/`. No run is withdrawn if another was found inside it.
+- **Dropped orders.** No run is withdrawn if an order was found inside it, or a folder that can't be
+  listed. Finding them is only tested, and so is the warning.
 - **Vanished runs.** A run is recorded as offered before it's put in `waiting/` or `proposed/`. Once
   it's known to have vanished, its jobs go on a list to warn of, and no other job does. They stay
   there while they still need printing. A job on that list gets no new run until its warning is

@@ -5,7 +5,7 @@ import ./digests { Digests }
 import ./notes
 import ./orders { FileDigest, Order, Reading }
 
-const note_name = "note.txt"
+pub const note_name = "note.txt"
 
 data Unusable { reason: Text }
 

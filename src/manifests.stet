@@ -3,7 +3,7 @@
 import io
 import json { Json }
 import ./digests { Digests }
-import ./inbox
+import ./inbox { note_name }
 import ./orders { FileDigest, Order }
 
 pub const file_name = "run.json"
@@ -31,6 +31,17 @@ pub data Found {
   manifest: Manifest?,
   may_hide_run: Bool = false,  // it's a link, it can't be listed, or its manifest can't be read
   has_ticket: Bool = false,
+  contents: Contents = Contents {},  // this is only looked at in waiting/ and proposed/
+}
+
+// What a run holds, at any depth. The paths are below the studio's folder.
+pub data Contents {
+  dropped_orders: List<Text> = [],  // the folders with a note that the run wasn't made with
+  unlisted: List<Text> = [],        // the folders that can't be listed, which may be orders too
+}
+
+pub fn Contents.may_have_order(self) -> Bool {
+  not @dropped_orders.is_empty() or not @unlisted.is_empty()
 }
 
 // Someone moved a run while the pass was working from where it had been.
@@ -74,14 +85,56 @@ pub fn search(top: io.Folder, folders: [Str]) -> List<Found> {
     listings.push(Listing { folder, prefix: "", names })
   }
 
+  runs =
+    Set.of(all.filter(found => found.is_run() and not found.is_backup()).map(run => run.path()))
+  for edit found in all {
+    if not found.is_taken() and not found.is_backup() {
+      found.contents = contents(top, found, runs)
+    }
+  }
+
   // A run may have moved from where the search had yet to look to where it had already been.
   if listings.any(listing => has_gained_a_run(top, listing)) { fail RunMoved {} }
   all
 }
 
-pub fn has_a_run_inside(top: io.Folder, folder: Str, name: Str) -> Bool {
+// Looks again at a run that has been moved to `folder`, for anything that was dropped in it.
+pub fn is_safe_to_delete(top: io.Folder, folder: Str, run: Found) -> Bool {
   var unused = List<Listing>()
-  search_entry(top, folder, name, edit unused).any(found => found.is_run() and found.name != name)
+  inside = search_entry(top, folder, run.name, edit unused)
+  not inside.any(found => found.is_run() and found.name != run.name)
+    and not contents(top, Found { ..run, folder }).may_have_order()
+}
+
+// A note that's in one of the other `runs` is left to that run.
+fn contents(top: io.Folder, run: Found, runs: Set<Text> = Set()) -> Contents {
+  path = run.path()
+  var held = Contents {}
+  entries = top.walk(
+    path,
+    _ => true,
+    (below, e) => {
+      if e.reason is not :denied { fail e }
+      held.unlisted.push("{path}/{below}")
+    },
+  ) catch e {
+    if e.reason is :missing { fail RunMoved {} }
+    if e.reason is not :not_folder | :link | :denied { fail e }
+    return Contents { unlisted: if e.reason is :denied { [path] } else { [] } }
+  }
+
+  for entry in entries {
+    file = "{path}/{entry.name}"
+    folder = file.strip_suffix("/{note_name}") else continue
+    if entry.stat.kind is :folder or was_sent(top, run, entry.name) { continue }
+    if not runs.any(inner => inner.size > path.size and file.starts_with("{inner}/")) {
+      held.dropped_orders.push(folder)
+    }
+  }
+
+  // If the run has just been moved, its files only seemed to be missing or changed.
+  if top.stat(path) is none { fail RunMoved {} }
+  held
 }
 
 fn names_in(top: io.Folder, path: Str) -> List<Text> {
@@ -166,7 +219,7 @@ fn was_sent(top: io.Folder, run: Found, file: Str) -> Bool {
   sha256 = digest_of(top, "{run.path()}/{file}") else return false
   if run.manifest is some(manifest) { return manifest.files.has(FileDigest { name: file, sha256 }) }
   in_order = file.strip_prefix("{artwork_name}/") else return false
-  digest_of(top, "orders/{in_order}") == sha256
+  in_order.cut('/').1 != note_name and digest_of(top, "orders/{in_order}") == sha256
 }
 
 fn digest_of(top: io.Folder, path: Str) -> Text? {

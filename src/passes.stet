@@ -49,7 +49,7 @@ pub fn replan(studio: Path, press: Press, today: time.Date, edit known: Digests)
   fail io.error(studio, :changed)
 }
 
-// Returns the paths at which the report says that there are runs on the shelves.
+// Returns the paths at which the report says that there are runs or orders on the shelves.
 fn Pass.run(edit self, edit known: Digests) -> List<Text> {
   // No run is made for a job that the printer has, or that's in the record.
   claim before Shelves.publish(_, _, _, run, _) {
@@ -156,8 +156,10 @@ fn Pass.run(edit self, edit known: Digests) -> List<Text> {
 
   // Old runs go before new ones come, so that a job is never on the shelves twice.
   left = @withdraw_outdated(offered, taken, readings, edit known)
-  var paths =
-    offered.filter(found => found.is_run() and found.is_nested()).map(found => found.path())
+  var paths = offered
+      .filter(found => found.is_run() and found.is_nested())
+      .map(found => found.path())
+    + offered.flat_map(found => found.contents.dropped_orders)
   for at, run in planned {
     invariant every done in planned[..at] {
       Pass.shelve(run: done) called
@@ -186,14 +188,16 @@ fn open_names(readings: [Reading], record: Record) -> Set<Text> {
   Set.of(readings.map(reading => Text(reading.name())).filter(name => not record.jobs.has(name)))
 }
 
-// A run that's out of place isn't withdrawn, and nor is one that has another run in it.
+// A run that's out of place isn't withdrawn, and nor is one with a run or an order in it.
 fn stuck_jobs(offered: [Found]) -> Set<Text> {
   nested = offered.filter(found => found.is_nested())
   var names = Set<Text>()
   for found in offered {
     if found.is_backup() { continue }
     manifest = found.manifest else continue
-    if found.is_nested() or nested.any(inner => found.holds(inner)) {
+    if found.is_nested()
+        or found.contents.may_have_order()
+        or nested.any(inner => found.holds(inner)) {
       for job in manifest.jobs { names.add(job.name) }
     }
   }
@@ -226,12 +230,21 @@ fn Pass.withdraw_outdated(
     not found.is_nested() and every inner in offered { not found.holds(inner) }
   }
 
+  // An order that was dropped in a run is never deleted with it.
+  claim before Shelves.withdraw(_, _, found, _) {
+    found.contents.dropped_orders.is_empty() and found.contents.unlisted.is_empty()
+  }
+
   claim (old @report.warnings).is_prefix_of(@report.warnings)
 
   planned = Map.of(@report.entries, entry => (entry.run, entry.decision))
   var left = Left {}
   for at, found in offered {
     if found.is_backup() { continue }
+    if found.run_name() is not none or planned.has(found.name) {
+      @report.warnings.append(found.contents.dropped_orders.map(folder => dropped_warning(folder)))
+    }
+
     if found.manifest is none and not planned.has(found.name) {
       @report.warnings.push("\"{found.path()}\" isn't a run, and has been left alone.")
       continue
@@ -276,14 +289,18 @@ fn misplaced_warning(found: Found, readings: [Reading], record: Record) -> Text 
   "\"{found.path()}\" is out of place. {caution}Move it back to waiting/."
 }
 
+fn dropped_warning(folder: Str) -> Text {
+  "\"{folder}\" has a {inbox.note_name} that isn't part of its run. Move the order back to orders/."
+}
+
 fn has_copy(others: [Found], found: Found) -> Bool {
   others.any(other => other.run_name() == found.run_name())
 }
 
 fn Pass.withdraw(edit self, found: Found, is_last_copy: Bool, offered: [Found]) -> Bool {
   refusal = "Don't print \"{found.path()}\". It's out of date, but can't be removed"
-  if offered.any(inner => found.holds(inner)) {
-    @report.add_failure("{refusal}: it has another run in it.")
+  if reason_to_keep(found, offered) is some(reason) {
+    @report.add_failure("{refusal}: {reason}.")
     return false
   }
 
@@ -294,6 +311,13 @@ fn Pass.withdraw(edit self, found: Found, is_last_copy: Bool, offered: [Found]) 
 
   announce("withdrawn", found.name)
   true
+}
+
+fn reason_to_keep(found: Found, offered: [Found]) -> Text? {
+  if offered.any(inner => found.holds(inner)) { return "it has another run in it" }
+  if not found.contents.dropped_orders.is_empty() { return "it has an order in it" }
+  folder = try found.contents.unlisted.first()
+  "\"{folder}\" can't be listed, and may have an order in it"
 }
 
 // Returns what kept the run off its shelf, if anything did. One run's failure, as when its artwork

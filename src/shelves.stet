@@ -40,7 +40,7 @@ fn Shelves.folder(self, shelf: Shelf) -> Path {
   }
 }
 
-// Where a run that's being withdrawn is looked over, once nobody can drop another in it.
+// Where a run that's being withdrawn is looked over, once nobody can drop anything in it.
 fn Shelves.leaving(self, shelf: Shelf) -> Path { "{@studio}/.pressruns/leaving/{shelf.name}" }
 
 fn Shelves.put_back(self, shelf: Shelf) {
@@ -75,7 +75,7 @@ pub fn Shelves.move(self, found: Found, to: Shelf) {
 // The run stays in the scratch folder until that's cleared. Only its last copy takes the key of its
 // receipt, since any other could still vanish.
 pub fn Shelves.withdraw(self, top: io.Folder, found: Found, is_last_copy: Bool) {
-  claim if succeeds { last manifests.has_a_run_inside returned false }
+  claim if succeeds { last manifests.is_safe_to_delete returned true }
 
   run = if is_last_copy { found.run_name() } else { none }
   key = offers.key_of(run else found.path())
@@ -84,7 +84,7 @@ pub fn Shelves.withdraw(self, top: io.Folder, found: Found, is_last_copy: Bool) 
   shelf = shelf_of(found)
   aside: Path = "{@leaving(shelf)}/{found.name}"
   rename_run(@on_shelf(shelf, found.name), aside)
-  if manifests.has_a_run_inside(top, ".pressruns/leaving/{shelf.name}", found.name) {
+  if not manifests.is_safe_to_delete(top, ".pressruns/leaving/{shelf.name}", found) {
     @put_back(shelf)
     fail RunMoved {}
   }
