@@ -2458,3 +2458,45 @@ test "whenever an order is dropped in a run during a pass, it's kept, even if th
     }
   })
 }
+
+const run_parts: List<Text> = ["run.json", "artwork", "sheet.svg", "ticket.txt"]
+
+// Returns the path of a run that's proposed because its sheet is full.
+fn propose_posters() -> Text {
+  drop_held("ann", "", size: full_sheet)
+  replan()
+  runs_in("proposed")[0]
+}
+
+test "a run that lacks a file is made again, with a warning that lasts until it's frozen" {
+  with_studio(() => {
+    run = propose_posters()
+    whole = contents("proposed")
+    file = each("run.json", "ticket.txt", "sheet.svg", "artwork/ann/art.pdf")
+    move("{run}/{file}", "stick/{file}")
+    for _ in 0..2 {
+      replan()
+      expect contents("proposed") == whole and warnings() == vanished_warning("ann", run)
+    }
+
+    _ = drag(run, "printing")
+    replan()
+    expect read_file("studio/WARNINGS.txt") is none
+  })
+}
+
+test "a run that's moved away a file at a time, with a pause, has a warning" {
+  set_time_limit(120s)
+  with_studio(() => {
+    run = propose_posters()
+    whole = contents("proposed")
+    _ = start_command("studio")
+    wait(10s)
+    var left = copy run_parts
+    _ = drag("{run}/{left.remove(each(0..4))}", "stick")
+    wait(2s)
+    while not left.is_empty() { _ = drag("{run}/{left.remove(each(0..left.size))}", "stick") }
+    wait(10s)
+    expect contents("proposed") == whole and warnings() == vanished_warning("ann", run)
+  })
+}
