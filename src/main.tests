@@ -2500,3 +2500,110 @@ test "a run that's moved away a file at a time, with a pause, has a warning" {
     expect contents("proposed") == whole and warnings() == vanished_warning("ann", run)
   })
 }
+
+type Mishap = intact | changed | taken
+
+const run_files: List<Text> = [
+  "run.json", "ticket.txt", "sheet.svg", "artwork/ann/art.pdf", "artwork/bo/plates/red.pdf",
+]
+
+test "a run's jobs have warnings just if one of its files is gone, whatever else has changed" (
+  mishaps: [Mishap; 5],
+  is_revised: Bool,
+  is_on_other_shelf: Bool,
+) {
+  set_time_limit(120s)
+  with_studio(() => {
+    for job in ["ann", "bo"] { drop_order(job) }
+    write_file("studio/orders/bo/plates/red.pdf", "a plate")
+    replan()
+    var run = runs_in("waiting")[0]
+    if is_on_other_shelf { run = drag(run, "proposed") }
+    if is_revised { drop_order("bo", note_text(quantity: 600)) }
+    for at, file in run_files {
+      match mishaps[at] {
+        :intact => {}
+        :changed => write_file("studio/{run}/{file}", "scribble")
+        :taken => move("{run}/{file}", "stick/{file}")
+      }
+    }
+
+    replan()
+    is_owed = mishaps.has(:taken)
+    expect listed_under("Waiting").size == 1 and is_status_true()
+    expect ["ann", "bo"].all(job => warnings().contains(vanished_warning(job, run)) == is_owed)
+  })
+}
+
+test "a run that lacks a file has a warning under any name, out of place, or as a spare copy" {
+  with_studio(() => {
+    run = propose_posters()
+    path = each("proposed/job", "waiting/.job", "waiting/later/job", "{run}/artwork/job")
+    for (name, text) in contents(run) { write_file("studio/{path}/{name}", text) }
+    if not path.starts_with(run) and each(true, false) { by_hand(top => top.remove_tree(run)) }
+    remove_file("studio/{path}/{each("ticket.txt", "artwork/ann/art.pdf")}")
+    _ = run_command("studio --once")
+    expect warnings().contains(vanished_warning("ann", run))
+  })
+}
+
+test "whenever a file is taken from a run during a pass, it has a warning, even after a kill" {
+  set_time_limit(240s)
+  with_studio(() => {
+    run = propose_posters()
+    if each(false, true) { drop_held("ann", "call first", size: full_sheet) }
+    is_killed = each(false, true)
+    operation = each(1..=max_operations)
+    (_, is_taken) = sim.pause_at_file_operation(
+      operation,
+      1m,
+      () => run_command("studio --once"),
+      watcher => {
+        if is_killed { sim.kill(watcher) }
+        is_there = runs_in("proposed").has(run)
+        if is_there { remove_file("studio/{run}/sheet.svg") }
+        is_there
+      },
+    )
+
+    if operation == max_operations { expect is_taken is none }
+    replan()
+    expect jobs_in("proposed") == "ann"
+    expect warnings() == if is_taken == true { vanished_warning("ann", run) } else { "" }
+  })
+}
+
+test "whenever a whole run is dragged to the other shelf during a pass, it has no warning" {
+  set_time_limit(120s)
+  with_studio(() => {
+    drop_order("ann")
+    replan()
+    run = runs_in("waiting")[0]
+    operation = each(1..=max_idle_operations)
+    (_, moved) = sim.pause_at_file_operation(
+      operation,
+      1m,
+      () => run_command("studio --once"),
+      _ => drag(run, "proposed"),
+    )
+
+    if operation == max_idle_operations { expect moved is none }
+    replan()
+    expect jobs_in("waiting") == "ann" and warnings() == ""
+  })
+}
+
+test "whatever fails, a run that lacks a file is never made whole without its warning" {
+  set_time_limit(240s)
+  with_studio(() => {
+    run = propose_posters()
+    file = "studio/{run}/{each("run.json", "artwork/ann/art.pdf")}"
+    remove_file(file)
+    power_loss()
+    _ = simulate(() => run_command("studio --once").exit_code)
+    expect read_file(file) is none or warnings().contains(vanished_warning("ann", run))
+
+    replan()
+    expect read_file(file) is not none and warnings() == vanished_warning("ann", run)
+  })
+}
