@@ -15,7 +15,8 @@
 4. No job is held for a better grouping beyond its last day to start.
 5. No order is overlooked: it's in a run, or a warning says why it isn't.
 6. Every job gets the paper, inks and size that it asked for, and at least its quantity.
-7. A job whose run vanished is never offered again without a warning, while its order stays.
+7. A job whose run was taken away, whole or in part, is never offered again without a warning, while
+   its order stays.
 8. A run that STATUS.txt lists as proposed or waiting was in that folder when the pass ended. A
    pass that fails may leave an earlier STATUS.txt and DIARY.txt, and warns that they may be out of
    date.
@@ -89,7 +90,11 @@
   job is frozen or a pass finds its order gone, even if the run is put back. So an order that's taken
   out of orders/ and put back later, or renamed, is offered with no warning, like a new one.
 - A run that's moved where runs don't count, such as a hidden folder of waiting/, has vanished too.
-  One that's only damaged hasn't, so long as it has its run.json, or its name and its ticket.
+  So has one that lacks a file that it was made with, even if it's out of place or a spare copy. A
+  link or a folder in a file's place doesn't count as the file.
+- A run whose files are only changed hasn't vanished, so long as it has a readable run.json, or its
+  name and place. If its run.json can't be read, and it was made before .pressruns/ recorded each
+  run's files, missing artwork isn't noticed.
 - If a record in .pressruns/ is damaged or can't be read or saved, or printing/ or done/ can't be
   read, planning stops with a warning. The warnings of vanished runs stay beside it.
 - The watcher replans after half a second of quiet, or five seconds of constant change, and once a

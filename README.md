@@ -67,8 +67,9 @@ run of over 250 lots is left out, with a warning.
 put a `printed.txt` in its folder, with each finished ink on a line. Until then it's booked afresh
 from each day on, can make other runs early or late, and hurries those with its unfinished inks.
 
-If a run vanishes from `waiting/` or `proposed/`, its jobs are planned again, with a warning that they
-may already have been printed. Deleting a run can't be told from dragging it away, so both warn.
+If a run vanishes from `waiting/` or `proposed/`, or loses any file that it was made with, its jobs are
+planned again, with a warning that they may already have been printed. Deleting can't be told from
+dragging away, so both warn. If a file is only changed, the run is made again with no warning.
 
 If `.pressruns/` is lost, the runs that are still in the four folders are learned again. The rest is
 forgotten. A frozen job whose run is no longer in `printing/` or `done/` is planned again with no
@@ -118,10 +119,11 @@ folders, the reports and the saved records then match those decisions.
 - **Dropped orders.** No run is withdrawn if an order was found inside it, or a folder that can't be
   listed. Finding them is only tested, and so is the warning.
 - **Vanished runs.** A run is recorded as offered before it's put in `waiting/` or `proposed/`. Once
-  it's known to have vanished, its jobs go on a list to warn of, and no other job does. They stay
-  there while they still need printing. A job on that list gets no new run until its warning is
-  saved. Telling which jobs still need printing, and carrying the list from one step and one pass to
-  the next, are only tested.
+  it's known to have vanished, its jobs go on a list to warn of, and no other job does. A run that's
+  found to lack a file that its `run.json` lists counts as vanished. Jobs stay on the list while they
+  still need printing, and get no new run until their warning is saved. Telling which jobs still need
+  printing, noticing that `run.json` itself is gone, and carrying the list from one step and one pass
+  to the next, are only tested.
 
 ## What's checked as it runs
 

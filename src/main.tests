@@ -288,13 +288,16 @@ test "a damaged run is made again, and other people's files are left alone" {
   with_studio(() => {
     drop_order("ann")
     replan()
-    path = "studio/{runs_in("waiting")[0]}/{each("run.json", "sheet.svg", "artwork/ann/art.pdf")}"
+    run = runs_in("waiting")[0]
+    path = "studio/{run}/{each("run.json", "ticket.txt", "sheet.svg", "artwork/ann/art.pdf")}"
     whole = read_file(path)
-    if each(true, false) { remove_file(path) } else { write_file(path, "scribble") }
+    is_removed = each(true, false)
+    if is_removed { remove_file(path) } else { write_file(path, "scribble") }
     write_file("studio/proposed/lunch/menu.txt", "soup")
     replan()
     expect read_file(path) == whole and read_file("studio/proposed/lunch/menu.txt") == "soup"
-    expect warnings() == "\"proposed/lunch\" isn't a run, and has been left alone.\n"
+    owed = if is_removed { vanished_warning("ann", run) } else { "" }
+    expect warnings() == "{owed}\"proposed/lunch\" isn't a run, and has been left alone.\n"
   })
 }
 
@@ -816,7 +819,8 @@ test "a run that a client sent as artwork is never taken for one" {
     replan()
     outer = runs_in("proposed")[0]
     before = contents("waiting")
-    match each("revised", "taken back", "no manifest", "bad manifest") {
+    change = each("revised", "taken back", "no manifest", "bad manifest")
+    match change {
       "revised" => revise_cy()
       "taken back" => {
         by_hand(top => top.remove_tree("orders/cy"))
@@ -827,7 +831,8 @@ test "a run that a client sent as artwork is never taken for one" {
     }
 
     replan()
-    expect jobs_in("proposed") == "cy" and contents("waiting") == before and warnings() == ""
+    expect jobs_in("proposed") == "cy" and contents("waiting") == before
+    expect warnings() == if change == "no manifest" { vanished_warning("cy", outer) } else { "" }
   })
 }
 
@@ -2605,5 +2610,16 @@ test "whatever fails, a run that lacks a file is never made whole without its wa
 
     replan()
     expect read_file(file) is not none and warnings() == vanished_warning("ann", run)
+  })
+}
+
+test "a run whose receipt doesn't list its files, as older ones don't, has a warning all the same" {
+  with_studio(() => {
+    run = propose_posters()
+    receipt = "\{\"run\":\"{run.trim_prefix("proposed/")}\",\"jobs\":[\"ann\"]}"
+    write_file("studio/{runs_in(".pressruns/offered")[0]}", receipt)
+    remove_file("studio/{run}/{each("run.json", "sheet.svg", "artwork/ann/art.pdf")}")
+    replan()
+    expect jobs_in("proposed") == "ann" and warnings() == vanished_warning("ann", run)
   })
 }

@@ -34,10 +34,11 @@ pub data Found {
   contents: Contents = Contents {},  // this is only looked at in waiting/ and proposed/
 }
 
-// What a run holds, at any depth. The paths are below the studio's folder.
+// What a run holds, at any depth.
 pub data Contents {
-  dropped_orders: List<Text> = [],  // the folders with a note that the run wasn't made with
-  unlisted: List<Text> = [],        // the folders that can't be listed, which may be orders too
+  files: Set<Text> = Set(),         // their paths below the run
+  unlisted: List<Text> = [],        // the prefix of each folder that can't be listed
+  dropped_orders: List<Text> = [],  // the whole path of each folder with a stray note
 }
 
 pub fn Contents.may_have_order(self) -> Bool {
@@ -71,6 +72,10 @@ pub fn Found.holds(self, inner: Found) -> Bool {
   @folder == inner.folder and inner.name.strip_prefix(@name)?.starts_with("/") == true
 }
 
+pub fn Found.lacks(self, file: Str) -> Bool {
+  not @contents.files.has(file) and not @contents.unlisted.any(prefix => file.starts_with(prefix))
+}
+
 // The names that a folder had when it was searched. `prefix` is "" or ends with a slash.
 data Listing { folder: Text, prefix: Text, names: List<Text> }
 
@@ -98,12 +103,14 @@ pub fn search(top: io.Folder, folders: [Str]) -> List<Found> {
   all
 }
 
-// Looks again at a run that has been moved to `folder`, for anything that was dropped in it.
+// Looks again at a run that has been moved to `folder`, for anything that has been dropped in it or
+// taken from it since it was found.
 pub fn is_safe_to_delete(top: io.Folder, folder: Str, run: Found) -> Bool {
   var unused = List<Listing>()
   inside = search_entry(top, folder, run.name, edit unused)
-  not inside.any(found => found.is_run() and found.name != run.name)
-    and not contents(top, Found { ..run, folder }).may_have_order()
+  if inside.any(found => found.is_run() and found.name != run.name) { return false }
+  now = contents(top, Found { ..run, folder })
+  not now.may_have_order() and now.files.has_all(run.contents.files)
 }
 
 // A note that's in one of the other `runs` is left to that run.
@@ -115,15 +122,16 @@ fn contents(top: io.Folder, run: Found, runs: Set<Text> = Set()) -> Contents {
     _ => true,
     (below, e) => {
       if e.reason is not :denied { fail e }
-      held.unlisted.push("{path}/{below}")
+      held.unlisted.push("{below}/")
     },
   ) catch e {
     if e.reason is :missing { fail RunMoved {} }
     if e.reason is not :not_folder | :link | :denied { fail e }
-    return Contents { unlisted: if e.reason is :denied { [path] } else { [] } }
+    return Contents { unlisted: if e.reason is :denied { [""] } else { [] } }
   }
 
   for entry in entries {
+    if entry.stat.kind is :file { held.files.add(entry.name) }
     file = "{path}/{entry.name}"
     folder = file.strip_suffix("/{note_name}") else continue
     if entry.stat.kind is :folder or was_sent(top, run, entry.name) { continue }

@@ -3,6 +3,8 @@
 // A run gets a receipt before it reaches a shelf, and the watcher only deletes a run after its
 // receipt. So a run that has a receipt and is nowhere to be found was taken by someone else. Each
 // receipt is a file of its own, so that withdrawing a run needs no room on the disk.
+//
+// A run may be taken a file at a time, so one that lacks a file counts as vanished too.
 import io
 import json { Json }
 import ./digests
@@ -10,9 +12,22 @@ import ./inbox
 import ./manifests { Found, Manifest }
 import ./records
 
-data Receipt { run: Text, jobs: List<Text> }
+// `files` has what the run was made with, apart from its manifest. Older receipts don't list them.
+data Receipt {
+  run: Text,
+  jobs: List<Text>,
+  files: List<Text> = [manifests.ticket_name, manifests.drawing_name],
+}
 
 Receipt is Json { is_saved = true }
+
+fn receipt_for(manifest: Manifest) -> Receipt {
+  Receipt {
+    run: manifest.name,
+    jobs: manifest.jobs.map(job => job.name),
+    files: manifest.files.map(file => file.name),
+  }
+}
 
 // A job, and a run of it that has vanished.
 pub data Loss { job: Text, run: Text }
@@ -39,15 +54,25 @@ pub fn Offers.open(studio: Path) -> Offers {
 }
 
 pub fn Offers.remember(self, manifest: Manifest) {
-  receipt = Receipt { run: manifest.name, jobs: manifest.jobs.map(job => job.name) }
-  @receipts.save(key_of(manifest.name), json.encode(receipt))
+  @receipts.save(key_of(manifest.name), json.encode(receipt_for(manifest)))
 }
+
+fn Offers.load(self, key: Str) -> Receipt? { records.load<Receipt>(@studio, "offered/{key}") }
 
 pub fn Offers.forget(self, key: Str) { @receipts.remove(key) }
 
 // Brings the receipts up to date with the shelves, and returns the losses to warn of. `in_scratch`
 // has the keys of the runs that the watcher holds, and `open` has the orders that aren't frozen.
 pub fn Offers.check(self, offered: [Found], in_scratch: [Text], open: Set<Text>) -> Set<Loss> {
+  // If any part of a run has been taken, each of its jobs that still needs printing is warned of.
+  claim if succeeds {
+    every loss: Loss {
+      if open.has(loss.job) and any found in offered { is_partly_taken(found, loss) } {
+        result.has(loss)
+      }
+    }
+  }
+
   @receipts.sync()  // The last pass may have been cut short before its changes were durable.
   keys = Set.of(@receipts.list_names().filter(name => not inbox.is_clutter(name)))
   var located = Set.of(in_scratch)
@@ -60,7 +85,7 @@ pub fn Offers.check(self, offered: [Found], in_scratch: [Text], open: Set<Text>)
   }
 
   gone = keys.difference(located).keys()
-  vanished = gone.filter_map(key => records.load<Receipt>(@studio, "offered/{key}"))
+  vanished = gone.filter_map(key => @load(key)) + @incomplete(offered)
   saved = records.load<Losses>(@studio, "vanished.json") else Losses {}
   losses = losses_now(saved.all, vanished, open)
 
@@ -73,6 +98,40 @@ pub fn Offers.check(self, offered: [Found], in_scratch: [Text], open: Set<Text>)
 
   for key in gone { @forget(key) }
   losses
+}
+
+// The loss is of this run, which lacks a file that its manifest lists.
+spec fn is_partly_taken(found: Found, loss: Loss) -> Bool {
+  not found.is_backup()
+    and found.manifest is some(manifest)
+    and manifest.name == loss.run
+    and (any job in manifest.jobs { job.name == loss.job })
+    and any file in manifest.files { found.lacks(file.name) }
+}
+
+// Returns a receipt for each run that lacks a file that it was made with.
+fn Offers.incomplete(self, offered: [Found]) -> List<Receipt> {
+  claim if succeeds {
+    every loss: Loss {
+      every found in offered { not is_partly_taken(found, loss) or is_among(result, loss) }
+    }
+  }
+
+  var receipts = List<Receipt>()
+  for at, found in offered {
+    invariant every loss: Loss {
+      every done in offered[..at] { not is_partly_taken(done, loss) or is_among(receipts, loss) }
+    }
+
+    run = found.run_name() else continue
+    receipt =
+      found.manifest.map(manifest => receipt_for(manifest)) else @load(key_of(run)) else continue
+    if found.lacks(manifests.file_name) or receipt.files.any(file => found.lacks(file)) {
+      receipts.push(receipt)
+    }
+  }
+
+  receipts
 }
 
 spec fn is_among(receipts: [Receipt], loss: Loss) -> Bool {

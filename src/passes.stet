@@ -316,8 +316,8 @@ fn Pass.withdraw(edit self, found: Found, is_last_copy: Bool, offered: [Found]) 
 fn reason_to_keep(found: Found, offered: [Found]) -> Text? {
   if offered.any(inner => found.holds(inner)) { return "it has another run in it" }
   if not found.contents.dropped_orders.is_empty() { return "it has an order in it" }
-  folder = try found.contents.unlisted.first()
-  "\"{folder}\" can't be listed, and may have an order in it"
+  prefix = try found.contents.unlisted.first()
+  "\"{found.path()}/{prefix}\" can't be listed, and may have an order in it"
 }
 
 // Returns what kept the run off its shelf, if anything did. One run's failure, as when its artwork

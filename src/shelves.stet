@@ -40,7 +40,7 @@ fn Shelves.folder(self, shelf: Shelf) -> Path {
   }
 }
 
-// Where a run that's being withdrawn is looked over, once nobody can drop anything in it.
+// Where a run that's being withdrawn is looked over, once nobody can change it.
 fn Shelves.leaving(self, shelf: Shelf) -> Path { "{@studio}/.pressruns/leaving/{shelf.name}" }
 
 fn Shelves.put_back(self, shelf: Shelf) {
@@ -92,7 +92,7 @@ pub fn Shelves.withdraw(self, top: io.Folder, found: Found, is_last_copy: Bool) 
   rename_run(aside, @in_scratch(key))
 }
 
-// Returns the jobs in `open` whose runs have vanished, now or earlier.
+// Returns the jobs in `open` whose runs have vanished, whole or in part, now or earlier.
 pub fn Shelves.losses(self, offered: [Found], open: Set<Text>) -> Set<Loss> {
   @try_to_clear_scratch()
   @offers.check(offered, @scratch.list_names(), open)
