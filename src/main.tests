@@ -2623,3 +2623,43 @@ test "a run whose receipt doesn't list its files, as older ones don't, has a war
     expect jobs_in("proposed") == "ann" and warnings() == vanished_warning("ann", run)
   })
 }
+
+test "an order with a remark about a hold has a warning and no run" {
+  with_studio(() => {
+    remark = each(
+      "hold until 2027-03-10",
+      "Hold until: 2027-03-10",
+      "on hold: 2027-03-10",
+      "ON-HOLD",
+      "please hold for my call",
+      "hold for pickup",
+    )
+    drop_held("ann", each("", "hold: 2027-03-10\n") + remark, size: full_sheet)
+    replan()
+    expect all_jobs() == [] and diary() == "nothing\n"
+    expect warnings()
+      == "Order \"ann\" can't be planned: its note says \"{remark}\", which may be a hold, so write "
+        + "a hold as \"hold: 2027-03-10\", or reword the line.\n"
+  })
+}
+
+test "a longer word, or the name of a paper, isn't taken for a hold" {
+  with_studio(() => {
+    (paper, remark) = each(
+      ("Cotton 300", "placeholder text is final"),
+      ("Cotton 300", "for a card holder"),
+      ("Hold Fast 300", ""),
+    )
+    drop_order("ann", note_text(full_sheet, paper) + remark)
+    replan()
+    expect jobs_in("proposed") == "ann" and warnings() == ""
+  })
+}
+
+test "an order that was frozen with a remark about a hold gets no warning" {
+  with_studio(() => {
+    freeze_by_hand(note_text() + "hold until 2027-03-10", [("art.pdf", "artwork for ann")])
+    replan()
+    expect runs_in("waiting") == [] and warnings() == ""
+  })
+}
