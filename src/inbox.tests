@@ -1,6 +1,7 @@
 import file_details
 import system { FakeDisk, FileTime }
 import tasks
+import unicode
 import ./frozen { Record, Verdict }
 import ./samples { note_text }
 
@@ -160,5 +161,62 @@ test "an order is only used if it has something to print, and all of that has ar
     expect verdict() is :open
   } else {
     expect verdict() is :warn(warning) and warning.contains("it has no artwork")
+  }
+}
+
+// What people write next to a word. The second accent is a mark of its own, as a Mac saves it.
+table Filler | text: Str  | is_letters: Bool {
+  prefix     | "place"    | true
+  suffix     | "s"        | true
+  accent     | "É"        | true
+  mark       | "e\u{301}" | true
+  space      | " "        | false
+  hard_space | "\u{a0}"   | false
+  hyphen     | "-"        | false
+  underscore | "_"        | false
+  digit      | "2"        | false
+  brackets   | " (1)"     | false
+  label      | " until: " | false
+  quote      | "”"        | false
+}
+
+type Casing = lower | upper | title
+type Piece = word(Casing) | filler(Filler)
+type Pieces = List<Piece> where it.size <= 6
+
+fn spell(pieces: [Piece], word: Str) -> Text {
+  pieces
+    .map(piece => match piece {
+      :word(:lower) => Text(word)
+      :word(:upper) => word.upper_ascii()
+      :word(:title) => word[..1].upper_ascii() + word[1..]
+      :filler(filler) => Text(filler.text)
+    })
+    .join("")
+}
+
+fn has_word_alone(pieces: [Piece]) -> Bool {
+  for at, piece in pieces {
+    is_alone = [at - 1, at + 1].all(next => {
+      pieces.get(next) is none or (pieces[next] is :filler(filler) and not filler.is_letters)
+    })
+
+    if piece is :word(_) and is_alone { return true }
+  }
+
+  false
+}
+
+test "an order is only used if none of its remarks may be a hold" (
+  remarks: [Pieces; 2],
+  has_hold_line: Bool,
+) {
+  hold = if has_hold_line { "hold: 2027-03-10\n" } else { "" }
+  lines = remarks.map(pieces => spell(pieces, "hold"))
+  Fs.files["orders/ann/note.txt"] = "{lines[0]}\n{note_text()}{hold}{lines[1]}".bytes
+  if remarks.find_where(pieces => has_word_alone(pieces)) is some(at) {
+    expect verdict() is :warn(warning) and warning.contains("\"{unicode.trim(lines[at])}\"")
+  } else {
+    expect verdict() is :open
   }
 }
