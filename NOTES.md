@@ -45,8 +45,8 @@
   "black-and-red" has.
 - An order is still being written while an artwork file's name ends in `.part`, `.filepart` or
   `.crdownload`, in any case. If all of its artwork files are empty, it has no artwork.
-- An order that's frozen and hasn't changed gets no warning for such inks, such files or a wrong
-  hold line.
+- An order that's frozen and hasn't changed gets no warning for such inks, such files, a wrong hold
+  line or a remark about a hold.
 - A piece's sides are at least 10 mm, and a quantity is at most a billion. Names of sizes, such as
   A7, are refused, since they differ between countries.
 - A note has no limit on its size, and one of 100 MB can make a run of 900 MB.
@@ -106,6 +106,9 @@
 ### Holds
 - A note may have one `hold:` line, whose label and date are read like those of `due:`. Two, or one
   that isn't a date, make the note wrong. The job is on hold before that day.
+- A remark with the word "hold", in any case and with no letter on either side, keeps its order from
+  being planned, even beside a proper hold line. Accented letters count, and digits don't. The
+  warning quotes the first such remark.
 - A run is on hold until the latest hold of its jobs. That's its reason in STATUS.txt. It isn't
   proposed for any reason, and hurries no other run.
 - A job on hold only shares a run if the hold ends by each job's last day to start. If the diary then

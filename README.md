@@ -57,7 +57,9 @@ finer rules.
 that day it isn't proposed, and the diary books none of it. From that day on, the line is only shown
 on the ticket. The job may still share a sheet, with jobs that can wait that long, and you may still
 drag its run to `printing/`. If it can't be on time after its hold, it has a warning, and no run in
-either folder until the hold ends or you change it.
+either folder until the hold ends or you change it. If a remark has the word "hold", as in
+`hold until 2027-03-10`, the order gets a warning and no run. **A hold in other words, such as
+"wait for my call", isn't noticed.**
 
 The diary splits each run into lots, of one ink and at most a day's sheets, and books them in days
 of 480 minutes. Runs in `printing/` go as early as they can, and planned runs as late as they can. A

@@ -70,17 +70,29 @@ pub fn Note.without_hold(self) -> Note {
   Note { ..self, remarks: @remarks.filter(line => hold_value(line) is none) }
 }
 
+// Returns a remark that may be meant as a hold. A guess could get the job printed too soon.
+pub fn Note.unclear_hold(self) -> Text? {
+  @remarks.first_where(line => mentions(line, "hold") and hold_value(line) is none)
+}
+
 // Returns an ink whose name may be a list of inks. Each takes a day, so a guess could make it late.
 pub fn Note.unclear_ink(self) -> Text? { @inks.first_where(ink => is_unclear(ink)) }
 
 pub fn is_unclear(ink: Str) -> Bool {
-  ink.chars.any(c => c is '&' | '+' | '/' | ';') or has_word(ink, "and")
+  ink.chars.any(c => c is '&' | '+' | '/' | ';')
+    or has_word(ink, "and", c => unicode.is_letter(c) or c.is_digit())
 }
 
-fn has_word(name: Str, word: Str) -> Bool {
+// Says whether the text has the word, in any case and with no letter on either side.
+fn mentions(text: Str, word: Str) -> Bool {
+  lower = text.lower_ascii()
+  lower.contains(word) and has_word(unicode.nfc(lower), word, c => unicode.is_letter(c))
+}
+
+fn has_word(text: Str, word: Str, is_in_word: fn(Char) -> Bool) -> Bool {
   var spaced = ""
-  for c in name.chars {
-    spaced.push_char(if unicode.is_letter(c) or c.is_digit() { c } else { ' ' })
+  for c in text.chars {
+    spaced.push_char(if is_in_word(c) { c } else { ' ' })
   }
 
   spaced.words().has(word)

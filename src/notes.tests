@@ -59,7 +59,7 @@ test "a hold's label and date are read like those of a due date" (day: time.Date
   expect note.without_hold() == parse("For Ann\n{sample}")
 }
 
-test "other lines about holding are only remarks" {
+test "other lines about holding aren't hold lines" {
   note = parse("{sample}\n{each("hold", "hold 2027-03-10", "on hold: 2027-03-10", "holder: Ann")}")
   expect note.hold() is none and note.hold_error() is none and note.without_hold() == note
 }

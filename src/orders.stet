@@ -32,6 +32,11 @@ pub fn Order.flaw(self) -> Text? {
     return "it has no artwork, only empty files"
   }
 
+  if @note.unclear_hold() is some(remark) {
+    return "its note says \"{remark}\", which may be a hold, so write a hold as "
+      + "\"hold: {Field.hold.example}\", or reword the line"
+  }
+
   ink = try @note.unclear_ink()
   "\"{ink}\" may be more than one ink, so separate inks with commas, and give a mix a plain name"
 }
