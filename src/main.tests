@@ -2663,3 +2663,38 @@ test "an order that was frozen with a remark about a hold gets no warning" {
     expect runs_in("waiting") == [] and warnings() == ""
   })
 }
+
+test "an order with a second note has a warning and no run until that's removed" {
+  with_studio(() => {
+    name = each("note (1).txt", "Note copy.TXT", "revised note.txt", "note2.txt", "note.txt.bak")
+    drop_held("ann", "", size: full_sheet)
+    write_file("studio/orders/ann/{name}", note_text(full_sheet, quantity: 5_000))
+    replan()
+    expect all_jobs() == []
+    expect warnings()
+      == "Order \"ann\" can't be planned: \"{name}\" may be another note, so keep just one note, "
+        + "or rename that file if it's artwork.\n"
+
+    remove_file("studio/orders/ann/{name}")
+    replan()
+    expect jobs_in("proposed") == "ann" and warnings() == ""
+  })
+}
+
+test "other files beside a note aren't taken for a second one" {
+  with_studio(() => {
+    drop_held("ann", "", size: full_sheet)
+    name = each("note.pdf", "notecard.txt", "wording.txt", "note.txt~")
+    write_file("studio/orders/ann/{name}", "words")
+    replan()
+    expect jobs_in("proposed") == "ann" and warnings() == ""
+  })
+}
+
+test "an order that was frozen with a second note gets no warning" {
+  with_studio(() => {
+    freeze_by_hand(note_text(), [("art.pdf", "artwork for ann"), ("note (1).txt", "5,000")])
+    replan()
+    expect runs_in("waiting") == [] and warnings() == ""
+  })
+}
