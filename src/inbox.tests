@@ -220,3 +220,31 @@ test "an order is only used if none of its remarks may be a hold" (
     expect verdict() is :open
   }
 }
+
+// The rest of a file's path. It's `is_text` if it has ".txt", and is beside the note and not
+// ignored.
+table Naming | start: Str | end: Str       | is_text: Bool {
+  plain      | ""         | ".txt"         | true
+  capitals   | ""         | ".TXT"         | true
+  backup     | ""         | ".txt.bak"     | true
+  text_first | "1.txt "   | ""             | true
+  picture    | ""         | ".pdf"         | false
+  no_dot     | ""         | " txt"         | false
+  hidden     | "."        | ".txt"         | false
+  editor     | ""         | ".txt~"        | false
+  below      | "old/"     | ".txt"         | false
+  folder     | ""         | ".txt.d/a.pdf" | false
+}
+
+test "an order is only used if no other file beside its note may be a note" (
+  pieces: Pieces,
+  naming: Naming,
+) {
+  name = naming.start + spell(pieces, "note") + naming.end
+  Fs.files["orders/ann/{name}"] = note_text(quantity: 5_000).bytes
+  if naming.is_text and has_word_alone(pieces) and name != "note.txt" {
+    expect verdict() is :warn(warning) and warning.contains("\"{name}\"")
+  } else {
+    expect verdict() is :open
+  }
+}
