@@ -45,6 +45,8 @@
   "black-and-red" has.
 - An order is still being written while an artwork file's name ends in `.part`, `.filepart` or
   `.crdownload`, in any case. If all of its artwork files are empty, it has no artwork.
+- An order can't be planned if another file beside its note.txt has, in its name and in any case,
+  ".txt" and the word "note" with no letter on either side. The warning names the first such file.
 - An order that's frozen and hasn't changed gets no warning for such inks, such files, a wrong hold
   line or a remark about a hold.
 - A piece's sides are at least 10 mm, and a quantity is at most a billion. Names of sizes, such as

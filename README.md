@@ -53,6 +53,10 @@ busy later for it to wait, when it's too long for the diary, when its sheet is f
 that's proposed or printing still needs all of its inks anyway, which saves a wash. NOTES.md has the
 finer rules.
 
+An order has one note. If another file beside `note.txt` has both ".txt" and the word "note" in its
+name, as `note (1).txt` has, the order gets a warning and no run. **A note under any other name, such
+as `revised.txt` or `note.pdf`, isn't noticed,** and is taken for artwork.
+
 **To hold a job while its proof is out,** add a line such as `hold: 2027-03-10` to its note. Before
 that day it isn't proposed, and the diary books none of it. From that day on, the line is only shown
 on the ticket. The job may still share a sheet, with jobs that can wait that long, and you may still

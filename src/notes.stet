@@ -84,7 +84,7 @@ pub fn is_unclear(ink: Str) -> Bool {
 }
 
 // Says whether the text has the word, in any case and with no letter on either side.
-fn mentions(text: Str, word: Str) -> Bool {
+pub fn mentions(text: Str, word: Str) -> Bool {
   lower = text.lower_ascii()
   lower.contains(word) and has_word(unicode.nfc(lower), word, c => unicode.is_letter(c))
 }

@@ -21,6 +21,11 @@ fn FileDigest.is_unfinished(self) -> Bool {
   [".part", ".filepart", ".crdownload"].any(ending => @name.lower_ascii().ends_with(ending))
 }
 
+// A revised note often arrives under a name such as "note (1).txt", beside the old one.
+fn FileDigest.may_be_note(self) -> Bool {
+  not @name.has('/') and @name.lower_ascii().contains(".txt") and notes.mentions(@name, "note")
+}
+
 // Says why an order that was read in full still can't be planned.
 pub fn Order.flaw(self) -> Text? {
   if @note.hold_error() is some(error) { return error.describe() }
@@ -30,6 +35,11 @@ pub fn Order.flaw(self) -> Text? {
 
   if @artwork.all(file => file.sha256 == empty_digest) {
     return "it has no artwork, only empty files"
+  }
+
+  if @artwork.first_where(file => file.may_be_note()) is some(file) {
+    return "\"{file.name}\" may be another note, so keep just one note, or rename that file if it's "
+      + "artwork"
   }
 
   if @note.unclear_hold() is some(remark) {
