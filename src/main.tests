@@ -2698,3 +2698,54 @@ test "an order that was frozen with a second note gets no warning" {
     expect runs_in("waiting") == [] and warnings() == ""
   })
 }
+
+test "posters that could go sooner make way for a job on hold, until its hold has ended" {
+  with_studio(() => {
+    drop_held("ann", "hold: 2027-03-17")
+    drop_order("big", note_text(full_sheet, "Cotton 300", "aqua", 4_000))
+    replan()
+    expect jobs_in("waiting") == "ann" and jobs_in("proposed") == "big"
+    expect status().contains(": its sheet is full\n") and read_file("studio/WARNINGS.txt") is none
+    expect by_job(diary()) == """
+      2027-03-15: 480 min, 0 washes
+        aqua: 2,000 sheets of <big>
+      2027-03-16: 480 min, 0 washes
+        aqua: 2,000 sheets of <big>
+      2027-03-17: 6 min, 0 washes
+        black: 24 sheets of <ann>
+      """
+
+    drop_held("ann", each("hold: {today}", ""))
+    replan()
+    expect by_job(diary()) == """
+      2027-03-15: 6 min, 0 washes
+        black: 24 sheets of <ann>
+      2027-03-16: 480 min, 0 washes
+        aqua: 2,000 sheets of <big>
+      2027-03-17: 480 min, 0 washes
+        aqua: 2,000 sheets of <big>
+      """
+  })
+}
+
+fn drop_held_day(name: Str, ink: Str, hold: Str, due: Str = "2027-03-19") {
+  drop_order(name, note_text("3.5 x 2 in", "Cotton 300", ink, 42_000, due) + "hold: {hold}")
+}
+
+test "the run with the latest hold is booked first" {
+  with_studio(() => {
+    drop_held_day("ann", "red", "2027-03-17")
+    drop_held("bo", "hold: 2027-03-15")
+    drop_cards("cy", "aqua", 19, quantity: 42_000)
+    replan()
+    expect jobs_in("waiting") == "cy bo ann" and read_file("studio/WARNINGS.txt") is none
+    expect by_job(diary()) == """
+      2027-03-15: 480 min, 0 washes
+        aqua: 2,000 sheets of <cy>
+      2027-03-16: 6 min, 0 washes
+        black: 24 sheets of <bo>
+      2027-03-17: 480 min, 0 washes
+        red: 2,000 sheets of <ann>
+      """
+  })
+}
