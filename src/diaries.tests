@@ -35,6 +35,13 @@ fn Wish.is_on_hold(self, day: Int) -> Bool {
   not @is_printing and @jobs.any(job => job.hold is some(hold) and day < hold)
 }
 
+// The first day from today on that the run isn't on hold.
+fn Studio.free_day(self, wish: Wish) -> Int {
+  var day: Int = @today
+  while wish.is_on_hold(day) { day += 1 }
+  day
+}
+
 fn Studio.is_open(self, day: Int) -> Bool {
   day.floor_mod(7) < 5 and not @closed.any(closed => closed == day)
 }
@@ -99,18 +106,22 @@ fn Studio.book_backward(self, edit booked: List<Entry>, run: Str, wish: Wish) ->
 fn Studio.diary(self, wishes: [Wish]) -> List<Text> {
   runs =
     List.filled_by(wishes.size, at => (wishes[at].name(at), wishes[at])).sorted_by(run => run.0[..])
-  var booked = List<Entry>(), left = List<(Text, Wish)>()
+  var booked = List<Entry>(), on_time = Set<Text>()
   for (run, wish) in runs {
     if wish.is_printing { @book_forward(edit booked, run, wish) }
   }
 
-  for (run, wish) in runs {
-    if not wish.is_printing and not @book_backward(edit booked, run, wish) {
-      left.push((run, wish))
+  for day in reverse @today..=20 {
+    for (run, wish) in runs {
+      if wish.is_printing or @free_day(wish) != day { continue }
+      if @book_backward(edit booked, run, wish) { on_time.add(run) }
     }
   }
 
-  for (run, wish) in left { @book_forward(edit booked, run, wish) }
+  for (run, wish) in runs {
+    if not wish.is_printing and not on_time.has(run) { @book_forward(edit booked, run, wish) }
+  }
+
   if booked.is_empty() { return ["nothing"] }
 
   var lines = List<Text>()
@@ -151,11 +162,15 @@ fn Studio.press(self) -> Press {
   }
 }
 
-fn check_against_model(studio: Studio, wishes: [Wish]) {
+fn Studio.listed_order(self) -> InkOrder { InkOrder.new(@listed.map(ink => Text(ink.name))) }
+
+// Has the program book the wishes that `is_given` picks.
+fn book_wishes(studio: Studio, wishes: [Wish], is_given: fn(Wish) -> Bool) -> Diary {
   press = studio.press()
-  ink_order = InkOrder.new(studio.listed.map(ink => Text(ink.name)))
+  ink_order = studio.listed_order()
   var printing = List<Work>(), planned = List<Work>()
   for at, wish in wishes {
+    if not is_given(wish) { continue }
     run = wish.name(at)
     inks = Set.of(wish.inks.map(ink => Text(ink.name))).keys()
     jobs = List.filled_by(wish.jobs.size, job => {
@@ -168,8 +183,11 @@ fn check_against_model(studio: Studio, wishes: [Wish]) {
     if wish.is_printing { printing.push(work) } else { planned.push(work) }
   }
 
-  diary = book(press, date_of(studio.today), printing, planned)
-  expect diary.lines(ink_order) == studio.diary(wishes)
+  book(press, date_of(studio.today), printing, planned)
+}
+
+fn check_against_model(studio: Studio, wishes: [Wish]) {
+  expect book_wishes(studio, wishes, _ => true).lines(studio.listed_order()) == studio.diary(wishes)
 }
 
 test "the diary agrees with booking by hand" (studio: Studio, wishes: Wishes) {
@@ -185,6 +203,46 @@ test "the diary agrees with booking by hand when days are shared" (
 ) {
   busy = Studio { ..studio, today: 0, sheets_per_day: 24, setup: setup * 20, wash: wash * 40 }
   check_against_model(busy, wishes)
+}
+
+fn is_late(diary: Diary, run: Str) -> Bool {
+  diary.bookings.any(
+    booking => booking.work.run == run and not booking.late_jobs(diary.press).is_empty()
+  )
+}
+
+// Drawn freely, runs seldom compete for the days after a hold. These take a third of a day or more,
+// all in one week, and a hold on its Monday has ended.
+type Weekday = Int where 0 <= it <= 4
+type Thirds = Int where 1 <= it <= 4
+
+data Rival { letter: Ink, thirds: Thirds, last_day: Weekday, hold: Weekday? }
+
+fn Rival.wish(self) -> Wish {
+  job = Job { due: @last_day + 1, hold: @hold.map(day => Offset(day)) }
+  Wish { letter: @letter, inks: [@letter], sheets: @thirds * 6, jobs: [job], is_printing: false }
+}
+
+fn crowded_week() -> Studio {
+  Studio { today: 0, closed: [], listed: [], sheets_per_day: 18, finishing: 0, setup: 0, wash: 30 }
+}
+
+test "the diary agrees with booking by hand when runs on hold compete for days" (
+  rivals: [Rival; 6],
+) {
+  check_against_model(crowded_week(), rivals.map(rival => rival.wish()))
+}
+
+test "a run on hold is never made late by planned runs that could start sooner" (
+  rivals: [Rival; 6],
+) {
+  studio = crowded_week()
+  wishes = rivals.map(rival => rival.wish())
+  with_all = book_wishes(studio, wishes, _ => true)
+  for at, held in wishes {
+    without = book_wishes(studio, wishes, other => studio.free_day(other) >= studio.free_day(held))
+    expect is_late(with_all, held.name(at)) == is_late(without, held.name(at))
+  }
 }
 
 test "a day may be filled to the minute, and a job may be ready on a Saturday" {
