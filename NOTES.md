@@ -1,10 +1,7 @@
 # Notes
 
 ## Open questions
-- **May a run on hold wait in waiting/ if it will be late?** Rule 9 says no, and rule 11 says that it
-  isn't proposed. Both are kept, so it's in neither folder until its hold ends, and can't be dragged
-  to printing/ unless its hold line is changed. It has a warning. To let it wait, rule 9 would need
-  an exception.
+None.
 
 ## Rules that must always hold
 1. No job is in two runs, so nobody's order is printed twice.
@@ -115,12 +112,13 @@
   proposed for any reason, and hurries no other run.
 - A job on hold only shares a run if the hold ends by each job's last day to start. If the diary then
   can't finish the run on time, each of its jobs on hold gets a run of its own, and the rest are
-  planned together without them. A run on hold keeps its turn in the diary, and gets no priority.
+  planned together without them.
 - A run on hold that the diary has late, or leaves out, is in neither waiting/ nor proposed/. It's
-  under "Held up", with a warning, and keeps any days that it has in the diary.
+  under "Held up", with a warning, and keeps any days that it has in the diary. To take it, the
+  printer changes its hold line.
 - A ticket has `hold until` and the date under the job's due date, even after that day.
 - A run with a hold line has the name that it would have without, and then a second digest. So a
-  changed hold makes a new run, but doesn't change its turn in the diary.
+  changed hold makes a new run, but doesn't change its place in the order of names.
 - A hold has no effect in printing/. Adding, changing or removing a frozen job's hold is an edit.
 
 ### The diary
@@ -138,7 +136,8 @@
   Each lot after a day's first adds `--setup-minutes`, and each different ink after its first adds
   `--wash-minutes`. Both default to 30, and take 0 to 480.
 - Each pass books afresh, from today on, in three rounds. Each takes runs in order of their names,
-  which are those that their tickets were made with, whatever their folders are called.
+  which are those that their tickets were made with, whatever their folders are called. But round 2
+  first takes the runs that are on hold, latest hold first and then by name. An ended hold isn't one.
   1. Each run in printing/. Each lot goes on the earliest day with room.
   2. Each planned run, held up or not, backward from its last lot. Each goes on the latest day with
      room that leaves the finishing days before the run's first due date, or else none is booked.

@@ -66,8 +66,9 @@ either folder until the hold ends or you change it. If a remark has the word "ho
 "wait for my call", isn't noticed.**
 
 The diary splits each run into lots, of one ink and at most a day's sheets, and books them in days
-of 480 minutes. Runs in `printing/` go as early as they can, and planned runs as late as they can. A
-run of over 250 lots is left out, with a warning.
+of 480 minutes. Runs in `printing/` go as early as they can, and planned runs as late as they can.
+Those on hold choose their days first, starting with the latest hold. A run of over 250 lots is left
+out, with a warning.
 
 **A run in `printing/` takes room in the diary until it's marked as printed or leaves.** To mark it,
 put a `printed.txt` in its folder, with each finished ink on a line. Until then it's booked afresh
@@ -111,13 +112,14 @@ folders, the reports and the saved records then match those decisions.
   "on hold". The diary books none of a planned run before its holds end. The plan only leaves a run
   without a folder if it has just one job, which is on hold. It's only tested that this happens just
   when the diary can't finish the run on time, that it gets a warning, and that an ended hold
-  changes no sharing or booking. **A hold can still make another job late,** by changing which jobs
-  share and so which days have room. If that job is on hold too, it loses its folder.
+  changes no sharing or booking. **A hold can still make another job late,** by taking its days, or
+  by changing which jobs share. If that job is on hold too, it loses its folder.
 - **The diary.** No day has more than 480 minutes of lots, setups and washes, and nothing is booked
   before today, at a weekend or on a closed day. A run's lots add up to its sheets in each ink,
   unless there would be over 250. The diary books each run that it's given once, with its lots in
   order on separate days, and books nothing else. It's only tested that it's given the right runs,
-  with their holds, inks and sheets, and that a lot gets the earliest or latest day with room.
+  with their holds, inks and sheets, that it takes them in the right order, and that a lot gets the
+  earliest or latest day with room.
 - **Frozen jobs.** Each job that's found in `printing/` or `done/` is recorded as frozen, and what's
   recorded of it never changes. That record and `run.json` read back as they were written. A frozen
   run that's found in `waiting/` or `proposed/` is only withdrawn once a whole copy has been found

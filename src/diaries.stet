@@ -213,7 +213,12 @@ pub fn book(press: Press, today: time.Date, printing: [Work], planned: [Work]) -
   }
 
   var left = List<Work>()
-  offered = planned.sorted_by(work => work.run[..])
+
+  // The later a run's hold ends, the fewer days it can take, so the sooner it chooses.
+  offered = planned.sorted_by(work => {
+    (-(orders.held_until(work.jobs, today) else today).day_number(), work.run[..])
+  })
+
   for at, work in offered {
     invariant every any_work: Work {
       times_booked(diary, any_work) + left.count(other => other == any_work)
@@ -229,6 +234,7 @@ pub fn book(press: Press, today: time.Date, printing: [Work], planned: [Work]) -
     }
   }
 
+  left.sort_by(work => work.run[..])
   spec on_time = diary
   for at, work in left {
     invariant every any_work: Work {

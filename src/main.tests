@@ -2290,8 +2290,8 @@ test "a run on hold leaves waiting/ while the press is too busy for it, and hasn
 
 test "a job isn't made late by sharing with one on hold, when the press is busy after the hold" {
   with_studio(() => {
-    // Di's run is booked first, and takes all of the 3rd, which is the only day after ann's hold.
-    drop_cards("di", "amber", 5, quantity: 42_000)
+    // Di's run has the same hold as ann's and is booked first. It takes all of their only day.
+    drop_held_day("di", "amber", "2027-03-03", due: "2027-03-05")
     is_late = each(true, false)
     drop_held("ann", "hold: 2027-03-03", due: if is_late { "2027-03-05" } else { "2027-03-31" })
     drop_held("bo", "", due: "2027-03-05")
