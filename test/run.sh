@@ -112,3 +112,20 @@ for _ in first again; do
   "$PROGRAM" studio --once
   test "$(grep -c 'may already have been printed' studio/WARNINGS.txt)" = 2
 done
+
+# So has one that has lost a file.
+rm -r studio
+mkdir -p studio/orders studio/printing
+order fay gold 100 "$(date +%F)"
+"$PROGRAM" studio --once
+mv studio/proposed/*/run.json stick.json
+"$PROGRAM" studio --once
+cmp stick.json studio/proposed/*/run.json
+says WARNINGS.txt '"fay" may already have been printed'
+
+# An order outlasts the run that it's dropped in, even as its only job.
+cp -r studio/orders/fay spare
+mv studio/orders/fay studio/proposed/*/artwork/fay/
+if "$PROGRAM" studio --once; then echo "the outdated run was no failure"; exit 1; fi
+says WARNINGS.txt 'artwork/fay/fay" has a note.txt'
+diff -r spare studio/proposed/*/artwork/fay/fay
