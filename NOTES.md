@@ -62,7 +62,8 @@ None.
 - A run is known by its run.json. Without a readable one, it's deleted with a run that it's in.
 - A dropped order is known by a note.txt, at any depth and even in a hidden folder, that the run
   wasn't made with. One that came as artwork counts too if it's changed or unreadable. Each gets a
-  warning that names its folder, which doesn't change the exit code. It moves with its run.
+  warning that names its folder, which doesn't change the exit code. It moves with its run, and
+  gets no warning in printing/ or done/.
 - A run with a folder that can't be listed is kept as if it had an order in it, but only gets a
   warning once it's out of date.
 - Nothing unfreezes a run. Dragging it out of printing/, or deleting it, doesn't replan its jobs.

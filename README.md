@@ -142,9 +142,9 @@ A path is looked up an instant before it's used, so this can't cover a drag of a
 ## What's only tested
 
 - Finding the runs in the folders, and telling which are whole, out of date, misplaced or vanished,
-  and which a client sent as artwork.
-- Reading the options, the notes and the artwork, which orders are usable, which names are ignored,
-  and what day it is.
+  which files they lack, which have an order in them, and which a client sent as artwork.
+- Reading the options, the notes and the artwork, which orders are usable, which remarks may be holds
+  and which files may be notes, which names are ignored, and what day it is.
 - Reading `closed.txt`, `inks.txt`, `printed.txt` and the sheets on a ticket, and that a printed ink
   hurries no run.
 - The order of inks, that `DIARY.txt` says what was booked, and which jobs will be late.
@@ -158,9 +158,9 @@ A path is looked up an instant before it's used, so this can't cover a drag of a
 - Noticing drags and new days, the choice of which jobs share, and when a run is proposed early.
 
 src/main.tests compares generated days at the studio with a plain model. It drags a run or a whole
-folder of them, moves a taken one, drops one in another and revises artwork before each file
-operation of a pass, and tries kills, power cuts and a failing or nearly full disk. The scripts in
-test/ run the built watcher on a real disk, one of them with 1,000 orders that change while runs are
-taken, and one with years of work in the diary. src/diaries.tests compares generated diaries with a
-model that books a day at a time, and src/schedule.tests compares generated plans with and without
-their ended holds.
+folder of them, moves a taken one, drops a run or an order in one, takes a file from one and revises
+artwork before each file operation of a pass, and tries kills, power cuts and a failing or nearly
+full disk. The scripts in test/ run the built watcher on a real disk, one of them with 1,000 orders
+that change while runs are taken, and one with years of work in the diary. src/diaries.tests
+compares generated diaries with a model that books a day at a time, and src/schedule.tests compares
+generated plans with and without their ended holds.
