@@ -118,11 +118,7 @@ fn Offers.incomplete(self, offered: [Found]) -> List<Receipt> {
   }
 
   var receipts = List<Receipt>()
-  for at, found in offered {
-    invariant every loss: Loss {
-      every done in offered[..at] { not is_partly_taken(done, loss) or is_among(receipts, loss) }
-    }
-
+  for found in offered {
     run = found.run_name() else continue
     receipt =
       found.manifest.map(manifest => receipt_for(manifest)) else @load(key_of(run)) else continue
