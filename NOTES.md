@@ -92,9 +92,9 @@ None.
 - A run that's moved where runs don't count, such as a hidden folder of waiting/, has vanished too.
   So has one that lacks a file that it was made with, even if it's out of place or a spare copy. A
   link or a folder in a file's place doesn't count as the file.
-- A run whose files are only changed hasn't vanished, so long as it has a readable run.json, or its
-  name and place. If its run.json can't be read, and it was made before .pressruns/ recorded each
-  run's files, missing artwork isn't noticed.
+- A run whose files are only changed hasn't vanished, so long as it has a readable run.json, or is
+  directly in waiting/ or proposed/ under its own name. If its run.json can't be read, and it was
+  made before .pressruns/ recorded each run's files, missing artwork isn't noticed.
 - If a record in .pressruns/ is damaged or can't be read or saved, or printing/ or done/ can't be
   read, planning stops with a warning. The warnings of vanished runs stay beside it.
 - The watcher replans after half a second of quiet, or five seconds of constant change, and once a

@@ -74,9 +74,9 @@ out, with a warning.
 put a `printed.txt` in its folder, with each finished ink on a line. Until then it's booked afresh
 from each day on, can make other runs early or late, and hurries those with its unfinished inks.
 
-If a run vanishes from `waiting/` or `proposed/`, or loses any file that it was made with, its jobs are
-planned again, with a warning that they may already have been printed. Deleting can't be told from
-dragging away, so both warn. If a file is only changed, the run is made again with no warning.
+If a run vanishes from `waiting/` or `proposed/`, or loses any file that it was made with, its jobs
+are planned again, with a warning that they may already have been printed. Deleting can't be told
+from dragging away, so both warn. If a file is only changed, the run is made again with no warning.
 
 If `.pressruns/` is lost, the runs that are still in the four folders are learned again. The rest is
 forgotten. A frozen job whose run is no longer in `printing/` or `done/` is planned again with no
