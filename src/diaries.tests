@@ -13,7 +13,7 @@ type Jobs = List<Job> where 1 <= it.size <= 2
 data Wish { letter: Ink, inks: Inks, sheets: Sheets, jobs: Jobs, is_printing: Bool }
 type Wishes = List<Wish> where it.size <= 10
 
-// The ticket's rules, a day at a time and with none of the program's code.
+// The diary's rules in NOTES.md, a day at a time and with none of the program's code.
 data Studio {
   today: Offset,
   closed: List<Offset>,

@@ -1678,15 +1678,23 @@ test "whatever clients and the printer do, each order is in one run in time, or 
   })
 }
 
-// An order as the diary's cases have it. There are 21 pieces on a sheet, so 500 take 24 sheets.
-fn drop_cards(name: Str, inks: Str, due_day: Int, quantity: Int = 500) {
-  due = "2027-03-{due_day.zero_pad(2)}"
-  drop_order(name, note_text("3.5 x 2 in", "Cotton 300", inks, quantity, due))
+// There are 21 cards on a sheet, so 500 take 24 sheets, and 42,000 take a whole day in each ink.
+// `lines` are added to the note.
+fn drop_cards(
+  name: Str,
+  inks: Str = "black",
+  due: Str = "2027-03-19",
+  quantity: Int = 500,
+  paper: Str = "Cotton 300",
+  size: Str = "3.5 x 2 in",
+  lines: Str = "",
+) {
+  drop_order(name, note_text(size, paper, inks, quantity, due) + lines)
 }
 
 test "a run keeps the name that it had before the diary, unless closed days move its last day" {
   with_studio(() => {
-    drop_cards("ann", "black, red", 11)
+    drop_cards("ann", inks: "black, red", due: "2027-03-11")
     replan()
     expect runs_in("waiting") == ["waiting/2027-03-08 black+red on cotton 300 43b08c1ad1"]
     before = contents("waiting")
@@ -1704,8 +1712,8 @@ test "a run keeps the name that it had before the diary, unless closed days move
 
 test "the watcher notices closed days, which replace a planned run and not a frozen one" {
   with_studio(() => {
-    drop_cards("ann", "black", 11)
-    drop_cards("bo", "gold", 11)
+    drop_cards("ann", due: "2027-03-11")
+    drop_cards("bo", inks: "gold", due: "2027-03-11")
     replan()
     expect listed_under("Waiting").map(name => Text(name.cut(' ').0))
       == ["2027-03-09", "2027-03-09"]
@@ -1746,9 +1754,9 @@ fn by_job(text: Str) -> Text {
 test "the diary has each day's lots in ink order, and the watcher notices a new order of inks" {
   with_studio(() => {
     write_file("studio/inks.txt", "Yellow\nred\n")
-    drop_cards("ann", "black, yellow", 5)
-    drop_cards("bo", "black", 5)
-    drop_cards("cy", "red", 5)
+    drop_cards("ann", inks: "black, yellow", due: "2027-03-05")
+    drop_cards("bo", due: "2027-03-05")
+    drop_cards("cy", inks: "red", due: "2027-03-05")
     _ = start_command("studio")
     wait(10s)
     expect jobs_in("waiting") == "ann bo cy" and warnings() == ""
@@ -1778,8 +1786,8 @@ test "the diary has each day's lots in ink order, and the watcher notices a new 
 
 test "a run that would be late in any case is in the diary as late, with no warning" {
   with_studio(() => {
-    drop_cards("ann", "black", 1, quantity: 84_000)
-    drop_cards("bo", "red", 4)
+    drop_cards("ann", due: "2027-03-01", quantity: 84_000)
+    drop_cards("bo", inks: "red", due: "2027-03-04")
     replan()
     expect jobs_in("proposed") == "ann" and jobs_in("waiting") == "bo"
     expect read_file("studio/WARNINGS.txt") is none
@@ -1797,7 +1805,7 @@ test "a run that would be late in any case is in the diary as late, with no warn
 
 test "a run that's held up is still booked" {
   with_studio(() => {
-    drop_cards("ann", "black", 5)
+    drop_cards("ann", due: "2027-03-05")
     replan()
     before = diary()
     _ = drag(runs_in("waiting")[0], "waiting/later")
@@ -1821,7 +1829,7 @@ test "a diary that can't be written gets a warning, and stops nothing" {
 
 // Returns the path of a run in printing/ that takes a day in black and a day in red.
 fn take_two_days(job: Str = "ann") -> Text {
-  drop_cards(job, "black, red", 31, quantity: 42_000)
+  drop_cards(job, inks: "black, red", due: "2027-03-31", quantity: 42_000)
   replan()
   drag(runs_in("waiting").last() else panic("it waits"), "printing")
 }
@@ -1855,7 +1863,7 @@ test "a run in printing/ takes room until it's marked as printed or leaves" {
 
 test "a run in printing/ is booked once, by its ticket and its frozen due date" {
   with_studio(() => {
-    drop_cards("ann", "black, red", 2)
+    drop_cards("ann", inks: "black, red", due: "2027-03-02")
     replan()
     move(runs_in("proposed")[0], "printing/monday")
     for (name, text) in contents("printing/monday") {
@@ -1864,7 +1872,7 @@ test "a run in printing/ is booked once, by its ticket and its frozen due date" 
 
     remove_file("studio/printing/{each("monday", "spare")}/ticket.txt")
     write_file("studio/printing/{each("monday", "spare")}/printed.txt", "black")
-    drop_cards("ann", "black, red", 31, quantity: 900)
+    drop_cards("ann", inks: "black, red", due: "2027-03-31", quantity: 900)
     replan("--sheet 250x200mm --sheets-per-day 20")
     expect not warnings().contains("DIARY.txt")
     expect by_job(diary()) == """
@@ -1906,8 +1914,8 @@ test "a list that can't be read is skipped, with a warning and no other change" 
 
 const busy_reason = "the press is busy later, so see DIARY.txt"
 
-fn drop_ten_inks(due_day: Int) {
-  for name in "a b c d e f g h i j".words() { drop_cards(name, name, due_day) }
+fn drop_ten_inks(due: Str) {
+  for name in "a b c d e f g h i j".words() { drop_cards(name, inks: name, due: due) }
 }
 
 // The diary's lines about late jobs and days, without its lots.
@@ -1921,7 +1929,7 @@ fn busy_warning(job: Str) -> Text {
 
 test "runs that their last day can't hold are proposed, unless washing is quick enough" {
   with_studio(() => {
-    drop_ten_inks(4)
+    drop_ten_inks("2027-03-04")
     replan()
     expect jobs_in("waiting") == "a b c d e f g h" and jobs_in("proposed") == "i j"
     expect diary_outline() == ["2027-03-01: 72 min, 1 wash", "2027-03-02: 468 min, 7 washes"]
@@ -1939,7 +1947,7 @@ test "runs that their last day can't hold are proposed, unless washing is quick 
 
 test "runs that are late because the press is busy have warnings, until there's room" {
   with_studio(() => {
-    drop_ten_inks(3)
+    drop_ten_inks("2027-03-03")
     replan()
     expect jobs_in("proposed") == "a b c d e f g h i j"
     expect status().count("today is its last day to start") == 10
@@ -1964,8 +1972,8 @@ test "runs that are late because the press is busy have warnings, until there's 
 
 test "a short run is proposed early if a long one needs its days" {
   with_studio(() => {
-    drop_cards("ann", "black", 8, quantity: 94_500)
-    drop_cards("bo", "red", 5)
+    drop_cards("ann", due: "2027-03-08", quantity: 94_500)
+    drop_cards("bo", inks: "red", due: "2027-03-05")
     replan()
     expect jobs_in("waiting") == "ann" and jobs_in("proposed") == "bo"
     expect status().contains("of bo\n    start by 2027-03-03: {busy_reason}\n")
@@ -1985,7 +1993,7 @@ test "a short run is proposed early if a long one needs its days" {
 test "a run that's crowded out by one in printing/ waits again once an ink is marked as printed" {
   with_studio(() => {
     run = take_two_days()
-    drop_cards("bo", "gold", 4)
+    drop_cards("bo", inks: "gold", due: "2027-03-04")
     replan()
     expect jobs_in("proposed") == "bo" and by_job(warnings()) == busy_warning("bo")
     expect by_job(diary()) == """
@@ -2020,7 +2028,9 @@ test "a run that's crowded out by one in printing/ waits again once an ink is ma
 test "of the jobs that share a run, only those that miss their own due dates are late" {
   with_studio(() => {
     _ = take_two_days()
-    for (job, due_day) in [("bo", 5), ("cy", 4), ("di", 3)] { drop_cards(job, "gold", due_day) }
+    drop_cards("bo", inks: "gold", due: "2027-03-05")
+    drop_cards("cy", inks: "gold", due: "2027-03-04")
+    drop_cards("di", inks: "gold", due: "2027-03-03")
     replan()
     expect diary_outline()[..3] == [
       "Late: cy, ready 2027-03-05",
@@ -2050,17 +2060,13 @@ test "a run of 250 lots is booked and waits, and a longer one is proposed with a
 
 const inked_reason = "its inks will be on the press anyway"
 
-fn drop_kraft(name: Str, inks: Str, due: Str = "2027-03-19") {
-  drop_order(name, note_text("3.5 x 2 in", "Kraft", inks, due: due))
-}
-
 test "an ink that's marked as printed no longer hurries other runs" {
   with_studio(() => {
-    drop_cards("ann", "black, red", 19)
+    drop_cards("ann", inks: "black, red")
     replan()
     run = drag(runs_in("waiting")[0], "printing")
-    drop_kraft("bo", "black")
-    drop_kraft("cy", "red")
+    drop_cards("bo", paper: "Kraft")
+    drop_cards("cy", inks: "red", paper: "Kraft")
     replan()
     expect jobs_in("proposed") == "bo cy" and status().count(inked_reason) == 2
 
@@ -2077,8 +2083,8 @@ test "an ink that's marked as printed no longer hurries other runs" {
 test "a run in printing/ only hurries one whose inks it has all still to print, booked or not" {
   with_studio(() => {
     run = take_two_days()
-    drop_kraft("bo", "black, red")
-    drop_kraft("cy", "red")
+    drop_cards("bo", inks: "black, red", paper: "Kraft")
+    drop_cards("cy", inks: "red", paper: "Kraft")
     for (name, text) in contents(run) { write_file("studio/printing/spare/{name}", text) }
     copies: List<Text> = [run, "printing/spare"]
     trouble = each("none", "no ticket", "too many lots")
@@ -2097,15 +2103,10 @@ test "a run in printing/ only hurries one whose inks it has all still to print, 
   })
 }
 
-// An order as the cases about holds have it. `lines` are added to its note.
-fn drop_held(name: Str, lines: Str, due: Str = "2027-03-19", size: Str = "3.5 x 2 in") {
-  drop_order(name, note_text(size, "Cotton 300", due: due) + lines)
-}
-
 test "an order with a hold that isn't a date, or with two, has a warning and no run" {
   with_studio(() => {
-    drop_held("ann", "hold: until approved")
-    drop_held("bo", "hold: 2027-03-08\nhold: 2027-03-10")
+    drop_cards("ann", lines: "hold: until approved")
+    drop_cards("bo", lines: "hold: 2027-03-08\nhold: 2027-03-10")
     replan()
     expect all_jobs() == [] and diary() == "nothing\n"
     expect warnings().lines() == [
@@ -2136,7 +2137,7 @@ test "an order that was frozen when its hold was a remark only gets a warning if
 
 test "a run on hold may be dragged to printing/, where it's booked like any other" {
   with_studio(() => {
-    drop_held("ann", "hold: 2027-03-10")
+    drop_cards("ann", lines: "hold: 2027-03-10")
     replan()
     _ = drag(runs_in("waiting")[0], "printing")
     replan()
@@ -2152,8 +2153,8 @@ fn ticket_of(run: Str) -> Text {
 
 test "a job on hold waits though its ink is on the press, until its hold line is removed" {
   with_studio(() => {
-    drop_held("ann", "hold: 2027-03-10")
-    drop_kraft("bo", "black", due: "2027-03-03")
+    drop_cards("ann", lines: "hold: 2027-03-10")
+    drop_cards("bo", due: "2027-03-03", paper: "Kraft")
     replan()
     expect jobs_in("proposed") == "bo" and jobs_in("waiting") == "ann"
     expect by_job(diary()) == """
@@ -2168,7 +2169,7 @@ test "a job on hold waits though its ink is on the press, until its hold line is
     expect ticket.contains("due 2027-03-19\n   hold until 2027-03-10\n") and not ticket.has('>')
     expect read_file("studio/WARNINGS.txt") is none
 
-    drop_held("ann", "")
+    drop_cards("ann")
     replan()
     expect jobs_in("proposed") == "bo ann" and jobs_in("waiting") == ""
     expect status().contains("of ann\n    start by 2027-03-17: {inked_reason}\n")
@@ -2179,7 +2180,7 @@ const full_sheet = "420 x 297 mm"
 
 test "a full sheet on hold waits, and on its day the same run is proposed" {
   with_studio(() => {
-    drop_held("ann", "Hold: 2027-03-10", size: full_sheet)
+    drop_cards("ann", size: full_sheet, lines: "Hold: 2027-03-10")
     _ = start_command("studio")
     wait(10s)
     expect jobs_in("waiting") == "ann"
@@ -2198,7 +2199,7 @@ test "a full sheet on hold waits, and on its day the same run is proposed" {
 test "a hold whose day has come is only a line on the ticket" {
   with_studio(() => {
     day = each(today, "2027-02-10")
-    drop_held("ann", "hold: {day}", size: full_sheet)
+    drop_cards("ann", size: full_sheet, lines: "hold: {day}")
     replan()
     expect jobs_in("proposed") == "ann" and status().contains(": its sheet is full\n")
     expect ticket_of(runs_in("proposed")[0]).contains("\n   hold until {day}\n")
@@ -2207,15 +2208,15 @@ test "a hold whose day has come is only a line on the ticket" {
 
 test "a shared run is on hold until the latest hold of its jobs" {
   with_studio(() => {
-    drop_held("ann", "hold: 2027-03-08")
-    drop_held("bo", "hold: 2027-03-10")
-    drop_held("cy", "")
+    drop_cards("ann", lines: "hold: 2027-03-08")
+    drop_cards("bo", lines: "hold: 2027-03-10")
+    drop_cards("cy")
     replan()
     run = "72 sheets of ann, bo, cy\n    start by 2027-03-17"
     expect jobs_in("waiting") == "ann+bo+cy"
     expect status().contains("{run}: on hold until 2027-03-10\n")
 
-    drop_held("bo", "hold: 2027-03-04")
+    drop_cards("bo", lines: "hold: 2027-03-04")
     replan()
     expect jobs_in("waiting") == "ann+bo+cy" and warnings() == ""
     expect status().contains("{run}: on hold until 2027-03-08\n")
@@ -2225,12 +2226,12 @@ test "a shared run is on hold until the latest hold of its jobs" {
 
 test "a proposed run is taken back when one of its jobs is put on hold, and an urgent one goes on" {
   with_studio(() => {
-    drop_held("ann", "")
-    drop_held("bo", "", due: "2027-03-03")
+    drop_cards("ann")
+    drop_cards("bo", due: "2027-03-03")
     replan()
     expect jobs_in("proposed") == "ann+bo"
 
-    drop_held("ann", "hold: 2027-03-10")
+    drop_cards("ann", lines: "hold: 2027-03-10")
     replan()
     expect jobs_in("proposed") == "bo" and jobs_in("waiting") == "ann"
     _ = drag(runs_in("waiting")[0], "proposed")
@@ -2247,8 +2248,8 @@ fn withheld_warning(job: Str, hold: Str, urgency: Str) -> Text {
 
 test "a job that its own hold makes late is neither proposed nor waiting, and has a warning" {
   with_studio(() => {
-    drop_held("ann", "hold: 2027-03-19")
-    drop_held("bo", "", due: "2027-03-31")
+    drop_cards("ann", lines: "hold: 2027-03-19")
+    drop_cards("bo", due: "2027-03-31")
     (days, urgency) = each(
       (0, "is 2027-03-17."),
       (16, "is today, 2027-03-17."),
@@ -2270,7 +2271,7 @@ test "a job that its own hold makes late is neither proposed nor waiting, and ha
 
 test "a run on hold leaves waiting/ while the press is too busy for it, and hasn't vanished" {
   with_studio(() => {
-    drop_held("ann", "hold: 2027-03-02", due: "2027-03-04")
+    drop_cards("ann", due: "2027-03-04", lines: "hold: 2027-03-02")
     replan()
     before = contents("waiting")
     expect jobs_in("waiting") == "ann"
@@ -2291,11 +2292,15 @@ test "a run on hold leaves waiting/ while the press is too busy for it, and hasn
 test "a job isn't made late by sharing with one on hold, when the press is busy after the hold" {
   with_studio(() => {
     // Di's run has the same hold as ann's and is booked first. It takes all of their only day.
-    drop_held_day("di", "amber", "2027-03-03", due: "2027-03-05")
+    drop_cards("di", inks: "amber", due: "2027-03-05", quantity: 42_000, lines: "hold: 2027-03-03")
     is_late = each(true, false)
-    drop_held("ann", "hold: 2027-03-03", due: if is_late { "2027-03-05" } else { "2027-03-31" })
-    drop_held("bo", "", due: "2027-03-05")
-    drop_held("cy", "", due: "2027-03-05")
+    drop_cards(
+      "ann",
+      due: if is_late { "2027-03-05" } else { "2027-03-31" },
+      lines: "hold: 2027-03-03",
+    )
+    drop_cards("bo", due: "2027-03-05")
+    drop_cards("cy", due: "2027-03-05")
     replan()
     expect status().contains("Held up\n  2027-03-03 black") == is_late
     expect jobs_in("waiting") == if is_late { "di bo+cy" } else { "di bo+cy ann" }
@@ -2318,7 +2323,7 @@ fn kept_warning(run: Str) -> Text {
 
 test "an order that's dropped in its own run isn't deleted with it" {
   with_studio(() => {
-    drop_cards("ann", "black", 19)
+    drop_cards("ann")
     replan()
     [run] = runs_in("waiting") else panic("there's one run")
     (order, waiting) = (contents("orders/ann"), contents("waiting"))
@@ -2335,8 +2340,8 @@ test "an order that's dropped in its own run isn't deleted with it" {
 
 test "an order that's dropped in another's run only holds that up once it's out of date" {
   with_studio(() => {
-    drop_cards("ann", "black", 19)
-    drop_cards("bo", "gold", 19)
+    drop_cards("ann")
+    drop_cards("bo", inks: "gold")
     replan()
     [_, run] = runs_in("waiting") else panic("there are two runs")
     order = contents("orders/ann")
@@ -2345,7 +2350,7 @@ test "an order that's dropped in another's run only holds that up once it's out 
     expect listed_under("Waiting") == [run.trim_prefix("waiting/")]
     expect warnings().lines() == [dropped_warning(dropped)]
 
-    drop_cards("bo", "gold", 19, quantity: 600)
+    drop_cards("bo", inks: "gold", quantity: 600)
     expect run_command("studio --once").exit_code == 1 and contents(dropped) == order
     expect warnings().lines()[..2] == [dropped_warning(dropped), kept_warning(run)]
     expect listed_under("Held up").size == 1 and listed_under("Waiting") == [] and is_status_true()
@@ -2358,13 +2363,13 @@ test "an order that's dropped in another's run only holds that up once it's out 
 
 test "a run that was made with a note among its artwork is replaced as usual" {
   with_studio(() => {
-    drop_cards("ann", "black", 19)
+    drop_cards("ann")
     write_file("studio/orders/ann/old/note.txt", "last year's")
     write_file("studio/orders/ann/plates/note.txt/black.pdf", "a plate")
     replan()
     [run] = runs_in("waiting") else panic("there's one run")
     match each("revised", "taken back", "bad manifest") {
-      "revised" => drop_cards("ann", "black", 19, quantity: 600)
+      "revised" => drop_cards("ann", quantity: 600)
       "taken back" => remove_file("studio/orders/ann/old/note.txt")
       else => write_file("studio/{run}/run.json", "scribble")
     }
@@ -2468,7 +2473,7 @@ const run_parts: List<Text> = ["run.json", "artwork", "sheet.svg", "ticket.txt"]
 
 // Returns the path of a run that's proposed because its sheet is full.
 fn propose_posters() -> Text {
-  drop_held("ann", "", size: full_sheet)
+  drop_cards("ann", size: full_sheet)
   replan()
   runs_in("proposed")[0]
 }
@@ -2556,7 +2561,7 @@ test "whenever a file is taken from a run during a pass, it has a warning, even 
   set_time_limit(240s)
   with_studio(() => {
     run = propose_posters()
-    if each(false, true) { drop_held("ann", "call first", size: full_sheet) }
+    if each(false, true) { drop_cards("ann", size: full_sheet, lines: "call first") }
     is_killed = each(false, true)
     operation = each(1..=max_operations)
     (_, is_taken) = sim.pause_at_file_operation(
@@ -2634,7 +2639,7 @@ test "an order with a remark about a hold has a warning and no run" {
       "please hold for my call",
       "hold for pickup",
     )
-    drop_held("ann", each("", "hold: 2027-03-10\n") + remark, size: full_sheet)
+    drop_cards("ann", size: full_sheet, lines: each("", "hold: 2027-03-10\n") + remark)
     replan()
     expect all_jobs() == [] and diary() == "nothing\n"
     expect warnings()
@@ -2667,7 +2672,7 @@ test "an order that was frozen with a remark about a hold gets no warning" {
 test "an order with a second note has a warning and no run until that's removed" {
   with_studio(() => {
     name = each("note (1).txt", "Note copy.TXT", "revised note.txt", "note2.txt", "note.txt.bak")
-    drop_held("ann", "", size: full_sheet)
+    drop_cards("ann", size: full_sheet)
     write_file("studio/orders/ann/{name}", note_text(full_sheet, quantity: 5_000))
     replan()
     expect all_jobs() == []
@@ -2683,7 +2688,7 @@ test "an order with a second note has a warning and no run until that's removed"
 
 test "other files beside a note aren't taken for a second one" {
   with_studio(() => {
-    drop_held("ann", "", size: full_sheet)
+    drop_cards("ann", size: full_sheet)
     name = each("note.pdf", "notecard.txt", "wording.txt", "note.txt~")
     write_file("studio/orders/ann/{name}", "words")
     replan()
@@ -2701,7 +2706,7 @@ test "an order that was frozen with a second note gets no warning" {
 
 test "posters that could go sooner make way for a job on hold, until its hold has ended" {
   with_studio(() => {
-    drop_held("ann", "hold: 2027-03-17")
+    drop_cards("ann", lines: "hold: 2027-03-17")
     drop_order("big", note_text(full_sheet, "Cotton 300", "aqua", 4_000))
     replan()
     expect jobs_in("waiting") == "ann" and jobs_in("proposed") == "big"
@@ -2715,7 +2720,7 @@ test "posters that could go sooner make way for a job on hold, until its hold ha
         black: 24 sheets of <ann>
       """
 
-    drop_held("ann", each("hold: {today}", ""))
+    drop_cards("ann", lines: each("hold: {today}", ""))
     replan()
     expect by_job(diary()) == """
       2027-03-15: 6 min, 0 washes
@@ -2728,15 +2733,11 @@ test "posters that could go sooner make way for a job on hold, until its hold ha
   })
 }
 
-fn drop_held_day(name: Str, ink: Str, hold: Str, due: Str = "2027-03-19") {
-  drop_order(name, note_text("3.5 x 2 in", "Cotton 300", ink, 42_000, due) + "hold: {hold}")
-}
-
 test "the run with the latest hold is booked first" {
   with_studio(() => {
-    drop_held_day("ann", "red", "2027-03-17")
-    drop_held("bo", "hold: 2027-03-15")
-    drop_cards("cy", "aqua", 19, quantity: 42_000)
+    drop_cards("ann", inks: "red", quantity: 42_000, lines: "hold: 2027-03-17")
+    drop_cards("bo", lines: "hold: 2027-03-15")
+    drop_cards("cy", inks: "aqua", quantity: 42_000)
     replan()
     expect jobs_in("waiting") == "cy bo ann" and read_file("studio/WARNINGS.txt") is none
     expect by_job(diary()) == """
