@@ -789,19 +789,12 @@ test "whenever a frozen run is dropped in another during a pass, it's kept" {
     (outer, frozen) = proposed_and_frozen()
     before = contents(frozen)
     revise_cy()
-    operation = each(1..=max_operations)
-    (_, dropped) = sim.pause_at_file_operation(
-      operation,
-      1m,
-      () => run_command("studio --once"),
-      _ => if runs_in("proposed").has(outer) {
-        some(drag(frozen, "{outer}/artwork"))
-      } else {
-        none
-      },
-    )
+    (_, dropped) = interrupt_pass(() => if runs_in("proposed").has(outer) {
+      some(drag(frozen, "{outer}/artwork"))
+    } else {
+      none
+    })
 
-    if operation == max_operations { expect dropped is none }
     _ = run_command("studio --once")
     if dropped is some(some(inner)) { expect contents(inner) == before }
     expect not warnings().contains("vanished")
@@ -1236,20 +1229,40 @@ fn all_jobs() -> List<Text> { jobs_among(["waiting", "proposed", "printing"]) }
 const max_operations = 500
 const max_idle_operations = 250  // in a pass that has no run to make
 
+// Makes a pass, and calls `act` just before one of its file operations, after killing the pass if
+// `is_killed`. The test runs once for each of the first `operations`. Returns the pass's result and
+// that of `act`, which is none if the pass had already ended.
+fn interrupt_pass<R>(
+  operations: Int = max_operations,
+  is_killed: Bool = false,
+  act: concurrent fn() -> R,
+) -> (CommandResult, R?) {
+  operation = each(1..=operations)
+  (result, acted) = sim.pause_at_file_operation(
+    operation,
+    1m,
+    () => run_command("studio --once"),
+    watcher => {
+      if is_killed { sim.kill(watcher) }
+      act()
+    },
+  )
+
+  if operation == operations { expect acted is none }  // So no operation was left out.
+  (result, acted)
+}
+
 test "whenever the printer drags a run during a pass, it's whole, and no job is in two runs" {
   set_time_limit(120s)
   with_studio(() => {
     run = outdated_proposal()
     before = contents(run)
-    operation = each(1..=max_operations)
-    (result, dragged) = sim.pause_at_file_operation(
-      operation,
-      1m,
-      () => run_command("studio --once"),
-      _ => if runs_in("proposed").has(run) { some(drag(run, "printing")) } else { none },
-    )
+    (result, dragged) = interrupt_pass(() => if runs_in("proposed").has(run) {
+      some(drag(run, "printing"))
+    } else {
+      none
+    })
 
-    if operation == max_operations { expect dragged is none }  // So no operation was left out.
     expect result.exit_code == 0 and all_jobs() == ["ann", "bo"]
     if dragged is some(some(path)) {
       expect contents(path) == before and jobs_in("proposed") == "bo"
@@ -1267,15 +1280,7 @@ test "whenever the printer drags a whole shelf during a pass, printing/ has just
     _ = outdated_proposal()
     move_clock(24h)
     shelf = each("waiting", "proposed")
-    operation = each(1..=max_operations)
-    (result, dragged) = sim.pause_at_file_operation(
-      operation,
-      1m,
-      () => run_command("studio --once"),
-      _ => contents(drag(shelf, "printing")),
-    )
-
-    if operation == max_operations { expect dragged is none }
+    (result, dragged) = interrupt_pass(() => contents(drag(shelf, "printing")))
     taken = "printing/{shelf}"
     if dragged is some(files) { expect contents(taken) == files }
     expect result.exit_code == 0
@@ -1289,18 +1294,11 @@ test "whenever a run is dragged away before STATUS.txt is written, the status is
     drop_order("cy", note_text(inks: "red"))
     _ = outdated_proposal()
     shelf = each("waiting", "proposed")
-    operation = each(1..=max_operations)
-    (_, status_then) = sim.pause_at_file_operation(
-      operation,
-      1m,
-      () => run_command("studio --once"),
-      _ => {
-        for run in runs_in(shelf) { _ = drag(run, "desk") }
-        status()
-      },
-    )
+    (_, status_then) = interrupt_pass(() => {
+      for run in runs_in(shelf) { _ = drag(run, "desk") }
+      status()
+    })
 
-    if operation == max_operations { expect status_then is none }
     expect is_status_true() or status_then == status()
   })
 }
@@ -1311,15 +1309,7 @@ test "whenever the printer moves a taken run during a pass, it's frozen" {
     (from, to) = each(("printing/tuesday", "printing/monday"), ("done", "printing"))
     run = drag(take_a_run(), from)
     by_hand(top => top.make_folders(to))
-    operation = each(1..=max_idle_operations)
-    (result, moved) = sim.pause_at_file_operation(
-      operation,
-      1m,
-      () => run_command("studio --once"),
-      _ => drag(run, to),
-    )
-
-    if operation == max_idle_operations { expect moved is none }
+    (result, moved) = interrupt_pass(operations: max_idle_operations, () => drag(run, to))
     expect result.exit_code == 0 and jobs_in("waiting") == "" and jobs_in("proposed") == ""
     expect not warnings().contains("DIARY.txt")
     expect from == "done" or diary().contains("black: 46 sheets")
@@ -1330,15 +1320,7 @@ test "whenever a client revises artwork during a pass, a run has what its manife
   set_time_limit(120s)
   with_studio(() => {
     _ = outdated_proposal()
-    operation = each(1..=max_operations)
-    (_, revised) = sim.pause_at_file_operation(
-      operation,
-      1m,
-      () => run_command("studio --once"),
-      _ => write_file("studio/orders/bo/art.pdf", "revised"),
-    )
-
-    if operation == max_operations { expect revised is none }
+    (_, revised) = interrupt_pass(() => write_file("studio/orders/bo/art.pdf", "revised"))
     taken = runs_in("proposed").map(run => drag(run, "printing"))
     replan()
     expect all_jobs() == ["ann", "bo"] and not warnings().contains("isn't as it was proposed")
@@ -1398,18 +1380,10 @@ test "wherever a pass is killed or a run is dragged away, just the dragged run h
     replan()
     drop_order("ann", note_text(quantity: 600))
     (is_killed, is_dragged) = each((true, false), (false, true), (true, true))
-    operation = each(1..=max_operations)
-    (_, owed) = sim.pause_at_file_operation(
-      operation,
-      1m,
-      () => run_command("studio --once"),
-      watcher => {
-        if is_killed { sim.kill(watcher) }
-        if is_dragged { drag_away_waiting() } else { "" }
-      },
-    )
+    (_, owed) = interrupt_pass(is_killed: is_killed, () => {
+      if is_dragged { drag_away_waiting() } else { "" }
+    })
 
-    if operation == max_operations { expect owed is none }
     replan()
     expect jobs_in("waiting") == "ann" and warnings() == (owed else "")
   })
@@ -2447,19 +2421,10 @@ test "whenever an order is dropped in a run during a pass, it's kept, even if th
     run = outdated_proposal()
     drop_order("cy", "hello")
     order = contents("orders/cy")
-    is_killed = each(false, true)
-    operation = each(1..=max_operations)
-    (_, dropped) = sim.pause_at_file_operation(
-      operation,
-      1m,
-      () => run_command("studio --once"),
-      watcher => {
-        if is_killed { sim.kill(watcher) }
-        if runs_in("proposed").has(run) { some(drag("orders/cy", run)) } else { none }
-      },
-    )
+    (_, dropped) = interrupt_pass(is_killed: each(false, true), () => {
+      if runs_in("proposed").has(run) { some(drag("orders/cy", run)) } else { none }
+    })
 
-    if operation == max_operations { expect dropped is none }
     _ = run_command("studio --once")
     expect not warnings().contains("vanished")
     if dropped is some(some(path)) {
@@ -2562,21 +2527,12 @@ test "whenever a file is taken from a run during a pass, it has a warning, even 
   with_studio(() => {
     run = propose_posters()
     if each(false, true) { drop_cards("ann", size: full_sheet, lines: "call first") }
-    is_killed = each(false, true)
-    operation = each(1..=max_operations)
-    (_, is_taken) = sim.pause_at_file_operation(
-      operation,
-      1m,
-      () => run_command("studio --once"),
-      watcher => {
-        if is_killed { sim.kill(watcher) }
-        is_there = runs_in("proposed").has(run)
-        if is_there { remove_file("studio/{run}/sheet.svg") }
-        is_there
-      },
-    )
+    (_, is_taken) = interrupt_pass(is_killed: each(false, true), () => {
+      is_there = runs_in("proposed").has(run)
+      if is_there { remove_file("studio/{run}/sheet.svg") }
+      is_there
+    })
 
-    if operation == max_operations { expect is_taken is none }
     replan()
     expect jobs_in("proposed") == "ann"
     expect warnings() == if is_taken == true { vanished_warning("ann", run) } else { "" }
@@ -2589,15 +2545,7 @@ test "whenever a whole run is dragged to the other shelf during a pass, it has n
     drop_order("ann")
     replan()
     run = runs_in("waiting")[0]
-    operation = each(1..=max_idle_operations)
-    (_, moved) = sim.pause_at_file_operation(
-      operation,
-      1m,
-      () => run_command("studio --once"),
-      _ => drag(run, "proposed"),
-    )
-
-    if operation == max_idle_operations { expect moved is none }
+    (_, moved) = interrupt_pass(operations: max_idle_operations, () => drag(run, "proposed"))
     replan()
     expect jobs_in("waiting") == "ann" and warnings() == ""
   })
