@@ -213,7 +213,7 @@ test "a run that's copied to the other shelf, or given another run's name, ends 
     before = contents("waiting")
     [black, red] = runs_in("waiting") else panic("there are two runs")
     if each(true, false) {
-      for (name, text) in before { write_file("studio/proposed/{name}", text) }
+      copy_files("waiting", "proposed")
     } else {
       by_hand(top => top.remove_tree(red))
       move(black, red)
@@ -301,15 +301,18 @@ test "a damaged run is made again, and other people's files are left alone" {
   })
 }
 
-// Drags a run into a folder, and returns its new path.
-fn drag(run: Str, folder: Str) -> Text {
-  target = "{folder}/{run.cut_last('/').1 else run}"
-  by_hand(top => {
-    top.make_folders(folder)
-    top.rename_new(run, target)
-  })
+fn name_of(path: Str) -> Str { path.cut_last('/').1 else path }
 
+// Drags a run or an order into a folder, and returns its new path.
+fn drag(path: Str, folder: Str) -> Text {
+  target = "{folder}/{name_of(path)}"
+  move(path, target)
   target
+}
+
+// Copies all that's below one folder into another.
+fn copy_files(from: Str, to: Str) {
+  for (name, text) in contents(from) { write_file("studio/{to}/{name}", text) }
 }
 
 // Each file below a folder, with its contents.
@@ -410,11 +413,11 @@ test "a job stays printed when its run is renamed, filed or deleted" {
   })
 }
 
-// Moves a run to any path, as `mv` does.
-fn move(run: Str, target: Str) {
+// Moves a file or a folder to any path, as `mv` does.
+fn move(path: Str, target: Str) {
   by_hand(top => {
     top.make_folders(target.cut_last('/').0)
-    top.rename_new(run, target)
+    top.rename_new(path, target)
   })
 }
 
@@ -669,7 +672,6 @@ test "a misplaced run is only not to be printed if an order has changed, gone or
     drop_order("ann")
     drop_order("bo")
     replan()
-    files = contents("waiting")
     run = drag(runs_in("waiting")[0], "{each("waiting", "proposed")}/later")
     change = each("another order", "note", "artwork", "unusable", "gone", "frozen")
     match change {
@@ -678,7 +680,7 @@ test "a misplaced run is only not to be printed if an order has changed, gone or
       "artwork" => write_file("studio/orders/bo/art.pdf", "revised")
       "unusable" => drop_order("bo", "hello")
       "gone" => by_hand(top => top.remove_tree("orders/bo"))
-      else => for (name, text) in files { write_file("studio/printing/{name}", text) }
+      else => copy_files(run, "printing/{name_of(run)}")
     }
 
     _ = run_command("studio --once")
@@ -745,9 +747,7 @@ test "a frozen run that's dropped in a proposed run's artwork isn't deleted with
 }
 
 // Copies a run into cy's order, as a client might who wants the same again.
-fn send_as_artwork(run: Str, folder: Str) {
-  for (name, text) in contents(run) { write_file("studio/orders/cy/{folder}/{name}", text) }
-}
+fn send_as_artwork(run: Str, folder: Str) { copy_files(run, "orders/cy/{folder}") }
 
 test "wherever a frozen run is dropped in another, it's kept, whatever becomes of the other" {
   set_time_limit(120s)
@@ -833,8 +833,7 @@ test "a run that's copied into printing/ is withdrawn once the copy is whole" {
   with_studio(() => {
     drop_order("ann")
     replan()
-    files = contents("waiting")
-    for (name, text) in files.reversed() {
+    for (name, text) in contents("waiting").reversed() {
       expect jobs_in("waiting") == "ann"
       write_file("studio/printing/{name}", text)
       replan()
@@ -842,7 +841,8 @@ test "a run that's copied into printing/ is withdrawn once the copy is whole" {
 
     expect jobs_in("waiting") == "" and jobs_in("proposed") == "" and warnings() == ""
 
-    for (name, text) in files { write_file("studio/printing/copy of {name}", text) }
+    run = runs_in("printing")[0]
+    copy_files(run, "printing/copy of {name_of(run)}")
     replan()
     expect warnings().contains("are the same run. Print only one.")
   })
@@ -854,7 +854,7 @@ test "the watcher sees a copy in printing/ at once, and one in done/ within a mi
     _ = start_command("studio")
     wait(10s)
     (folder, delay) = each(("printing/monday", 2s), ("done", 1m))
-    for (name, text) in contents("waiting") { write_file("studio/{folder}/{name}", text) }
+    copy_files("waiting", folder)
     wait(delay)
     expect jobs_in("waiting") == "" and jobs_in("proposed") == "" and warnings() == ""
   })
@@ -976,8 +976,7 @@ test "a missing record is made again from printing/ and done/" {
 const today = "2027-03-01"
 
 fn vanished_warning(job: Str, run: Str) -> Text {
-  name = run.cut_last('/').1 else run
-  "Order \"{job}\" may already have been printed, since run \"{name}\" has vanished. "
+  "Order \"{job}\" may already have been printed, since run \"{name_of(run)}\" has vanished. "
     + "Check before you print it.\n"
 }
 
@@ -1041,7 +1040,7 @@ test "a run can still vanish after its spare copy is withdrawn, or its receipt i
     drop_order("ann")
     replan()
     if each(true, false) {
-      for (name, text) in contents("waiting") { write_file("studio/proposed/{name}", text) }
+      copy_files("waiting", "proposed")
     } else {
       by_hand(top => top.remove_tree(".pressruns"))
     }
@@ -1840,10 +1839,7 @@ test "a run in printing/ is booked once, by its ticket and its frozen due date" 
     drop_cards("ann", inks: "black, red", due: "2027-03-02")
     replan()
     move(runs_in("proposed")[0], "printing/monday")
-    for (name, text) in contents("printing/monday") {
-      write_file("studio/printing/spare/{name}", text)
-    }
-
+    copy_files("printing/monday", "printing/spare")
     remove_file("studio/printing/{each("monday", "spare")}/ticket.txt")
     write_file("studio/printing/{each("monday", "spare")}/printed.txt", "black")
     drop_cards("ann", inks: "black, red", due: "2027-03-31", quantity: 900)
@@ -2059,7 +2055,7 @@ test "a run in printing/ only hurries one whose inks it has all still to print, 
     run = take_two_days()
     drop_cards("bo", inks: "black, red", paper: "Kraft")
     drop_cards("cy", inks: "red", paper: "Kraft")
-    for (name, text) in contents(run) { write_file("studio/printing/spare/{name}", text) }
+    copy_files(run, "printing/spare")
     copies: List<Text> = [run, "printing/spare"]
     trouble = each("none", "no ticket", "too many lots")
     if trouble == "no ticket" {
@@ -2381,7 +2377,7 @@ test "wherever an order is dropped in a run, it's kept and named, whatever becom
       5 => move(run, "waiting/job~")
       6 => _ = drag(run, "proposed/later")
       7 => _ = drag(run, "{other}/artwork")
-      8 => for (name, text) in contents(run) { write_file("studio/done/copy/{name}", text) }
+      8 => copy_files(run, "done/copy")
       9 => write_file("studio/{run}/run.json", "scribble")
       10 => remove_file("studio/{run}/ticket.txt")
       11 => remove_file("studio/{run}/run.json")
@@ -2514,7 +2510,7 @@ test "a run that lacks a file has a warning under any name, out of place, or as 
   with_studio(() => {
     run = propose_posters()
     path = each("proposed/job", "waiting/.job", "waiting/later/job", "{run}/artwork/job")
-    for (name, text) in contents(run) { write_file("studio/{path}/{name}", text) }
+    copy_files(run, path)
     if not path.starts_with(run) and each(true, false) { by_hand(top => top.remove_tree(run)) }
     remove_file("studio/{path}/{each("ticket.txt", "artwork/ann/art.pdf")}")
     _ = run_command("studio --once")
