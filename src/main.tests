@@ -2,7 +2,6 @@
 import file_details
 import io
 import json
-import sim
 import server/scenarios {
   CommandResult, main_host, move_clock, power_loss, read_file, remove_file, run_command,
   start_command, wait, write_file,
@@ -11,50 +10,15 @@ import ./digests
 import ./manifests { Manifest }
 import ./orders { FileDigest, Order }
 import ./samples { note_text }
+import ./scenes/helpers {
+  all_jobs, by_hand, by_job, contents, copy_files, diary, diary_outline, drag, drop_cards,
+  drop_order, dropped_warning, full_sheet, inked_reason, interrupt_pass, is_status_true, jobs_among,
+  jobs_in, listed_under, max_idle_operations, misplaced_warning, move, name_of, notes_on_shelves,
+  outdated_proposal, replan, runs_in, status, take_a_run, take_two_days, today, vanished_warning,
+  warnings, with_studio, without_digests,
+}
 
 with scenarios
-
-fn with_studio(settings: [Str] = [], scene: fn()) {
-  files = [("studio/orders/.keep", "".bytes), ("studio/printing/.keep", "".bytes)]
-  scenarios.run(main, autostart: false, settings: settings, files: files, scene)
-}
-
-fn drop_order(name: Str, note: Str = note_text()) {
-  write_file("studio/orders/{name}/art.pdf", "artwork for {name}")
-  write_file("studio/orders/{name}/note.txt", note)
-}
-
-fn replan(options: Str = "") { expect run_command("studio --once {options}").exit_code == 0 }
-
-fn status() -> Text { read_file("studio/STATUS.txt") else "" }
-fn diary() -> Text { read_file("studio/DIARY.txt") else "" }
-fn warnings() -> Text { read_file("studio/WARNINGS.txt") else "" }
-
-// The names of the runs in a section of STATUS.txt.
-fn listed_under(title: Str) -> List<Text> {
-  report = status()
-  section = (report.cut_text("\n\n{title}\n").1 else "").cut_text("\n\n").0
-  section.lines().filter(line => line.starts_with("  20")).map(line => Text(line.trim()))
-}
-
-// Each run that's listed as proposed or waiting is in that folder, and any other has a warning.
-fn is_status_true() -> Bool {
-  is_in = ["Proposed", "Waiting"].all(title => {
-    listed_under(title).all(name => {
-      ticket = read_file("studio/{title.lower_ascii()}/{name}/ticket.txt") else ""
-      ticket.starts_with("Run {name}\n")
-    })
-  })
-
-  is_in and listed_under("Held up").all(name => warnings().contains("Run \"{name}\" of "))
-}
-
-// Leaves the digests out of runs' names.
-fn without_digests(text: Str) -> Text {
-  text.lines()
-    .map(line => if line.starts_with("  20") { line.cut_last(' ').0 } else { line })
-    .join("\n")
-}
 
 test "the status says which runs are proposed and which wait, and why" {
   with_studio(() => {
@@ -161,22 +125,6 @@ test "a wrong option or folder is refused" {
     expect result.exit_code == 2 and result.stderr.contains(wrong.cut(' ').0)
     expect run_command("studio/orders").stderr.contains("needs the folders orders and printing")
   })
-}
-
-// Does something in the studio's folder, as a person would.
-fn by_hand<R: Owned>(act: fn(io.Folder) -> R fails io.Error) -> R {
-  main_host().run_function(() => act(io.Folder.open_to_edit("studio")) catch e { panic("{e}") })
-}
-
-// The paths of the runs in a folder.
-fn runs_in(folder: Str) -> List<Text> {
-  names = by_hand(top => if top.exists(folder) { top.list_names(folder) } else { [] })
-  names.filter(name => not name.starts_with(".")).map(name => "{folder}/{name}")
-}
-
-// The jobs whose artwork is in each run in a folder, as in "ann+bo cy".
-fn jobs_in(folder: Str) -> Text {
-  runs_in(folder).map(run => by_hand(top => top.list_names("{run}/artwork")).join("+")).join(" ")
 }
 
 test "a run's folder has its ticket, its drawing and a copy of its artwork" {
@@ -301,36 +249,6 @@ test "a damaged run is made again, and other people's files are left alone" {
   })
 }
 
-fn name_of(path: Str) -> Str { path.cut_last('/').1 else path }
-
-// Drags a run or an order into a folder, and returns its new path.
-fn drag(path: Str, folder: Str) -> Text {
-  target = "{folder}/{name_of(path)}"
-  move(path, target)
-  target
-}
-
-// Copies all that's below one folder into another.
-fn copy_files(from: Str, to: Str) {
-  for (name, text) in contents(from) { write_file("studio/{to}/{name}", text) }
-}
-
-// Each file below a folder, with its contents.
-fn contents(folder: Str) -> List<(Text, Text)> {
-  by_hand(top => {
-    files = top.walk(folder, _ => true).filter(entry => entry.stat.kind is :file)
-    files.map(entry => (entry.name, top.read_text("{folder}/{entry.name}")))
-  })
-}
-
-// Returns the path of a run of ann's and bo's jobs, which the watcher has yet to see in printing/.
-fn take_a_run() -> Text {
-  drop_order("ann")
-  drop_order("bo")
-  replan()
-  drag(runs_in("waiting")[0], "printing")
-}
-
 test "a frozen run stays as it is, and later edits get warnings" {
   with_studio(() => {
     run = take_a_run()
@@ -410,14 +328,6 @@ test "a job stays printed when its run is renamed, filed or deleted" {
 
     replan()
     expect jobs_in("proposed") == "" and jobs_in("waiting") == "" and warnings() == ""
-  })
-}
-
-// Moves a file or a folder to any path, as `mv` does.
-fn move(path: Str, target: Str) {
-  by_hand(top => {
-    top.make_folders(target.cut_last('/').0)
-    top.rename_new(path, target)
   })
 }
 
@@ -572,11 +482,6 @@ test "a run that's out of place doesn't hold up a new job that could have shared
     _ = run_command("studio --once")
     expect jobs_in("proposed") == "bo"
   })
-}
-
-fn misplaced_warning(run: Str, is_outdated: Bool) -> Text {
-  caution = if is_outdated { "Don't print it, since it's out of date. " } else { "" }
-  "\"{run}\" is out of place. {caution}Move it back to waiting/."
 }
 
 test "an outdated run that's out of place isn't to be printed, and its new run is held up" {
@@ -973,13 +878,6 @@ test "a missing record is made again from printing/ and done/" {
   })
 }
 
-const today = "2027-03-01"
-
-fn vanished_warning(job: Str, run: Str) -> Text {
-  "Order \"{job}\" may already have been printed, since run \"{name_of(run)}\" has vanished. "
-    + "Check before you print it.\n"
-}
-
 test "the jobs of a run that vanishes have warnings until they're frozen or removed" {
   with_studio(() => {
     for job in ["ann", "bo"] { drop_order(job, note_text(due: today)) }
@@ -1206,49 +1104,6 @@ test "a second copy refuses to start, and the first stops if its folder is moved
     main_host().run_function(() => io.rename("studio", "elsewhere") catch e { panic("{e}") })
     expect first.wait_for_exit(10s) == 1
   })
-}
-
-// Leaves a proposed run of ann's job that the next pass has to replace, and returns its path.
-fn outdated_proposal() -> Text {
-  drop_order("ann", note_text(due: "2027-03-03"))
-  replan()
-  drop_order("bo")
-  runs_in("proposed")[0]
-}
-
-// A job is named once for each of its runs.
-fn jobs_among(folders: [Str]) -> List<Text> {
-  everywhere = folders.map(folder => jobs_in(folder)).join(" ")
-  everywhere.replace("+", " ").words().map(name => Text(name)).sorted()
-}
-
-// The jobs that the printer could print or has taken.
-fn all_jobs() -> List<Text> { jobs_among(["waiting", "proposed", "printing"]) }
-
-const max_operations = 500
-const max_idle_operations = 250  // in a pass that has no run to make
-
-// Makes a pass, and calls `act` just before one of its file operations, after killing the pass if
-// `is_killed`. The test runs once for each of the first `operations`. Returns the pass's result and
-// that of `act`, which is none if the pass had already ended.
-fn interrupt_pass<R>(
-  operations: Int = max_operations,
-  is_killed: Bool = false,
-  act: concurrent fn() -> R,
-) -> (CommandResult, R?) {
-  operation = each(1..=operations)
-  (result, acted) = sim.pause_at_file_operation(
-    operation,
-    1m,
-    () => run_command("studio --once"),
-    watcher => {
-      if is_killed { sim.kill(watcher) }
-      act()
-    },
-  )
-
-  if operation == operations { expect acted is none }  // So no operation was left out.
-  (result, acted)
 }
 
 test "whenever the printer drags a run during a pass, it's whole, and no job is in two runs" {
@@ -1651,20 +1506,6 @@ test "whatever clients and the printer do, each order is in one run in time, or 
   })
 }
 
-// There are 21 cards on a sheet, so 500 take 24 sheets, and 42,000 take a whole day in each ink.
-// `lines` are added to the note.
-fn drop_cards(
-  name: Str,
-  inks: Str = "black",
-  due: Str = "2027-03-19",
-  quantity: Int = 500,
-  paper: Str = "Cotton 300",
-  size: Str = "3.5 x 2 in",
-  lines: Str = "",
-) {
-  drop_order(name, note_text(size, paper, inks, quantity, due) + lines)
-}
-
 test "a run keeps the name that it had before the diary, unless closed days move its last day" {
   with_studio(() => {
     drop_cards("ann", inks: "black, red", due: "2027-03-11")
@@ -1710,18 +1551,6 @@ test "the watcher notices closed days, which replace a planned run and not a fro
       == "The line \"next friday\" of \"closed.txt\" is skipped, since it isn't a date, or a range "
         + "of at most 366 days such as 2027-03-02 to 2027-03-09.\n"
   })
-}
-
-// Puts <ann> in place of the name on the ticket of ann's run, and so on.
-fn by_job(text: Str) -> Text {
-  var short = Text(text)
-  for run in ["waiting", "proposed", "printing"].flat_map(folder => runs_in(folder)) {
-    ticket = read_file("studio/{run}/ticket.txt") else continue
-    jobs = by_hand(top => top.list_names("{run}/artwork")).join("+")
-    short = short.replace(ticket.cut('\n').0.trim_prefix("Run "), "<{jobs}>")
-  }
-
-  short.trim_end()
 }
 
 test "the diary has each day's lots in ink order, and the watcher notices a new order of inks" {
@@ -1798,13 +1627,6 @@ test "a diary that can't be written gets a warning, and stops nothing" {
     expect listed_under("Waiting").size == 1 and status().contains("for 1 warning.")
     expect warnings().starts_with("DIARY.txt may be out of date, since it can't be written: ")
   })
-}
-
-// Returns the path of a run in printing/ that takes a day in black and a day in red.
-fn take_two_days(job: Str = "ann") -> Text {
-  drop_cards(job, inks: "black, red", due: "2027-03-31", quantity: 42_000)
-  replan()
-  drag(runs_in("waiting").last() else panic("it waits"), "printing")
 }
 
 // The diary's lots, without its other lines.
@@ -1886,11 +1708,6 @@ const busy_reason = "the press is busy later, so see DIARY.txt"
 
 fn drop_ten_inks(due: Str) {
   for name in "a b c d e f g h i j".words() { drop_cards(name, inks: name, due: due) }
-}
-
-// The diary's lines about late jobs and days, without its lots.
-fn diary_outline() -> List<Text> {
-  diary().lines().filter(line => not line.starts_with(" ")).map(line => Text(line))
 }
 
 fn busy_warning(job: Str) -> Text {
@@ -2028,8 +1845,6 @@ test "a run of 250 lots is booked and waits, and a longer one is proposed with a
   })
 }
 
-const inked_reason = "its inks will be on the press anyway"
-
 test "an ink that's marked as printed no longer hurries other runs" {
   with_studio(() => {
     drop_cards("ann", inks: "black, red")
@@ -2145,8 +1960,6 @@ test "a job on hold waits though its ink is on the press, until its hold line is
     expect status().contains("of ann\n    start by 2027-03-17: {inked_reason}\n")
   })
 }
-
-const full_sheet = "420 x 297 mm"
 
 test "a full sheet on hold waits, and on its day the same run is proposed" {
   with_studio(() => {
@@ -2283,10 +2096,6 @@ test "a job isn't made late by sharing with one on hold, when the press is busy 
   })
 }
 
-fn dropped_warning(folder: Str) -> Text {
-  "\"{folder}\" has a note.txt that isn't part of its run. Move the order back to orders/."
-}
-
 fn kept_warning(run: Str) -> Text {
   "Don't print \"{run}\". It's out of date, but can't be removed: it has an order in it."
 }
@@ -2346,15 +2155,6 @@ test "a run that was made with a note among its artwork is replaced as usual" {
 
     replan()
     expect jobs_in("waiting") == "ann" and not warnings().contains("waiting/")
-  })
-}
-
-// The folders on the shelves that have a note.txt.
-fn notes_on_shelves() -> List<Text> {
-  ["waiting", "proposed"].flat_map(shelf => {
-    contents(shelf).filter_map(((name, _)) => {
-      name.strip_suffix("/note.txt").map(folder => "{shelf}/{folder}")
-    })
   })
 }
 
