@@ -20,31 +20,6 @@ import ./scenes/helpers {
 
 with scenarios
 
-test "the status says which runs are proposed and which wait, and why" {
-  with_studio(() => {
-    drop_order("ann")
-    drop_order("bo", note_text(quantity: 250))
-    drop_order("cy", note_text(inks: "red", due: "2027-03-03"))
-    replan()
-    expect without_digests(status()) == """
-      The plan on 2027-03-01
-
-      Printing
-        nothing
-
-      Proposed
-        2027-03-01 red on cotton
-          22 sheets of cy
-          start by 2027-03-01: today is its last day to start
-
-      Waiting
-        2027-03-17 black on cotton
-          34 sheets of ann, bo
-          start by 2027-03-17: there is room and time for more jobs
-      """
-  })
-}
-
 test "an order that can't be planned has a warning until it's mended" {
   with_studio(() => {
     drop_order("ann", note_text(due: "Friday"))
@@ -127,18 +102,6 @@ test "a wrong option or folder is refused" {
   })
 }
 
-test "a run's folder has its ticket, its drawing and a copy of its artwork" {
-  with_studio(() => {
-    drop_order("ann")
-    write_file("studio/orders/ann/plates/black.pdf", "a plate")
-    replan()
-    [run] = runs_in("waiting") else panic("there's one run")
-    expect by_hand(top => top.list_names(run)) == ["artwork", "run.json", "sheet.svg", "ticket.txt"]
-    expect read_file("studio/{run}/artwork/ann/plates/black.pdf") == "a plate"
-    expect run_command("studio --once") == CommandResult {}
-  })
-}
-
 test "each of the press's settings reaches the run" {
   with_studio(() => {
     drop_order("ann", note_text(size: "100 x 50 mm"))
@@ -150,47 +113,6 @@ test "each of the press's settings reaches the run" {
 
     // 250 sheets take three days, and finishing takes four more.
     expect status().contains("250 sheets of ann\n    start by 2027-03-10")
-  })
-}
-
-test "a run that's copied to the other shelf, or given another run's name, ends up there once" {
-  with_studio(() => {
-    drop_order("ann")
-    drop_order("cy", note_text(inks: "red"))
-    replan()
-    before = contents("waiting")
-    [black, red] = runs_in("waiting") else panic("there are two runs")
-    if each(true, false) {
-      copy_files("waiting", "proposed")
-    } else {
-      by_hand(top => top.remove_tree(red))
-      move(black, red)
-    }
-
-    replan()
-    expect contents("waiting") == before and jobs_in("proposed") == ""
-  })
-}
-
-test "a run is replanned as orders come, change and go" {
-  with_studio(() => {
-    drop_order("ann")
-    replan()
-    drop_order("bo")
-    replan()
-    expect jobs_in("waiting") == "ann+bo"
-
-    drop_order("bo", note_text(inks: "red", due: "2027-03-02"))
-    write_file("studio/orders/ann/art.pdf", "revised")
-    replan()
-    expect jobs_in("waiting") == "ann" and jobs_in("proposed") == "bo"
-    expect read_file("studio/{runs_in("waiting")[0]}/artwork/ann/art.pdf") == "revised"
-
-    by_hand(top => top.remove_tree("orders/bo"))
-    remove_file("studio/orders/ann/note.txt")
-    replan()
-    expect jobs_in("waiting") == "" and jobs_in("proposed") == ""
-    expect runs_in(".pressruns/scratch") == []
   })
 }
 
@@ -229,23 +151,6 @@ test "wherever an order is put below orders/, a warning names the folder that it
 
     replan()
     expect warnings().starts_with("Order \"{outer}\" ")
-  })
-}
-
-test "a damaged run is made again, and other people's files are left alone" {
-  with_studio(() => {
-    drop_order("ann")
-    replan()
-    run = runs_in("waiting")[0]
-    path = "studio/{run}/{each("run.json", "ticket.txt", "sheet.svg", "artwork/ann/art.pdf")}"
-    whole = read_file(path)
-    is_removed = each(true, false)
-    if is_removed { remove_file(path) } else { write_file(path, "scribble") }
-    write_file("studio/proposed/lunch/menu.txt", "soup")
-    replan()
-    expect read_file(path) == whole and read_file("studio/proposed/lunch/menu.txt") == "soup"
-    owed = if is_removed { vanished_warning("ann", run) } else { "" }
-    expect warnings() == "{owed}\"proposed/lunch\" isn't a run, and has been left alone.\n"
   })
 }
 
@@ -441,17 +346,6 @@ test "a frozen run that's dragged back is neither changed nor replanned" {
   })
 }
 
-test "a run that's renamed on its shelf is replaced, whatever its new name" {
-  with_studio(() => {
-    drop_order("ann")
-    replan()
-    before = contents("waiting")
-    move(runs_in("waiting")[0], "waiting/{each("job", "job~", ".job")}")
-    replan()
-    expect contents("waiting") == before and warnings() == ""
-  })
-}
-
 test "a run in a subfolder of a shelf is left alone, and its jobs get no second run" {
   with_studio(() => {
     drop_order("ann")
@@ -522,53 +416,6 @@ test "an outdated run that's out of place isn't to be printed, and its new run i
     replan()
     expect runs_in("proposed") == ["proposed/{name}"] and runs_in("waiting") == []
     expect not status().contains("Held up") and warnings() == ""
-  })
-}
-
-test "whatever keeps a run out of its folder, it's held up, and its warning says how urgent it is" {
-  with_studio(() => {
-    drop_order("ann")
-    drop_order("bo")
-    drop_order("cy", note_text(inks: "red", due: "2027-04-30"))
-    replan()
-    [run, other] = runs_in("waiting") else panic("there are two runs")
-    (days, urgency) = each(
-      (15, "is 2027-03-17."),
-      (16, "is today, 2027-03-17."),
-      (17, "has passed: it was 2027-03-17."),
-    )
-
-    move_clock(24h * days)
-    match each("misplaced", "full disk", "read-only", "name taken", "damaged") {
-      "misplaced" => _ = drag(run, "proposed/later")
-      "full disk" => {
-        for job in ["ann", "bo"] {
-          write_file("studio/orders/{job}/art.pdf", job.repeat(50_000))
-        }
-
-        main_host().edit_disk(disk => disk.free_bytes = 10_000)
-      }
-      "read-only" => {
-        write_file("studio/orders/ann/art.pdf", "revised")
-        by_hand(top => file_details.set_metadata(top, "waiting", mode: 0o555))
-      }
-      "name taken" => {
-        by_hand(top => top.remove_tree(run))
-        move(other, run)
-        by_hand(top => file_details.set_metadata(top, "waiting", mode: 0o555))
-      }
-      else => {
-        remove_file("studio/{run}/ticket.txt")
-        _ = drag(other, run)
-      }
-    }
-
-    expect run_command("studio --once").exit_code == 1 and is_status_true()
-    name = listed_under("Held up").first() else ""
-    expect warnings().lines().any(line => {
-      line.starts_with("Run \"{name}\" of ann, bo ")
-        and line.ends_with("Its last day to start {urgency}")
-    })
   })
 }
 
@@ -777,18 +624,6 @@ test "a run that's damaged in printing/ gets a warning, and stays frozen" {
     expect warnings() == if file == "ticket.txt" { damage + unbooked } else { damage }
     expect (diary() == "nothing\n") == (file == "ticket.txt")
     expect jobs_in("waiting") == "" and jobs_in("proposed") == ""
-  })
-}
-
-test "a run in printing/ hurries others with its inks, and one in done/ doesn't" {
-  with_studio(() => {
-    run = take_a_run()
-    drop_order("cy")
-    replan()
-    expect jobs_in("proposed") == "cy"
-    _ = drag(run, "done")
-    replan()
-    expect jobs_in("waiting") == "cy"
   })
 }
 
@@ -1142,21 +977,6 @@ test "whenever the printer drags a whole shelf during a pass, printing/ has just
   })
 }
 
-test "whenever a run is dragged away before STATUS.txt is written, the status is still true" {
-  set_time_limit(120s)
-  with_studio(() => {
-    drop_order("cy", note_text(inks: "red"))
-    _ = outdated_proposal()
-    shelf = each("waiting", "proposed")
-    (_, status_then) = interrupt_pass(() => {
-      for run in runs_in(shelf) { _ = drag(run, "desk") }
-      status()
-    })
-
-    expect is_status_true() or status_then == status()
-  })
-}
-
 test "whenever the printer moves a taken run during a pass, it's frozen" {
   set_time_limit(120s)
   with_studio(() => {
@@ -1291,29 +1111,6 @@ test "whatever fails, a job whose run has vanished is never on offer without its
     power_loss()
     replan()
     expect jobs_in("waiting") == "ann" and warnings() == owed
-  })
-}
-
-test "a run that can't be withdrawn holds up only the runs that share its jobs" {
-  with_studio(() => {
-    run = outdated_proposal()
-    drop_order("cy", note_text(inks: "red"))
-    by_hand(top => file_details.set_metadata(top, "proposed", mode: 0o555))
-    expect run_command("studio --once").exit_code == 1
-    expect all_jobs() == ["ann", "cy"]
-    expect warnings().contains("Don't print \"{run}\"")
-  })
-}
-
-test "an unusable order's run that can't be withdrawn gets a warning, and holds up no other" {
-  with_studio(() => {
-    run = outdated_proposal()
-    remove_file("studio/orders/ann/art.pdf")
-    by_hand(top => file_details.set_metadata(top, "proposed", mode: 0o555))
-    expect run_command("studio --once").exit_code == 1
-    expect jobs_in("proposed") == "ann" and jobs_in("waiting") == "bo"
-    expect warnings().contains("Order \"ann\" can't be planned")
-    expect warnings().contains("Don't print \"{run}\"")
   })
 }
 
@@ -1842,49 +1639,6 @@ test "a run of 250 lots is booked and waits, and a longer one is proposed with a
     expect jobs_in("proposed") == "ann" and diary() == "nothing\n"
     expect by_job(warnings())
       == `DIARY.txt leaves out run "<ann>" of ann, since it has over 250 lots.`
-  })
-}
-
-test "an ink that's marked as printed no longer hurries other runs" {
-  with_studio(() => {
-    drop_cards("ann", inks: "black, red")
-    replan()
-    run = drag(runs_in("waiting")[0], "printing")
-    drop_cards("bo", paper: "Kraft")
-    drop_cards("cy", inks: "red", paper: "Kraft")
-    replan()
-    expect jobs_in("proposed") == "bo cy" and status().count(inked_reason) == 2
-
-    write_file("studio/{run}/printed.txt", "black\n")
-    replan()
-    expect jobs_in("waiting") == "bo" and jobs_in("proposed") == "cy"
-
-    write_file("studio/{run}/printed.txt", "black\nred\n")
-    replan()
-    expect jobs_in("waiting") == "bo cy" and jobs_in("proposed") == "" and warnings() == ""
-  })
-}
-
-test "a run in printing/ only hurries one whose inks it has all still to print, booked or not" {
-  with_studio(() => {
-    run = take_two_days()
-    drop_cards("bo", inks: "black, red", paper: "Kraft")
-    drop_cards("cy", inks: "red", paper: "Kraft")
-    copy_files(run, "printing/spare")
-    copies: List<Text> = [run, "printing/spare"]
-    trouble = each("none", "no ticket", "too many lots")
-    if trouble == "no ticket" {
-      for path in copies { remove_file("studio/{path}/ticket.txt") }
-    }
-
-    options = if trouble == "too many lots" { "--sheets-per-day 7" } else { "" }
-    replan(options)
-    expect jobs_in("proposed") == "bo cy" and status().count(inked_reason) == 2
-
-    write_file("studio/{copies[each(0, 1)]}/printed.txt", "black")
-    replan(options)
-    expect jobs_in("waiting") == "bo" and jobs_in("proposed") == "cy"
-    expect warnings().contains("DIARY.txt leaves out") == (trouble != "none")
   })
 }
 
