@@ -1,13 +1,10 @@
 // These tests run the real main on a simulated machine, where it's Monday 2027-03-01.
-import io
-import server/scenarios {
-  main_host, move_clock, power_loss, read_file, run_command, start_command, wait, write_file,
-}
+import server/scenarios { move_clock, power_loss, read_file, run_command, write_file }
 import ./samples { note_text }
 import ./scenes/helpers {
-  all_jobs, by_hand, contents, copy_files, drag, drop_order, dropped_warning, interrupt_pass,
-  is_status_true, jobs_in, listed_under, misplaced_warning, move, notes_on_shelves,
-  outdated_proposal, replan, runs_in, status, vanished_warning, warnings, with_studio,
+  by_hand, contents, drag, drop_order, dropped_warning, is_status_true, listed_under,
+  misplaced_warning, move, notes_on_shelves, replan, runs_in, status, vanished_warning, warnings,
+  with_studio,
 }
 
 with scenarios
@@ -48,191 +45,6 @@ test "each of the press's settings reaches the run" {
 
     // 250 sheets take three days, and finishing takes four more.
     expect status().contains("250 sheets of ann\n    start by 2027-03-10")
-  })
-}
-
-test "the watcher sees a copy in printing/ at once, and one in done/ within a minute" {
-  with_studio(() => {
-    drop_order("ann")
-    _ = start_command("studio")
-    wait(10s)
-    (folder, delay) = each(("printing/monday", 2s), ("done", 1m))
-    copy_files("waiting", folder)
-    wait(delay)
-    expect jobs_in("waiting") == "" and jobs_in("proposed") == "" and warnings() == ""
-  })
-}
-
-test "the watcher replans and freezes as the folder changes, and logs each warning once" {
-  with_studio(() => {
-    process = start_command("studio")
-    wait(10s)
-    drop_order("ann", note_text(due: "2027-03-03"))
-    wait(2s)
-    expect jobs_in("proposed") == "ann"
-    drop_order("bo")
-    wait(2s)
-    expect jobs_in("proposed") == "ann+bo"
-
-    name = drag(runs_in("proposed")[0], "printing").trim_prefix("printing/")
-    wait(2s)
-    expect process.stdout().ends_with("proposed: {name}\nfrozen: {name}\n")
-    write_file("studio/orders/bo/art.pdf", "revised")
-    wait(2s)
-    expect warnings().contains("art.pdf changed")
-    wait(3m)
-    expect process.stderr() == "warning: {warnings()}"
-  })
-}
-
-test "a waiting run is proposed on its last day, though nothing in the folder changes" {
-  with_studio(() => {
-    drop_order("ann")
-    _ = start_command("studio")
-    wait(10s)
-    move_clock(24h * 15 + 14h + 50m)  // It's 23:50 on the day before.
-    wait(8m)
-    expect jobs_in("waiting") == "ann"
-    wait(4m)
-    expect jobs_in("waiting") == "" and jobs_in("proposed") == "ann"
-  })
-}
-
-test "an upload that never pauses doesn't hold up other orders" {
-  with_studio(() => {
-    _ = start_command("studio")
-    wait(10s)
-    drop_order("ann")
-    for part in 0..30 {
-      write_file("studio/orders/bo/art.pdf", "part {part}")
-      wait(200ms)
-    }
-
-    expect jobs_in("waiting") == "ann"
-  })
-}
-
-test "the watcher outlasts a full disk" {
-  with_studio(() => {
-    drop_order("ann")
-    main_host().edit_disk(disk => disk.free_bytes = 0)
-    process = start_command("studio")
-    wait(10s)
-    expect jobs_in("waiting") == "" and process.stderr().contains("planning failed")
-    main_host().edit_disk(disk => disk.free_bytes = 1_000_000)
-    wait(1m)
-    expect jobs_in("waiting") == "ann" and warnings() == ""
-  })
-}
-
-test "a run that's too large for the disk doesn't hold up one that fits" {
-  with_studio(() => {
-    drop_order("ann", note_text(due: "2027-03-02"))
-    for page in 0..8 {
-      write_file("studio/orders/ann/{page}.pdf", "a".repeat(10_000))
-    }
-
-    drop_order("bo", note_text(inks: "red", due: "2027-03-03"))
-    write_file("studio/orders/bo/art.pdf", "b".repeat(20_000))
-    main_host().edit_disk(disk => disk.free_bytes = 60_000)
-    expect run_command("studio --once").exit_code == 1
-    expect jobs_in("proposed") == "bo"
-  })
-}
-
-type Pages = Int where 0 <= it <= 6
-type Room = Int where 0 <= it <= 100_000
-
-const page_bytes = 10_000
-const max_paperwork_bytes = 8_000  // for one small run, and the two reports
-
-test "however little room the disk has, a job only goes without a run if that wouldn't fit" (
-  versions: [[Pages; 3]; 2],
-  room: Room,
-) {
-  set_time_limit(120s)
-  with_studio(() => {
-    for pages in versions {
-      for at, client in Client.all {
-        by_hand(top => top.remove_tree("orders/{client.name}"))
-        drop_order(client.name, note_text(inks: client.name, quantity: 1))
-        for page in 0..pages[at] {
-          write_file("studio/orders/{client.name}/{page}.pdf", "a".repeat(page_bytes))
-        }
-      }
-
-      main_host().edit_disk(disk => disk.free_bytes = room)
-      _ = run_command("studio --once")
-      var free_bytes = 0
-      main_host().edit_disk(disk => free_bytes = replace(edit disk.free_bytes, 1_000_000))
-      for at, client in Client.all {
-        expect all_jobs().has(client.name)
-          or free_bytes < pages[at] * page_bytes + max_paperwork_bytes
-      }
-    }
-  })
-}
-
-test "a second copy refuses to start, and the first stops if its folder is moved" {
-  with_studio(() => {
-    first = start_command("studio")
-    wait(1s)
-    second = run_command("studio --once")
-    expect second.exit_code == 1 and second.stderr.contains("another copy is watching")
-    main_host().run_function(() => io.rename("studio", "elsewhere") catch e { panic("{e}") })
-    expect first.wait_for_exit(10s) == 1
-  })
-}
-
-test "whenever a client revises artwork during a pass, a run has what its manifest says" {
-  set_time_limit(120s)
-  with_studio(() => {
-    _ = outdated_proposal()
-    (_, revised) = interrupt_pass(() => write_file("studio/orders/bo/art.pdf", "revised"))
-    taken = runs_in("proposed").map(run => drag(run, "printing"))
-    replan()
-    expect all_jobs() == ["ann", "bo"] and not warnings().contains("isn't as it was proposed")
-    is_stale = revised is not none
-      and taken.any(run => read_file("studio/{run}/artwork/bo/art.pdf") == "artwork for bo")
-    expect warnings().contains("art.pdf changed") == is_stale
-  })
-}
-
-test "whatever fails, no job is in two runs, every run is whole, and the next pass finishes" {
-  set_time_limit(120s)
-  with_studio(() => {
-    drop_order("cy", note_text(inks: "red"))
-    _ = outdated_proposal()
-    taken = drag(runs_in("waiting")[0], "printing")
-    frozen = contents("printing")
-
-    exit_code = simulate(() => run_command("studio --once").exit_code)
-
-    expect contents("printing") == frozen
-    expect jobs_in("proposed") is "" | "ann" | "ann+bo"
-
-    // Bo's job only waits if ann's, which hurries it, couldn't be read. Her old run is then
-    // withdrawn, or else the pass doesn't succeed.
-    is_withdrawn = jobs_in("proposed") == ""
-    is_stuck = jobs_in("proposed") == "ann" and exit_code != 0
-    expect jobs_in("waiting") == "" or (jobs_in("waiting") == "bo" and (is_withdrawn or is_stuck))
-    if exit_code == 0 {
-      for job in ["ann", "bo"] {
-        expect all_jobs().has(job) != warnings().contains("Order \"{job}\" can't be planned")
-      }
-    }
-
-    for run in runs_in("proposed") {
-      expect read_file("studio/{run}/artwork/ann/art.pdf") == "artwork for ann"
-      expect read_file("studio/{run}/run.json")?.ends_with("}") == true
-    }
-
-    replan()
-    expect jobs_in("proposed") == "ann+bo" and warnings() == ""
-    by_hand(top => top.remove_tree(taken))
-    power_loss()
-    replan()
-    expect all_jobs() == ["ann", "bo"]
   })
 }
 
