@@ -200,6 +200,28 @@ test "a run in printing/ takes room until it's marked as printed or leaves" {
   })
 }
 
+test "printed.txt is left alone in a waiting run, and only counts once that's in printing/" {
+  with_studio(() => {
+    drop_cards("ann", inks: "black, red")
+    replan()
+    [run] = runs_in("waiting") else panic("there's one run")
+    write_file("studio/{run}/printed.txt", "black")
+    before = contents("waiting")
+    replan()
+    expect contents("waiting") == before and warnings() == ""
+    expect by_job(diary()) == """
+      2027-03-16: 6 min, 0 washes
+        black: 24 sheets of <ann>
+      2027-03-17: 6 min, 0 washes
+        red: 24 sheets of <ann>
+      """
+
+    _ = drag(run, "printing")
+    replan()
+    expect by_job(diary()) == "2027-03-01: 6 min, 0 washes\n  red: 24 sheets of <ann>"
+  })
+}
+
 test "a run in printing/ is booked once, by its ticket and its frozen due date" {
   with_studio(() => {
     drop_cards("ann", inks: "black, red", due: "2027-03-02")

@@ -3,9 +3,9 @@ import file_details
 import server/scenarios { move_clock, read_file, remove_file, run_command, write_file }
 import ../samples { note_text }
 import ./helpers {
-  by_hand, contents, copy_files, drag, drop_cards, drop_order, dropped_warning, interrupt_pass,
-  is_status_true, jobs_in, listed_under, move, notes_on_shelves, outdated_proposal, replan, runs_in,
-  warnings, with_studio,
+  all_jobs, by_hand, contents, copy_files, drag, drop_cards, drop_order, dropped_warning,
+  interrupt_pass, is_status_true, jobs_in, listed_under, misplaced_warning, move, notes_on_shelves,
+  outdated_proposal, replan, runs_in, warnings, with_studio,
 }
 
 with scenarios
@@ -51,6 +51,55 @@ test "an order that's dropped in another's run only holds that up once it's out 
     _ = drag(dropped, "orders")
     replan()
     expect jobs_in("waiting") == "ann bo" and read_file("studio/WARNINGS.txt") is none
+  })
+}
+
+test "a run with both a run and an order in it is kept for the run, and then for the order" {
+  with_studio(() => {
+    drop_cards("ann")
+    drop_cards("bo", inks: "gold")
+    drop_cards("cy", inks: "red")
+    replan()
+    [outer, other, _] = runs_in("waiting") else panic("there are three runs")
+    inner = drag(other, outer)
+    dropped = drag("orders/cy", outer)
+    drop_cards("ann", quantity: 600)
+    expect run_command("studio --once").exit_code == 1
+    [anns, bos] = listed_under("Held up") else panic("two runs are held up")
+    urgency = "Its last day to start is 2027-03-17."
+    expect warnings().lines() == [
+      dropped_warning(dropped),
+      "Don't print \"{outer}\". It's out of date, but can't be removed: it has another run in it.",
+      misplaced_warning(inner, is_outdated: false),
+      "Run \"{anns}\" of ann is held up by \"{outer}\". {urgency}",
+      "Run \"{bos}\" of bo is held up by \"{inner}\". {urgency}",
+    ]
+
+    _ = drag(inner, "waiting")
+    expect run_command("studio --once").exit_code == 1
+    expect warnings().lines().has(kept_warning(outer))
+
+    _ = drag(dropped, "orders")
+    replan()
+    expect jobs_in("waiting") == "ann bo cy" and read_file("studio/WARNINGS.txt") is none
+  })
+}
+
+test "an order that's dropped in a run goes to printing/ with it, where it has no warning" {
+  with_studio(() => {
+    drop_cards("ann")
+    drop_cards("bo", inks: "gold")
+    replan()
+    run = runs_in("waiting")[0]
+    order = contents("orders/bo")
+    dropped = drag("orders/bo", run)
+    replan()
+    expect warnings().lines() == [dropped_warning(dropped)]
+
+    taken = drag(run, "printing")
+    replan()
+    expect contents("{taken}/bo") == order and order.size == 2
+    expect all_jobs() == ["ann"] and read_file("studio/WARNINGS.txt") is none
   })
 }
 

@@ -3,9 +3,9 @@ import file_details
 import server/scenarios { main_host, move_clock, read_file, remove_file, run_command, write_file }
 import ../samples { note_text }
 import ./helpers {
-  all_jobs, by_hand, contents, copy_files, diary, drag, drop_order, interrupt_pass, jobs_among,
-  jobs_in, max_idle_operations, move, name_of, outdated_proposal, replan, runs_in, status,
-  take_a_run, vanished_warning, warnings, with_studio,
+  all_jobs, by_hand, contents, copy_files, diary, drag, drop_cards, drop_order, interrupt_pass,
+  jobs_among, jobs_in, max_idle_operations, move, name_of, outdated_proposal, replan, runs_in,
+  status, take_a_run, vanished_warning, warnings, with_studio,
 }
 
 with scenarios
@@ -279,6 +279,25 @@ test "a missing record is made again from printing/ and done/" {
     remove_file("studio/.pressruns/frozen.json")
     replan()
     expect read_file("studio/.pressruns/frozen.json") == record and jobs_in("waiting") == ""
+  })
+}
+
+test "if .pressruns/ is lost, only the jobs whose runs can still be found stay frozen" {
+  with_studio(() => {
+    drop_cards("ann")
+    drop_cards("bo", inks: "gold")
+    replan()
+    [anns, bos] = runs_in("waiting").map(run => drag(run, "printing")) else panic("there are two")
+    replan()
+    by_hand(top => top.remove_tree(anns))
+    copy_files(drag(bos, "done"), "done/spare")
+    replan()
+    expect all_jobs() == [] and read_file("studio/WARNINGS.txt") is none
+
+    by_hand(top => top.remove_tree(".pressruns"))
+    replan()
+    expect jobs_in("waiting") == "ann" and all_jobs() == ["ann"]
+    expect read_file("studio/WARNINGS.txt") is none
   })
 }
 

@@ -72,6 +72,16 @@ test "a hold whose day has come is only a line on the ticket" {
   })
 }
 
+test "a hold line adds an ending to its run's name, even once it has ended" {
+  with_studio(() => {
+    (line, ending) =
+      each(("", ""), ("hold: 2027-03-10", "-787bcc207d"), ("hold: 2027-01-04", "-b88c08951c"))
+    drop_cards("ann", lines: line)
+    replan()
+    expect runs_in("waiting") == ["waiting/2027-03-17 black on cotton 300 b96cab0e89{ending}"]
+  })
+}
+
 test "a run on hold may be dragged to printing/, where it's booked like any other" {
   with_studio(() => {
     drop_cards("ann", lines: "hold: 2027-03-10")

@@ -27,6 +27,12 @@ fn freeze_by_hand(note: Str, artwork: [(Str, Str)]) {
   write_file("studio/printing/old/ticket.txt", "Run old\n\nSheets    22, plus spoilage\n")
 }
 
+// Makes a pass, which has to plan nothing and give just one warning.
+fn expect_refusal(words: Str) {
+  replan()
+  expect all_jobs() == [] and warnings().lines().size == 1 and warnings().contains(words)
+}
+
 test "an order that can't be planned has a warning until it's mended" {
   with_studio(() => {
     drop_order("ann", note_text(due: "Friday"))
@@ -41,6 +47,35 @@ test "an order that can't be planned has a warning until it's mended" {
     drop_order("ann")
     replan("--sheet 30x22in")
     expect read_file("studio/WARNINGS.txt") is none
+  })
+}
+
+test "an order with many faults has a warning for one at a time, in a fixed order" {
+  with_studio(() => {
+    (poster, inks) = ("500 x 700 mm", "black and red")
+    drop_cards("ann", inks: inks, size: poster, lines: "hold: soon\nhold for pickup")
+    for name in ["art.pdf", "back.pdf.part", "note2.txt"] {
+      write_file("studio/orders/ann/{name}", "")
+    }
+
+    expect_refusal("hold: soon")
+    drop_cards("ann", inks: inks, size: poster, lines: "hold for pickup")
+    write_file("studio/orders/ann/art.pdf", "")
+    expect_refusal("back.pdf.part")
+    remove_file("studio/orders/ann/back.pdf.part")
+    expect_refusal("only empty files")
+    write_file("studio/orders/ann/art.pdf", "artwork for ann")
+    expect_refusal("note2.txt")
+    remove_file("studio/orders/ann/note2.txt")
+    expect_refusal("hold for pickup")
+    drop_cards("ann", inks: inks, size: poster)
+    expect_refusal("black and red")
+    drop_cards("ann", size: poster)
+    expect_refusal("the margins")
+
+    drop_cards("ann")
+    replan()
+    expect jobs_in("waiting") == "ann" and read_file("studio/WARNINGS.txt") is none
   })
 }
 
@@ -126,6 +161,19 @@ test "a longer word, or the name of a paper, isn't taken for a hold" {
     drop_order("ann", note_text(full_sheet, paper) + remark)
     replan()
     expect jobs_in("proposed") == "ann" and warnings() == ""
+  })
+}
+
+test "a digit joins the word \"and\" in an ink, but not the word \"hold\" in a remark" {
+  with_studio(() => {
+    drop_cards("ann", inks: "red and2")
+    drop_cards("bo", inks: "red and 2")
+    drop_cards("cy", lines: "hold2")
+    replan()
+    expect jobs_in("waiting") == "ann" and all_jobs() == ["ann"]
+    [ink, hold] = warnings().lines() else panic("there are two warnings")
+    expect ink.starts_with(`Order "bo" `) and ink.contains("may be more than one ink")
+    expect hold.starts_with(`Order "cy" `) and hold.contains("may be a hold")
   })
 }
 

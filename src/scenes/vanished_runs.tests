@@ -211,6 +211,23 @@ test "a run that lacks a file has a warning under any name, out of place, or as 
   })
 }
 
+test "an outdated run that has lost its run.json has vanished, and its folder is left alone" {
+  with_studio(() => {
+    drop_cards("ann")
+    replan()
+    [run] = runs_in("waiting") else panic("there's one run")
+    remove_file("studio/{run}/run.json")
+    drop_cards("ann", quantity: 600)
+    for _ in 0..2 {
+      replan()
+      [name] = listed_under("Waiting") else panic("there's one new run")
+      expect runs_in("waiting") == [run, "waiting/{name}"].sorted()
+      expect warnings()
+        == vanished_warning("ann", run) + "\"{run}\" isn't a run, and has been left alone.\n"
+    }
+  })
+}
+
 test "a run whose receipt doesn't list its files, as older ones don't, has a warning all the same" {
   with_studio(() => {
     run = propose_posters()
