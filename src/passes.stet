@@ -6,7 +6,6 @@ import ./diaries
 import ./digests { Digests }
 import ./frozen { Record }
 import ./inbox
-import ./layouts
 import ./lists
 import ./manifests { Found, RunMoved }
 import ./offers { Loss }
@@ -19,6 +18,7 @@ import ./reports { Entry, Report }
 import ./runs { Run }
 import ./schedule { Booked, Decision }
 import ./shelves { Shelf, Shelves }
+import ./intake
 
 // How often a pass starts again because a run has moved, before it gives up.
 const max_attempts = 5
@@ -86,7 +86,7 @@ fn Pass.run(edit self, edit known: Digests) -> List<Text> {
   }
 
   // The plan is made from all the orders that were read, and from the record as it now stands.
-  claim before plan_open_orders(press, today, record, given, _, _) {
+  claim before intake.plan_open_orders(press, today, record, given, _, _) {
     press == old @press
       and today == old @report.today
       and last inbox.read_all returned found_orders
@@ -97,7 +97,7 @@ fn Pass.run(edit self, edit known: Digests) -> List<Text> {
 
   // The runs that are booked have the plan's jobs.
   claim if succeeds {
-    last plan_open_orders returned plan
+    last intake.plan_open_orders returned plan
       and last schedule.book returned booked
       and plans.has_same_jobs(old @press, booked.runs, plan)
   }
@@ -114,8 +114,8 @@ fn Pass.run(edit self, edit known: Digests) -> List<Text> {
   claim if succeeds {
     last inbox.read_all returned found_orders
       and last printing.freeze returned held
-      and last plan_open_orders returned plan
-      and accounts_for(found_orders, plan, held.record, @report.warnings)
+      and last intake.plan_open_orders returned plan
+      and intake.accounts_for(found_orders, plan, held.record, @report.warnings)
   }
 
   // The folders are read in the order that runs move through them, so a moving run isn't missed.
@@ -130,12 +130,18 @@ fn Pass.run(edit self, edit known: Digests) -> List<Text> {
   @report.warnings.append(inbox.warnings(readings))
 
   @shelves.sync()
-  losses = @shelves.losses(offered, open_names(readings, taken.record))
+  losses = @shelves.losses(offered, intake.open_names(readings, taken.record))
   @report.warnings.append(losses.map(loss => loss.warning()))
 
   stuck = stuck_jobs(offered)
-  grouped =
-    plan_open_orders(@press, @report.today, taken.record, readings, stuck, edit @report.warnings)
+  grouped = intake.plan_open_orders(
+    @press,
+    @report.today,
+    taken.record,
+    readings,
+    stuck,
+    edit @report.warnings,
+  )
   order = lists.read_ink_order(@top, edit @report.warnings)
   unprinted = taken.unprinted(@press, order, @top, edit @report.warnings)
   Booked { runs: planned, diary } =
@@ -181,11 +187,6 @@ fn Pass.run(edit self, edit known: Digests) -> List<Text> {
 
   @shelves.clear_scratch() catch e { @report.add_failure("Old runs can't be deleted: {e}.") }
   paths
-}
-
-// The orders that aren't frozen, whether or not they can be planned.
-fn open_names(readings: [Reading], record: Record) -> Set<Text> {
-  Set.of(readings.map(reading => Text(reading.name())).filter(name => not record.jobs.has(name)))
 }
 
 // A run that's out of place isn't withdrawn, and nor is one with a run or an order in it.
@@ -375,105 +376,6 @@ fn is_in_the_way(found: Found, name: Str, run: Run) -> Bool {
 
 fn announce(event: Str, run: Str) {
   Console.print("{event}: {printf.replace_control_chars(run)}")
-}
-
-// Each order is in a run, or is exactly what was frozen, or has a warning.
-spec fn accounts_for(
-  readings: [Reading],
-  planned: [Run],
-  record: Record,
-  warnings: [Text],
-) -> Bool {
-  every reading in readings {
-    (reading is :complete(order)
-        and (plans.times_in_runs(planned, order) > 0
-          or frozen.is_frozen_as_it_stands(record, order)))
-      or any warning in warnings { orders.is_about(warning, reading) }
-  }
-}
-
-// Returns the runs for the orders that aren't frozen, with the most urgent first.
-fn plan_open_orders(
-  press: Press,
-  today: time.Date,
-  record: Record,
-  readings: [Reading],
-  stuck: Set<Text>,
-  edit warnings: List<Text>,
-) -> List<Run> {
-  claim every run in result { plans.suits(press, run) }
-
-  // No frozen or flawed job is planned, and each job is just as its order was read.
-  claim every run in result {
-    every job in run.jobs { frozen.is_open(record, job) and readings.has(:complete(job)) }
-  }
-
-  // An open order that fits the sheet is in one run, and any other is in none.
-  claim every order: Order {
-    plans.times_in_runs(result, order)
-      == if frozen.is_open(record, order) and layouts.fits_on(press.sheet, order.note.size) {
-        readings.count(reading => reading == :complete(order))
-      } else {
-        0
-      }
-  }
-
-  // Nobody's order is printed twice, even in two versions, since orders/ has each name only once.
-  claim every name: Text {
-    plans.times_named(result, name) <= readings.count(reading => reading.name() == name)
-  }
-
-  // No order is overlooked.
-  claim accounts_for(readings, result, record, warnings)
-  claim (old warnings).is_prefix_of(warnings)
-
-  var open = List<Order>()
-  for at, reading in readings {
-    invariant every order: Order {
-      open.count(other => other == order)
-        == if frozen.is_open(record, order) {
-          readings[..at].count(other => other == :complete(order))
-        } else {
-          0
-        }
-    }
-
-    invariant every name: Text {
-      open.count(order => order.name == name) <= readings[..at].count(done => done.name() == name)
-    }
-
-    invariant every done in readings[..at] {
-      (done is :complete(order)
-          and (frozen.is_open(record, order) or frozen.is_frozen_as_it_stands(record, order)))
-        or any warning in warnings { orders.is_about(warning, done) }
-    }
-
-    match record.judge(reading) {
-      :open => if reading is :complete(order) { open.push(order) }
-      :settled => {}
-      :warn(warning) => warnings.push(warning)
-    }
-  }
-
-  plan = plans.plan(press, today, open, stuck)
-  for order in plan.too_large {
-    warnings.push(
-      "Order \"{order.name}\" can't be planned: {order.note.size.describe()} doesn't fit inside "
-        + "the margins of a {press.sheet.size.describe()} sheet."
-    )
-  }
-
-  prove every order: Order {
-    plans.times_in_runs(plan.runs, order)
-      == if layouts.fits_on(press.sheet, order.note.size) {
-        open.count(other => other == order)
-      } else {
-        0
-      }
-  }
-
-  prove accounts_for(readings, plan.runs, record, warnings)
-  plan.runs.sorted_by(run => press.last_day_to_start(run))
 }
 
 fn entry_for(press: Press, today: time.Date, run: Run, decision: Decision) -> Entry {
