@@ -8,8 +8,9 @@
 import io
 import json { Json }
 import ./digests
+import ./findings { Found }
 import ./inbox
-import ./manifests { Found, Manifest }
+import ./manifests { Manifest }
 import ./records
 
 // `files` has what the run was made with, apart from its manifest. Older receipts don't list them.

@@ -4,10 +4,10 @@ import printf
 import time
 import ./diaries
 import ./digests { Digests }
+import ./findings { Found, RunMoved }
 import ./frozen { Record }
 import ./inbox
 import ./lists
-import ./manifests { Found, RunMoved }
 import ./offers { Loss }
 import ./orders { Order, Reading }
 import ./paperwork
@@ -17,6 +17,7 @@ import ./printing { Taken }
 import ./reports { Entry, Report }
 import ./runs { Run }
 import ./schedule { Booked, Decision }
+import ./search
 import ./shelves { Shelf, Shelves }
 import ./intake
 
@@ -53,7 +54,7 @@ pub fn replan(studio: Path, press: Press, today: time.Date, edit known: Digests)
 fn Pass.run(edit self, edit known: Digests) -> List<Text> {
   // No run is made for a job that the printer has, or that's in the record.
   claim before Shelves.publish(_, _, _, run, _) {
-    last manifests.search returned seen
+    last search.find_runs returned seen
       and last printing.freeze returned held
       and every job in run.jobs {
         not printing.is_taken(seen, job.name) and frozen.is_new(held.record, job)
@@ -119,7 +120,7 @@ fn Pass.run(edit self, edit known: Digests) -> List<Text> {
   }
 
   // The folders are read in the order that runs move through them, so a moving run isn't missed.
-  all = manifests.search(@top, ["waiting", "proposed", "printing", "done"])
+  all = search.find_runs(@top, ["waiting", "proposed", "printing", "done"])
   offered = all.filter(found => Shelf.from_name(found.folder) is not none)
   taken = printing.freeze(@studio, all)
   for name in taken.newly_frozen { announce("frozen", name) }

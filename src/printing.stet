@@ -2,10 +2,11 @@
 import io
 import json
 import ./digests { Digests }
+import ./findings { Found, RunMoved }
 import ./frozen { Record }
 import ./lists
 import ./lots { InkOrder, Work, max_lots }
-import ./manifests { Found, RunMoved }
+import ./manifests
 import ./notes { Inks, Quantity }
 import ./orders { Reading }
 import ./paperwork

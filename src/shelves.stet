@@ -9,12 +9,14 @@
 import io
 import json
 import ./digests
-import ./manifests { Found, Manifest, RunMoved }
+import ./findings { Found, RunMoved }
+import ./manifests { Manifest }
 import ./offers { Loss, Offers }
 import ./orders { FileDigest }
 import ./paperwork
 import ./presses { Press }
 import ./runs { Run }
+import ./search
 
 pub type Shelf = waiting | proposed
 
@@ -75,7 +77,7 @@ pub fn Shelves.move(self, found: Found, to: Shelf) {
 // The run stays in the scratch folder until that's cleared. Only its last copy takes the key of its
 // receipt, since any other could still vanish.
 pub fn Shelves.withdraw(self, top: io.Folder, found: Found, is_last_copy: Bool) {
-  claim if succeeds { last manifests.is_safe_to_delete returned true }
+  claim if succeeds { last search.is_safe_to_delete returned true }
 
   run = if is_last_copy { found.run_name() } else { none }
   key = offers.key_of(run else found.path())
@@ -84,7 +86,7 @@ pub fn Shelves.withdraw(self, top: io.Folder, found: Found, is_last_copy: Bool) 
   shelf = shelf_of(found)
   aside: Path = "{@leaving(shelf)}/{found.name}"
   rename_run(@on_shelf(shelf, found.name), aside)
-  if not manifests.is_safe_to_delete(top, ".pressruns/leaving/{shelf.name}", found) {
+  if not search.is_safe_to_delete(top, ".pressruns/leaving/{shelf.name}", found) {
     @put_back(shelf)
     fail RunMoved {}
   }
