@@ -7,18 +7,36 @@ import ./inbox { note_name }
 import ./manifests { Manifest, artwork_name, drawing_name, file_name, ticket_name }
 import ./orders { FileDigest }
 
+// What keeps the search out of a path, without ending it.
+type Barrier = not_folder | link | denied
+
+// Every look into a folder goes by this. What's missing was there a moment ago, so it has been
+// moved. Other failures, such as the disk's, end the pass, since they may be hiding a frozen run.
+fn barrier_from(error: io.Error) -> Barrier {
+  match error.reason {
+    :not_folder => :not_folder
+    :link => :link
+    :denied => :denied
+    :missing => fail RunMoved {}
+    else => fail error
+  }
+}
+
 // The names that a folder had when it was searched. `prefix` is "" or ends with a slash.
 data Listing { folder: Text, prefix: Text, names: List<Text> }
+
+// A search keeps its listings, to tell at its end whether a run was moved behind it.
+type Search { top: read io.Folder, listings: List<Listing> = [] }
 
 // Returns every run below the folders, whatever its depth or its name, since people sort runs into
 // folders of their own. What neither is a run nor holds one is returned too, unless it's clutter
 // or is inside a run.
 pub fn find_runs(top: io.Folder, folders: [Str]) -> List<Found> {
-  var all = List<Found>(), listings = List<Listing>()
+  var search = Search { top }, all = List<Found>()
   for folder in folders {
     names = names_in(top, folder)
-    for name in names { all.append(search_entry(top, folder, name, edit listings)) }
-    listings.push(Listing { folder, prefix: "", names })
+    for name in names { all.append(search.entry(folder, name)) }
+    search.listings.push(Listing { folder, prefix: "", names })
   }
 
   runs =
@@ -30,87 +48,82 @@ pub fn find_runs(top: io.Folder, folders: [Str]) -> List<Found> {
   }
 
   // A run may have moved from where the search had yet to look to where it had already been.
-  if listings.any(listing => has_gained_a_run(top, listing)) { fail RunMoved {} }
+  if search.listings.any(listing => has_gained_a_run(top, listing)) { fail RunMoved {} }
   all
 }
 
 // Looks again at a run that has been moved to `folder`, for anything that has been dropped in it or
 // taken from it since it was found.
 pub fn is_safe_to_delete(top: io.Folder, folder: Str, run: Found) -> Bool {
-  var unused = List<Listing>()
-  inside = search_entry(top, folder, run.name, edit unused)
-  if inside.any(found => found.is_run() and found.name != run.name) { return false }
+  if runs_at(top, folder, run.name).any(found => found.name != run.name) { return false }
   now = contents(top, Found { ..run, folder })
   not now.may_have_order() and now.files.has_all(run.contents.files)
 }
 
-fn search_entry(
-  top: io.Folder,
-  folder: Str,
-  name: Str,
-  edit listings: List<Listing>,
-) -> List<Found> {
+// Returns the runs that are now at one path, or below it.
+fn runs_at(top: io.Folder, folder: Str, name: Str) -> List<Found> {
+  var search = Search { top }
+  search.entry(folder, name).filter(found => found.is_run())
+}
+
+// Returns what's worth reporting at one path, or below it.
+fn Search.entry(edit self, folder: Str, name: Str) -> List<Found> {
   path = "{folder}/{name}"
-  names = top.list_names(path) catch e {
-    if e.reason is :missing { fail RunMoved {} }
-    if e.reason is not :not_folder | :link | :denied { fail e }
-    found = Found { folder, name, manifest: none, may_hide_run: e.reason is not :not_folder }
-    return worth_reporting(found, [])
+  names = @top.list_names(path) catch e {
+    may_hide_run = barrier_from(e) is not :not_folder
+    return worth_reporting(Found { folder, name, manifest: none, may_hide_run }, [])
   }
 
-  manifest = if names.has(file_name) { read_manifest(top, path) } else { none }
+  manifest = if names.has(file_name) { read_manifest(@top, path) } else { none }
   may_hide_run = names.has(file_name) and manifest is none
   found = Found { folder, name, manifest, may_hide_run, has_ticket: names.has(ticket_name) }
 
   var below = List<Found>()
   for child in names {
     if not [file_name, ticket_name, drawing_name, artwork_name].has(child) {
-      below.append(search_entry(top, folder, "{name}/{child}", edit listings))
+      below.append(@entry(folder, "{name}/{child}"))
     } else if not found.is_taken() {
-      below.append(dropped_runs(top, found, child, edit listings))
+      below.append(@dropped_runs(found, child))
     }
   }
 
-  listings.push(Listing { folder, prefix: "{name}/", names })
+  @listings.push(Listing { folder, prefix: "{name}/", names })
   worth_reporting(found, below)
 }
 
 // Returns the runs that have been dropped in `part` of a run, such as its artwork. Clients fill
 // that, so a manifest that came with the order mustn't be believed.
-fn dropped_runs(
-  top: io.Folder,
-  outer: Found,
-  part: Str,
-  edit listings: List<Listing>,
-) -> List<Found> {
+fn Search.dropped_runs(edit self, outer: Found, part: Str) -> List<Found> {
   name = "{outer.name}/{part}"
   path = "{outer.folder}/{name}"
-  names = top.list_names(path) catch e {
-    if e.reason is :missing { fail RunMoved {} }
-    if e.reason is not :not_folder | :link | :denied { fail e }
+  names = @top.list_names(path) catch e {
+    _ = barrier_from(e)  // Whichever it is, it's part of the outer run, so it isn't reported.
     return []
   }
 
   is_run = names.has(file_name)
-    and not was_sent(top, outer, "{part}/{file_name}")
-    and read_manifest(top, path) is not none
-  if is_run { return search_entry(top, outer.folder, name, edit listings) }
+    and not was_sent(@top, outer, "{part}/{file_name}")
+    and read_manifest(@top, path) is not none
+  if is_run { return @entry(outer.folder, name) }
 
   var below = List<Found>()
-  for child in names {
-    below.append(dropped_runs(top, outer, "{part}/{child}", edit listings))
-  }
-
-  listings.push(Listing { folder: outer.folder, prefix: "{name}/", names })
+  for child in names { below.append(@dropped_runs(outer, "{part}/{child}")) }
+  @listings.push(Listing { folder: outer.folder, prefix: "{name}/", names })
   below
 }
 
+// Chooses between an entry and what was found below it.
 fn worth_reporting(take found: Found, take below: List<Found>) -> List<Found> {
+  // Nobody needs to be told of clutter, but a run counts under any name, and inside any folder.
   if not found.is_run() and inbox.is_clutter(found.name) { return below }
+
+  // What's inside a run goes with it, unless it's another run. On a shelf, a ticket marks one that
+  // has lost its manifest. In printing/ or done/, that would freeze nothing, so it doesn't count.
   if found.may_be_run() or (found.has_ticket and not found.is_taken()) {
     return [found] + below.filter(inner => inner.is_run())
   }
 
+  // A folder that runs are filed in is no fault. Any other is reported once, and not file by file.
   if below.any(inner => inner.may_be_run()) { below } else { [found] }
 }
 
@@ -119,10 +132,8 @@ fn has_gained_a_run(top: io.Folder, listing: Listing) -> Bool {
   now = names_in(top, "{folder}/{prefix}".trim_suffix("/"))
   if now == names { return false }
 
-  var unused = List<Listing>()
-  Set.of(now).difference(Set.of(names)).any(name => {
-    search_entry(top, folder, "{prefix}{name}", edit unused).any(found => found.is_run())
-  })
+  gained = Set.of(now).difference(Set.of(names))
+  gained.any(name => not runs_at(top, folder, "{prefix}{name}").is_empty())
 }
 
 fn names_in(top: io.Folder, path: Str) -> List<Text> {
@@ -141,9 +152,7 @@ fn contents(top: io.Folder, run: Found, runs: Set<Text> = Set()) -> Contents {
       held.unlisted.push("{below}/")
     },
   ) catch e {
-    if e.reason is :missing { fail RunMoved {} }
-    if e.reason is not :not_folder | :link | :denied { fail e }
-    return Contents { unlisted: if e.reason is :denied { [""] } else { [] } }
+    return Contents { unlisted: if barrier_from(e) is :denied { [""] } else { [] } }
   }
 
   for entry in entries {
@@ -187,7 +196,7 @@ fn read_manifest(top: io.Folder, path: Str) -> Manifest? {
   json.decode_saved<Manifest>(saved) catch json.Error(_) { return none }
 }
 
-// Other failures, such as the disk's, end the pass, since they may be hiding a frozen run.
+// The failures that reading a file may pass over. As with a folder, any other ends the pass.
 fn is_no_file(error: io.Error) -> Bool {
   error.reason is :missing | :not_folder | :is_folder | :not_file | :link | :denied
 }
