@@ -15,7 +15,6 @@ pub data Found {
   manifest: Manifest?,
   may_hide_run: Bool = false,  // it's a link, it can't be listed, or its manifest can't be read
   has_ticket: Bool = false,
-  contents: Contents = Contents {},  // this is only looked at in waiting/ and proposed/
 }
 
 pub fn Found.path(self) -> Text { "{@folder}/{@name}" }
@@ -30,13 +29,6 @@ pub fn Found.is_nested(self) -> Bool { @name.has('/') }
 
 // Backup tools keep old runs in hidden folders, where the printer won't take them for current ones.
 pub fn Found.is_backup(self) -> Bool { @is_nested() and inbox.is_clutter(@name.cut_last('/').0) }
-
-// The run that this is a copy of. One that has only lost its manifest is still known by its name.
-pub fn Found.run_name(self) -> Str? {
-  if @is_backup() { return none }
-  if @manifest is some(manifest) { return manifest.name }
-  if @has_ticket { @name } else { none }
-}
 
 pub fn Found.holds(self, inner: Found) -> Bool {
   @folder == inner.folder and inner.name.strip_prefix(@name)?.starts_with("/") == true
@@ -53,7 +45,7 @@ pub fn Found.damaged_file(self, top: io.Folder, edit known: Digests) -> Text? {
   none
 }
 
-// What a run holds, at any depth.
+// What a run has in it, at any depth.
 pub data Contents {
   files: Set<Text> = Set(),         // their paths below the run
   unlisted: List<Text> = [],        // the prefix of each folder that can't be listed
@@ -64,6 +56,28 @@ pub fn Contents.may_have_order(self) -> Bool {
   not @dropped_orders.is_empty() or not @unlisted.is_empty()
 }
 
-pub fn Found.lacks(self, file: Str) -> Bool {
-  not @contents.files.has(file) and not @contents.unlisted.any(prefix => file.starts_with(prefix))
+pub fn Contents.lacks(self, file: Str) -> Bool {
+  not @files.has(file) and not @unlisted.any(prefix => file.starts_with(prefix))
+}
+
+// Something on a shelf, which is waiting/ or proposed/. Only these are looked through, since only
+// they can be withdrawn or vanish.
+pub data Offered { found: Found, contents: Contents }
+
+// The run that this is a copy of. One that has only lost its manifest is still known by its name.
+pub fn Offered.run_name(self) -> Str? {
+  if @found.manifest is some(manifest) { return manifest.name }
+  if @found.has_ticket { @found.name } else { none }
+}
+
+// All that a search has found.
+pub data Survey {
+  offered: List<Offered> = [],
+  backups: List<Found> = [],  // runs in hidden folders of the shelves, which aren't on offer
+  taken: List<Found> = [],    // what's in printing/ and done/
+}
+
+// What isn't directly on its shelf, and so may be inside a run.
+pub fn Survey.nested(self) -> List<Found> {
+  @offered.filter(run => run.found.is_nested()).map(run => run.found) + @backups
 }

@@ -8,7 +8,7 @@
 import io
 import json { Json }
 import ./digests
-import ./findings { Found }
+import ./findings { Offered }
 import ./inbox
 import ./manifests { Manifest }
 import ./records
@@ -64,11 +64,11 @@ pub fn Offers.forget(self, key: Str) { @receipts.remove(key) }
 
 // Brings the receipts up to date with the shelves, and returns the losses to warn of. `in_scratch`
 // has the keys of the runs that the watcher holds, and `open` has the orders that aren't frozen.
-pub fn Offers.check(self, offered: [Found], in_scratch: [Text], open: Set<Text>) -> Set<Loss> {
+pub fn Offers.check(self, offered: [Offered], in_scratch: [Text], open: Set<Text>) -> Set<Loss> {
   // If any part of a run has been taken, each of its jobs that still needs printing is warned of.
   claim if succeeds {
     every loss: Loss {
-      if open.has(loss.job) and any found in offered { is_partly_taken(found, loss) } {
+      if open.has(loss.job) and any run in offered { is_partly_taken(run, loss) } {
         result.has(loss)
       }
     }
@@ -77,11 +77,11 @@ pub fn Offers.check(self, offered: [Found], in_scratch: [Text], open: Set<Text>)
   @receipts.sync()  // The last pass may have been cut short before its changes were durable.
   keys = Set.of(@receipts.list_names().filter(name => not inbox.is_clutter(name)))
   var located = Set.of(in_scratch)
-  for found in offered {
-    key = key_of(found.run_name() else continue)
+  for run in offered {
+    key = key_of(run.run_name() else continue)
 
     // The run may have been dragged back, or made before there were receipts.
-    if not keys.has(key) and found.manifest is some(manifest) { @remember(manifest) }
+    if not keys.has(key) and run.found.manifest is some(manifest) { @remember(manifest) }
     located.add(key)
   }
 
@@ -102,28 +102,28 @@ pub fn Offers.check(self, offered: [Found], in_scratch: [Text], open: Set<Text>)
 }
 
 // The loss is of this run, which lacks a file that its manifest lists.
-spec fn is_partly_taken(found: Found, loss: Loss) -> Bool {
-  not found.is_backup()
-    and found.manifest is some(manifest)
+spec fn is_partly_taken(run: Offered, loss: Loss) -> Bool {
+  run.found.manifest is some(manifest)
     and manifest.name == loss.run
     and (any job in manifest.jobs { job.name == loss.job })
-    and any file in manifest.files { found.lacks(file.name) }
+    and any file in manifest.files { run.contents.lacks(file.name) }
 }
 
 // Returns a receipt for each run that lacks a file that it was made with.
-fn Offers.incomplete(self, offered: [Found]) -> List<Receipt> {
+fn Offers.incomplete(self, offered: [Offered]) -> List<Receipt> {
   claim if succeeds {
     every loss: Loss {
-      every found in offered { not is_partly_taken(found, loss) or is_among(result, loss) }
+      every run in offered { not is_partly_taken(run, loss) or is_among(result, loss) }
     }
   }
 
   var receipts = List<Receipt>()
-  for found in offered {
-    run = found.run_name() else continue
+  for run in offered {
+    name = run.run_name() else continue
+    Offered { found, contents } = run
     receipt =
-      found.manifest.map(manifest => receipt_for(manifest)) else @load(key_of(run)) else continue
-    if found.lacks(manifests.file_name) or receipt.files.any(file => found.lacks(file)) {
+      found.manifest.map(manifest => receipt_for(manifest)) else @load(key_of(name)) else continue
+    if contents.lacks(manifests.file_name) or receipt.files.any(file => contents.lacks(file)) {
       receipts.push(receipt)
     }
   }

@@ -4,7 +4,7 @@ import printf
 import time
 import ./diaries
 import ./digests { Digests }
-import ./findings { Found, RunMoved }
+import ./findings { Found, Offered, RunMoved, Survey }
 import ./frozen { Record }
 import ./inbox
 import ./lists
@@ -57,7 +57,7 @@ fn Pass.run(edit self, edit known: Digests) -> List<Text> {
     last search.find_runs returned seen
       and last printing.freeze returned held
       and every job in run.jobs {
-        not printing.is_taken(seen, job.name) and frozen.is_new(held.record, job)
+        not printing.is_taken(seen.taken, job.name) and frozen.is_new(held.record, job)
       }
   }
 
@@ -119,10 +119,8 @@ fn Pass.run(edit self, edit known: Digests) -> List<Text> {
       and intake.accounts_for(found_orders, plan, held.record, @report.warnings)
   }
 
-  // The folders are read in the order that runs move through them, so a moving run isn't missed.
-  all = search.find_runs(@top, ["waiting", "proposed", "printing", "done"])
-  offered = all.filter(found => Shelf.from_name(found.folder) is not none)
-  taken = printing.freeze(@studio, all)
+  survey = search.find_runs(@top)
+  taken = printing.freeze(@studio, survey.taken)
   for name in taken.newly_frozen { announce("frozen", name) }
   @report.printing = taken.names_in_printing()
 
@@ -131,10 +129,10 @@ fn Pass.run(edit self, edit known: Digests) -> List<Text> {
   @report.warnings.append(inbox.warnings(readings))
 
   @shelves.sync()
-  losses = @shelves.losses(offered, intake.open_names(readings, taken.record))
+  losses = @shelves.losses(survey.offered, intake.open_names(readings, taken.record))
   @report.warnings.append(losses.map(loss => loss.warning()))
 
-  stuck = stuck_jobs(offered)
+  stuck = stuck_jobs(survey)
   grouped = intake.plan_open_orders(
     @press,
     @report.today,
@@ -162,11 +160,9 @@ fn Pass.run(edit self, edit known: Digests) -> List<Text> {
   }
 
   // Old runs go before new ones come, so that a job is never on the shelves twice.
-  left = @withdraw_outdated(offered, taken, readings, edit known)
-  var paths = offered
-      .filter(found => found.is_run() and found.is_nested())
-      .map(found => found.path())
-    + offered.flat_map(found => found.contents.dropped_orders)
+  left = @withdraw_outdated(survey, taken, readings, edit known)
+  var paths = survey.nested().filter(found => found.is_run()).map(found => found.path())
+    + survey.offered.flat_map(run => run.contents.dropped_orders)
   for at, run in planned {
     invariant every done in planned[..at] {
       Pass.shelve(run: done) called
@@ -191,14 +187,14 @@ fn Pass.run(edit self, edit known: Digests) -> List<Text> {
 }
 
 // A run that's out of place isn't withdrawn, and nor is one with a run or an order in it.
-fn stuck_jobs(offered: [Found]) -> Set<Text> {
-  nested = offered.filter(found => found.is_nested())
+fn stuck_jobs(survey: Survey) -> Set<Text> {
+  nested = survey.nested()
   var names = Set<Text>()
-  for found in offered {
-    if found.is_backup() { continue }
+  for run in survey.offered {
+    found = run.found
     manifest = found.manifest else continue
     if found.is_nested()
-        or found.contents.may_have_order()
+        or run.contents.may_have_order()
         or nested.any(inner => found.holds(inner)) {
       for job in manifest.jobs { names.add(job.name) }
     }
@@ -208,43 +204,44 @@ fn stuck_jobs(offered: [Found]) -> Set<Text> {
 }
 
 // The runs that are left on the shelves: whole copies of planned ones, and those in their way.
-data Left { current: List<Found> = [], blocking: List<Found> = [] }
+data Left { current: List<Offered> = [], blocking: List<Offered> = [] }
 
-fn Left.has_copy(self, found: Found) -> Bool {
-  has_copy(@current, found) or has_copy(@blocking, found)
-}
+fn Left.has_copy(self, run: Offered) -> Bool { has_copy(@current, run) or has_copy(@blocking, run) }
 
 // Withdraws each run that isn't a whole copy of a planned one, or is withheld.
 fn Pass.withdraw_outdated(
   edit self,
-  offered: [Found],
+  survey: Survey,
   taken: Taken,
   readings: [Reading],
   edit known: Digests,
 ) -> Left {
   // A frozen run is only withdrawn if the printer has a whole copy, and never inside another run.
-  claim before Shelves.withdraw(_, _, found, _) {
-    not printing.is_frozen_run(taken.record, found)
-      or Taken.has_whole_copy(original: found) returned true
+  claim before Shelves.withdraw(_, _, run, _) {
+    not printing.is_frozen_run(taken.record, run.found)
+      or Taken.has_whole_copy(original: run.found) returned true
   }
 
-  claim before Shelves.withdraw(_, _, found, _) {
-    not found.is_nested() and every inner in offered { not found.holds(inner) }
+  claim before Shelves.withdraw(_, _, run, _) {
+    not run.found.is_nested()
+      and (every inner in survey.offered { not run.found.holds(inner.found) })
+      and every inner in survey.backups { not run.found.holds(inner) }
   }
 
   // An order that was dropped in a run is never deleted with it.
-  claim before Shelves.withdraw(_, _, found, _) {
-    found.contents.dropped_orders.is_empty() and found.contents.unlisted.is_empty()
+  claim before Shelves.withdraw(_, _, run, _) {
+    run.contents.dropped_orders.is_empty() and run.contents.unlisted.is_empty()
   }
 
   claim (old @report.warnings).is_prefix_of(@report.warnings)
 
   planned = Map.of(@report.entries, entry => (entry.run, entry.decision))
+  nested = survey.nested()
   var left = Left {}
-  for at, found in offered {
-    if found.is_backup() { continue }
-    if found.run_name() is not none or planned.has(found.name) {
-      @report.warnings.append(found.contents.dropped_orders.map(folder => dropped_warning(folder)))
+  for at, run in survey.offered {
+    found = run.found
+    if run.run_name() is not none or planned.has(found.name) {
+      @report.warnings.append(run.contents.dropped_orders.map(folder => dropped_warning(folder)))
     }
 
     if found.manifest is none and not planned.has(found.name) {
@@ -262,22 +259,22 @@ fn Pass.withdraw_outdated(
     // The printer may be dragging the folder around it, so taking it out could alter a frozen run.
     if found.is_nested() {
       @report.warnings.push(misplaced_warning(found, readings, taken.record))
-      left.blocking.push(found)
+      left.blocking.push(run)
       continue
     }
 
     is_current = planned.has(found.name)
       and planned.get(found.name) != :withheld
       and found.manifest?.name == found.name
-      and not left.current.any(other => other.name == found.name)
+      and not left.current.any(other => other.found.name == found.name)
       and found.damaged_file(@top, edit known) is none
     if is_current {
-      left.current.push(found)
+      left.current.push(run)
       continue
     }
 
-    is_last_copy = not left.has_copy(found) and not has_copy(offered[at + 1..], found)
-    if not @withdraw(found, is_last_copy, offered) { left.blocking.push(found) }
+    is_last_copy = not left.has_copy(run) and not has_copy(survey.offered[at + 1..], run)
+    if not @withdraw(run, is_last_copy, nested) { left.blocking.push(run) }
   }
 
   left
@@ -295,18 +292,19 @@ fn dropped_warning(folder: Str) -> Text {
   "\"{folder}\" has a {inbox.note_name} that isn't part of its run. Move the order back to orders/."
 }
 
-fn has_copy(others: [Found], found: Found) -> Bool {
-  others.any(other => other.run_name() == found.run_name())
+fn has_copy(others: [Offered], run: Offered) -> Bool {
+  others.any(other => other.run_name() == run.run_name())
 }
 
-fn Pass.withdraw(edit self, found: Found, is_last_copy: Bool, offered: [Found]) -> Bool {
+fn Pass.withdraw(edit self, run: Offered, is_last_copy: Bool, nested: [Found]) -> Bool {
+  found = run.found
   refusal = "Don't print \"{found.path()}\". It's out of date, but can't be removed"
-  if reason_to_keep(found, offered) is some(reason) {
+  if reason_to_keep(run, nested) is some(reason) {
     @report.add_failure("{refusal}: {reason}.")
     return false
   }
 
-  @shelves.withdraw(@top, found, is_last_copy) catch io.Error(e) {
+  @shelves.withdraw(@top, run, is_last_copy) catch io.Error(e) {
     @report.add_failure("{refusal}: {e}.")
     return false
   }
@@ -315,10 +313,11 @@ fn Pass.withdraw(edit self, found: Found, is_last_copy: Bool, offered: [Found]) 
   true
 }
 
-fn reason_to_keep(found: Found, offered: [Found]) -> Text? {
-  if offered.any(inner => found.holds(inner)) { return "it has another run in it" }
-  if not found.contents.dropped_orders.is_empty() { return "it has an order in it" }
-  prefix = try found.contents.unlisted.first()
+fn reason_to_keep(run: Offered, nested: [Found]) -> Text? {
+  Offered { found, contents } = run
+  if nested.any(inner => found.holds(inner)) { return "it has another run in it" }
+  if not contents.dropped_orders.is_empty() { return "it has an order in it" }
+  prefix = try contents.unlisted.first()
   "\"{found.path()}/{prefix}\" can't be listed, and may have an order in it"
 }
 
@@ -330,8 +329,8 @@ fn Pass.shelve(self, run: Run, shelf: Shelf, left: Left, losses: Set<Loss>) -> T
 
   // A run only counts as shelved if it was found there, or has been put there.
   claim if succeeds and result is none {
-    any found in left.current {
-      found.name == paperwork.name(@press, run) and found.folder == shelf.name
+    any other in left.current {
+      other.found.name == paperwork.name(@press, run) and other.found.folder == shelf.name
     }
       or Shelves.move returned _
       or Shelves.publish returned _
@@ -349,10 +348,11 @@ fn Pass.shelve(self, run: Run, shelf: Shelf, left: Left, losses: Set<Loss>) -> T
 
   name = paperwork.name(@press, run)
   {
-    if left.current.first_where(found => found.name == name) is some(found) {
+    if left.current.first_where(other => other.found.name == name)?.found is some(found) {
       if found.folder == shelf.name { return none }
       @shelves.move(found, shelf)
-    } else if left.blocking.first_where(found => is_in_the_way(found, name, run)) is some(found) {
+    } else if left.blocking.first_where(other => is_in_the_way(other.found, name, run))?.found
+        is some(found) {
       return "is held up by \"{found.path()}\""
     } else {
       if losses.any(loss => run.jobs.any(job => job.name == loss.job)) {

@@ -29,7 +29,7 @@ pub spec fn is_taken(all: [Found], name: Str) -> Bool {
   }
 }
 
-// Picks out what the printer has, and saves any new run's jobs in the record.
+// Saves the jobs of any new run in printing/ or done/ in the record.
 pub fn freeze(studio: Path, all: [Found]) -> Taken {
   claim if succeeds {
     every name: Text {

@@ -2,7 +2,7 @@
 import io
 import json
 import ./digests
-import ./findings { Contents, Found, RunMoved }
+import ./findings { Contents, Found, Offered, RunMoved, Survey }
 import ./inbox { note_name }
 import ./manifests { Manifest, artwork_name, drawing_name, file_name, ticket_name }
 import ./orders { FileDigest }
@@ -28,12 +28,13 @@ data Listing { folder: Text, prefix: Text, names: List<Text> }
 // A search keeps its listings, to tell at its end whether a run was moved behind it.
 type Search { top: read io.Folder, listings: List<Listing> = [] }
 
-// Returns every run below the folders, whatever its depth or its name, since people sort runs into
-// folders of their own. What neither is a run nor holds one is returned too, unless it's clutter
-// or is inside a run.
-pub fn find_runs(top: io.Folder, folders: [Str]) -> List<Found> {
+// Finds every run, whatever its depth or its name, since people sort runs into folders of their
+// own. What neither is a run nor has one in it is reported too, unless it's clutter or is in a run.
+pub fn find_runs(top: io.Folder) -> Survey {
   var search = Search { top }, all = List<Found>()
-  for folder in folders {
+
+  // The folders are read in the order that runs move through them, so a moving run isn't missed.
+  for folder in ["waiting", "proposed", "printing", "done"] {
     names = names_in(top, folder)
     for name in names { all.append(search.entry(folder, name)) }
     search.listings.push(Listing { folder, prefix: "", names })
@@ -41,22 +42,29 @@ pub fn find_runs(top: io.Folder, folders: [Str]) -> List<Found> {
 
   runs =
     Set.of(all.filter(found => found.is_run() and not found.is_backup()).map(run => run.path()))
-  for edit found in all {
-    if not found.is_taken() and not found.is_backup() {
-      found.contents = contents(top, found, runs)
+  var survey = Survey {}
+  for found in take all {
+    if found.is_taken() {
+      survey.taken.push(found)
+    } else if found.is_backup() {
+      survey.backups.push(found)
+    } else {
+      contents = contents_of(top, found, runs)
+      survey.offered.push(Offered { found, contents })
     }
   }
 
   // A run may have moved from where the search had yet to look to where it had already been.
   if search.listings.any(listing => has_gained_a_run(top, listing)) { fail RunMoved {} }
-  all
+  survey
 }
 
 // Looks again at a run that has been moved to `folder`, for anything that has been dropped in it or
 // taken from it since it was found.
-pub fn is_safe_to_delete(top: io.Folder, folder: Str, run: Found) -> Bool {
-  if runs_at(top, folder, run.name).any(found => found.name != run.name) { return false }
-  now = contents(top, Found { ..run, folder })
+pub fn is_safe_to_delete(top: io.Folder, folder: Str, run: Offered) -> Bool {
+  name = run.found.name
+  if runs_at(top, folder, name).any(found => found.name != name) { return false }
+  now = contents_of(top, Found { ..run.found, folder })
   not now.may_have_order() and now.files.has_all(run.contents.files)
 }
 
@@ -117,8 +125,8 @@ fn worth_reporting(take found: Found, take below: List<Found>) -> List<Found> {
   // Nobody needs to be told of clutter, but a run counts under any name, and inside any folder.
   if not found.is_run() and inbox.is_clutter(found.name) { return below }
 
-  // What's inside a run goes with it, unless it's another run. On a shelf, a ticket marks one that
-  // has lost its manifest. In printing/ or done/, that would freeze nothing, so it doesn't count.
+  // What's inside a run goes with it, unless it's another run. On a shelf, a ticket is enough to
+  // mark a run that has lost its manifest.
   if found.may_be_run() or (found.has_ticket and not found.is_taken()) {
     return [found] + below.filter(inner => inner.is_run())
   }
@@ -141,33 +149,33 @@ fn names_in(top: io.Folder, path: Str) -> List<Text> {
 }
 
 // A note that's in one of the other `runs` is left to that run.
-fn contents(top: io.Folder, run: Found, runs: Set<Text> = Set()) -> Contents {
+fn contents_of(top: io.Folder, run: Found, runs: Set<Text> = Set()) -> Contents {
   path = run.path()
-  var held = Contents {}
+  var contents = Contents {}
   entries = top.walk(
     path,
     _ => true,
     (below, e) => {
       if e.reason is not :denied { fail e }
-      held.unlisted.push("{below}/")
+      contents.unlisted.push("{below}/")
     },
   ) catch e {
     return Contents { unlisted: if barrier_from(e) is :denied { [""] } else { [] } }
   }
 
   for entry in entries {
-    if entry.stat.kind is :file { held.files.add(entry.name) }
+    if entry.stat.kind is :file { contents.files.add(entry.name) }
     file = "{path}/{entry.name}"
     folder = file.strip_suffix("/{note_name}") else continue
     if entry.stat.kind is :folder or was_sent(top, run, entry.name) { continue }
     if not runs.any(inner => inner.size > path.size and file.starts_with("{inner}/")) {
-      held.dropped_orders.push(folder)
+      contents.dropped_orders.push(folder)
     }
   }
 
   // If the run has just been moved, its files only seemed to be missing or changed.
   if top.stat(path) is none { fail RunMoved {} }
-  held
+  contents
 }
 
 // Says whether a file of the run's is just what a client sent. If the run has lost its manifest,

@@ -9,7 +9,7 @@
 import io
 import json
 import ./digests
-import ./findings { Found, RunMoved }
+import ./findings { Found, Offered, RunMoved }
 import ./manifests { Manifest }
 import ./offers { Loss, Offers }
 import ./orders { FileDigest }
@@ -76,17 +76,18 @@ pub fn Shelves.move(self, found: Found, to: Shelf) {
 
 // The run stays in the scratch folder until that's cleared. Only its last copy takes the key of its
 // receipt, since any other could still vanish.
-pub fn Shelves.withdraw(self, top: io.Folder, found: Found, is_last_copy: Bool) {
+pub fn Shelves.withdraw(self, top: io.Folder, outdated: Offered, is_last_copy: Bool) {
   claim if succeeds { last search.is_safe_to_delete returned true }
 
-  run = if is_last_copy { found.run_name() } else { none }
+  found = outdated.found
+  run = if is_last_copy { outdated.run_name() } else { none }
   key = offers.key_of(run else found.path())
   @discard(key)
 
   shelf = shelf_of(found)
   aside: Path = "{@leaving(shelf)}/{found.name}"
   rename_run(@on_shelf(shelf, found.name), aside)
-  if not search.is_safe_to_delete(top, ".pressruns/leaving/{shelf.name}", found) {
+  if not search.is_safe_to_delete(top, ".pressruns/leaving/{shelf.name}", outdated) {
     @put_back(shelf)
     fail RunMoved {}
   }
@@ -95,7 +96,7 @@ pub fn Shelves.withdraw(self, top: io.Folder, found: Found, is_last_copy: Bool) 
 }
 
 // Returns the jobs in `open` whose runs have vanished, whole or in part, now or earlier.
-pub fn Shelves.losses(self, offered: [Found], open: Set<Text>) -> Set<Loss> {
+pub fn Shelves.losses(self, offered: [Offered], open: Set<Text>) -> Set<Loss> {
   @try_to_clear_scratch()
   @offers.check(offered, @scratch.list_names(), open)
 }

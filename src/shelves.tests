@@ -1,7 +1,15 @@
 import sim
 import system { FakeDisk }
+import ./findings { Contents }
 
 with Fs, Disk, FileInfo, FileControl = FakeDisk.new()
+
+fn cards() -> Offered {
+  Offered {
+    found: Found { folder: "proposed", name: "cards", manifest: none },
+    contents: Contents {},
+  }
+}
 
 test "a shelf that's dragged into printing/ during a pass is no longer changed" {
   Fs.files["studio/proposed/cards/ticket.txt"] = "frozen".bytes
@@ -9,10 +17,9 @@ test "a shelf that's dragged into printing/ during a pass is no longer changed" 
   shelves = Shelves.open("studio")
   io.rename("studio/proposed", "studio/printing/monday")
 
-  found = Found { folder: "proposed", name: "cards", manifest: none }
   expect shelves.withdraw(
     io.Folder.open_to_read("studio"),
-    found,
+    cards(),
     is_last_copy: true,
   ) fails RunMoved {}
   expect io.read_text("studio/printing/monday/cards/ticket.txt") == "frozen"
@@ -21,11 +28,10 @@ test "a shelf that's dragged into printing/ during a pass is no longer changed" 
 test "a run that has had another or an order dropped in it goes back on its shelf, whatever fails" {
   path = "studio/proposed/cards/artwork/ann/{each("frozen/run.json", "bo/note.txt")}"
   Fs.files[path] = json.encode(Manifest { name: "frozen", jobs: [], files: [] }).bytes
-  found = Found { folder: "proposed", name: "cards", manifest: none }
   simulate(() => sim.with_crashes(() => {
     {
       shelves = Shelves.open("studio")
-      shelves.withdraw(io.Folder.open_to_read("studio"), found, is_last_copy: true)
+      shelves.withdraw(io.Folder.open_to_read("studio"), cards(), is_last_copy: true)
     } catch _ {}
   }))
 
