@@ -33,7 +33,7 @@ pub fn plan_open_orders(
   today: time.Date,
   record: Record,
   readings: [Reading],
-  stuck: Set<Text>,
+  blocked: Set<Text>,
   edit warnings: List<Text>,
 ) -> List<Run> {
   claim every run in result { plans.suits(press, run) }
@@ -90,7 +90,7 @@ pub fn plan_open_orders(
     }
   }
 
-  plan = plans.plan(press, today, open, stuck)
+  plan = plans.plan(press, today, open, blocked)
   for order in plan.too_large {
     warnings.push(
       "Order \"{order.name}\" can't be planned: {order.note.size.describe()} doesn't fit inside "

@@ -4,8 +4,9 @@ import printf
 import time
 import ./diaries
 import ./digests { Digests }
-import ./findings { Found, Offered, RunMoved, Survey }
-import ./frozen { Record }
+import ./fates { Fate, Left }
+import ./findings { RunMoved, Survey }
+import ./frozen
 import ./inbox
 import ./lists
 import ./offers { Loss }
@@ -18,6 +19,7 @@ import ./reports { Entry, Report }
 import ./runs { Run }
 import ./schedule { Booked, Decision }
 import ./search
+import ./shelf_warnings
 import ./shelves { Shelf, Shelves }
 import ./intake
 
@@ -132,13 +134,12 @@ fn Pass.run(edit self, edit known: Digests) -> List<Text> {
   losses = @shelves.losses(survey.offered, intake.open_names(readings, taken.record))
   @report.warnings.append(losses.map(loss => loss.warning()))
 
-  stuck = stuck_jobs(survey)
   grouped = intake.plan_open_orders(
     @press,
     @report.today,
     taken.record,
     readings,
-    stuck,
+    fates.blocked_jobs(survey),
     edit @report.warnings,
   )
   order = lists.read_ink_order(@top, edit @report.warnings)
@@ -155,12 +156,17 @@ fn Pass.run(edit self, edit known: Digests) -> List<Text> {
   }
 
   @report.warnings.append(schedule.warnings(@press, planned, diary, @report.today))
+  names = planned.map(run => paperwork.name(@press, run))
+  var by_name = Map<Text, Decision>()
   for at, run in planned {
-    @report.entries.push(entry_for(@press, @report.today, run, decisions[at]))
+    by_name[names[at]] = decisions[at]
+    @report.entries.push(entry_for(@press, @report.today, run, names[at], decisions[at]))
   }
 
   // Old runs go before new ones come, so that a job is never on the shelves twice.
-  left = @withdraw_outdated(survey, taken, readings, edit known)
+  decided = @withdraw_outdated(survey, by_name, taken, readings, edit known)
+  shelf_warnings.add(edit @report, survey.offered, decided)
+  left = Left.new(survey.offered, decided)
   var paths = survey.nested().filter(found => found.is_run()).map(found => found.path())
     + survey.offered.flat_map(run => run.contents.dropped_orders)
   for at, run in planned {
@@ -178,7 +184,7 @@ fn Pass.run(edit self, edit known: Digests) -> List<Text> {
     if @shelve(run, shelf, left, losses) is some(obstacle) {
       @report.hold_up(at, obstacle)
     } else {
-      paths.push("{shelf.name}/{@report.entries[at].run}")
+      paths.push("{shelf.name}/{names[at]}")
     }
   }
 
@@ -186,36 +192,16 @@ fn Pass.run(edit self, edit known: Digests) -> List<Text> {
   paths
 }
 
-// A run that's out of place isn't withdrawn, and nor is one with a run or an order in it.
-fn stuck_jobs(survey: Survey) -> Set<Text> {
-  nested = survey.nested()
-  var names = Set<Text>()
-  for run in survey.offered {
-    found = run.found
-    manifest = found.manifest else continue
-    if found.is_nested()
-        or run.contents.may_have_order()
-        or nested.any(inner => found.holds(inner)) {
-      for job in manifest.jobs { names.add(job.name) }
-    }
-  }
-
-  names
-}
-
-// The runs that are left on the shelves: whole copies of planned ones, and those in their way.
-data Left { current: List<Offered> = [], blocking: List<Offered> = [] }
-
-fn Left.has_copy(self, run: Offered) -> Bool { has_copy(@current, run) or has_copy(@blocking, run) }
-
-// Withdraws each run that isn't a whole copy of a planned one, or is withheld.
+// Withdraws each run that isn't a whole copy of a planned one, or is withheld, unless it has to
+// stay. Returns what became of each of `survey.offered`.
 fn Pass.withdraw_outdated(
-  edit self,
+  self,
   survey: Survey,
+  planned: Map<Text, Decision>,
   taken: Taken,
   readings: [Reading],
   edit known: Digests,
-) -> Left {
+) -> List<Fate> {
   // A frozen run is only withdrawn if the printer has a whole copy, and never inside another run.
   claim before Shelves.withdraw(_, _, run, _) {
     not printing.is_frozen_run(taken.record, run.found)
@@ -233,92 +219,22 @@ fn Pass.withdraw_outdated(
     run.contents.dropped_orders.is_empty() and run.contents.unlisted.is_empty()
   }
 
-  claim (old @report.warnings).is_prefix_of(@report.warnings)
-
-  planned = Map.of(@report.entries, entry => (entry.run, entry.decision))
-  nested = survey.nested()
-  var left = Left {}
+  var decided = fates.decide(survey, planned, taken, readings, @top, edit known)
   for at, run in survey.offered {
-    found = run.found
-    if run.run_name() is not none or planned.has(found.name) {
-      @report.warnings.append(run.contents.dropped_orders.map(folder => dropped_warning(folder)))
-    }
-
-    if found.manifest is none and not planned.has(found.name) {
-      @report.warnings.push("\"{found.path()}\" isn't a run, and has been left alone.")
+    if decided[at] is not :outdated { continue }
+    @shelves.withdraw(
+      @top,
+      run,
+      fates.is_last_copy(survey.offered, decided, at),
+    ) catch io.Error(e) {
+      decided[at] = :kept(:failed("{e}"))
       continue
     }
 
-    if taken.is_frozen(found) and not taken.has_whole_copy(found, @top, edit known) {
-      @report.warnings.push(
-        "\"{found.path()}\" is frozen, and stays so. Move it to printing/ or done/."
-      )
-      continue
-    }
-
-    // The printer may be dragging the folder around it, so taking it out could alter a frozen run.
-    if found.is_nested() {
-      @report.warnings.push(misplaced_warning(found, readings, taken.record))
-      left.blocking.push(run)
-      continue
-    }
-
-    is_current = planned.has(found.name)
-      and planned.get(found.name) != :withheld
-      and found.manifest?.name == found.name
-      and not left.current.any(other => other.found.name == found.name)
-      and found.damaged_file(@top, edit known) is none
-    if is_current {
-      left.current.push(run)
-      continue
-    }
-
-    is_last_copy = not left.has_copy(run) and not has_copy(survey.offered[at + 1..], run)
-    if not @withdraw(run, is_last_copy, nested) { left.blocking.push(run) }
+    announce("withdrawn", run.found.name)
   }
 
-  left
-}
-
-// Back in waiting/ a run is kept or withdrawn like any other. If it were deleted, it would vanish.
-fn misplaced_warning(found: Found, readings: [Reading], record: Record) -> Text {
-  is_outdated = found.manifest is some(manifest)
-    and manifest.jobs.any(job => record.jobs.has(job.name) or not readings.has(:complete(job)))
-  caution = if is_outdated { "Don't print it, since it's out of date. " } else { "" }
-  "\"{found.path()}\" is out of place. {caution}Move it back to waiting/."
-}
-
-fn dropped_warning(folder: Str) -> Text {
-  "\"{folder}\" has a {inbox.note_name} that isn't part of its run. Move the order back to orders/."
-}
-
-fn has_copy(others: [Offered], run: Offered) -> Bool {
-  others.any(other => other.run_name() == run.run_name())
-}
-
-fn Pass.withdraw(edit self, run: Offered, is_last_copy: Bool, nested: [Found]) -> Bool {
-  found = run.found
-  refusal = "Don't print \"{found.path()}\". It's out of date, but can't be removed"
-  if reason_to_keep(run, nested) is some(reason) {
-    @report.add_failure("{refusal}: {reason}.")
-    return false
-  }
-
-  @shelves.withdraw(@top, run, is_last_copy) catch io.Error(e) {
-    @report.add_failure("{refusal}: {e}.")
-    return false
-  }
-
-  announce("withdrawn", found.name)
-  true
-}
-
-fn reason_to_keep(run: Offered, nested: [Found]) -> Text? {
-  Offered { found, contents } = run
-  if nested.any(inner => found.holds(inner)) { return "it has another run in it" }
-  if not contents.dropped_orders.is_empty() { return "it has an order in it" }
-  prefix = try contents.unlisted.first()
-  "\"{found.path()}/{prefix}\" can't be listed, and may have an order in it"
+  decided
 }
 
 // Returns what kept the run off its shelf, if anything did. One run's failure, as when its artwork
@@ -329,8 +245,8 @@ fn Pass.shelve(self, run: Run, shelf: Shelf, left: Left, losses: Set<Loss>) -> T
 
   // A run only counts as shelved if it was found there, or has been put there.
   claim if succeeds and result is none {
-    any other in left.current {
-      other.found.name == paperwork.name(@press, run) and other.found.folder == shelf.name
+    any found in left.current {
+      found.name == paperwork.name(@press, run) and found.folder == shelf.name
     }
       or Shelves.move returned _
       or Shelves.publish returned _
@@ -348,11 +264,10 @@ fn Pass.shelve(self, run: Run, shelf: Shelf, left: Left, losses: Set<Loss>) -> T
 
   name = paperwork.name(@press, run)
   {
-    if left.current.first_where(other => other.found.name == name)?.found is some(found) {
+    if left.current.first_where(found => found.name == name) is some(found) {
       if found.folder == shelf.name { return none }
       @shelves.move(found, shelf)
-    } else if left.blocking.first_where(other => is_in_the_way(other.found, name, run))?.found
-        is some(found) {
+    } else if left.blocker_of(name, run) is some(found) {
       return "is held up by \"{found.path()}\""
     } else {
       if losses.any(loss => run.jobs.any(job => job.name == loss.job)) {
@@ -369,19 +284,13 @@ fn Pass.shelve(self, run: Run, shelf: Shelf, left: Left, losses: Set<Loss>) -> T
   none
 }
 
-fn is_in_the_way(found: Found, name: Str, run: Run) -> Bool {
-  if found.name == name { return true }
-  manifest = found.manifest else return false
-  manifest.jobs.any(old_job => run.jobs.any(job => job.name == old_job.name))
-}
-
 fn announce(event: Str, run: Str) {
   Console.print("{event}: {printf.replace_control_chars(run)}")
 }
 
-fn entry_for(press: Press, today: time.Date, run: Run, decision: Decision) -> Entry {
+fn entry_for(press: Press, today: time.Date, run: Run, name: Str, decision: Decision) -> Entry {
   Entry {
-    run: paperwork.name(press, run),
+    run: name,
     jobs: run.jobs.map(job => job.name),
     sheets: run.sheets,
     last_day: press.last_day_to_start(run),

@@ -61,21 +61,21 @@ fn share(press: Press, today: time.Date, a: Run, b: Run) -> Run? {
   shared
 }
 
-// Either all of the run's jobs are stuck or none is.
-spec fn is_unmixed(run: Run, stuck: Set<Text>) -> Bool {
-  every job in run.jobs { stuck.has(job.name) == stuck.has(run.jobs[0].name) }
+// Either all of the run's jobs are blocked or none is.
+spec fn is_unmixed(run: Run, blocked: Set<Text>) -> Bool {
+  every job in run.jobs { blocked.has(job.name) == blocked.has(run.jobs[0].name) }
 }
 
 // Adds a job's own run to the first run that it can share, or else to the end.
 fn add(
   press: Press,
   today: time.Date,
-  stuck: Set<Text>,
+  blocked: Set<Text>,
   edit planned: List<Run>,
   take single: Run,
 ) {
   proved require suits(press, single) and every run in planned { suits(press, run) }
-  proved require is_unmixed(single, stuck) and every run in planned { is_unmixed(run, stuck) }
+  proved require is_unmixed(single, blocked) and every run in planned { is_unmixed(run, blocked) }
   claim every order: Order {
     times_in_runs(planned, order)
       == times_in_runs(old planned, order) + (old single).jobs.count(job => job == order)
@@ -87,13 +87,13 @@ fn add(
   }
 
   claim every run in planned { suits(press, run) }
-  claim every run in planned { is_unmixed(run, stuck) }
+  claim every run in planned { is_unmixed(run, blocked) }
 
-  is_stuck = stuck.has(single.jobs[0].name)
+  is_blocked = blocked.has(single.jobs[0].name)
   for at in 0..planned.size {
     invariant every run in planned { suits(press, run) }
 
-    if stuck.has(planned[at].jobs[0].name) != is_stuck { continue }
+    if blocked.has(planned[at].jobs[0].name) != is_blocked { continue }
     if share(press, today, planned[at], single) is some(run) {
       planned[at] = run
       return
@@ -103,9 +103,9 @@ fn add(
   planned.push(single)
 }
 
-// The jobs that are due first are placed first, so that they share with each other. `stuck` names
+// The jobs that are due first are placed first, so that they share with each other. `blocked` names
 // the jobs that can't be given a new run for now.
-pub fn plan(press: Press, today: time.Date, open: [Order], stuck: Set<Text> = Set()) -> Plan {
+pub fn plan(press: Press, today: time.Date, open: [Order], blocked: Set<Text> = Set()) -> Plan {
   // No order is lost, and none is in two runs.
   claim every order: Order {
     times_in_runs(result.runs, order) + result.too_large.count(other => other == order)
@@ -125,8 +125,8 @@ pub fn plan(press: Press, today: time.Date, open: [Order], stuck: Set<Text> = Se
 
   claim every run in result.runs { suits(press, run) }
 
-  // A stuck job never holds up another by sharing its run.
-  claim every run in result.runs { is_unmixed(run, stuck) }
+  // A blocked job only shares with others that are, so it keeps no more jobs off the shelves.
+  claim every run in result.runs { is_unmixed(run, blocked) }
 
   var made = Plan {}
   by_due = open.sorted_by(order => (order.note.due, order.name[..]))
@@ -141,7 +141,7 @@ pub fn plan(press: Press, today: time.Date, open: [Order], stuck: Set<Text> = Se
     }
 
     if runs.alone(press.sheet, next) is some(single) {
-      add(press, today, stuck, edit made.runs, single)
+      add(press, today, blocked, edit made.runs, single)
     } else {
       made.too_large.push(next)
     }
