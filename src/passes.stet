@@ -15,7 +15,7 @@ import ./paperwork
 import ./plans
 import ./presses { Press }
 import ./printing { Taken }
-import ./reports { Entry, Report }
+import ./reports { Entry, Obstacle, Report }
 import ./runs { Run }
 import ./schedule { Booked, Decision }
 import ./search
@@ -158,10 +158,7 @@ fn Pass.run(edit self, edit known: Digests) -> List<Text> {
   @report.warnings.append(schedule.warnings(@press, planned, diary, @report.today))
   names = planned.map(run => paperwork.name(@press, run))
   var by_name = Map<Text, Decision>()
-  for at, run in planned {
-    by_name[names[at]] = decisions[at]
-    @report.entries.push(entry_for(@press, @report.today, run, names[at], decisions[at]))
-  }
+  for at, name in names { by_name[name] = decisions[at] }
 
   // Old runs go before new ones come, so that a job is never on the shelves twice.
   decided = @withdraw_outdated(survey, by_name, taken, readings, edit known)
@@ -175,15 +172,17 @@ fn Pass.run(edit self, edit known: Digests) -> List<Text> {
         or (done.jobs.size == 1 and schedule.has_job_on_hold(done, old @report.today))
     }
 
+    entry = Entry.new(@press, @report.today, run, names[at], decisions[at])
     if decisions[at] is :withheld {
-      @report.withhold(at)
+      @report.add_withheld(entry)
       continue
     }
 
     shelf: Shelf = if decisions[at].is_proposed { :proposed } else { :waiting }
     if @shelve(run, shelf, left, losses) is some(obstacle) {
-      @report.hold_up(at, obstacle)
+      @report.add_unshelved(entry, obstacle)
     } else {
+      @report.entries.push(entry)
       paths.push("{shelf.name}/{names[at]}")
     }
   }
@@ -238,8 +237,8 @@ fn Pass.withdraw_outdated(
 }
 
 // Returns what kept the run off its shelf, if anything did. One run's failure, as when its artwork
-// fills the disk, doesn't hold up the others.
-fn Pass.shelve(self, run: Run, shelf: Shelf, left: Left, losses: Set<Loss>) -> Text? {
+// fills the disk, doesn't stop the others.
+fn Pass.shelve(self, run: Run, shelf: Shelf, left: Left, losses: Set<Loss>) -> Obstacle? {
   claim before Shelves.publish(_, _, _, made, to) { made == run and to == shelf }
   claim before Shelves.move(_, _, to) { to == shelf }
 
@@ -268,7 +267,7 @@ fn Pass.shelve(self, run: Run, shelf: Shelf, left: Left, losses: Set<Loss>) -> T
       if found.folder == shelf.name { return none }
       @shelves.move(found, shelf)
     } else if left.blocker_of(name, run) is some(found) {
-      return "is held up by \"{found.path()}\""
+      return :blocker(found.path())
     } else {
       if losses.any(loss => run.jobs.any(job => job.name == loss.job)) {
         reports.add_warnings(@studio, losses.map(loss => loss.warning()))
@@ -277,7 +276,7 @@ fn Pass.shelve(self, run: Run, shelf: Shelf, left: Left, losses: Set<Loss>) -> T
       @shelves.publish(@top, @press, run, shelf)
     }
   } catch io.Error(e) {
-    return "can't be put in {shelf.name}/: {e}"
+    return :failed(shelf.name, "{e}")
   }
 
   announce(shelf.name, name)
@@ -286,15 +285,4 @@ fn Pass.shelve(self, run: Run, shelf: Shelf, left: Left, losses: Set<Loss>) -> T
 
 fn announce(event: Str, run: Str) {
   Console.print("{event}: {printf.replace_control_chars(run)}")
-}
-
-fn entry_for(press: Press, today: time.Date, run: Run, name: Str, decision: Decision) -> Entry {
-  Entry {
-    run: name,
-    jobs: run.jobs.map(job => job.name),
-    sheets: run.sheets,
-    last_day: press.last_day_to_start(run),
-    decision,
-    held_until: orders.held_until(run.jobs, today),
-  }
 }

@@ -2,7 +2,10 @@
 import io
 import time
 import ./offers
+import ./orders
 import ./paperwork
+import ./presses { Press }
+import ./runs { Run }
 import ./schedule { Decision }
 import ./workdays
 
@@ -13,7 +16,18 @@ pub data Entry {
   last_day: Int,
   decision: Decision,
   held_until: time.Date?,
-  is_held_up: Bool = false,  // it's withheld, or isn't in the folder that the decision calls for
+  is_shelved: Bool = true,  // if it isn't, STATUS.txt lists it under "Held up"
+}
+
+pub fn Entry.new(press: Press, today: time.Date, run: Run, name: Str, decision: Decision) -> Entry {
+  Entry {
+    run: name,
+    jobs: run.jobs.map(job => job.name),
+    sheets: run.sheets,
+    last_day: press.last_day_to_start(run),
+    decision,
+    held_until: orders.held_until(run.jobs, today),
+  }
 }
 
 pub data Report {
@@ -30,23 +44,29 @@ pub fn Report.add_failure(edit self, warning: Str) {
   @has_failure = true
 }
 
-// `obstacle` says why the entry's run isn't in its folder, as in "is held up by …".
-pub fn Report.hold_up(edit self, at: Size, obstacle: Str) {
-  @entries[at].is_held_up = true
-  @add_failure(@entries[at].warning(obstacle, @today))
+// What has kept a planned run out of its folder.
+pub type Obstacle = blocker(path: Text) | failed(folder: Text, reason: Text)
+
+pub fn Report.add_unshelved(edit self, take entry: Entry, obstacle: Obstacle) {
+  trouble = match obstacle {
+    :blocker(path) => "is held up by \"{path}\""
+    :failed(folder, reason) => "can't be put in {folder}/: {reason}"
+  }
+
+  @add_failure(entry.warning(trouble, @today))
+  @entries.push(Entry { ..entry, is_shelved: false })
 }
 
 // This is no failure, since the plan gives the run no folder.
-pub fn Report.withhold(edit self, at: Size) {
-  @entries[at].is_held_up = true
-  obstacle =
-    "is {@entries[at].reason()}, and the diary can't finish it on time, so it has no folder "
-      + "until then. To print it sooner, change its hold line"
-  @warnings.push(@entries[at].warning(obstacle, @today))
+pub fn Report.add_withheld(edit self, take entry: Entry) {
+  trouble = "is {entry.reason()}, and the diary can't finish it on time, so it has no folder "
+    + "until then. To print it sooner, change its hold line"
+  @warnings.push(entry.warning(trouble, @today))
+  @entries.push(Entry { ..entry, is_shelved: false })
 }
 
-fn Entry.warning(self, obstacle: Str, today: time.Date) -> Text {
-  "Run \"{@run}\" of {@jobs.join(", ")} {obstacle}. {@urgency(today)}"
+fn Entry.warning(self, trouble: Str, today: time.Date) -> Text {
+  "Run \"{@run}\" of {@jobs.join(", ")} {trouble}. {@urgency(today)}"
 }
 
 fn Entry.urgency(self, today: time.Date) -> Text {
@@ -75,9 +95,9 @@ fn section(title: Str, lines: [Text]) -> List<Text> {
 }
 
 fn Report.status(self) -> Text {
-  held_up = @entries.filter(entry => entry.is_held_up)
-  proposed = @entries.filter(entry => not entry.is_held_up and entry.decision.is_proposed)
-  waiting = @entries.filter(entry => not entry.is_held_up and not entry.decision.is_proposed)
+  unshelved = @entries.filter(entry => not entry.is_shelved)
+  proposed = @entries.filter(entry => entry.is_shelved and entry.decision.is_proposed)
+  waiting = @entries.filter(entry => entry.is_shelved and not entry.decision.is_proposed)
 
   var lines: List<Text> = ["The plan on {@today}"]
   if not @warnings.is_empty() {
@@ -87,8 +107,8 @@ fn Report.status(self) -> Text {
   lines.append(section("Printing", @printing.map(name => "  {name}")))
   lines.append(section("Proposed", proposed.flat_map(entry => entry.lines())))
   lines.append(section("Waiting", waiting.flat_map(entry => entry.lines())))
-  if not held_up.is_empty() {
-    lines.append(section("Held up", held_up.flat_map(entry => entry.lines())))
+  if not unshelved.is_empty() {
+    lines.append(section("Held up", unshelved.flat_map(entry => entry.lines())))
   }
 
   paperwork.safe_lines(lines)
