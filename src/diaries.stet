@@ -167,7 +167,7 @@ fn first_day_to_print(press: Press, work: Work, today: time.Date) -> Int {
   claim result >= workdays_before(press.calendar, today.day_number())
   claim is_past_holds(press, work, result)
 
-  start = (orders.held_until(work.jobs, today) else today).day_number()
+  start = (orders.on_hold_until(work.jobs, today) else today).day_number()
 
   prove every day: Int {
     if day <= start {
@@ -216,7 +216,7 @@ pub fn book(press: Press, today: time.Date, printing: [Work], planned: [Work]) -
 
   // The later a run's hold ends, the fewer days it can take, so the sooner it chooses.
   offered = planned.sorted_by(work => {
-    (-(orders.held_until(work.jobs, today) else today).day_number(), work.run[..])
+    (-(orders.on_hold_until(work.jobs, today) else today).day_number(), work.run[..])
   })
 
   for at, work in offered {
@@ -263,13 +263,13 @@ pub fn Booking.late_jobs(self, press: Press) -> List<Text> {
 }
 
 // The lines of DIARY.txt.
-pub fn Diary.lines(self, order: InkOrder) -> List<Text> {
+pub fn Diary.lines(self, ink_order: InkOrder) -> List<Text> {
   var lines = @late_lines()
   for day in @pages.keys().sorted() {
     page = @pages.get(day) else panic("that's one of its keys")
     date = workdays.describe(@press.calendar.workday(day))
     lines.push("{date}: {page.minutes} min, {(page.inks.size - 1).with_noun("wash", "washes")}")
-    for lot in page.lots.sorted_by(lot => (order.place(lot.ink), lot.ink[..], lot.run[..])) {
+    for lot in page.lots.sorted_by(lot => (ink_order.place(lot.ink), lot.ink[..], lot.run[..])) {
       lines.push("  {lot.ink}: {lot.sheets.with_noun("sheet", "sheets")} of {lot.run}")
     }
   }

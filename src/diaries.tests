@@ -239,9 +239,9 @@ test "a run on hold is never made late by planned runs that could start sooner" 
   studio = crowded_week()
   wishes = rivals.map(rival => rival.wish())
   with_all = book_wishes(studio, wishes, _ => true)
-  for at, held in wishes {
-    without = book_wishes(studio, wishes, other => studio.free_day(other) >= studio.free_day(held))
-    expect is_late(with_all, held.name(at)) == is_late(without, held.name(at))
+  for at, wish in wishes {
+    without = book_wishes(studio, wishes, other => studio.free_day(other) >= studio.free_day(wish))
+    expect is_late(with_all, wish.name(at)) == is_late(without, wish.name(at))
   }
 }
 

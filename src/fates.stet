@@ -25,7 +25,7 @@ fn Fate.is_blocker(self) -> Bool { self is :misplaced(_) | :kept(_) }
 
 // Says what's inside a run that mustn't be deleted with it.
 fn reason_to_keep(run: Offered, nested: [Found]) -> KeepReason? {
-  if nested.any(inner => run.found.holds(inner)) { return :has_run }
+  if nested.any(inner => run.found.contains(inner)) { return :has_run }
   if not run.contents.dropped_orders.is_empty() { return :has_order }
   :has_unlisted(try run.contents.unlisted.first())
 }
@@ -47,8 +47,8 @@ pub fn blocked_jobs(survey: Survey) -> Set<Text> {
 // The run is directly on its shelf, and nothing was found in it that has to be kept.
 pub spec fn stands_alone(run: Offered, survey: Survey) -> Bool {
   not run.found.is_nested()
-    and (every inner in survey.offered { not run.found.holds(inner.found) })
-    and (every inner in survey.backups { not run.found.holds(inner) })
+    and (every inner in survey.offered { not run.found.contains(inner.found) })
+    and (every inner in survey.backups { not run.found.contains(inner) })
     and run.contents.dropped_orders.is_empty()
     and run.contents.unlisted.is_empty()
 }

@@ -7,8 +7,8 @@ import ./manifests { Manifest }
 // Someone moved a run while the pass was working from where it had been.
 pub data RunMoved {}
 
-// Something in one of the folders that hold runs. `name` is its path below that folder. It has no
-// manifest if it isn't a run, or can't be read.
+// Something in one of the four folders. `name` is its path below that folder. It has no manifest
+// if it isn't a run, or can't be read.
 pub data Found {
   folder: Text,
   name: Text,
@@ -30,7 +30,7 @@ pub fn Found.is_nested(self) -> Bool { @name.has('/') }
 // Backup tools keep old runs in hidden folders, where the printer won't take them for current ones.
 pub fn Found.is_backup(self) -> Bool { @is_nested() and inbox.is_clutter(@name.cut_last('/').0) }
 
-pub fn Found.holds(self, inner: Found) -> Bool {
+pub fn Found.contains(self, inner: Found) -> Bool {
   @folder == inner.folder and inner.name.strip_prefix(@name)?.starts_with("/") == true
 }
 

@@ -59,10 +59,10 @@ test "the record reads back as it was saved" {
 }
 
 test "a change to a frozen job's hold is an edit, and doesn't make it new under another name" {
-  var held = order("ann", note_text() + "hold: 2027-02-10")
-  expect warning_for(:complete(held)).contains(": hold was not given and is now 2027-02-10. The")
-  held.name = "ann (paid)"
-  expect warning_for(:complete(held)).contains("it's the same as \"ann\"")
+  var on_hold = order("ann", note_text() + "hold: 2027-02-10")
+  expect warning_for(:complete(on_hold)).contains(": hold was not given and is now 2027-02-10. The")
+  on_hold.name = "ann (paid)"
+  expect warning_for(:complete(on_hold)).contains("it's the same as \"ann\"")
 }
 
 test "a warning tells a changed hold from changes to the note's other lines" {

@@ -82,20 +82,22 @@ pub fn Rectangle.width(self) -> Int { @right - @left }
 pub fn Rectangle.height(self) -> Int { @bottom - @top }
 fn Rectangle.is_empty(self) -> Bool { @right <= @left or @bottom <= @top }
 
-fn Rectangle.holds(self, size: Dimensions) -> Bool {
+fn Rectangle.has_room_for(self, size: Dimensions) -> Bool {
   size.width <= @width() and size.height <= @height()
 }
 
-// Returns the position of the smallest rectangle that holds the piece without turning it.
+// Returns the position of the smallest rectangle that has room for the piece, unturned.
 fn best_room(free: [Rectangle], size: Dimensions) -> Size? {
-  claim if result is some(at) { at < free.size and free[at].holds(size) }
-  claim if free is [room] and room.holds(size) and room.width() * room.height() < Int.max_value() {
+  claim if result is some(at) { at < free.size and free[at].has_room_for(size) }
+  claim if free is [room]
+      and room.has_room_for(size)
+      and room.width() * room.height() < Int.max_value() {
     result is not none
   }
 
   var best: Size? = none, least_area = Int.max_value()
   for at, room in free {
-    if room.holds(size) and room.width() * room.height() < least_area {
+    if room.has_room_for(size) and room.width() * room.height() < least_area {
       best = at
       least_area = room.width() * room.height()
     }
@@ -108,7 +110,7 @@ fn best_room(free: [Rectangle], size: Dimensions) -> Size? {
 fn Layout.add(edit self, job: Size, size: Dimensions, direction: Direction) -> Bool {
   claim @sheet == old @sheet
   claim if not result { @pieces == old @pieces and @free == old @free }
-  claim if (old @free) is [room] and room.holds(size) { result }
+  claim if (old @free) is [room] and room.has_room_for(size) { result }
   claim if result {
     @pieces.last() is some(piece)
       and @pieces == old @pieces + [piece]

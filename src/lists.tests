@@ -46,8 +46,8 @@ test "a file that's missing is no fault, and one that can't be read gets a warni
 test "inks.txt names inks as notes do, one to a line" {
   text = "Yellow\n WARM  Red\nyellow\nblack, gold\nblack and gold\nsand\n"
   var warnings = List<Text>()
-  order = read_ink_order(studio_with("inks.txt", text), edit warnings)
-  expect order == InkOrder.new(["yellow", "warm red", "sand"])
+  ink_order = read_ink_order(studio_with("inks.txt", text), edit warnings)
+  expect ink_order == InkOrder.new(["yellow", "warm red", "sand"])
   expect warnings == ["black, gold", "black and gold"].map(line => {
     "The line \"{line}\" of \"inks.txt\" is skipped, since it isn't the name of one ink."
   })

@@ -31,7 +31,7 @@ spec fn sheets_in(lots: [Lot], ink: Str) -> Int {
 // Returns the lots in the order that they're printed, or none if there are too many to book.
 pub fn split(
   press: Press,
-  order: InkOrder,
+  ink_order: InkOrder,
   run: Str,
   inks: [Text],
   sheets: Quantity,
@@ -52,7 +52,7 @@ pub fn split(
   if inks.size * sheets.ceil_div(press.sheets_per_day) > max_lots { return none }
 
   var lots = List<Lot>()
-  in_order = inks.sorted_by(ink => (order.place(ink), ink[..]))
+  in_order = inks.sorted_by(ink => (ink_order.place(ink), ink[..]))
   for at, ink in in_order {
     invariant every name: Text {
       sheets_in(lots, name) == in_order[..at].count(other => other == name) * sheets
@@ -77,14 +77,14 @@ pub fn split(
 
 pub fn planned_work(
   press: Press,
-  order: InkOrder,
+  ink_order: InkOrder,
   planned: [Run],
   edit warnings: List<Text>,
 ) -> List<Work> {
   var work = List<Work>()
   for run in planned {
     name = paperwork.name(press, run)
-    if split(press, order, name, run.inks(), run.sheets) is some(lots) {
+    if split(press, ink_order, name, run.inks(), run.sheets) is some(lots) {
       work.push(Work { run: name, jobs: run.jobs, lots })
     } else {
       jobs = run.jobs.map(job => job.name).join(", ")

@@ -63,7 +63,7 @@ fn Offers.load(self, key: Str) -> Receipt? { records.load<Receipt>(@studio, "off
 pub fn Offers.forget(self, key: Str) { @receipts.remove(key) }
 
 // Brings the receipts up to date with the shelves, and returns the losses to warn of. `in_scratch`
-// has the keys of the runs that the watcher holds, and `open` has the orders that aren't frozen.
+// has the keys of the runs that the watcher has, and `open` has the orders that aren't frozen.
 pub fn Offers.check(self, offered: [Offered], in_scratch: [Text], open: Set<Text>) -> Set<Loss> {
   // If any part of a run has been taken, each of its jobs that still needs printing is warned of.
   claim if succeeds {

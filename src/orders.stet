@@ -56,7 +56,7 @@ pub spec fn is_on_hold(job: Order, today: time.Date) -> Bool {
 }
 
 // Returns the latest of the jobs' holds. All planning goes by this, so it never sees an ended hold.
-pub fn held_until(jobs: [Order], today: time.Date) -> time.Date? {
+pub fn on_hold_until(jobs: [Order], today: time.Date) -> time.Date? {
   claim (result is none) == every job in jobs { not is_on_hold(job, today) }
   claim if result is some(latest) {
     (any job in jobs { job.note.hold() == latest }) and every job in jobs {

@@ -31,8 +31,8 @@ pub fn name(press: Press, run: Run) -> Text {
     return "{title} {digest(press, run.jobs)}"
   }
 
-  unheld = run.jobs.map(job => Order { ..job, note: job.note.without_hold() })
-  "{title} {digest(press, unheld)}-{digest(press, run.jobs)}"
+  without_holds = run.jobs.map(job => Order { ..job, note: job.note.without_hold() })
+  "{title} {digest(press, without_holds)}-{digest(press, run.jobs)}"
 }
 
 fn digest(press: Press, jobs: List<Order>) -> Text {

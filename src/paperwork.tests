@@ -87,5 +87,5 @@ test "each hold gives a run another name, which starts with the one that it has 
     name(press(), run_of(note_text() + line))
   })
 
-  expect Set.of(names).size == 3 and names.all(held => held.starts_with(names[0]))
+  expect Set.of(names).size == 3 and names.all(with_hold => with_hold.starts_with(names[0]))
 }

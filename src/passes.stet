@@ -57,9 +57,9 @@ fn Pass.run(edit self, edit known: Digests) -> List<Text> {
   // No run is made for a job that the printer has, or that's in the record.
   claim before Shelves.publish(_, _, _, run, _) {
     last search.find_runs returned seen
-      and last printing.freeze returned held
+      and last printing.freeze returned now_taken
       and every job in run.jobs {
-        not printing.is_taken(seen.taken, job.name) and frozen.is_new(held.record, job)
+        not printing.is_taken(seen.taken, job.name) and frozen.is_new(now_taken.record, job)
       }
   }
 
@@ -94,8 +94,8 @@ fn Pass.run(edit self, edit known: Digests) -> List<Text> {
       and today == old @report.today
       and last inbox.read_all returned found_orders
       and given == found_orders
-      and last printing.freeze returned held
-      and identical(record, held.record)
+      and last printing.freeze returned now_taken
+      and identical(record, now_taken.record)
   }
 
   // The runs that are booked have the plan's jobs.
@@ -116,9 +116,9 @@ fn Pass.run(edit self, edit known: Digests) -> List<Text> {
   // The warnings about orders reach the report.
   claim if succeeds {
     last inbox.read_all returned found_orders
-      and last printing.freeze returned held
+      and last printing.freeze returned now_taken
       and last intake.plan_open_orders returned plan
-      and intake.accounts_for(found_orders, plan, held.record, @report.warnings)
+      and intake.accounts_for(found_orders, plan, now_taken.record, @report.warnings)
   }
 
   survey = search.find_runs(@top)
@@ -142,11 +142,11 @@ fn Pass.run(edit self, edit known: Digests) -> List<Text> {
     fates.blocked_jobs(survey),
     edit @report.warnings,
   )
-  order = lists.read_ink_order(@top, edit @report.warnings)
-  unprinted = taken.unprinted(@press, order, @top, edit @report.warnings)
+  ink_order = lists.read_ink_order(@top, edit @report.warnings)
+  unprinted = taken.unprinted(@press, ink_order, @top, edit @report.warnings)
   Booked { runs: planned, diary } =
-    schedule.book(@press, @report.today, order, unprinted.work, grouped, edit @report.warnings)
-  @report.diary = diary.lines(order)
+    schedule.book(@press, @report.today, ink_order, unprinted.work, grouped, edit @report.warnings)
+  @report.diary = diary.lines(ink_order)
 
   decisions = schedule.decide(@press, planned, unprinted.inks, diary, @report.today)
   prove every at, run in planned {
@@ -209,8 +209,8 @@ fn Pass.withdraw_outdated(
 
   claim before Shelves.withdraw(_, _, run, _) {
     not run.found.is_nested()
-      and (every inner in survey.offered { not run.found.holds(inner.found) })
-      and every inner in survey.backups { not run.found.holds(inner) }
+      and (every inner in survey.offered { not run.found.contains(inner.found) })
+      and every inner in survey.backups { not run.found.contains(inner) }
   }
 
   // An order that was dropped in a run is never deleted with it.
@@ -221,11 +221,8 @@ fn Pass.withdraw_outdated(
   var decided = fates.decide(survey, planned, taken, readings, @top, edit known)
   for at, run in survey.offered {
     if decided[at] is not :outdated { continue }
-    @shelves.withdraw(
-      @top,
-      run,
-      fates.is_last_copy(survey.offered, decided, at),
-    ) catch io.Error(e) {
+    is_last_copy = fates.is_last_copy(survey.offered, decided, at)
+    @shelves.withdraw(@top, run, is_last_copy) catch io.Error(e) {
       decided[at] = :kept(:failed("{e}"))
       continue
     }

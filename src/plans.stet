@@ -29,8 +29,8 @@ pub spec fn suits(press: Press, run: Run) -> Bool {
 }
 
 // Says whether a hold in either run would keep the two from starting in time together.
-fn is_held_too_long(press: Press, today: time.Date, a: Run, b: Run) -> Bool {
-  [orders.held_until(a.jobs, today), orders.held_until(b.jobs, today)].any(hold => {
+fn hold_ends_too_late(press: Press, today: time.Date, a: Run, b: Run) -> Bool {
+  [orders.on_hold_until(a.jobs, today), orders.on_hold_until(b.jobs, today)].any(hold => {
     hold is some(day)
       and day.day_number() > min(press.last_day_to_start(a), press.last_day_to_start(b))
   })
@@ -49,7 +49,7 @@ fn share(press: Press, today: time.Date, a: Run, b: Run) -> Run? {
   claim if result is some(run) and suits(press, a) and suits(press, b) { suits(press, run) }
 
   if a.paper() != b.paper() or a.inks() != b.inks() { return none }
-  if is_held_too_long(press, today, a, b) { return none }
+  if hold_ends_too_late(press, today, a, b) { return none }
   in_time = min(press.days_per_ink(a), press.days_per_ink(b)) * press.sheets_per_day
   worth_it = a.sheets + b.sheets + setup_sheets
   max_sheets = try Quantity.of(min(in_time, worth_it))
@@ -183,7 +183,7 @@ fn parts_of(press: Press, today: time.Date, shared: Run) -> List<Run> {
       every other in run.jobs { shared.jobs.has(other) }
     }
 
-    if orders.held_until([job], today) is none {
+    if orders.on_hold_until([job], today) is none {
       others.push(job)
     } else {
       single = runs.alone(press.sheet, job) else panic("it fitted beside the others")

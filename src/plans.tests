@@ -39,26 +39,26 @@ test "a short job doesn't share with one that takes more days" {
   expect grouping([note_text(), note_text(quantity: 50_000)]) == "a b"
 }
 
-fn held(until: Str, due: Str = "2027-03-19") -> Text { note_text(due: due) + "hold: {until}" }
+fn on_hold(until: Str, due: Str = "2027-03-19") -> Text { note_text(due: due) + "hold: {until}" }
 
 test "a job on hold only shares if its hold ends by the last day to start" {
-  expect grouping([held("2027-03-17"), note_text()]) == "ab"
-  expect grouping([held("2027-03-18"), note_text()]) == "a b"
-  expect grouping([note_text(), held("2027-03-18", due: "2027-04-30")]) == "a b"
+  expect grouping([on_hold("2027-03-17"), note_text()]) == "ab"
+  expect grouping([on_hold("2027-03-18"), note_text()]) == "a b"
+  expect grouping([note_text(), on_hold("2027-03-18", due: "2027-04-30")]) == "a b"
 
   // A job that's due on Tuesday the 16th has to start on Friday, and the hold ends on Saturday.
-  expect grouping([held("2027-03-13"), note_text(due: "2027-03-16")]) == "b a"
-  expect grouping([held("2027-03-13"), note_text(due: "2027-03-17")]) == "ab"
+  expect grouping([on_hold("2027-03-13"), note_text(due: "2027-03-16")]) == "b a"
+  expect grouping([on_hold("2027-03-13"), note_text(due: "2027-03-17")]) == "ab"
 }
 
 test "jobs on hold still share with each other when an urgent job can't wait for them" {
   urgent = note_text(due: "2027-03-03")
-  expect grouping([held("2027-03-10"), urgent, held("2027-03-08"), note_text()]) == "bd ac"
-  expect grouping([held("2027-03-02", due: "2027-03-05"), held("2027-03-10")]) == "a b"
+  expect grouping([on_hold("2027-03-10"), urgent, on_hold("2027-03-08"), note_text()]) == "bd ac"
+  expect grouping([on_hold("2027-03-02", due: "2027-03-05"), on_hold("2027-03-10")]) == "a b"
 }
 
 test "a hold that has ended keeps no jobs apart, even if they're late" {
-  expect grouping([held("2027-03-01"), note_text(due: "2027-02-10")]) == "ab"
+  expect grouping([on_hold("2027-03-01"), note_text(due: "2027-02-10")]) == "ab"
 }
 
 test "a job may start later if its shared layout happens to take a day less" {

@@ -79,7 +79,7 @@ pub data Unprinted { work: List<Work> = [], inks: List<Inks> = [] }
 pub fn Taken.unprinted(
   self,
   press: Press,
-  order: InkOrder,
+  ink_order: InkOrder,
   top: io.Folder,
   edit warnings: List<Text>,
 ) -> Unprinted {
@@ -107,7 +107,7 @@ pub fn Taken.unprinted(
       continue
     }
 
-    if lots.split(press, order, manifest.name, unfinished, sheets) is some(left) {
+    if lots.split(press, ink_order, manifest.name, unfinished, sheets) is some(left) {
       unprinted.work.push(Work { run: manifest.name, jobs: manifest.jobs, lots: left })
     } else {
       warnings.push("{left_out} it has over {max_lots} lots.")
@@ -125,7 +125,7 @@ fn read_sheets(top: io.Folder, found: Found) -> Quantity? {
 // The record says that one of its jobs belongs to this run.
 pub spec fn is_frozen_run(record: Record, found: Found) -> Bool {
   found.manifest is some(manifest) and any job in manifest.jobs {
-    record.jobs.get(job.name) is some(held) and held.run == manifest.name
+    record.jobs.get(job.name) is some(frozen_job) and frozen_job.run == manifest.name
   }
 }
 
@@ -136,7 +136,7 @@ pub fn Taken.is_frozen(self, found: Found) -> Bool {
   manifest.jobs.any(job => @record.run_of(job.name) == manifest.name)
 }
 
-// A drag between two disks, or with Ctrl held, copies a run. Its original is needed until then.
+// A drag between two disks, or with Ctrl pressed, copies a run. Its original is needed until then.
 pub fn Taken.has_whole_copy(self, original: Found, top: io.Folder, edit known: Digests) -> Bool {
   for found in @printing + @done {
     if found.manifest == original.manifest and found.damaged_file(top, edit known) is none {
@@ -174,7 +174,7 @@ pub fn Taken.warnings(
       continue
     }
 
-    if @printing.any(outer => outer.holds(found)) {
+    if @printing.any(outer => outer.contains(found)) {
       warnings.push("\"{path}\" is inside another run, where it may be overlooked.")
     }
 

@@ -15,7 +15,7 @@ pub data Entry {
   sheets: Int,
   last_day: Int,
   decision: Decision,
-  held_until: time.Date?,
+  on_hold_until: time.Date?,
   is_shelved: Bool = true,  // if it isn't, STATUS.txt lists it under "Held up"
 }
 
@@ -26,7 +26,7 @@ pub fn Entry.new(press: Press, today: time.Date, run: Run, name: Str, decision: 
     sheets: run.sheets,
     last_day: press.last_day_to_start(run),
     decision,
-    held_until: orders.held_until(run.jobs, today),
+    on_hold_until: orders.on_hold_until(run.jobs, today),
   }
 }
 
@@ -77,7 +77,7 @@ fn Entry.urgency(self, today: time.Date) -> Text {
 }
 
 fn Entry.reason(self) -> Text {
-  if @held_until is some(day) { "{@decision.reason} until {day}" } else { @decision.reason }
+  if @on_hold_until is some(day) { "{@decision.reason} until {day}" } else { @decision.reason }
 }
 
 fn Entry.lines(self) -> List<Text> {

@@ -75,7 +75,7 @@ fn decide_alone(press: Press, run: Run, diary: Diary, today: time.Date) -> Decis
     or (can_wait(press, run, today) and is_booked_in_time(press, run, diary, today))
 
   decision = decide_without_holds(press, run, diary, today)
-  if orders.held_until(run.jobs, today) is none { return decision }
+  if orders.on_hold_until(run.jobs, today) is none { return decision }
   if decision is :full | :wait { :on_hold } else { :withheld }
 }
 
@@ -87,7 +87,7 @@ pub data Booked { runs: List<Run>, diary: Diary }
 pub fn book(
   press: Press,
   today: time.Date,
-  order: InkOrder,
+  ink_order: InkOrder,
   printing: [Work],
   planned: [Run],
   edit warnings: List<Text>,
@@ -96,7 +96,7 @@ pub fn book(
   claim has_same_jobs(press, result.runs, planned)
   claim (old warnings).is_prefix_of(warnings)
 
-  // One job's hold never keeps another job off the shelves.
+  // A withheld run has just one job. That job may still have lost its days to another on hold.
   claim every run in result.runs {
     run.jobs.size == 1 or decide_alone(press, run, result.diary, today) is not :withheld
   }
@@ -107,7 +107,7 @@ pub fn book(
 
     var left_out = List<Text>()
     diary =
-      diaries.book(press, today, printing, lots.planned_work(press, order, runs, edit left_out))
+      diaries.book(press, today, printing, lots.planned_work(press, ink_order, runs, edit left_out))
     is_crowded = runs.map(run => keeps_others_back(press, run, diary, today))
     if not is_crowded.has(true) {
       warnings.append(left_out)
@@ -120,7 +120,7 @@ pub fn book(
 
 fn keeps_others_back(press: Press, run: Run, diary: Diary, today: time.Date) -> Bool {
   run.jobs.size > 1
-    and orders.held_until(run.jobs, today) is not none
+    and orders.on_hold_until(run.jobs, today) is not none
     and decide_alone(press, run, diary, today) is :withheld
 }
 
@@ -171,7 +171,7 @@ pub fn decide(
 pub fn warnings(press: Press, runs: [Run], diary: Diary, today: time.Date) -> List<Text> {
   var found = List<Text>()
   for run in runs {
-    start = orders.held_until(run.jobs, today) else today
+    start = orders.on_hold_until(run.jobs, today) else today
     if press.last_day_to_start(run) < start.day_number() { continue }
     booking = diary.booking_of(run.jobs) else continue
     late = booking.late_jobs(press).sorted().map(job => "\"{job}\"")

@@ -3,8 +3,8 @@ import ./samples { date, note_text, press, run_of }
 
 fn decide_on(today: Str, notes: [Text], printing: [Inks] = []) -> List<Decision> {
   planned = notes.map(note => run_of(note))
-  var unused = List<Text>()
-  work = lots.planned_work(press(), InkOrder.new(), planned, edit unused)
+  var left_out = List<Text>()
+  work = lots.planned_work(press(), InkOrder.new(), planned, edit left_out)
   decide(press(), planned, printing, diaries.book(press(), date(today), [], work), date(today))
 }
 
@@ -82,8 +82,9 @@ test "a run on hold isn't proposed for any reason, and only waits if it's booked
 }
 
 test "a run on hold hurries no other" {
-  held = note_text(size: "400 x 280 mm", due: each("2027-03-03", "2027-03-19")) + "hold: 2027-03-10"
-  expect decide_on("2027-03-01", [held, note_text(paper: "kraft")])[1] == :wait
+  on_hold =
+    note_text(size: "400 x 280 mm", due: each("2027-03-03", "2027-03-19")) + "hold: 2027-03-10"
+  expect decide_on("2027-03-01", [on_hold, note_text(paper: "kraft")])[1] == :wait
 }
 
 test "a hold that ends on a day off lets its run start on the next working day" {
@@ -126,8 +127,8 @@ fn slow_press() -> Press { Press { ..press(), sheets_per_day: 200 } }
 fn fates(wishes: [Wish], today: time.Date) -> List<Fate> {
   slow = slow_press()
   open = List.filled_by(wishes.size, at => samples.order("{at}", wishes[at].note()))
-  var unused = List<Text>()
-  booked = book(slow, today, InkOrder.new(), [], plans.plan(slow, today, open).runs, edit unused)
+  var left_out = List<Text>()
+  booked = book(slow, today, InkOrder.new(), [], plans.plan(slow, today, open).runs, edit left_out)
   decisions = decide(slow, booked.runs, [], booked.diary, today)
   open.map(job => {
     expect booked.runs.count(run => run.jobs.has(job)) == 1

@@ -34,7 +34,7 @@ pub fn Shelves.open(studio: Path) -> Shelves {
   shelves
 }
 
-// A shelf is never held open, since an open folder would follow a drag of it into printing/.
+// A shelf is never kept open, since an open folder would follow a drag of it into printing/.
 fn Shelves.folder(self, shelf: Shelf) -> Path {
   match shelf {
     :waiting => "{@studio}/waiting"

@@ -101,8 +101,8 @@ test "whatever fails, no job is in two runs, every run is whole, and the next pa
     // Bo's job only waits if ann's, which hurries it, couldn't be read. Her old run is then
     // withdrawn, or else the pass doesn't succeed.
     is_withdrawn = jobs_in("proposed") == ""
-    is_stuck = jobs_in("proposed") == "ann" and exit_code != 0
-    expect jobs_in("waiting") == "" or (jobs_in("waiting") == "bo" and (is_withdrawn or is_stuck))
+    is_kept = jobs_in("proposed") == "ann" and exit_code != 0
+    expect jobs_in("waiting") == "" or (jobs_in("waiting") == "bo" and (is_withdrawn or is_kept))
     if exit_code == 0 {
       for job in ["ann", "bo"] {
         expect all_jobs().has(job) != warnings().contains("Order \"{job}\" can't be planned")

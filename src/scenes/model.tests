@@ -48,7 +48,7 @@ type FirstDay = Int where 0 <= it <= 16
 data Model {
   orders: Map<Client, Wish>,
   frozen: Map<Client, Wish> = Map(),
-  stuck: Set<Client> = Set(),              // their run is misplaced, or has a run or an order in it
+  blocked: Set<Client> = Set(),            // their run is misplaced, or has a run or an order in it
   dropped: List<List<(Text, Text)>> = [],  // the files of each order that was dropped in a run
   lost: List<(Client, Text)> = [],         // the runs that may have printed their jobs
   day: Int = 0,
@@ -84,7 +84,7 @@ fn free_runs() -> List<Text> { offered_runs().filter(run => not has_more_in_it(r
 
 fn Model.replan_and_check(edit self) {
   exit_code = run_command("studio --once").exit_code
-  expect exit_code == 0 or (exit_code == 1 and not @stuck.is_empty())
+  expect exit_code == 0 or (exit_code == 1 and not @blocked.is_empty())
   expect is_status_true() and status().contains("Held up") == not listed_under("Held up").is_empty()
   for run in runs_inside("waiting/later") + offered_runs().flat_map(outer => runs_inside(outer)) {
     is_outdated =
@@ -105,7 +105,7 @@ fn Model.replan_and_check(edit self) {
     with_job = offered_runs().filter(run => wish_in(run, client) is not none)
     is_edited = wish is not none and @frozen.has(client) and wish != @frozen.get(client)
     expect warnings().contains("Order \"{client.name}\" was edited") == is_edited
-    if @stuck.has(client) {
+    if @blocked.has(client) {
       expect with_job.all(run => has_more_in_it(run))  // So no new run was made for it.
     } else if wish == :stalled and not @frozen.has(client) and @day < Wish.stalled.hold {
       expect with_job == [] and warnings().contains(" of {client.name} is on hold until 2027-03-12")
@@ -145,7 +145,7 @@ fn Model.take_step(edit self, step: Step) {
       run = free.first() else return
       outer = if place is not :in_folder and free.size > 1 { free[1] } else { "waiting/later" }
       for client in Client.all {
-        if [run, outer].any(path => wish_in(path, client) is not none) { @stuck.add(client) }
+        if [run, outer].any(path => wish_in(path, client) is not none) { @blocked.add(client) }
       }
 
       _ = drag(run, if place is :in_artwork { "{outer}/artwork" } else { outer })
@@ -154,7 +154,7 @@ fn Model.take_step(edit self, step: Step) {
       if not @orders.has(owner) { return }
       run = copy (free_runs().first() else return)
       for client in Client.all {
-        if wish_in(run, client) is not none { @stuck.add(client) }
+        if wish_in(run, client) is not none { @blocked.add(client) }
       }
 
       @dropped.push(contents("orders/{owner.name}"))
