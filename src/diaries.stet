@@ -167,7 +167,7 @@ fn first_day_to_print(press: Press, work: Work, today: time.Date) -> Int {
   claim result >= workdays_before(press.calendar, today.day_number())
   claim is_past_holds(press, work, result)
 
-  start = (orders.on_hold_until(work.jobs, today) else today).day_number()
+  start = orders.first_free_day(work.jobs, today).day_number()
 
   prove every day: Int {
     if day <= start {
@@ -216,7 +216,7 @@ pub fn book(press: Press, today: time.Date, printing: [Work], planned: [Work]) -
 
   // The later a run's hold ends, the fewer days it can take, so the sooner it chooses.
   offered = planned.sorted_by(work => {
-    (-(orders.on_hold_until(work.jobs, today) else today).day_number(), work.run[..])
+    (-orders.first_free_day(work.jobs, today).day_number(), work.run[..])
   })
 
   for at, work in offered {

@@ -68,6 +68,11 @@ pub fn on_hold_until(jobs: [Order], today: time.Date) -> time.Date? {
   if today < latest { latest } else { none }
 }
 
+// The first day, from today on, that none of the jobs is on hold.
+pub fn first_free_day(jobs: [Order], today: time.Date) -> time.Date {
+  on_hold_until(jobs, today) else today
+}
+
 // What was found in an order's folder. `unusable` has the folder's name and what's wrong with it.
 pub type Reading = complete(Order) | unusable(name: Text, reason: Text)
 

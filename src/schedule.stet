@@ -171,7 +171,7 @@ pub fn decide(
 pub fn warnings(press: Press, runs: [Run], diary: Diary, today: time.Date) -> List<Text> {
   var found = List<Text>()
   for run in runs {
-    start = orders.on_hold_until(run.jobs, today) else today
+    start = orders.first_free_day(run.jobs, today)
     if press.last_day_to_start(run) < start.day_number() { continue }
     booking = diary.booking_of(run.jobs) else continue
     late = booking.late_jobs(press).sorted().map(job => "\"{job}\"")
