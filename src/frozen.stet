@@ -2,6 +2,7 @@
 // out printing/ doesn't put a printed job back in the plan.
 import json { Json }
 import ./orders { Order, Reading }
+import ./refusals
 
 // `order` is what the run has, which may no longer be what the order's folder has.
 pub data FrozenJob { run: Text, order: Order }
@@ -56,7 +57,7 @@ pub spec fn is_new(record: Record, order: Order) -> Bool {
 }
 
 pub spec fn is_open(record: Record, order: Order) -> Bool {
-  is_new(record, order) and order.flaw() is none
+  is_new(record, order) and refusals.flaw_in(order) is none
 }
 
 pub spec fn is_frozen_as_it_stands(record: Record, order: Order) -> Bool {
@@ -74,13 +75,9 @@ pub fn Record.judge(self, reading: Reading) -> Verdict {
 
   if @jobs.get(reading.name()) is some(job) { return judge_frozen(job, reading) }
   match reading {
-    :unusable(name, reason) => refusal(name, reason)
+    :unusable(name, reason) => :warn(refusals.warning(name, reason))
     :complete(order) => @judge_new(order)
   }
-}
-
-fn refusal(name: Str, reason: Str) -> Verdict {
-  :warn("Order \"{name}\" can't be planned: {reason}.")
 }
 
 fn judge_frozen(job: FrozenJob, reading: Reading) -> Verdict {
@@ -111,6 +108,7 @@ fn Record.judge_new(self, order: Order) -> Verdict {
     }
   }
 
-  // This comes last, since a job may have been frozen before its flaw was looked for.
-  if order.flaw() is some(reason) { refusal(order.name, reason) } else { :open }
+  // Flaws come last, to spare frozen jobs and their copies, as refusals.stet explains.
+  flaw = refusals.flaw_in(order) else return :open
+  :warn(refusals.warning(order.name, flaw.describe()))
 }

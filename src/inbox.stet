@@ -4,10 +4,7 @@ import io
 import ./digests { Digests }
 import ./notes
 import ./orders { FileDigest, Order, Reading }
-
-pub const note_name = "note.txt"
-
-data Unusable { reason: Text }
+import ./refusals { Refusal }
 
 // Editors and file managers leave these beside people's files.
 pub fn is_clutter(path: Str) -> Bool {
@@ -31,11 +28,13 @@ pub fn read_all(inbox: io.Folder, edit known: Digests) -> List<Reading> {
 
     if is_clutter(name) { continue }
     reading = Reading.complete(read_order(inbox, name, edit known)) catch e {
-      Reading.unusable(name, match e {
-        Unusable(unusable) => unusable.reason
-        notes.NoteError(error) => error.describe()
-        io.Error(error) => error.unquoted()
-      })
+      refusal: Refusal = match e {
+        Refusal(given) => given
+        notes.NoteError(error) => :wrong_note(error)
+        io.Error(error) => :unreadable(error.unquoted())
+      }
+
+      Reading.unusable(name, refusal.describe())
     }
 
     readings.push(reading)
@@ -50,7 +49,7 @@ pub fn warnings(readings: [Reading]) -> List<Text> {
   for reading in readings {
     :complete(order) = reading else continue
     for file in order.artwork {
-      if not file.name.ends_with("/{note_name}") { continue }
+      if not file.name.ends_with("/{notes.file_name}") { continue }
       found.push(
         "Order \"{order.name}\" has another note in it, {file.name}, which is taken for artwork. "
           + "If that's an order, move its folder to orders/. If not, rename that file."
@@ -61,23 +60,24 @@ pub fn warnings(readings: [Reading]) -> List<Text> {
   found
 }
 
+// This only refuses what can't be read as an order. refusals.stet has the later checks.
 fn read_order(inbox: io.Folder, name: Str, edit known: Digests) -> Order {
   claim if succeeds { result.name == name }
 
-  if inbox.stat(name)?.kind != :folder { fail Unusable { reason: "it isn't a folder" } }
+  if inbox.stat(name)?.kind != :folder { fail Refusal.not_a_folder }
   folder = inbox.subfolder(name)
   files = finished_files(folder)
-  if not files.has(note_name) { fail Unusable { reason: "it has no {note_name}" } }
-  note = notes.parse(folder.read_text(note_name))
+  if not files.has(notes.file_name) { fail Refusal.no_note }
+  note = notes.parse(folder.read_text(notes.file_name))
 
   var artwork = List<FileDigest>()
   for file in files {
-    if file != note_name {
+    if file != notes.file_name {
       artwork.push(FileDigest { name: file, sha256: known.of_file(folder, file) })
     }
   }
 
-  if artwork.is_empty() { fail Unusable { reason: "it has no artwork" } }
+  if artwork.is_empty() { fail Refusal.no_artwork }
   Order { name, note, artwork }
 }
 
@@ -86,14 +86,8 @@ fn finished_files(folder: io.Folder) -> List<Text> {
   var files = List<Text>()
   for entry in folder.walk(enter: below => not is_clutter(below)) {
     if is_clutter(entry.name) or entry.stat.kind is :folder { continue }
-    if entry.stat.kind is not :file {
-      fail Unusable { reason: "{entry.name} isn't an ordinary file" }
-    }
-
-    if folder.is_open_for_writing(entry.name) == true {
-      fail Unusable { reason: "{entry.name} is still being written" }
-    }
-
+    if entry.stat.kind is not :file { fail Refusal.not_a_file(entry.name) }
+    if folder.is_open_for_writing(entry.name) == true { fail Refusal.being_written(entry.name) }
     files.push(entry.name)
   }
 

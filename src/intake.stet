@@ -5,6 +5,7 @@ import ./layouts
 import ./orders { Order, Reading }
 import ./plans
 import ./presses { Press }
+import ./refusals { Refusal }
 import ./runs { Run }
 
 // The orders that aren't frozen, whether or not they can be planned.
@@ -92,10 +93,8 @@ pub fn plan_open_orders(
 
   plan = plans.plan(press, today, open, blocked)
   for order in plan.too_large {
-    warnings.push(
-      "Order \"{order.name}\" can't be planned: {order.note.size.describe()} doesn't fit inside "
-        + "the margins of a {press.sheet.size.describe()} sheet."
-    )
+    refusal = Refusal.too_large(order.note.size, press.sheet.size)
+    warnings.push(refusals.warning(order.name, refusal.describe()))
   }
 
   prove every order: Order {

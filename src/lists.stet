@@ -5,6 +5,7 @@ import time
 import unicode
 import ./lots { InkOrder }
 import ./notes
+import ./refusals
 import ./workdays { Calendar }
 
 const max_range_days = 366
@@ -69,7 +70,7 @@ pub fn read_ink_order(top: io.Folder, edit warnings: List<Text>) -> InkOrder {
 
 fn parse_ink(line: Str) -> Text? {
   ink = try notes.parse_name(line)
-  if ink.has(',') or notes.is_unclear(ink) { none } else { ink }
+  if ink.has(',') or refusals.may_be_several_inks(ink) { none } else { ink }
 }
 
 // Returns those of a run's inks that are finished.

@@ -4,6 +4,8 @@ import time
 import unicode
 import ./lengths { Dimensions }
 
+pub const file_name = "note.txt"
+
 pub type Quantity = Int where 1 <= it <= 1_000_000_000
 pub type Inks = List<Text> where it.size >= 1
 
@@ -48,6 +50,8 @@ fn hold_value(line: Str) -> Text? {
   if field_labeled(label) == :hold { Text(unicode.trim(value)) } else { none }
 }
 
+pub fn is_hold_line(line: Str) -> Bool { hold_value(line) is not none }
+
 fn Note.hold_values(self) -> List<Text> { @remarks.filter_map(line => hold_value(line)) }
 
 pub fn Note.has_hold_line(self) -> Bool { not @hold_values().is_empty() }
@@ -67,47 +71,10 @@ pub fn Note.hold_error(self) -> NoteError? {
 }
 
 pub fn Note.without_hold(self) -> Note {
-  Note { ..self, remarks: @remarks.filter(line => hold_value(line) is none) }
-}
-
-// Returns a remark that may be meant as a hold. A guess could get the job printed too soon.
-pub fn Note.unclear_hold(self) -> Text? {
-  @remarks.first_where(line => mentions(line, "hold") and hold_value(line) is none)
-}
-
-// Returns an ink whose name may be a list of inks. Each takes a day, so a guess could make it late.
-pub fn Note.unclear_ink(self) -> Text? { @inks.first_where(ink => is_unclear(ink)) }
-
-pub fn is_unclear(ink: Str) -> Bool {
-  ink.chars.any(c => c is '&' | '+' | '/' | ';')
-    or has_word(ink, "and", c => unicode.is_letter(c) or c.is_digit())
-}
-
-// Says whether the text has the word, in any case and with no letter on either side.
-pub fn mentions(text: Str, word: Str) -> Bool {
-  lower = text.lower_ascii()
-  lower.contains(word) and has_word(unicode.nfc(lower), word, c => unicode.is_letter(c))
-}
-
-fn has_word(text: Str, word: Str, is_in_word: fn(Char) -> Bool) -> Bool {
-  var spaced = ""
-  for c in text.chars {
-    spaced.push_char(if is_in_word(c) { c } else { ' ' })
-  }
-
-  spaced.words().has(word)
+  Note { ..self, remarks: @remarks.filter(line => not is_hold_line(line)) }
 }
 
 pub type NoteError = missing(Field) | repeated(Field) | unreadable(Field, Text)
-
-pub fn NoteError.describe(self) -> Text {
-  match self {
-    :missing(field) => "its note has no \"{field.name}:\" line"
-    :repeated(field) => "its note has more than one \"{field.name}:\" line"
-    :unreadable(field, value) =>
-      "its note says \"{field.name}: {value}\", where it needs something like {field.example}"
-  }
-}
 
 pub fn parse(text: Str) -> Note {
   var values = Map<Field, Text>(), remarks = List<Text>()

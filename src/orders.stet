@@ -1,7 +1,6 @@
 // An order, as it stood when its folder was read. Two orders are equal only if nothing was edited.
 import json { Json }
 import time
-import ./digests
 import ./notes { Field, Note }
 
 // `name` is the file's path below its order's or its run's folder.
@@ -13,43 +12,6 @@ pub FileDigest is Json
 pub data Order { name: Text, note: Note, artwork: List<FileDigest> }
 
 pub Order is Json
-
-const empty_digest: Text = digests.of_bytes("")
-
-// Browsers and upload tools give a file such a name until all of it has arrived.
-fn FileDigest.is_unfinished(self) -> Bool {
-  [".part", ".filepart", ".crdownload"].any(ending => @name.lower_ascii().ends_with(ending))
-}
-
-// A revised note often arrives under a name such as "note (1).txt", beside the old one.
-fn FileDigest.may_be_note(self) -> Bool {
-  not @name.has('/') and @name.lower_ascii().contains(".txt") and notes.mentions(@name, "note")
-}
-
-// Says why an order that was read in full still can't be planned.
-pub fn Order.flaw(self) -> Text? {
-  if @note.hold_error() is some(error) { return error.describe() }
-  if @artwork.first_where(file => file.is_unfinished()) is some(file) {
-    return "{file.name} is still being written"
-  }
-
-  if @artwork.all(file => file.sha256 == empty_digest) {
-    return "it has no artwork, only empty files"
-  }
-
-  if @artwork.first_where(file => file.may_be_note()) is some(file) {
-    return "\"{file.name}\" may be another note, so keep just one note, or rename that file if it's "
-      + "artwork"
-  }
-
-  if @note.unclear_hold() is some(remark) {
-    return "its note says \"{remark}\", which may be a hold, so write a hold as "
-      + "\"hold: {Field.hold.example}\", or reword the line"
-  }
-
-  ink = try @note.unclear_ink()
-  "\"{ink}\" may be more than one ink, so separate inks with commas, and give a mix a plain name"
-}
 
 pub spec fn is_on_hold(job: Order, today: time.Date) -> Bool {
   job.note.hold() is some(day) and today < day

@@ -5,6 +5,7 @@ import ./lengths
 import ./notes
 import ./orders { FileDigest, Order }
 import ./presses { Press }
+import ./refusals { Refusal }
 import ./runs { Run }
 
 pub fn sra3() -> Sheet {
@@ -27,7 +28,7 @@ pub fn note_text(
 pub fn order(name: Str, note: Str = note_text()) -> Order {
   Order {
     name,
-    note: notes.parse(note) catch e { panic("{e.describe()}") },
+    note: notes.parse(note) catch e { panic("{Refusal.wrong_note(e).describe()}") },
     artwork: [FileDigest { name: "art.pdf", sha256: "the digest of {name}" }],
   }
 }

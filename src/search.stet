@@ -3,8 +3,9 @@ import io
 import json
 import ./digests
 import ./findings { Contents, Found, Offered, RunMoved, Survey }
-import ./inbox { note_name }
+import ./inbox
 import ./manifests { Manifest, artwork_name, drawing_name, file_name, ticket_name }
+import ./notes
 import ./orders { FileDigest }
 
 // What keeps the search out of a path, without ending it.
@@ -166,7 +167,7 @@ fn contents_of(top: io.Folder, run: Found, runs: Set<Text> = Set()) -> Contents 
   for entry in entries {
     if entry.stat.kind is :file { contents.files.add(entry.name) }
     file = "{path}/{entry.name}"
-    folder = file.strip_suffix("/{note_name}") else continue
+    folder = file.strip_suffix("/{notes.file_name}") else continue
     if entry.stat.kind is :folder or was_sent(top, run, entry.name) { continue }
     if not runs.any(inner => inner.size > path.size and file.starts_with("{inner}/")) {
       contents.dropped_orders.push(folder)
@@ -184,7 +185,7 @@ fn was_sent(top: io.Folder, run: Found, file: Str) -> Bool {
   sha256 = digest_of(top, "{run.path()}/{file}") else return false
   if run.manifest is some(manifest) { return manifest.files.has(FileDigest { name: file, sha256 }) }
   in_order = file.strip_prefix("{artwork_name}/") else return false
-  in_order.cut('/').1 != note_name and digest_of(top, "orders/{in_order}") == sha256
+  in_order.cut('/').1 != notes.file_name and digest_of(top, "orders/{in_order}") == sha256
 }
 
 fn digest_of(top: io.Folder, path: Str) -> Text? {

@@ -1,7 +1,7 @@
 // Words the warnings about what's left in waiting/ and proposed/.
 import ./fates { Fate, KeepReason }
 import ./findings { Offered }
-import ./inbox { note_name }
+import ./notes
 import ./reports { Report }
 
 pub fn add(edit report: Report, offered: [Offered], decided: [Fate]) {
@@ -26,7 +26,7 @@ pub fn add(edit report: Report, offered: [Offered], decided: [Fate]) {
 }
 
 fn dropped_order(folder: Str) -> Text {
-  "\"{folder}\" has a {note_name} that isn't part of its run. Move the order back to orders/."
+  "\"{folder}\" has a {notes.file_name} that isn't part of its run. Move the order back to orders/."
 }
 
 // Back in waiting/ a run is kept or withdrawn like any other. If it were deleted, it would vanish.
