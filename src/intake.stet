@@ -92,7 +92,11 @@ pub fn plan_open_orders(
   }
 
   plan = plans.plan(press, today, open, blocked)
-  for order in plan.too_large {
+  for at, order in plan.too_large {
+    invariant every done in plan.too_large[..at] {
+      any warning in warnings { orders.is_about(warning, :complete(done)) }
+    }
+
     refusal = Refusal.too_large(order.note.size, press.sheet.size)
     warnings.push(refusals.warning(order.name, refusal.describe()))
   }

@@ -53,6 +53,8 @@ pub fn Refusal.describe(self) -> Text {
 
 // `reason` is what `describe` gave.
 pub fn warning(order_name: Str, reason: Str) -> Text {
+  claim result.starts_with("Order \"" + order_name + "\" ")
+
   "Order \"{order_name}\" can't be planned: {reason}."
 }
 
