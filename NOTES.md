@@ -63,7 +63,7 @@ These are the ones that neither SPEC.md nor README.md gives. The *shelves* are w
 
 ### Finding runs
 - A run is known by a readable run.json, under any name and at any depth. But one inside an ignored
-  folder of a shelf isn't on offer, and in printing/ and done/ no artwork/ is searched.
+  folder of a shelf isn't on offer. In printing/ and done/, a subfolder's artwork/ isn't searched.
 - What a client sent never counts as a run. That's told by the outer run's run.json, or, if that's
   lost, by what the client's order has now.
 - Anything in printing/ that has no run in it, and isn't inside one, gets a warning. In done/, only
