@@ -80,8 +80,7 @@ pub fn decide(
     } else if taken.is_frozen(found) and not taken.has_whole_copy(found, top, edit known) {
       :frozen
     } else if found.is_nested() {
-      // The printer may be dragging the folder around it, so taking it out could alter a frozen
-      // run.
+      // The printer may be dragging its outer folder, so taking it out could alter a frozen run.
       :misplaced(has_outdated_job(found, readings, taken.record))
     } else if is_wanted and not current.has(found.name) and is_as_made(found, top, edit known) {
       :current

@@ -8,9 +8,10 @@ import ./fates { Fate, Left }
 import ./findings { RunMoved, Survey }
 import ./frozen
 import ./inbox
+import ./intake
 import ./lists
 import ./offers { Loss }
-import ./orders { Order, Reading }
+import ./orders { Reading }
 import ./paperwork
 import ./plans
 import ./presses { Press }
@@ -21,7 +22,6 @@ import ./schedule { Booked, Decision }
 import ./search
 import ./shelf_warnings
 import ./shelves { Shelf, Shelves }
-import ./intake
 
 // How often a pass starts again because a run has moved, before it gives up.
 const max_attempts = 5
@@ -191,8 +191,8 @@ fn Pass.run(edit self, edit known: Digests) -> List<Text> {
   paths
 }
 
-// Withdraws each run that isn't a whole copy of a planned one, or is withheld, unless it has to
-// stay. Returns what became of each of `survey.offered`.
+// Withdraws the runs that `fates.decide` finds outdated, and returns what became of each of
+// `survey.offered`. `Shelves.withdraw` takes a second look, since a run may have changed since.
 fn Pass.withdraw_outdated(
   self,
   survey: Survey,

@@ -11,8 +11,8 @@ import ./orders { FileDigest }
 // What keeps the search out of a path, without ending it.
 type Barrier = not_folder | link | denied
 
-// Every look into a folder goes by this. What's missing was there a moment ago, so it has been
-// moved. Other failures, such as the disk's, end the pass, since they may be hiding a frozen run.
+// Each walk of a run goes by this. What's missing was there a moment ago, so it has been moved.
+// Other failures, such as the disk's, end the pass, since they may be hiding a frozen run.
 fn barrier_from(error: io.Error) -> Barrier {
   match error.reason {
     :not_folder => :not_folder
